@@ -1,17 +1,56 @@
 // The theater's wiring, and the lamps that are plugged into it.
 import server/store
 import ./refusal { Refusal }
-import ./units { CircuitName, Watts }
+import ./units { CircuitName, Lamp, Watts }
 
 const max_circuits = 512
 
 pub data Circuit { name: CircuitName, limit: Watts }
 
-pub type Rig { pub readonly circuits: List<Circuit> = [] }
+// A lamp that's plugged in. It draws `watts` at full.
+pub data Fixture { lamp: Lamp, circuit: CircuitName, watts: Watts }
+
+// Anything that can be overloaded: one circuit, or the supply that feeds them all.
+pub data Feed { source: Source, limit: Watts, fixtures: List<Fixture> }
+pub type Source = circuit(CircuitName) | supply
+
+pub type Rig {
+  pub supply: Watts? = none,
+  pub readonly circuits: List<Circuit> = [],
+  pub readonly fixtures: List<Fixture> = [],  // In order of their lamps.
+}
 
 pub Rig is store.Row
 
 pub fn Rig.new() -> Rig { Rig {} }
+
+pub fn Rig.is_patched(self, lamp: Lamp) -> Bool { @fixtures.any(fixture => fixture.lamp == lamp) }
+
+pub fn Rig.feeds(self) -> List<Feed> {
+  // Every circuit is there with just its own lamps, and so is the supply, with all of them.
+  claim every circuit in @circuits {
+    any feed in result {
+      feed.limit == circuit.limit
+        and feed.fixtures == @fixtures.filter(fixture => fixture.circuit == circuit.name)
+    }
+  }
+
+  claim if @supply is some(limit) {
+    any feed in result { feed.limit == limit and feed.fixtures == @fixtures }
+  }
+
+  var feeds = @circuits.map(circuit => Feed {
+    source: :circuit(circuit.name),
+    limit: circuit.limit,
+    fixtures: @fixtures.filter(fixture => fixture.circuit == circuit.name),
+  })
+
+  if @supply is some(limit) {
+    feeds.push(Feed { source: :supply, limit, fixtures: @fixtures })
+  }
+
+  feeds
+}
 
 // Adds a circuit, or changes the limit of one that's there.
 pub fn Rig.wire(edit self, take circuit: Circuit) {
@@ -21,4 +60,23 @@ pub fn Rig.wire(edit self, take circuit: Circuit) {
     if @circuits.size >= max_circuits { fail Refusal.too_many_circuits }
     @circuits.push(circuit)
   }
+}
+
+pub fn Rig.unwire(edit self, name: CircuitName) {
+  at = @circuits.find_where(circuit => circuit.name == name) else fail Refusal.no_circuit
+  if @fixtures.any(fixture => fixture.circuit == name) { fail Refusal.circuit_in_use }
+  _ = @circuits.remove(at)
+}
+
+// Plugs a lamp in, or moves one that's already plugged in.
+pub fn Rig.patch(edit self, take fixture: Fixture) {
+  if not @circuits.any(circuit => circuit.name == fixture.circuit) { fail Refusal.no_circuit }
+  @fixtures.retain(other => other.lamp != fixture.lamp)
+  @fixtures.push(fixture)
+  @fixtures.sort_by(patched => patched.lamp)
+}
+
+pub fn Rig.unpatch(edit self, lamp: Lamp) {
+  if not @is_patched(lamp) { fail Refusal.unpatched }
+  @fixtures.retain(fixture => fixture.lamp != lamp)
 }

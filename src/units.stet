@@ -1,6 +1,11 @@
 // The console's numbers and names. Each one's range is part of its type, so it's checked once,
 // where it's read from a request or from the disk.
 
+pub const lamp_count = 512  // As many as one DMX line carries.
+
+// Lamps count from 0 in the code, and from 1 in the protocol.
+pub type Lamp = Int where 0 <= it < lamp_count
+
 pub type Watts = Int where 1 <= it <= 100_000
 
 pub type CircuitName = Text where is_circuit_name(it)
