@@ -6,6 +6,17 @@ pub const lamp_count = 512  // As many as one DMX line carries.
 // Lamps count from 0 in the code, and from 1 in the protocol.
 pub type Lamp = Int where 0 <= it < lamp_count
 
+pub type Level = u8 where it <= 100  // In percent.
+
+pub type Look = [Level; lamp_count]
+
+pub const dark: Look = [0; lamp_count]
+
+// The decimals make room for a new cue between two others.
+pub type CueNumber = Decimal(2) where 0 < it < 10_000
+
+pub type Millis = Int where 0 <= it <= 3_600_000  // A fade or a wait, of up to an hour.
+
 pub type Watts = Int where 1 <= it <= 100_000
 
 pub type CircuitName = Text where is_circuit_name(it)
