@@ -2,9 +2,9 @@
 import ./desk { Desk }
 import ./protocol { Misuse }
 import ./refusal { Refusal }
-import ./replies
+import ./session { Session }
 
-pub data Booth { desk: Desk = Desk.new() }
+pub data Booth { desk: Desk = Desk.new(), session: Session = Session.new() }
 
 // Starts with an empty desk, and sends lines that mustn't be refused.
 pub fn Booth.new(lines: [Str]) -> Booth {
@@ -20,6 +20,11 @@ pub fn Booth.run(edit self, lines: [Str]) {
   }
 }
 
+// Records cues such as "2.5 1=50", which carry forward.
+pub fn Booth.record(edit self, cues: [Str]) {
+  for cue in cues { @run(["RECORD {cue}", "TRACK"]) }
+}
+
 // Returns the reply, leaving out a refusal's fixed explanation.
 pub fn Booth.send(edit self, line: Str) -> Text {
   @respond(line) catch e {
@@ -31,9 +36,9 @@ pub fn Booth.send(edit self, line: Str) -> Text {
 }
 
 fn Booth.respond(edit self, line: Str) -> Text {
-  match protocol.parse(line) {
-    :query(query) => replies.to_query(@desk, query)
-    :command(command) => {
+  match @session.interpret(@desk, line) {
+    :reply(reply) => reply
+    :run(command) => {
       var draft = copy @desk  // As in the store, a change that fails is discarded.
       draft.run(command)
       @desk = draft

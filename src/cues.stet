@@ -7,9 +7,11 @@ const default_fade = 3_000
 // A lamp with no change keeps its earlier level.
 pub type Changes = [Level?; lamp_count]
 
+pub const no_changes: Changes = [none; lamp_count]
+
 pub data Cue {
   number: CueNumber,
-  changes: Changes = [none; lamp_count],
+  changes: Changes = no_changes,
   up: Millis = default_fade,    // How long a lamp takes to get brighter.
   down: Millis = default_fade,  // How long a lamp takes to get dimmer.
   // If set, the cue starts by itself, this long after the one before starts.
@@ -29,6 +31,8 @@ pub spec fn played(cues: [Cue], count: Int, lamp: Lamp) -> Level {
 spec fn looks_alike(a: [Cue], a_at: Int, b: [Cue], b_at: Int) -> Bool {
   every lamp: Lamp { played(a, a_at + 1, lamp) == played(b, b_at + 1, lamp) }
 }
+
+pub fn Cue.lights(self, lamp: Lamp) -> Bool { @changes[lamp] is some(level) and level > 0 }
 
 pub fn Cue.applied_to(self, earlier: Look) -> Look {
   claim every lamp: Lamp { result[lamp] == (@changes[lamp] else earlier[lamp]) }

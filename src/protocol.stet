@@ -1,8 +1,10 @@
 // Parses a line into a request. README.md describes the commands.
+import ./cues { Scope }
 import ./desk { Command }
 import ./refusal { Refusal }
 import ./rig { Circuit, Fixture }
-import ./units { CircuitName, Lamp, Watts }
+import ./sheet { Action, Edit, Setting, Settings }
+import ./units { CircuitName, CueNumber, Hundredths, Lamp, Level, Millis, Seconds, Watts }
 
 pub table Verb | usage: Str {
   circuit      | "CIRCUIT name watts"
@@ -11,14 +13,24 @@ pub table Verb | usage: Str {
   unwire       | "UNWIRE name"
   patch        | "PATCH lamps circuit watts"
   unpatch      | "UNPATCH lamps"
+  record       | "RECORD cue [lamps=level ...]"
+  set          | "SET cue lamps=level ..."
+  delete       | "DELETE cue"
+  track        | "TRACK"
+  only         | "ONLY"
+  cancel       | "CANCEL"
+  time         | "TIME cue up-seconds down-seconds"
+  follow       | "FOLLOW cue seconds|off"
+  cues         | "CUES"
+  look         | "LOOK cue"
 }
 
 // The line began with a command, but had too few or too many words for it.
 pub data Misuse { verb: Verb }
 
-pub type Query = rig
+pub type Query = rig | cues | look(CueNumber)
 
-pub type Request = query(Query) | command(Command)
+pub type Request = query(Query) | command(Command) | propose(Edit) | answer(Scope) | cancel
 
 pub fn parse(line: [u8]) -> Request {
   text = line.utf8_lossy().lower_ascii()
@@ -36,6 +48,17 @@ pub fn parse(line: [u8]) -> Request {
     }
     ["unpatch", lamps] => :command(:unpatch(parse_lamps(lamps)))
     ["rig"] => :query(:rig)
+    ["record", cue, ..] => :propose(parse_edit(:record, cue, words[2..]))
+    ["set", cue, _, ..] => :propose(parse_edit(:set, cue, words[2..]))
+    ["delete", cue] => :propose(Edit { action: :delete, number: parse_cue(cue) })
+    ["track"] => :answer(:track)
+    ["only"] => :answer(:only)
+    ["cancel"] => :cancel
+    ["time", cue, up, down] => :command(:time(parse_cue(cue), parse_time(up), parse_time(down)))
+    ["follow", cue, "off"] => :command(:follow(parse_cue(cue), none))
+    ["follow", cue, wait] => :command(:follow(parse_cue(cue), parse_time(wait)))
+    ["cues"] => :query(:cues)
+    ["look", cue] => :query(:look(parse_cue(cue)))
     else => fail Misuse { verb }
   }
 }
@@ -58,4 +81,33 @@ fn parse_lamps(word: Str) -> List<Lamp> {
   (first, last) = (parse_lamp(low), parse_lamp(high else low))
   if first > last { fail Refusal.bad_lamp }
   List.filled_by(last - first + 1, offset => Lamp(first + offset))
+}
+
+fn parse_cue(word: Str) -> CueNumber {
+  number = Hundredths.read(word) else fail Refusal.bad_cue
+  CueNumber.of(number) else fail Refusal.bad_cue
+}
+
+fn parse_time(word: Str) -> Millis {
+  seconds = Seconds.read(word) else fail Refusal.bad_time
+  Millis.of(seconds.units) else fail Refusal.bad_time
+}
+
+// If a lamp is set twice, as in "1-8=50 3=0", the later word wins.
+fn parse_edit(action: Action, cue: Str, words: [Str]) -> Edit {
+  number = parse_cue(cue)
+  var settings: Settings = Map()
+  for word in words {
+    (lamps, level) = word.cut('=')
+    setting = parse_setting(level else fail Refusal.bad_level)
+    for lamp in parse_lamps(lamps) { settings[lamp] = setting }
+  }
+
+  Edit { action, number, settings }
+}
+
+fn parse_setting(word: Str) -> Setting {
+  if word == "keep" { return :keep }
+  number = word.parse_digits(10) else fail Refusal.bad_level
+  :level(Level.of(number) else fail Refusal.bad_level)
 }

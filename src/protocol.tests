@@ -13,6 +13,16 @@ test "a word that's out of range is refused, with the reason" {
     ("PATCH 1-513 left 100", "bad_lamp"),
     ("PATCH 3-2 left 100", "bad_lamp"),
     ("UNPATCH 1-", "bad_lamp"),
+    ("SET 1", "usage"),
+    ("RECORD 0", "bad_cue"),
+    ("RECORD 10000", "bad_cue"),
+    ("RECORD 1.234", "bad_cue"),
+    ("RECORD 1 1", "bad_level"),
+    ("RECORD 1 1=101", "bad_level"),
+    ("RECORD 1 1=256", "bad_level"),
+    ("TIME 1 -1 1", "bad_time"),
+    ("TIME 1 1 3600.001", "bad_time"),
+    ("FOLLOW 1 0.0001", "bad_time"),
   ] {
     expect booth.send(line) == "ERR {reason}"
   }

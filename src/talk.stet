@@ -6,7 +6,7 @@ import server/rules
 import ./desk { database }
 import ./protocol { Misuse }
 import ./refusal { Refusal }
-import ./replies
+import ./session { Session }
 
 const max_line_size = 8_192  // Enough to give every lamp its own level.
 
@@ -18,12 +18,13 @@ pub const options: listener.Options = listener.Options {
 }
 
 pub fn handle_connection(edit connection: listener.Connection) {
+  var session = Session.new()
   loop {
     connection.mark_idle()
     line = connection.read_line(max_line_size)
     if line.trim().is_empty() { continue }
 
-    reply = respond(line) catch e {
+    reply = respond(edit session, line) catch e {
       match e {
         // The client may be speaking another protocol, so its later lines mustn't run as commands.
         Refusal(:unknown) => return connection.send("ERR unknown: {Refusal.unknown.explanation}\n")
@@ -40,10 +41,11 @@ pub fn handle_connection(edit connection: listener.Connection) {
   }
 }
 
-fn respond(line: [u8]) -> Text {
-  match protocol.parse(line) {
-    :query(query) => replies.to_query(database.state(), query)
-    :command(command) => {
+fn respond(edit session: Session, line: [u8]) -> Text {
+  step = session.interpret(database.state(), line)
+  match step {
+    :reply(reply) => reply
+    :run(command) => {
       database.change(rules.no_caller(), (desk, _) => desk.run(command))
       "OK"
     }

@@ -13,9 +13,12 @@ pub type Look = [Level; lamp_count]
 pub const dark: Look = [0; lamp_count]
 
 // The decimals make room for a new cue between two others.
-pub type CueNumber = Decimal(2) where 0 < it < 10_000
+pub type CueNumber = Hundredths where 0 < it < 10_000
+pub type Hundredths = Decimal(2)
 
 pub type Millis = Int where 0 <= it <= 3_600_000  // A fade or a wait, of up to an hour.
+
+pub type Seconds = Decimal(3)  // How the protocol writes a time.
 
 pub type Watts = Int where 1 <= it <= 100_000
 

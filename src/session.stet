@@ -1,0 +1,33 @@
+// One client's side of the conversation. It decides what each line calls for, and never waits.
+import ./desk { Command, Desk }
+import ./protocol
+import ./refusal { Refusal }
+import ./replies
+import ./sheet { Edit }
+
+// An edit changes nothing until its question is answered, so it's simply lost if its client leaves.
+pub type Session { unanswered: Edit? = none }
+
+pub type Step = reply(Text) | run(Command)
+
+pub fn Session.new() -> Session { Session {} }
+
+pub fn Session.interpret(edit self, desk: Desk, line: [u8]) -> Step {
+  match protocol.parse(line) {
+    :query(query) => :reply(replies.to_query(desk, query))
+    :command(command) => :run(command)
+    :propose(proposed) => {
+      if @unanswered is not none { fail Refusal.unanswered }
+      desk.check_edit(proposed)
+      @unanswered = proposed
+      :reply(replies.question(proposed))
+    }
+    :answer(scope) => :run(:edit_cue(@take_unanswered(), scope))
+    :cancel => {
+      _ = @take_unanswered()
+      :reply("OK")
+    }
+  }
+}
+
+fn Session.take_unanswered(edit self) -> Edit { @unanswered.take() else fail Refusal.no_question }
