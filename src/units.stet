@@ -18,6 +18,8 @@ pub type Hundredths = Decimal(2)
 
 pub type Millis = Int where 0 <= it <= 3_600_000  // A fade or a wait, of up to an hour.
 
+pub type Instant = Size  // Milliseconds since the console started.
+
 pub type Seconds = Decimal(3)  // How the protocol writes a time.
 
 pub type Watts = Int where 1 <= it <= 100_000

@@ -1,0 +1,72 @@
+// How much power some lamps draw while they fade.
+//
+// A fade bends only where it starts and ends. Between two bends, the total load is a straight line
+// too, so its highest point is at a bend, and no other moment has to be tried.
+part proofs/load
+
+import ./fades { Fade, Fades, fine_steps }
+import ./rig { Fixture }
+import ./units { Instant }
+
+// Watts times percent are hundredths of a watt.
+pub data Peak { centiwatts: Int, at: Instant }
+
+// What the lamps draw at one moment, in hundredths of a watt.
+pub spec fn drawn(fixtures: [Fixture], fades: Fades, time: Instant) -> Int {
+  fixtures.sum(fixture => fixture.watts * Int(fades[fixture.lamp].level_at(time)))
+}
+
+// The highest load in a span of time, and the first moment that reaches it.
+pub fn peak(fixtures: [Fixture], fades: Fades, from: Instant, until: Instant) -> Peak {
+  claim every time: Instant {
+    if from <= time <= until { drawn(fixtures, fades, time) <= result.centiwatts }
+  }
+
+  times = corners(fixtures, fades, from, until)
+  var highest = fine_load(fixtures, fades, from), at = from
+  for done, time in times {
+    invariant every corner in times[..done] { exact_fine_load(fixtures, fades, corner) <= highest }
+    invariant highest >= exact_fine_load(fixtures, fades, from)
+
+    total = fine_load(fixtures, fades, time)
+    if total > highest or (total == highest and time < at) { (highest, at) = (total, time) }
+  }
+
+  prove every time: Instant {
+    if from <= time <= until { drawn(fixtures, fades, time) * fine_steps <= highest }
+  } by {
+    if from <= time <= until { corners_suffice(fixtures, fades, from, time, until, highest) }
+  }
+
+  // Rounding down drops what rounding the levels up added, so a load that's exactly at a limit
+  // fits.
+  Peak { centiwatts: highest.floor_div(fine_steps), at }
+}
+
+// The end of the span, and each moment inside it at which a fade starts or ends.
+fn corners(fixtures: [Fixture], fades: Fades, from: Instant, until: Instant) -> List<Instant> {
+  claim result.has(until)
+  claim every time: Instant {
+    if from < time < until and bends_at(fixtures, fades, time) { result.has(time) }
+  }
+
+  var times: List<Instant> = [until]
+  for done, fixture in fixtures {
+    invariant times.has(until)
+    invariant every time: Instant {
+      if from < time < until and bends_at(fixtures[..done], fades, time) { times.has(time) }
+    }
+
+    fade = fades[fixture.lamp]
+    if from < fade.start < until { times.push_unique(fade.start) }
+    if from < fade.end() < until { times.push_unique(fade.end()) }
+  }
+
+  times
+}
+
+fn fine_load(fixtures: [Fixture], fades: Fades, time: Instant) -> Int {
+  claim result == exact_fine_load(fixtures, fades, time)
+
+  fixtures.sum(fixture => fixture.watts * fades[fixture.lamp].fine_level_at(time))
+}
