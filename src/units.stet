@@ -20,6 +20,8 @@ pub type Millis = Int where 0 <= it <= 3_600_000  // A fade or a wait, of up to 
 
 pub type Instant = Size  // Milliseconds since the console started.
 
+pub const end_of_time: Instant = 1 << 56
+
 pub type Seconds = Decimal(3)  // How the protocol writes a time.
 
 pub type Watts = Int where 1 <= it <= 100_000

@@ -1,0 +1,114 @@
+// Whether the wiring can feed what a stage is going to do.
+import ./load { drawn }
+import ./rig { Feed, Fixture, Rig, Source }
+import ./stage { Stage }
+import ./units { CueNumber, Instant, Watts }
+
+// The most that some lamps will draw, and how long after which cue's start they first do.
+pub data Demand { centiwatts: Int, cue: CueNumber?, millis_into_cue: Int }
+
+pub data Reading { source: Source, limit: Watts, demand: Demand }
+
+pub data Overload { reading: Reading }
+
+// What the lamps draw at one moment, in hundredths of a watt.
+pub spec fn drawn_by(fixtures: [Fixture], stage: Stage, time: Instant) -> Int {
+  fixtures.sum(fixture => fixture.watts * Int(stage.level_at(time, fixture.lamp)))
+}
+
+pub spec fn stays_within(limit: Watts, fixtures: [Fixture], stage: Stage, now: Instant) -> Bool {
+  every time: Instant {
+    if time >= now { drawn_by(fixtures, stage, time) <= 100 * limit }
+  }
+}
+
+// Neither a circuit nor the supply is over its limit at any millisecond from now on.
+pub spec fn is_safe(stage: Stage, rig: Rig, now: Instant) -> Bool {
+  circuits_hold = every circuit in rig.circuits {
+    stays_within(
+      circuit.limit,
+      rig.fixtures.filter(fixture => fixture.circuit == circuit.name),
+      stage,
+      now,
+    )
+  }
+
+  supply_holds = if rig.supply is some(limit) {
+    stays_within(limit, rig.fixtures, stage, now)
+  } else {
+    true
+  }
+
+  circuits_hold and supply_holds
+}
+
+pub fn check(stage: Stage, rig: Rig, now: Instant) {
+  claim if succeeds { is_safe(stage, rig, now) }
+
+  feeds = rig.feeds()
+  for done, feed in feeds {
+    invariant every passed in feeds[..done] {
+      stays_within(passed.limit, passed.fixtures, stage, now)
+    }
+
+    reading = measure(feed, stage, now)
+    if reading.is_overload() { fail Overload { reading } }
+  }
+}
+
+pub fn Reading.is_overload(self) -> Bool { @demand.centiwatts > 100 * @limit }
+
+pub fn measure(feed: Feed, stage: Stage, now: Instant) -> Reading {
+  claim result.is_overload() or stays_within(feed.limit, feed.fixtures, stage, now)
+
+  Reading { source: feed.source, limit: feed.limit, demand: demand(feed.fixtures, stage, now) }
+}
+
+pub fn demand(fixtures: [Fixture], stage: Stage, now: Instant) -> Demand {
+  claim every time: Instant {
+    if time >= now { drawn_by(fixtures, stage, time) <= result.centiwatts }
+  }
+
+  var highest = Demand { centiwatts: 0, cue: none, millis_into_cue: 0 }
+  for index, phase in stage.phases {
+    invariant every time: Instant {
+      if time >= now and stage.phase_index(time) < index {
+        drawn_by(fixtures, stage, time) <= highest.centiwatts
+      }
+    }
+
+    (from, until) = remaining_span(stage, index, now) else continue
+    peak = load.peak(fixtures, phase.fades, from, until)
+    prove every time: Instant {
+      if stage.phase_index(time) == index {
+        drawn_by(fixtures, stage, time) == drawn(fixtures, phase.fades, time)
+      }
+    }
+
+    if peak.centiwatts > highest.centiwatts {
+      highest = Demand {
+        centiwatts: peak.centiwatts,
+        cue: phase.cue,
+        millis_into_cue: peak.at - phase.start,
+      }
+    }
+  }
+
+  highest
+}
+
+// What's still to come of a phase. That's none if it's over, or if the next cue starts along with
+// it.
+fn remaining_span(stage: Stage, index: Size, now: Instant) -> (Instant, Instant)? {
+  require index < stage.phases.size
+
+  claim every time: Instant {
+    if time >= now and stage.phase_index(time) == index {
+      result is some((first, last)) and first <= time <= last
+    }
+  }
+
+  from = if index == 0 { now } else { max(now, stage.phases[index].start) }
+  next = stage.phases.get(index + 1) else return (from, units.end_of_time)
+  if from < next.start { (from, next.start) } else { none }
+}
