@@ -2,9 +2,12 @@
 import ./desk { Desk }
 import ./protocol { Misuse }
 import ./refusal { Refusal }
+import ./replies
+import ./safety { Overload }
 import ./session { Session }
+import ./units { Instant }
 
-pub data Booth { desk: Desk = Desk.new(), session: Session = Session.new() }
+pub data Booth { desk: Desk = Desk.new(), session: Session = Session.new(), now: Instant = 0 }
 
 // Starts with an empty desk, and sends lines that mustn't be refused.
 pub fn Booth.new(lines: [Str]) -> Booth {
@@ -25,24 +28,27 @@ pub fn Booth.record(edit self, cues: [Str]) {
   for cue in cues { @run(["RECORD {cue}", "TRACK"]) }
 }
 
+pub fn Booth.wait(edit self, time: Duration) { @now += time.ms() }
+
 // Returns the reply, leaving out a refusal's fixed explanation.
 pub fn Booth.send(edit self, line: Str) -> Text {
   @respond(line) catch e {
     match e {
       Refusal(reason) => "ERR {reason.name}"
+      Overload(overload) => replies.overload(overload.reading)
       Misuse(_) => "ERR usage"
     }
   }
 }
 
 fn Booth.respond(edit self, line: Str) -> Text {
-  match @session.interpret(@desk, line) {
+  match @session.interpret(@desk, line, @now) {
     :reply(reply) => reply
     :run(command) => {
       var draft = copy @desk  // As in the store, a change that fails is discarded.
-      draft.run(command)
+      draft.run(command, @now)
       @desk = draft
-      "OK"
+      replies.to_command(@desk, command)
     }
   }
 }

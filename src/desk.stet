@@ -4,46 +4,89 @@ import server/store
 import ./cues { Scope }
 import ./refusal { Refusal }
 import ./rig { Circuit, Fixture, Rig }
+import ./safety { is_safe }
 import ./sheet { Edit, Sheet }
-import ./units { CircuitName, CueNumber, Lamp, Millis, Watts }
+import ./stage { Stage }
+import ./units { CircuitName, CueNumber, Instant, Lamp, Millis, Watts }
 
-pub type Desk { pub readonly rig: Rig = Rig.new(), pub readonly sheet: Sheet = Sheet.new() }
+const stage_key = 0
+
+pub type Desk {
+  pub readonly rig: Rig = Rig.new(),
+  pub readonly sheet: Sheet = Sheet.new(),
+
+  // The stage isn't saved, so GO doesn't wait for the disk. It's in the store all the same, so that
+  // it changes in one step with the rig that it was checked against.
+  playback: store.Table<Int, Frozen<Stage>, store.Unsaved> = store.Table(),
+}
 
 pub Desk is store.Tables
 
 pub const database = saved_state.Database<Desk>.new()
 
 pub Desk is saved_state.Stored {
+  // Only `Desk.run` can change a desk, so the rules are claims on that.
   fn rules(_before: Desk, _after: Desk, edit _tx: saved_state.Tx) {}
 }
 
-pub fn Desk.new() -> Desk { Desk {} }
+pub type Command = rewire(RigChange) | revise(CueChange) | operate(Move)
 
-pub type Command =
+pub type RigChange =
   | supply(Watts?)
   | wire(Circuit)
   | unwire(CircuitName)
   | patch(List<Fixture>)
   | unpatch(List<Lamp>)
-  | edit_cue(Edit, Scope)
+
+pub type CueChange =
+  | levels(Edit, Scope)
   | time(CueNumber, up: Millis, down: Millis)
   | follow(CueNumber, Millis?)
 
-pub fn Desk.run(edit self, command: Command) {
+pub type Move = go | jump(CueNumber, Millis) | out
+
+pub fn Desk.new() -> Desk { Desk {} }
+
+pub fn Desk.stage(self) -> Frozen<Stage> { @playback.get(stage_key) else Frozen.of(Stage.dark()) }
+
+// If this fails, the desk may be partly changed, and the store discards it.
+pub fn Desk.run(edit self, command: Command, now: Instant) {
+  // Nothing that's done at the desk overloads the wiring, then or at any time after.
+  claim if succeeds and is_safe((old self).stage().value, old @rig, now) {
+    is_safe(@stage().value, @rig, now)
+  }
+
   match command {
+    :rewire(change) => @rewire(change, now)
+    :revise(change) => @revise(change)
+    :operate(move) => @put_on_stage(@stage_after(move, now), now)
+  }
+}
+
+// ## The rig
+
+fn Desk.rewire(edit self, change: RigChange, now: Instant) {
+  match change {
     :supply(limit) => @rig.supply = limit
     :wire(circuit) => @rig.wire(circuit)
     :unwire(name) => @rig.unwire(name)
     :patch(fixtures) => for fixture in fixtures { @rig.patch(fixture) }
-    :unpatch(lamps) => @unpatch(lamps)
-    :edit_cue(proposed, scope) => {
-      @check_edit(proposed)
-      @sheet.apply(proposed, scope)
+    :unpatch(lamps) => {
+      if @uses_any(lamps, now) { fail Refusal.lamp_in_use }
+      for lamp in lamps { @rig.unpatch(lamp) }
     }
-    :time(number, up, down) => @sheet.set_times(number, up, down)
-    :follow(number, wait) => @sheet.set_follow(number, wait)
   }
+
+  safety.check(@stage().value, @rig, now)
 }
+
+fn Desk.uses_any(self, lamps: [Lamp], now: Instant) -> Bool {
+  fixtures = @rig.fixtures.filter(fixture => lamps.has(fixture.lamp))
+  is_lit = safety.demand(fixtures, @stage().value, now).centiwatts > 0
+  is_lit or @sheet.cues().any(cue => lamps.any(lamp => cue.lights(lamp)))
+}
+
+// ## The cues
 
 pub fn Desk.check_edit(self, proposed: Edit) {
   @sheet.check(proposed)
@@ -52,7 +95,33 @@ pub fn Desk.check_edit(self, proposed: Edit) {
   }
 }
 
-fn Desk.unpatch(edit self, lamps: [Lamp]) {
-  if @sheet.cues().any(cue => lamps.any(lamp => cue.lights(lamp))) { fail Refusal.lamp_in_use }
-  for lamp in lamps { @rig.unpatch(lamp) }
+fn Desk.revise(edit self, change: CueChange) {
+  match change {
+    :levels(proposed, scope) => {
+      @check_edit(proposed)
+      @sheet.apply(proposed, scope)
+    }
+    :time(number, up, down) => @sheet.set_times(number, up, down)
+    :follow(number, wait) => @sheet.set_follow(number, wait)
+  }
+}
+
+// ## The stage
+
+fn Desk.stage_after(self, move: Move, now: Instant) -> Stage {
+  (current, all_cues) = (@stage(), @sheet.cues())
+  match move {
+    :go => {
+      next = if current.cue_at(now) is some(number) { @sheet.count_through(number) } else { 0 }
+      if next == all_cues.size { fail Refusal.end_of_show }
+      current.play(all_cues, next, now)
+    }
+    :jump(number, length) => current.jump(all_cues, @sheet.position(number) + 1, length, now)
+    :out => Stage.dark()
+  }
+}
+
+fn Desk.put_on_stage(edit self, take proposed: Stage, now: Instant) {
+  safety.check(proposed, @rig, now)
+  @playback.put(stage_key, Frozen.of(proposed))
 }

@@ -16,12 +16,13 @@ data Options is cli.Cli {
 }
 
 fn serve(address: net.Address) {
+  clock = talk.ShowClock.start()
   has_listened = listener.serve(
     address.host,
     address.port,
     talk.options,
     port => Console.line("listening on {address.line_with_port(port)}"),
-    connection => talk.handle_connection(edit connection),
+    connection => talk.handle_connection(edit connection, clock),
     talk.send_goodbye,
   )
   if not has_listened { tasks.quit(1) }

@@ -1,6 +1,6 @@
 // Parses a line into a request. README.md describes the commands.
 import ./cues { Scope }
-import ./desk { Command }
+import ./desk { Command, CueChange, Move, RigChange }
 import ./refusal { Refusal }
 import ./rig { Circuit, Fixture }
 import ./sheet { Action, Edit, Setting, Settings }
@@ -23,12 +23,16 @@ pub table Verb | usage: Str {
   follow       | "FOLLOW cue seconds|off"
   cues         | "CUES"
   look         | "LOOK cue"
+  go           | "GO"
+  jump         | "JUMP cue [seconds]"
+  out          | "OUT"
+  levels       | "LEVELS"
 }
 
 // The line began with a command, but had too few or too many words for it.
 pub data Misuse { verb: Verb }
 
-pub type Query = rig | cues | look(CueNumber)
+pub type Query = rig | cues | look(CueNumber) | levels
 
 pub type Request = query(Query) | command(Command) | propose(Edit) | answer(Scope) | cancel
 
@@ -38,15 +42,15 @@ pub fn parse(line: [u8]) -> Request {
   verb = Verb.from_name(words.first() else fail Refusal.unknown) else fail Refusal.unknown
   match words[..] {
     ["circuit", name, limit] =>
-      :command(:wire(Circuit { name: parse_name(name), limit: parse_watts(limit) }))
-    ["supply", "off"] => :command(:supply(none))
-    ["supply", limit] => :command(:supply(parse_watts(limit)))
-    ["unwire", name] => :command(:unwire(parse_name(name)))
+      rewire(:wire(Circuit { name: parse_name(name), limit: parse_watts(limit) }))
+    ["supply", "off"] => rewire(:supply(none))
+    ["supply", limit] => rewire(:supply(parse_watts(limit)))
+    ["unwire", name] => rewire(:unwire(parse_name(name)))
     ["patch", lamps, name, power] => {
       (circuit, watts) = (parse_name(name), parse_watts(power))
-      :command(:patch(parse_lamps(lamps).map(lamp => Fixture { lamp, circuit, watts })))
+      rewire(:patch(parse_lamps(lamps).map(lamp => Fixture { lamp, circuit, watts })))
     }
-    ["unpatch", lamps] => :command(:unpatch(parse_lamps(lamps)))
+    ["unpatch", lamps] => rewire(:unpatch(parse_lamps(lamps)))
     ["rig"] => :query(:rig)
     ["record", cue, ..] => :propose(parse_edit(:record, cue, words[2..]))
     ["set", cue, _, ..] => :propose(parse_edit(:set, cue, words[2..]))
@@ -54,14 +58,23 @@ pub fn parse(line: [u8]) -> Request {
     ["track"] => :answer(:track)
     ["only"] => :answer(:only)
     ["cancel"] => :cancel
-    ["time", cue, up, down] => :command(:time(parse_cue(cue), parse_time(up), parse_time(down)))
-    ["follow", cue, "off"] => :command(:follow(parse_cue(cue), none))
-    ["follow", cue, wait] => :command(:follow(parse_cue(cue), parse_time(wait)))
+    ["time", cue, up, down] => revise(:time(parse_cue(cue), parse_time(up), parse_time(down)))
+    ["follow", cue, "off"] => revise(:follow(parse_cue(cue), none))
+    ["follow", cue, wait] => revise(:follow(parse_cue(cue), parse_time(wait)))
     ["cues"] => :query(:cues)
     ["look", cue] => :query(:look(parse_cue(cue)))
+    ["go"] => operate(:go)
+    ["jump", cue] => operate(:jump(parse_cue(cue), 0))
+    ["jump", cue, length] => operate(:jump(parse_cue(cue), parse_time(length)))
+    ["out"] => operate(:out)
+    ["levels"] => :query(:levels)
     else => fail Misuse { verb }
   }
 }
+
+fn rewire(take change: RigChange) -> Request { :command(:rewire(change)) }
+fn revise(take change: CueChange) -> Request { :command(:revise(change)) }
+fn operate(move: Move) -> Request { :command(:operate(move)) }
 
 fn parse_name(word: Str) -> CircuitName { CircuitName.of(word) else fail Refusal.bad_name }
 

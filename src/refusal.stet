@@ -18,4 +18,5 @@ pub table Refusal   | explanation: Str {
   lamp_in_use       | "a cue still lights that lamp"
   unanswered        | "first answer TRACK, ONLY or CANCEL"
   no_question       | "no edit is waiting for an answer"
+  end_of_show       | "there's no next cue"
 }

@@ -1,21 +1,30 @@
 // Words what the desk has to say. A reply doesn't include its last line ending.
 import ./cues { Cue }
-import ./desk { Desk }
+import ./desk { Command, Desk }
 import ./protocol { Query }
 import ./rig { Rig }
+import ./safety { Reading }
 import ./sheet { Edit }
-import ./units { CueNumber, Lamp, lamp_count, Look, Seconds }
+import ./units { CueNumber, Hundredths, Instant, Lamp, lamp_count, Look, Seconds }
 
-pub fn to_query(desk: Desk, query: Query) -> Text {
+pub fn to_query(desk: Desk, query: Query, now: Instant) -> Text {
   match query {
     :rig => listing(rig_lines(desk.rig))
     :cues => listing(desk.sheet.cues().map(cue => cue_line(cue)))
     :look(number) => {
       look = cues.look_after(desk.sheet.cues(), desk.sheet.position(number) + 1)
-      "LOOK {cue_text(number)}{levels_text(desk.rig, look)}"
+      "LOOK {look_text(desk.rig, number, look)}"
     }
+    :levels => "LEVELS {stage_text(desk, now)}"
   }
 }
+
+// Takes the desk as the command left it.
+pub fn to_command(desk: Desk, command: Command) -> Text {
+  if command is :operate(_) { "OK {stage_text(desk, desk.stage().settles_at())}" } else { "OK" }
+}
+
+pub fn overload(reading: Reading) -> Text { "ERR overload: {reading_text(reading)}" }
 
 pub fn question(proposed: Edit) -> Text {
   "ASK carry this forward (TRACK), change cue {cue_text(proposed.number)} alone (ONLY), or CANCEL?"
@@ -50,9 +59,30 @@ fn cue_line(cue: Cue) -> Text {
   line
 }
 
-// Gives the level of every patched lamp, each after a space.
-fn levels_text(rig: Rig, look: Look) -> Text {
-  rig.fixtures.map(fixture => " {lamp_text(fixture.lamp)}={look[fixture.lamp]}").join("")
+fn reading_text(reading: Reading) -> Text {
+  Reading { source, limit, demand } = reading
+  name: Text = match source {
+    :circuit(circuit) => "circuit {circuit}"
+    :supply => "supply"
+  }
+
+  watts = Hundredths.units(demand.centiwatts).text().without_trailing_zeros()
+  amount = "{name} peaks at {watts} W of {limit} W"
+  cue = demand.cue else return amount
+  "{amount}, {seconds_text(demand.millis_into_cue)} s into cue {cue_text(cue)}"
+}
+
+fn stage_text(desk: Desk, time: Instant) -> Text {
+  stage = desk.stage()
+  look_text(desk.rig, stage.cue_at(time), stage.levels_at(time))
+}
+
+// The cue's number, and then the level of every patched lamp.
+fn look_text(rig: Rig, cue: CueNumber?, look: Look) -> Text {
+  var text = cue.map(number => cue_text(number)) else "out"
+  for fixture in rig.fixtures { text.add(" {lamp_text(fixture.lamp)}={look[fixture.lamp]}") }
+
+  text
 }
 
 fn cue_text(number: CueNumber) -> Text { number.text().without_trailing_zeros() }

@@ -4,6 +4,7 @@ import ./protocol
 import ./refusal { Refusal }
 import ./replies
 import ./sheet { Edit }
+import ./units { Instant }
 
 // An edit changes nothing until its question is answered, so it's simply lost if its client leaves.
 pub type Session { unanswered: Edit? = none }
@@ -12,9 +13,9 @@ pub type Step = reply(Text) | run(Command)
 
 pub fn Session.new() -> Session { Session {} }
 
-pub fn Session.interpret(edit self, desk: Desk, line: [u8]) -> Step {
+pub fn Session.interpret(edit self, desk: Desk, line: [u8], now: Instant) -> Step {
   match protocol.parse(line) {
-    :query(query) => :reply(replies.to_query(desk, query))
+    :query(query) => :reply(replies.to_query(desk, query, now))
     :command(command) => :run(command)
     :propose(proposed) => {
       if @unanswered is not none { fail Refusal.unanswered }
@@ -22,7 +23,7 @@ pub fn Session.interpret(edit self, desk: Desk, line: [u8]) -> Step {
       @unanswered = proposed
       :reply(replies.question(proposed))
     }
-    :answer(scope) => :run(:edit_cue(@take_unanswered(), scope))
+    :answer(scope) => :run(:revise(:levels(@take_unanswered(), scope)))
     :cancel => {
       _ = @take_unanswered()
       :reply("OK")

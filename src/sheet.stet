@@ -30,6 +30,10 @@ pub fn Sheet.position(self, number: CueNumber) -> Size {
   @count_before(number)
 }
 
+pub fn Sheet.count_through(self, number: CueNumber) -> Size {
+  @rows.all().through(number.units).count()
+}
+
 fn Sheet.count_before(self, number: CueNumber) -> Size { @rows.all().before(number.units).count() }
 
 pub fn Sheet.check(self, proposed: Edit) {

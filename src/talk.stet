@@ -6,7 +6,10 @@ import server/rules
 import ./desk { database }
 import ./protocol { Misuse }
 import ./refusal { Refusal }
+import ./replies
+import ./safety { Overload }
 import ./session { Session }
+import ./units { Instant }
 
 const max_line_size = 8_192  // Enough to give every lamp its own level.
 
@@ -17,19 +20,27 @@ pub const options: listener.Options = listener.Options {
   files_per_connection: 0,
 }
 
-pub fn handle_connection(edit connection: listener.Connection) {
+// Fades go by the steady clock, so setting the machine's time doesn't disturb them.
+pub type ShowClock { started: MonotonicTime }
+
+pub fn ShowClock.start() -> ShowClock { ShowClock { started: Clock.monotonic() } }
+
+fn ShowClock.now(self) -> Instant { (Clock.monotonic() - @started).ms() }
+
+pub fn handle_connection(edit connection: listener.Connection, clock: ShowClock) {
   var session = Session.new()
   loop {
     connection.mark_idle()
     line = connection.read_line(max_line_size)
     if line.trim().is_empty() { continue }
 
-    reply = respond(edit session, line) catch e {
+    reply = respond(edit session, line, clock) catch e {
       match e {
         // The client may be speaking another protocol, so its later lines mustn't run as commands.
         Refusal(:unknown) => return connection.send("ERR unknown: {Refusal.unknown.explanation}\n")
         Refusal(reason) => "ERR {reason.name}: {reason.explanation}"
         Misuse(misuse) => "ERR usage: {misuse.verb.usage}"
+        Overload(overload) => replies.overload(overload.reading)
         error.Error(failure) => {
           Log.line("can't save a change: {failure}")
           "ERR disk: the change {if failure.had_no_effect() { "wasn't" } else { "may not be" }} saved"
@@ -41,14 +52,14 @@ pub fn handle_connection(edit connection: listener.Connection) {
   }
 }
 
-fn respond(edit session: Session, line: [u8]) -> Text {
-  step = session.interpret(database.state(), line)
+fn respond(edit session: Session, line: [u8], clock: ShowClock) -> Text {
+  step = session.interpret(database.state(), line, clock.now())
   match step {
     :reply(reply) => reply
-    :run(command) => {
-      database.change(rules.no_caller(), (desk, _) => desk.run(command))
-      "OK"
-    }
+    :run(command) => database.change(rules.no_caller(), (desk, _) => {
+      desk.run(command, clock.now())
+      replies.to_command(desk, command)
+    })
   }
 }
 

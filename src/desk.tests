@@ -1,0 +1,68 @@
+import ./booth { Booth }
+
+// The circuit can feed one of its two lamps. The first comes up, fades out slowly, and then the
+// second comes up.
+fn handover() -> Booth {
+  var booth = Booth(["CIRCUIT left 1000", "PATCH 1-2 left 1000"])
+  booth.record(["1 1=100", "2 1=0", "3 2=100"])
+  booth.run(["TIME 2 0 10"])
+  booth
+}
+
+test "GO plays the cues in order, and OUT goes back to the beginning" {
+  var booth = handover()
+  expect booth.send("LEVELS") == "LEVELS out 1=0 2=0"
+  expect booth.send("GO") == "OK 1 1=100 2=0"
+  booth.wait(1.5s)
+  expect booth.send("LEVELS") == "LEVELS 1 1=50 2=0"
+  expect booth.send("JUMP 3 2") == "OK 3 1=0 2=100"
+  booth.wait(1s)
+  expect booth.send("LEVELS") == "LEVELS 3 1=25 2=50"
+  expect booth.send("GO") == "ERR end_of_show"
+  expect booth.send("JUMP 4") == "ERR no_cue"
+  expect booth.send("OUT") == "OK out 1=0 2=0"
+  expect booth.send("GO") == "OK 1 1=100 2=0"
+}
+
+test "a GO that comes too early is refused, and works once the old fade is low enough" {
+  var booth = handover()
+  booth.run(["JUMP 1", "GO"])
+  booth.wait(6_999ms)
+  expect booth.send("GO")
+    == "ERR overload: circuit left peaks at 1000.1 W of 1000 W, 3 s into cue 3"
+  expect booth.send("LEVELS") == "LEVELS 2 1=30 2=0"
+  booth.wait(1ms)
+  expect booth.send("GO") == "OK 3 1=0 2=100"
+}
+
+test "GO fires a follow-on cue early, and it isn't fired again" {
+  var booth = handover()
+  booth.run(["FOLLOW 2 60"])
+  expect booth.send("GO") == "OK 2 1=0 2=0"
+  booth.wait(5s)
+  expect booth.send("GO") == "OK 2 1=0 2=0"
+  booth.wait(10s)
+  booth.run(["GO"])
+  booth.wait(60s)
+  expect booth.send("LEVELS") == "LEVELS 3 1=0 2=100"
+}
+
+test "the rig can't be changed so that a fade under way would overload it" {
+  var booth = handover()
+  booth.run(["CIRCUIT thin 500", "GO"])
+  change = each("CIRCUIT left 999", "SUPPLY 999", "PATCH 1 left 1001", "PATCH 1 thin 1000")
+  expect booth.send(change).starts_with("ERR overload")
+
+  // Only what's still to come counts.
+  booth.wait(3s)
+  booth.run(["GO"])
+  booth.wait(5s)
+  expect booth.send(change) == "OK"
+}
+
+test "a lamp that's lit can't be unpatched, even if no cue lights it any more" {
+  var booth = handover()
+  booth.run(["JUMP 1", "DELETE 1", "TRACK"])
+  expect booth.send("UNPATCH 1") == "ERR lamp_in_use"
+  booth.run(["OUT", "UNPATCH 1"])
+}
