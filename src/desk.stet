@@ -39,9 +39,12 @@ pub type RigChange =
   | unpatch(List<Lamp>)
 
 pub type CueChange =
-  | levels(Edit, Scope)
+  | levels(Edit, Scope, View)
   | time(CueNumber, up: Millis, down: Millis)
   | follow(CueNumber, Millis?)
+
+// A live edit puts its cue on stage, and a blind one doesn't.
+pub type View = live | blind
 
 pub type Move = go | jump(CueNumber, Millis) | out
 
@@ -56,9 +59,14 @@ pub fn Desk.run(edit self, command: Command, now: Instant) {
     is_safe(@stage().value, @rig, now)
   }
 
+  // Editing blind leaves the stage alone, with its running fades and the cues that will follow.
+  claim if command is :revise(change) and change is not :levels(_, _, :live) {
+    @stage().value == (old self).stage().value
+  }
+
   match command {
     :rewire(change) => @rewire(change, now)
-    :revise(change) => @revise(change)
+    :revise(change) => @revise(change, now)
     :operate(move) => @put_on_stage(@stage_after(move, now), now)
   }
 }
@@ -95,11 +103,12 @@ pub fn Desk.check_edit(self, proposed: Edit) {
   }
 }
 
-fn Desk.revise(edit self, change: CueChange) {
+fn Desk.revise(edit self, change: CueChange, now: Instant) {
   match change {
-    :levels(proposed, scope) => {
+    :levels(proposed, scope, view) => {
       @check_edit(proposed)
       @sheet.apply(proposed, scope)
+      if view is :live { @snap_to(proposed.number, now) }
     }
     :time(number, up, down) => @sheet.set_times(number, up, down)
     :follow(number, wait) => @sheet.set_follow(number, wait)
@@ -119,6 +128,11 @@ fn Desk.stage_after(self, move: Move, now: Instant) -> Stage {
     :jump(number, length) => current.jump(all_cues, @sheet.position(number) + 1, length, now)
     :out => Stage.dark()
   }
+}
+
+// Shows a cue's look at once. If the cue has been deleted, it shows the one before.
+fn Desk.snap_to(edit self, number: CueNumber, now: Instant) {
+  @put_on_stage(@stage().jump(@sheet.cues(), @sheet.count_through(number), 0, now), now)
 }
 
 fn Desk.put_on_stage(edit self, take proposed: Stage, now: Instant) {

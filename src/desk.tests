@@ -66,3 +66,39 @@ test "a lamp that's lit can't be unpatched, even if no cue lights it any more" {
   expect booth.send("UNPATCH 1") == "ERR lamp_in_use"
   booth.run(["OUT", "UNPATCH 1"])
 }
+
+test "a blind edit leaves a running sequence alone, and the next GO catches up with it" {
+  var booth = handover()
+  booth.run(["FOLLOW 2 3", "GO", "LIVE", "BLIND"])
+  booth.run(["SET 1 1=10", "ONLY", "SET 2 1=40", "TRACK", "SET 3 2=60", "TRACK", "TIME 2 0 0"])
+  booth.wait(8s)
+  expect booth.send("LEVELS") == "LEVELS 2 1=50 2=0"
+  booth.wait(5s)
+  expect booth.send("LEVELS") == "LEVELS 2 1=0 2=0"
+  expect booth.send("GO") == "OK 3 1=40 2=60"
+}
+
+test "a live edit shows its cue at once" {
+  var booth = handover()
+  booth.run(["LIVE", "SET 1 1=70", "TRACK"])
+  expect booth.send("LEVELS") == "LEVELS 1 1=70 2=0"
+  booth.run(["RECORD 1.5 2=30", "ONLY"])
+  expect booth.send("LEVELS") == "LEVELS 1.5 1=70 2=30"
+  booth.run(["DELETE 1.5", "ONLY"])
+  expect booth.send("LEVELS") == "LEVELS 1 1=70 2=0"
+  booth.run(["DELETE 1", "ONLY"])
+  expect booth.send("LEVELS") == "LEVELS out 1=0 2=0"
+}
+
+test "a look that overloads can be recorded blind, but never put on stage" {
+  var booth = handover()
+  refusal = "ERR overload: circuit left peaks at 1100 W of 1000 W, 0 s into cue 1"
+  booth.run(["LIVE", "SET 1 2=10"])
+  expect booth.send("TRACK") == refusal
+  expect booth.send("LOOK 1") == "LOOK 1 1=100 2=0"
+
+  booth.run(["BLIND", "SET 1 2=10", "TRACK"])
+  expect booth.send("JUMP 1") == refusal
+  expect booth.send("GO").starts_with("ERR overload")
+  expect booth.send("LEVELS") == "LEVELS out 1=0 2=0"
+}

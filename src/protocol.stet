@@ -1,6 +1,6 @@
 // Parses a line into a request. README.md describes the commands.
 import ./cues { Scope }
-import ./desk { Command, CueChange, Move, RigChange }
+import ./desk { Command, CueChange, Move, RigChange, View }
 import ./refusal { Refusal }
 import ./rig { Circuit, Fixture }
 import ./sheet { Action, Edit, Setting, Settings }
@@ -27,6 +27,8 @@ pub table Verb | usage: Str {
   jump         | "JUMP cue [seconds]"
   out          | "OUT"
   levels       | "LEVELS"
+  live         | "LIVE"
+  blind        | "BLIND"
 }
 
 // The line began with a command, but had too few or too many words for it.
@@ -34,7 +36,13 @@ pub data Misuse { verb: Verb }
 
 pub type Query = rig | cues | look(CueNumber) | levels
 
-pub type Request = query(Query) | command(Command) | propose(Edit) | answer(Scope) | cancel
+pub type Request =
+  | query(Query)
+  | command(Command)
+  | view(View)
+  | propose(Edit)
+  | answer(Scope)
+  | cancel
 
 pub fn parse(line: [u8]) -> Request {
   text = line.utf8_lossy().lower_ascii()
@@ -52,6 +60,8 @@ pub fn parse(line: [u8]) -> Request {
     }
     ["unpatch", lamps] => rewire(:unpatch(parse_lamps(lamps)))
     ["rig"] => :query(:rig)
+    ["live"] => :view(:live)
+    ["blind"] => :view(:blind)
     ["record", cue, ..] => :propose(parse_edit(:record, cue, words[2..]))
     ["set", cue, _, ..] => :propose(parse_edit(:set, cue, words[2..]))
     ["delete", cue] => :propose(Edit { action: :delete, number: parse_cue(cue) })

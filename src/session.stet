@@ -1,5 +1,5 @@
 // One client's side of the conversation. It decides what each line calls for, and never waits.
-import ./desk { Command, Desk }
+import ./desk { Command, Desk, View }
 import ./protocol
 import ./refusal { Refusal }
 import ./replies
@@ -7,7 +7,7 @@ import ./sheet { Edit }
 import ./units { Instant }
 
 // An edit changes nothing until its question is answered, so it's simply lost if its client leaves.
-pub type Session { unanswered: Edit? = none }
+pub type Session { view: View = :blind, unanswered: Edit? = none }
 
 pub type Step = reply(Text) | run(Command)
 
@@ -17,13 +17,17 @@ pub fn Session.interpret(edit self, desk: Desk, line: [u8], now: Instant) -> Ste
   match protocol.parse(line) {
     :query(query) => :reply(replies.to_query(desk, query, now))
     :command(command) => :run(command)
+    :view(view) => {
+      @view = view
+      :reply("OK")
+    }
     :propose(proposed) => {
       if @unanswered is not none { fail Refusal.unanswered }
       desk.check_edit(proposed)
       @unanswered = proposed
       :reply(replies.question(proposed))
     }
-    :answer(scope) => :run(:revise(:levels(@take_unanswered(), scope)))
+    :answer(scope) => :run(:revise(:levels(@take_unanswered(), scope, @view)))
     :cancel => {
       _ = @take_unanswered()
       :reply("OK")
