@@ -6,14 +6,17 @@ import ./refusal { Refusal }
 import ./rig { Circuit, Fixture, Rig }
 import ./safety { is_safe }
 import ./sheet { Edit, Sheet }
-import ./stage { Stage }
+import ./stage { run_through, Stage }
 import ./units { CircuitName, CueNumber, Instant, Lamp, Millis, Watts }
 
 const stage_key = 0
 
+pub type Mode = rehearsal | performance
+
 pub type Desk {
   pub readonly rig: Rig = Rig.new(),
   pub readonly sheet: Sheet = Sheet.new(),
+  pub readonly mode: Mode = :rehearsal,
 
   // The stage isn't saved, so GO doesn't wait for the disk. It's in the store all the same, so that
   // it changes in one step with the rig that it was checked against.
@@ -29,7 +32,7 @@ pub Desk is saved_state.Stored {
   fn rules(_before: Desk, _after: Desk, edit _tx: saved_state.Tx) {}
 }
 
-pub type Command = rewire(RigChange) | revise(CueChange) | operate(Move)
+pub type Command = rewire(RigChange) | revise(CueChange) | operate(Move) | enter(Mode)
 
 pub type RigChange =
   | supply(Watts?)
@@ -52,6 +55,8 @@ pub fn Desk.new() -> Desk { Desk {} }
 
 pub fn Desk.stage(self) -> Frozen<Stage> { @playback.get(stage_key) else Frozen.of(Stage.dark()) }
 
+pub fn Desk.whole_show(self) -> Stage { run_through(@sheet.cues()) }
+
 // If this fails, the desk may be partly changed, and the store discards it.
 pub fn Desk.run(edit self, command: Command, now: Instant) {
   // Nothing that's done at the desk overloads the wiring, then or at any time after.
@@ -64,11 +69,27 @@ pub fn Desk.run(edit self, command: Command, now: Instant) {
     @stage().value == (old self).stage().value
   }
 
+  // Performance mode begins only if the whole show fits the wiring, and then neither can change.
+  claim if old @mode is :rehearsal and @mode is :performance {
+    if @whole_show() returns show { is_safe(show, @rig, 0) }
+  }
+
+  claim if old @mode is :performance { identical(@rig, old @rig) and identical(@sheet, old @sheet) }
+
+  if command is :rewire(_) | :revise(_) { @check_unlocked() }
   match command {
     :rewire(change) => @rewire(change, now)
     :revise(change) => @revise(change, now)
     :operate(move) => @put_on_stage(@stage_after(move, now), now)
+    :enter(mode) => {
+      if mode is :performance { safety.check(@whole_show(), @rig, 0) }
+      @mode = mode
+    }
   }
+}
+
+fn Desk.check_unlocked(self) {
+  if @mode is :performance { fail Refusal.performing }
 }
 
 // ## The rig
@@ -97,6 +118,7 @@ fn Desk.uses_any(self, lamps: [Lamp], now: Instant) -> Bool {
 // ## The cues
 
 pub fn Desk.check_edit(self, proposed: Edit) {
+  @check_unlocked()
   @sheet.check(proposed)
   for lamp, setting in proposed.settings {
     if setting is :level(_) and not @rig.is_patched(lamp) { fail Refusal.unpatched }

@@ -102,3 +102,37 @@ test "a look that overloads can be recorded blind, but never put on stage" {
   expect booth.send("GO").starts_with("ERR overload")
   expect booth.send("LEVELS") == "LEVELS out 1=0 2=0"
 }
+
+test "performance mode refuses a sequence whose fades overload, until its timing is mended" {
+  var booth = handover()
+  booth.run(["FOLLOW 3 2", "CIRCUIT spare 500", "SUPPLY 2000"])
+  expect booth.send("PERFORM")
+    == "ERR overload: circuit left peaks at 1500 W of 1000 W, 3 s into cue 3"
+  expect booth.send("STATUS") == "STATUS rehearsal blind"
+  expect booth.send("CHECK") == """
+    LIST 3
+    OVER circuit left peaks at 1500 W of 1000 W, 3 s into cue 3
+    FITS circuit spare peaks at 0 W of 500 W
+    FITS supply peaks at 1500 W of 2000 W, 3 s into cue 3
+    """
+
+  booth.run(["FOLLOW 3 7", "PERFORM"])
+  expect booth.send("STATUS") == "STATUS performance blind"
+  expect booth.send("GO") == "OK 1 1=100 2=0"
+}
+
+test "a performance locks the show, even against an edit that was asked about before it" {
+  var booth = handover()
+  booth.run(["SET 1 2=100", "PERFORM"])
+  for line in ["TRACK", "SET 1 2=1", "DELETE 2", "TIME 3 0 0", "FOLLOW 3 0", "CIRCUIT left 10"] {
+    expect booth.send(line) == "ERR performing"
+  }
+
+  booth.run(["REHEARSE", "FOLLOW 3 0"])
+}
+
+test "an empty show can be performed, and has no cue to play" {
+  var booth = Booth(["PERFORM"])
+  expect booth.send("CHECK") == "LIST 0"
+  expect booth.send("GO") == "ERR end_of_show"
+}

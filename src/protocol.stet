@@ -29,12 +29,16 @@ pub table Verb | usage: Str {
   levels       | "LEVELS"
   live         | "LIVE"
   blind        | "BLIND"
+  check        | "CHECK"
+  perform      | "PERFORM"
+  rehearse     | "REHEARSE"
+  status       | "STATUS"
 }
 
 // The line began with a command, but had too few or too many words for it.
 pub data Misuse { verb: Verb }
 
-pub type Query = rig | cues | look(CueNumber) | levels
+pub type Query = rig | cues | look(CueNumber) | levels | check
 
 pub type Request =
   | query(Query)
@@ -43,6 +47,7 @@ pub type Request =
   | propose(Edit)
   | answer(Scope)
   | cancel
+  | status
 
 pub fn parse(line: [u8]) -> Request {
   text = line.utf8_lossy().lower_ascii()
@@ -78,6 +83,10 @@ pub fn parse(line: [u8]) -> Request {
     ["jump", cue, length] => operate(:jump(parse_cue(cue), parse_time(length)))
     ["out"] => operate(:out)
     ["levels"] => :query(:levels)
+    ["check"] => :query(:check)
+    ["perform"] => :command(:enter(:performance))
+    ["rehearse"] => :command(:enter(:rehearsal))
+    ["status"] => :status
     else => fail Misuse { verb }
   }
 }

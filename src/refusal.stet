@@ -19,4 +19,5 @@ pub table Refusal   | explanation: Str {
   unanswered        | "first answer TRACK, ONLY or CANCEL"
   no_question       | "no edit is waiting for an answer"
   end_of_show       | "there's no next cue"
+  performing        | "the cues and the rig are locked until REHEARSE"
 }

@@ -16,6 +16,10 @@ pub fn to_query(desk: Desk, query: Query, now: Instant) -> Text {
       "LOOK {look_text(desk.rig, number, look)}"
     }
     :levels => "LEVELS {stage_text(desk, now)}"
+    :check => {
+      show = desk.whole_show()
+      listing(desk.rig.feeds().map(feed => check_line(safety.measure(feed, show, 0))))
+    }
   }
 }
 
@@ -57,6 +61,10 @@ fn cue_line(cue: Cue) -> Text {
   }
 
   line
+}
+
+fn check_line(reading: Reading) -> Text {
+  "{if reading.is_overload() { "OVER" } else { "FITS" }} {reading_text(reading)}"
 }
 
 fn reading_text(reading: Reading) -> Text {

@@ -42,6 +42,9 @@ pub spec fn is_safe(stage: Stage, rig: Rig, now: Instant) -> Bool {
   circuits_hold and supply_holds
 }
 
+// The console starts safe, however it's wired.
+pub proof fn dark_is_safe(rig: Rig, now: Instant) { claim is_safe(Stage.dark(), rig, now) }
+
 pub fn check(stage: Stage, rig: Rig, now: Instant) {
   claim if succeeds { is_safe(stage, rig, now) }
 

@@ -17,6 +17,7 @@ pub fn Session.interpret(edit self, desk: Desk, line: [u8], now: Instant) -> Ste
   match protocol.parse(line) {
     :query(query) => :reply(replies.to_query(desk, query, now))
     :command(command) => :run(command)
+    :status => :reply("STATUS {desk.mode.name} {@view.name}")
     :view(view) => {
       @view = view
       :reply("OK")
