@@ -44,6 +44,7 @@ pub fn Booth.send(edit self, line: Str) -> Text {
 fn Booth.respond(edit self, line: Str) -> Text {
   match @session.interpret(@desk, line, @now) {
     :reply(reply) => reply
+    :watch => panic("watching needs a connection")
     :run(command) => {
       var draft = copy @desk  // As in the store, a change that fails is discarded.
       draft.run(command, @now)

@@ -33,6 +33,7 @@ pub table Verb | usage: Str {
   perform      | "PERFORM"
   rehearse     | "REHEARSE"
   status       | "STATUS"
+  watch        | "WATCH"
 }
 
 // The line began with a command, but had too few or too many words for it.
@@ -48,6 +49,7 @@ pub type Request =
   | answer(Scope)
   | cancel
   | status
+  | watch
 
 pub fn parse(line: [u8]) -> Request {
   text = line.utf8_lossy().lower_ascii()
@@ -83,6 +85,7 @@ pub fn parse(line: [u8]) -> Request {
     ["jump", cue, length] => operate(:jump(parse_cue(cue), parse_time(length)))
     ["out"] => operate(:out)
     ["levels"] => :query(:levels)
+    ["watch"] => :watch
     ["check"] => :query(:check)
     ["perform"] => :command(:enter(:performance))
     ["rehearse"] => :command(:enter(:rehearsal))

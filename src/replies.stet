@@ -15,7 +15,7 @@ pub fn to_query(desk: Desk, query: Query, now: Instant) -> Text {
       look = cues.look_after(desk.sheet.cues(), desk.sheet.position(number) + 1)
       "LOOK {look_text(desk.rig, number, look)}"
     }
-    :levels => "LEVELS {stage_text(desk, now)}"
+    :levels => levels(desk, now)
     :check => {
       show = desk.whole_show()
       listing(desk.rig.feeds().map(feed => check_line(safety.measure(feed, show, 0))))
@@ -27,6 +27,8 @@ pub fn to_query(desk: Desk, query: Query, now: Instant) -> Text {
 pub fn to_command(desk: Desk, command: Command) -> Text {
   if command is :operate(_) { "OK {stage_text(desk, desk.stage().settles_at())}" } else { "OK" }
 }
+
+pub fn levels(desk: Desk, now: Instant) -> Text { "LEVELS {stage_text(desk, now)}" }
 
 pub fn overload(reading: Reading) -> Text { "ERR overload: {reading_text(reading)}" }
 

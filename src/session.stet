@@ -9,7 +9,7 @@ import ./units { Instant }
 // An edit changes nothing until its question is answered, so it's simply lost if its client leaves.
 pub type Session { view: View = :blind, unanswered: Edit? = none }
 
-pub type Step = reply(Text) | run(Command)
+pub type Step = reply(Text) | run(Command) | watch
 
 pub fn Session.new() -> Session { Session {} }
 
@@ -17,6 +17,7 @@ pub fn Session.interpret(edit self, desk: Desk, line: [u8], now: Instant) -> Ste
   match protocol.parse(line) {
     :query(query) => :reply(replies.to_query(desk, query, now))
     :command(command) => :run(command)
+    :watch => :watch
     :status => :reply("STATUS {desk.mode.name} {@view.name}")
     :view(view) => {
       @view = view

@@ -3,7 +3,7 @@ import error
 import net
 import server/listener
 import server/rules
-import ./desk { database }
+import ./desk { Command, database }
 import ./protocol { Misuse }
 import ./refusal { Refusal }
 import ./replies
@@ -12,6 +12,7 @@ import ./session { Session }
 import ./units { Instant }
 
 const max_line_size = 8_192  // Enough to give every lamp its own level.
+const frame_interval = 25ms  // About as often as DMX refreshes a dimmer.
 
 pub const options: listener.Options = listener.Options {
   idle_timeout: 4h,  // An operator may have nothing to say for a whole act.
@@ -34,32 +35,68 @@ pub fn handle_connection(edit connection: listener.Connection, clock: ShowClock)
     line = connection.read_line(max_line_size)
     if line.trim().is_empty() { continue }
 
-    reply = respond(edit session, line, clock) catch e {
-      match e {
-        // The client may be speaking another protocol, so its later lines mustn't run as commands.
-        Refusal(:unknown) => return connection.send("ERR unknown: {Refusal.unknown.explanation}\n")
+    respond(edit connection, edit session, line, clock) catch e {
+      reply = match e {
         Refusal(reason) => "ERR {reason.name}: {reason.explanation}"
         Misuse(misuse) => "ERR usage: {misuse.verb.usage}"
         Overload(overload) => replies.overload(overload.reading)
-        error.Error(failure) => {
-          Log.line("can't save a change: {failure}")
-          "ERR disk: the change {if failure.had_no_effect() { "wasn't" } else { "may not be" }} saved"
-        }
+        error.Error(failure) => report_unsaved(failure)
+        listener.EndReason(reason) => fail reason
       }
-    }
 
-    connection.send("{reply}\n")
+      connection.send("{reply}\n")
+
+      // The client may be speaking another protocol, so its later lines mustn't run as commands.
+      if e is Refusal(:unknown) { return }
+    }
   }
 }
 
-fn respond(edit session: Session, line: [u8], clock: ShowClock) -> Text {
+fn respond(
+  edit connection: listener.Connection,
+  edit session: Session,
+  line: [u8],
+  clock: ShowClock,
+) {
   step = session.interpret(database.state(), line, clock.now())
   match step {
-    :reply(reply) => reply
-    :run(command) => database.change(rules.no_caller(), (desk, _) => {
-      desk.run(command, clock.now())
-      replies.to_command(desk, command)
-    })
+    :reply(reply) => connection.send("{reply}\n")
+    :run(command) => connection.send("{run(command, clock)}\n")
+    :watch => stream_levels(edit connection, clock)
+  }
+}
+
+fn run(command: Command, clock: ShowClock) -> Text {
+  database.change(rules.no_caller(), (desk, _) => {
+    // The time is read inside the change, so that it never goes back from one change to the next.
+    desk.run(command, clock.now())
+    replies.to_command(desk, command)
+  })
+}
+
+fn report_unsaved(failure: error.Error) -> Text {
+  Log.line("can't save a change: {failure}")
+  "ERR unsaved: the change {if failure.had_no_effect() { "wasn't" } else { "may not be" }} saved"
+}
+
+// Sends the complete levels, and again whenever they change, until the client sends something.
+fn stream_levels(edit connection: listener.Connection, clock: ShowClock) {
+  var sent = ""
+  loop {
+    now = clock.now()
+    frame = replies.levels(database.state(), now)
+    if frame != sent {
+      connection.send("{frame}\n")
+      sent = frame
+    }
+
+    news = database.watch(desk => replies.levels(desk, now) != sent) catch _ {
+      fail listener.EndReason.aborted
+    }
+
+    pause = if now < database.state().stage().settles_at() { frame_interval } else { forever }
+    connection.mark_idle()
+    if connection.wait_for_input_or(news.key, pause, () => news.is_due()) is :input { return }
   }
 }
 
