@@ -1,5 +1,8 @@
 // These tests run the real main on a simulated network, disk and clock.
-import server/scenarios { checkpoint, power_loss, send_sigterm, start, wait, write_bytes }
+import tasks
+import server/scenarios {
+  checkpoint, move_clock, set_disk_fault, power_loss, send_sigterm, start, wait, write_bytes,
+}
 
 with scenarios
 
@@ -85,5 +88,119 @@ test "a watcher sees one client's live edit, and nothing of another's blind one"
     expect receive("dimmers") == ""
     prepare(["SET 1 2=30", "ONLY"])
     expect receive("dimmers") == "LEVELS 1 1=20 2=30"
+  })
+}
+
+// ## Failures
+
+test "after a power cut the stage is dark, and the performance can be picked up by a jump" {
+  with_server(() => {
+    record_crossfade()
+    prepare(["TIME 2 5 1", "FOLLOW 2 9", "PERFORM", "GO"])
+    sheet = send("before", "CUES")
+    power_loss()
+    start([])
+    expect send("after", "CUES") == sheet
+    expect send("after", "STATUS") == "STATUS performance blind"
+    expect send("after", "LEVELS") == "LEVELS out 1=0 2=0"
+    expect send("after", "JUMP 2") == "OK 2 1=0 2=100"
+  })
+}
+
+test "with a full disk, edits are refused but the stage still runs" {
+  with_server(() => {
+    record_crossfade()
+    prepare(["LIVE", "SET 1 1=5"])
+    set_disk_fault(:full)
+    expect send("designer", "TRACK") == "ERR unsaved: the change wasn't saved"
+    expect send("operator", "LEVELS") == "LEVELS out 1=0 2=0"
+    expect send("operator", "GO") == "OK 1 1=100 2=0"
+    expect send("operator", "OUT") == "OK out 1=0 2=0"
+  })
+}
+
+test "a performance runs on a disk that has failed or stalled" {
+  with_server(() => {
+    record_crossfade()
+    prepare(["PERFORM"])
+    set_disk_fault(each(:error, :slow(60s)), optional: true)  // Nothing should run into it.
+    expect send("operator", "GO") == "OK 1 1=100 2=0"
+    expect send("operator", "JUMP 2") == "OK 2 1=0 2=100"
+    expect send("operator", "OUT") == "OK out 1=0 2=0"
+  })
+}
+
+test "if an edit's sync fails, the stage holds until the disk recovers" {
+  with_server(() => {
+    record_crossfade()
+    prepare(["JUMP 1"])
+    set_disk_fault(:error)
+    expect send("designer", "TIME 1 1 1") == "ERR unsaved: the change may not be saved"
+    expect send("operator", "GO") == "ERR unsaved: the change wasn't saved"
+    expect send("operator", "LEVELS") == "LEVELS 1 1=100 2=0"
+
+    set_disk_fault(:ok)
+    wait(5s)
+    expect send("operator", "GO") == "OK 2 1=0 2=100"
+  })
+}
+
+test "setting the machine's clock doesn't disturb a fade" {
+  with_server(() => {
+    record_crossfade()
+    prepare(["GO"])
+    move_clock(-1h)
+    wait(3s)
+    expect send("operator", "LEVELS") == "LEVELS 1 1=100 2=0"
+  })
+}
+
+// An edit to one cue only writes the next cue too.
+test "whatever fails, an edit is saved whole or not at all, and a confirmed one is kept" {
+  with_server(() => {
+    record_crossfade()
+    prepare(["RECORD 3", "TRACK", "SET 2 2=40"])
+    reply = simulate(() => send("designer", "ONLY"))
+
+    look = send("reader", "LOOK 2")
+    expect look == "LOOK 2 1=0 2=40" or (look == "LOOK 2 1=0 2=100" and reply != "OK")
+    expect send("reader", "LOOK 3") == "LOOK 3 1=0 2=100"
+  })
+}
+
+// ## Races
+
+// Sends each line at the same time, on the connection that's named with it.
+fn race(lines: [(Str, Str)]) -> List<Text> {
+  simulate(only: [], () => tasks.map(lines, ((connection, line)) => send(connection, line)))
+}
+
+test "an edit that overloads can't slip in as a performance begins" {
+  with_server(() => {
+    record_crossfade()
+    replies = race([("designer", "TIME 2 1 4"), ("operator", "PERFORM")])
+    overload = "ERR overload: circuit left peaks at 1750 W of 1000 W, 1 s into cue 2"
+    locked = "ERR performing: the cues and the rig are locked until REHEARSE"
+    expect replies == ["OK", overload] or replies == [locked, "OK"]
+  })
+}
+
+test "of two live edits that don't fit together, one is refused" {
+  with_server(() => {
+    record_crossfade()
+    prepare(["RECORD 0.5", "TRACK", "LIVE", "SET 0.5 1=60"])
+    expect send("assistant", "LIVE\nSET 0.5 2=60").starts_with("OK\nASK")
+    replies = race([("designer", "ONLY"), ("assistant", "ONLY")])
+    expect replies.sorted()
+      == ["ERR overload: circuit left peaks at 1200 W of 1000 W, 0 s into cue 0.5", "OK"]
+    expect send("operator", "LEVELS")
+      == if replies[0] == "OK" { "LEVELS 0.5 1=60 2=0" } else { "LEVELS 0.5 1=0 2=60" }
+  })
+}
+
+test "two GOs at once fire two cues" {
+  with_server(() => {
+    record_crossfade()
+    expect race([("a", "GO"), ("b", "GO")]).sorted() == ["OK 1 1=100 2=0", "OK 2 1=0 2=100"]
   })
 }
