@@ -1,8 +1,57 @@
-// Runs the built server on real sockets.
+// Runs the largest show through the built server, on real sockets: 512 lamps, each on its own
+// circuit, and 1,000 overlapping cues that each move every lamp.
 import exec
 import net
 import settings
-import unix
+import server/listener { Connection }
+
+const lamp_count = 512
+const cue_count = 1_000
+
+fn read_line(edit client: Connection) -> Text { client.read_line(8_192).utf8_lossy() }
+
+fn send(edit client: Connection, line: Str) -> Text {
+  client.send("{line}\n")
+  read_line(edit client)
+}
+
+fn exchange(edit client: Connection, line: Str, expected: Str = "OK") {
+  reply = send(edit client, line)
+  if reply != expected { panic("{line} got {reply}") }
+}
+
+fn every_lamp_at(level: Int) -> Text {
+  List.filled_by(lamp_count, lamp => "{lamp + 1}={level}").join(" ")
+}
+
+fn record_show(edit designer: Connection) {
+  for lamp in 1..=lamp_count {
+    exchange(edit designer, "CIRCUIT c{lamp} 100")
+    exchange(edit designer, "PATCH {lamp} c{lamp} 100")
+  }
+
+  for cue in 1..=cue_count {
+    _ = send(edit designer, "RECORD {cue} {every_lamp_at(if cue % 2 == 0 { 100 } else { 10 })}")
+    exchange(edit designer, "ONLY")
+    exchange(edit designer, "FOLLOW {cue} 1")
+  }
+}
+
+fn perform(edit operator: Connection, edit dimmers: Connection) {
+  exchange(edit operator, "SUPPLY 51199")
+  exchange(
+    edit operator,
+    "PERFORM",
+    "ERR overload: supply peaks at 51200 W of 51199 W, 3 s into cue 1000",
+  )
+  exchange(edit operator, "SUPPLY 51200")
+  exchange(edit operator, "PERFORM")
+
+  exchange(edit dimmers, "WATCH", "LEVELS out {every_lamp_at(0)}")
+  exchange(edit operator, "GO", "OK 1000 {every_lamp_at(100)}")
+  exchange(edit operator, "JUMP 999 0.2", "OK 999 {every_lamp_at(10)}")
+  while read_line(edit dimmers) != "LEVELS 999 {every_lamp_at(10)}" {}
+}
 
 fn main() {
   program = Env.get("PROGRAM") else panic("PROGRAM isn't set")
@@ -12,13 +61,16 @@ fn main() {
     else panic("the server didn't start")
   if Exec.stream(server, :output)?.next() is none { panic("the server didn't start") }
 
-  client = net.connect("127.0.0.1", port)
-  client.add("CIRCUIT left 1000\n".bytes)
-  if (client.next() else []).utf8_lossy() != "OK\n" { panic("the circuit was refused") }
-
-  // On Windows, :term is a kill.
-  stopped = exec.stop(server, :term, 10s)
-  if stopped is not :exited(0) and Process.system() is not :windows {
-    panic("the server didn't stop cleanly")
+  (desk_socket, dimmer_socket) = (net.connect("127.0.0.1", port), net.connect("127.0.0.1", port))
+  var client = listener.wrap_outgoing(desk_socket.id(), 60s)
+  record_show(edit client)
+  exchange(edit client, "RECORD 1001", "ERR too_many_cues: there's room for 1000 cues")
+  for (query, size) in [("CUES", cue_count), ("RIG", 2 * lamp_count), ("CHECK", lamp_count)] {
+    exchange(edit client, query, "LIST {size}")
+    for _ in 0..size { _ = read_line(edit client) }
   }
+
+  var dimmers = listener.wrap_outgoing(dimmer_socket.id(), 60s)
+  perform(edit client, edit dimmers)
+  if exec.stop(server, :term, 10s) is not :exited(0) { panic("the server didn't stop cleanly") }
 }
