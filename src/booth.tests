@@ -42,8 +42,9 @@ pub fn Booth.send(edit self, line: Str) -> Text {
 }
 
 fn Booth.respond(edit self, line: Str) -> Text {
-  match @session.interpret(@desk, line, @now) {
+  match @session.interpret(@desk, line) {
     :reply(reply) => reply
+    :query(query) => replies.to_query(@desk, query, @now)
     :watch => panic("watching needs a connection")
     :run(command) => {
       var draft = copy @desk  // As in the store, a change that fails is discarded.

@@ -1,21 +1,20 @@
 // One client's side of the conversation. It decides what each line calls for, and never waits.
 import ./desk { Command, Desk, View }
-import ./protocol
+import ./protocol { Query }
 import ./refusal { Refusal }
 import ./replies
 import ./sheet { Edit }
-import ./units { Instant }
 
 // An edit changes nothing until its question is answered, so it's simply lost if its client leaves.
 pub type Session { view: View = :blind, unanswered: Edit? = none }
 
-pub type Step = reply(Text) | run(Command) | watch
+pub type Step = reply(Text) | query(Query) | run(Command) | watch
 
 pub fn Session.new() -> Session { Session {} }
 
-pub fn Session.interpret(edit self, desk: Desk, line: [u8], now: Instant) -> Step {
+pub fn Session.interpret(edit self, desk: Desk, line: [u8]) -> Step {
   match protocol.parse(line) {
-    :query(query) => :reply(replies.to_query(desk, query, now))
+    :query(query) => :query(query)
     :command(command) => :run(command)
     :watch => :watch
     :status => :reply("STATUS {desk.mode.name} {@view.name}")

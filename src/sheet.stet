@@ -22,6 +22,8 @@ pub Sheet is store.Tables
 
 pub fn Sheet.new() -> Sheet { Sheet {} }
 
+pub fn Sheet.size(self) -> Size { @rows.size() }
+
 // In the order that they're played.
 pub fn Sheet.cues(self) -> List<Cue> { @rows.all().values() }
 

@@ -19,6 +19,7 @@ pub const options: listener.Options = listener.Options {
   request_read_timeout: 60s,
   shutdown_timeout: 4s,
   files_per_connection: 0,
+  memory_per_connection: 64 << 10,  // A line, a frame, and an edit that awaits its answer.
 }
 
 // Fades go by the steady clock, so setting the machine's time doesn't disturb them.
@@ -58,9 +59,17 @@ fn respond(
   line: [u8],
   clock: ShowClock,
 ) {
-  step = session.interpret(database.state(), line, clock.now())
+  step = session.interpret(database.state(), line)
   match step {
     :reply(reply) => connection.send("{reply}\n")
+    :query(query) => {
+      if query is :cues {
+        connection.reserve_memory(database.state().sheet.size() * max_line_size)
+      }
+
+      reply = replies.to_query(database.state(), query, clock.now())
+      connection.send("{reply}\n")
+    }
     :run(command) => connection.send("{run(command, clock)}\n")
     :watch => stream_levels(edit connection, clock)
   }
