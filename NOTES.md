@@ -12,3 +12,21 @@
 5. Performance mode refuses a sequence whose fades overload a circuit.
 6. Nothing that I do at the console overloads a circuit or the supply, even for an instant in the middle of a fade.
 7. An edit that the console has confirmed is still there after a power cut.
+
+## Other rules
+- The rig, the cues and the mode are saved, but the stage isn't. After a restart it's dark and before the first cue, and JUMP picks the show up.
+- A blind edit may record a cue that overloads. A live edit that would overload is refused, and isn't recorded.
+- GO is refused as a whole if any cue that would follow it by itself overloads.
+- GO fires the cue after the one on stage, even if that was waiting to follow by itself.
+- GO fades to the cue's complete look, so it brings in earlier blind edits. A lamp that's already heading for the right level keeps its old fade.
+- JUMP, OUT and a live edit stop the running fades and any cues that were waiting to follow. TIME and FOLLOW never move the stage.
+- A live DELETE shows the cue before the deleted one.
+- A cue follows whichever cue is before it now, so adding or deleting one can change what sets it off. The first cue always waits for GO.
+- A cue that sets a lamp to the level that it already had still stops earlier edits from carrying through.
+- ONLY puts the old levels back in the next cue. The last cue has none, so a cue that's added after it later inherits the edit.
+- A connection has one open question at most. Its edit is applied to the show as it is when the answer comes, live or blind as the connection is then, and a refused answer ends the question.
+- Only a patched lamp can be given a level, and a lamp can't be unpatched while a cue or the stage lights it.
+- A change to the rig is refused if what's on stage, or about to be, would overload it.
+- A load that's exactly at a limit fits. Loads are worked out to a hundredth of a watt, and levels in a fade are rounded down to whole percents.
+- A performance doesn't need the disk. But in rehearsal, GO, JUMP and OUT wait for an edit that's being saved, and if its sync fails they're refused until the disk recovers.
+- A connection that's silent for four hours is closed, unless it's watching.
