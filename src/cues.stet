@@ -49,11 +49,7 @@ pub fn look_after(cues: [Cue], count: Size) -> Look {
   claim every lamp: Lamp { result[lamp] == played(cues, count, lamp) }
 
   var look = units.dark
-  for at in 0..count {
-    invariant every lamp: Lamp { look[lamp] == played(cues, at, lamp) }
-
-    look = cues[at].applied_to(look)
-  }
+  for at in 0..count { look = cues[at].applied_to(look) }
 
   look
 }

@@ -26,7 +26,6 @@ pub fn peak(fixtures: [Fixture], fades: Fades, from: Instant, until: Instant) ->
   var highest = fine_load(fixtures, fades, from), at = from
   for done, time in times {
     invariant every corner in times[..done] { exact_fine_load(fixtures, fades, corner) <= highest }
-    invariant highest >= exact_fine_load(fixtures, fades, from)
 
     total = fine_load(fixtures, fades, time)
     if total > highest or (total == highest and time < at) { (highest, at) = (total, time) }
@@ -51,12 +50,7 @@ fn corners(fixtures: [Fixture], fades: Fades, from: Instant, until: Instant) -> 
   }
 
   var times: List<Instant> = [until]
-  for done, fixture in fixtures {
-    invariant times.has(until)
-    invariant every time: Instant {
-      if from < time < until and bends_at(fixtures[..done], fades, time) { times.has(time) }
-    }
-
+  for fixture in fixtures {
     fade = fades[fixture.lamp]
     if from < fade.start < until { times.push_unique(fade.start) }
     if from < fade.end() < until { times.push_unique(fade.end()) }

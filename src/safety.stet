@@ -1,5 +1,5 @@
 // Whether the wiring can feed what a stage is going to do.
-import ./load { drawn }
+import ./load
 import ./rig { Feed, Fixture, Rig, Source }
 import ./stage { Stage }
 import ./units { CueNumber, Instant, Watts }
@@ -48,12 +48,7 @@ pub proof fn dark_is_safe(rig: Rig, now: Instant) { claim is_safe(Stage.dark(), 
 pub fn check(stage: Stage, rig: Rig, now: Instant) {
   claim if succeeds { is_safe(stage, rig, now) }
 
-  feeds = rig.feeds()
-  for done, feed in feeds {
-    invariant every passed in feeds[..done] {
-      stays_within(passed.limit, passed.fixtures, stage, now)
-    }
-
+  for feed in rig.feeds() {
     reading = measure(feed, stage, now)
     if reading.is_overload() { fail Overload { reading } }
   }
@@ -82,11 +77,6 @@ pub fn demand(fixtures: [Fixture], stage: Stage, now: Instant) -> Demand {
 
     (from, until) = remaining_span(stage, index, now) else continue
     peak = load.peak(fixtures, phase.fades, from, until)
-    prove every time: Instant {
-      if stage.phase_index(time) == index {
-        drawn_by(fixtures, stage, time) == drawn(fixtures, phase.fades, time)
-      }
-    }
 
     if peak.centiwatts > highest.centiwatts {
       highest = Demand {

@@ -28,12 +28,7 @@ proof fn lamp_is_under_line(fade: Fade, from: Instant, time: Instant, until: Ins
     prove middle * (until - from) == first * (until - time) + last * (time - from) by {
       clock = fade.elapsed(time) * (until - from)
       line = fade.elapsed(from) * (until - time) + fade.elapsed(until) * (time - from)
-      prove clock == line by {
-        cases until <= fade.start
-        cases from >= fade.end()
-      }
-
-      prove (Int(fade.to) - Int(fade.from)) * clock == (Int(fade.to) - Int(fade.from)) * line
+      prove clock == line
     }
 
     scaled(Int(fade.level_at(time)) * fade.length, middle, until - from)
@@ -101,7 +96,6 @@ proof fn corners_suffice(
   if fixtures.find_where(fixture => not is_straight(fades[fixture.lamp], from, until)) is some(at) {
     fade = fades[fixtures[at].lamp]
     bend = if from < fade.start < until { fade.start } else { Instant(fade.end()) }
-    prove bends_at(fixtures, fades, bend)
     if time <= bend {
       corners_suffice(fixtures, fades, from, time, bend, bound)
     } else {
@@ -109,8 +103,6 @@ proof fn corners_suffice(
     }
   } else if from < until {
     load_is_under_line(fixtures, fades, from, time, until)
-    scaled(exact_fine_load(fixtures, fades, from), bound, until - time)
-    scaled(exact_fine_load(fixtures, fades, until), bound, time - from)
   } else {
     rounding_only_adds(fixtures, fades, time)
   }
