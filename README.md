@@ -66,10 +66,10 @@ Lamps are numbered 1 to 512, and `lamps` is one of them or a range such as `1-4`
 GO, JUMP and OUT work in both modes, and reply with the cue and the complete levels that the stage will end on. WATCH is for whatever drives the dimmers, which should keep any lamp that isn't listed off.
 
 ## What's proved
-- **Jumping** to a cue ends on the same levels as playing there from the beginning. Those are the levels that the cues set in turn, with untouched lamps keeping theirs. GO ends on its last cue's levels too, whatever was on stage.
+- **Jumping** to a cue ends on the same levels as playing there from the beginning. Those are the levels that the cues set in turn, with untouched lamps keeping theirs. GO ends on its last cue's levels too, whatever was on stage. That GO and JUMP pick the right cue is only tested.
 - **Changing, adding or deleting one cue only** leaves every other cue's finished look unchanged. An edit that carries forward alters no other cue's recorded changes. This is proved of a list of cues. Finding the cue by its number, and saving the result, are only tested.
 - **A blind edit** leaves the stage as it was, including its running fades and the cues that are about to follow.
-- **No command that's accepted overloads** a circuit or the supply, at any millisecond from then on. That takes a lamp to draw its watts times its level (see NOTES.md).
+- **No command that's accepted overloads** a circuit or the supply, at any millisecond from then on. That takes a lamp to draw its watts times its level (see NOTES.md). That every patched lamp is on exactly one circuit is only tested.
 - **Performance mode** begins only if a run-through of the show never overloads, and the cues and the rig can't change during it. That the run-through has the same timing as the real show is only tested.
 
 The last three assume that the store's tables work as they're documented to.
