@@ -91,6 +91,18 @@ test "a watcher sees one client's live edit, and nothing of another's blind one"
   })
 }
 
+// As this fade begins, neither the cue on stage nor any level is different.
+test "a watcher is sent a timed jump to the cue that's already on stage" {
+  with_server(() => {
+    record_crossfade()
+    prepare(["JUMP 1", "SET 1 1=97", "TRACK"])
+    expect send("dimmers", "WATCH") == "LEVELS 1 1=100 2=0"
+    expect send("operator", "JUMP 1 2") == "OK 1 1=97 2=0"
+    wait(3s)
+    expect receive("dimmers") == "LEVELS 1 1=99 2=0\nLEVELS 1 1=98 2=0\nLEVELS 1 1=97 2=0"
+  })
+}
+
 // ## Failures
 
 test "after a power cut the stage is dark, and the performance can be picked up by a jump" {
