@@ -45,6 +45,13 @@ fn Booth.respond(edit self, line: Str) -> Text {
   match @session.interpret(@desk, line) {
     :reply(reply) => reply
     :query(query) => replies.to_query(@desk, query, @now)
+    :report(:look(number)) => replies.to_look(@desk, number)
+    :report(:check) => replies.to_check(@desk.rig, @desk.sheet.cues())
+    :report(:cues) => {
+      var lines = List<Text>()
+      replies.to_cues(@desk.sheet, reply => lines.push(reply))
+      lines.join("\n")
+    }
     :watch => panic("watching needs a connection")
     :run(command) => {
       var draft = copy @desk  // As in the store, a change that fails is discarded.

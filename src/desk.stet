@@ -140,14 +140,14 @@ fn Desk.revise(edit self, change: CueChange, now: Instant) {
 // ## The stage
 
 fn Desk.stage_after(self, move: Move, now: Instant) -> Stage {
-  (current, all_cues) = (@stage(), @sheet.cues())
+  current = @stage()
   match move {
     :go => {
       next = if current.cue_at(now) is some(number) { @sheet.count_through(number) } else { 0 }
-      if next == all_cues.size { fail Refusal.end_of_show }
-      current.play(all_cues, next, now)
+      if next == @sheet.size() { fail Refusal.end_of_show }
+      current.play(@sheet.cues(), next, now)
     }
-    :jump(number, length) => current.jump(all_cues, @sheet.position(number) + 1, length, now)
+    :jump(number, length) => current.jump(@sheet.cues(), @sheet.position(number) + 1, length, now)
     :out => Stage.dark()
   }
 }

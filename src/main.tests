@@ -216,3 +216,28 @@ test "two GOs at once fire two cues" {
     expect race([("a", "GO"), ("b", "GO")]).sorted() == ["OK 1 1=100 2=0", "OK 2 1=0 2=100"]
   })
 }
+
+test "clients that ask for reports at once each get their own" {
+  with_server(() => {
+    record_crossfade()
+    fits = "LIST 1\nFITS circuit left peaks at 1000 W of 1000 W, 3 s into cue 1"
+    expect race([("a", "CHECK"), ("b", "LOOK 9"), ("c", "LOOK 2"), ("d", "CHECK"), ("e", "GO")])
+      == [fits, "ERR no_cue: there's no such cue", "LOOK 2 1=0 2=100", fits, "OK 1 1=100 2=0"]
+  })
+}
+
+// The list is over the 64 KB that the simulated network holds.
+test "a client that stops reading CUES holds nobody up, and gets the show as it was" {
+  with_server(() => {
+    prepare(["CIRCUIT left 1000", "PATCH 1-512 left 1"])
+    for cue in 1..=24 { prepare(["RECORD {cue} 1-512=100", "TRACK"]) }
+
+    sheet = send("reader", "CUES")
+    expect sheet.lines().size == 25
+    beginning = write_bytes("reader", "CUES\n", 0s).bytes().utf8_lossy()
+    wait(1s)
+    expect beginning.size < 10_000
+    prepare(["DELETE 24", "TRACK", "SET 23 1=5", "ONLY", "LOOK 23", "OUT"])
+    expect beginning + receive("reader") == sheet
+  })
+}

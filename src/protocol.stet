@@ -39,10 +39,14 @@ pub table Verb | usage: Str {
 // The line began with a command, but had too few or too many words for it.
 pub data Misuse { verb: Verb }
 
-pub type Query = rig | cues | look(CueNumber) | levels | check
+pub type Query = rig | levels
+
+// A query that goes through every cue, and so could hold up the operator.
+pub type Report = cues | look(CueNumber) | check
 
 pub type Request =
   | query(Query)
+  | report(Report)
   | command(Command)
   | view(View)
   | propose(Edit)
@@ -78,15 +82,15 @@ pub fn parse(line: [u8]) -> Request {
     ["time", cue, up, down] => revise(:time(parse_cue(cue), parse_time(up), parse_time(down)))
     ["follow", cue, "off"] => revise(:follow(parse_cue(cue), none))
     ["follow", cue, wait] => revise(:follow(parse_cue(cue), parse_time(wait)))
-    ["cues"] => :query(:cues)
-    ["look", cue] => :query(:look(parse_cue(cue)))
+    ["cues"] => :report(:cues)
+    ["look", cue] => :report(:look(parse_cue(cue)))
     ["go"] => operate(:go)
     ["jump", cue] => operate(:jump(parse_cue(cue), 0))
     ["jump", cue, length] => operate(:jump(parse_cue(cue), parse_time(length)))
     ["out"] => operate(:out)
     ["levels"] => :query(:levels)
     ["watch"] => :watch
-    ["check"] => :query(:check)
+    ["check"] => :report(:check)
     ["perform"] => :command(:enter(:performance))
     ["rehearse"] => :command(:enter(:rehearsal))
     ["status"] => :status

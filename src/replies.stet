@@ -4,23 +4,31 @@ import ./desk { Command, Desk }
 import ./protocol { Query }
 import ./rig { Rig }
 import ./safety { Reading }
-import ./sheet { Edit }
+import ./sheet { Edit, Sheet }
+import ./stage { run_through }
 import ./units { CueNumber, Hundredths, Instant, Lamp, lamp_count, Look, Seconds }
 
 pub fn to_query(desk: Desk, query: Query, now: Instant) -> Text {
   match query {
     :rig => listing(rig_lines(desk.rig))
-    :cues => listing(desk.sheet.cues().map(cue => cue_line(cue)))
-    :look(number) => {
-      look = cues.look_after(desk.sheet.cues(), desk.sheet.position(number) + 1)
-      "LOOK {look_text(desk.rig, number, look)}"
-    }
     :levels => levels(desk, now)
-    :check => {
-      show = desk.whole_show()
-      listing(desk.rig.feeds().map(feed => check_line(safety.measure(feed, show, 0))))
-    }
   }
+}
+
+pub fn to_look(desk: Desk, number: CueNumber) -> Text {
+  look = cues.look_after(desk.sheet.cues(), desk.sheet.position(number) + 1)
+  "LOOK {look_text(desk.rig, number, look)}"
+}
+
+// This reply can take megabytes, so it's handed over a line at a time.
+pub fn to_cues<E>(sheet: Sheet, send_line: fn(Str) fails E) {
+  send_line(list_heading(sheet.size()))
+  sheet.each_cue(cue => send_line(cue_line(cue)))
+}
+
+pub fn to_check(rig: Rig, all_cues: [Cue]) -> Text {
+  show = run_through(all_cues)
+  listing(rig.feeds().map(feed => check_line(safety.measure(feed, show, 0))))
 }
 
 // Takes the desk as the command left it.
@@ -36,8 +44,10 @@ pub fn question(proposed: Edit) -> Text {
   "ASK carry this forward (TRACK), change cue {cue_text(proposed.number)} alone (ONLY), or CANCEL?"
 }
 
+fn list_heading(size: Size) -> Text { "LIST {size}" }
+
 fn listing(lines: [Text]) -> Text {
-  var reply = "LIST {lines.size}"
+  var reply = list_heading(lines.size)
   for line in lines { reply.add("\n{line}") }
 
   reply

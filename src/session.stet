@@ -1,6 +1,6 @@
 // One client's side of the conversation. It decides what each line calls for, and never waits.
 import ./desk { Command, Desk, View }
-import ./protocol { Query }
+import ./protocol { Query, Report }
 import ./refusal { Refusal }
 import ./replies
 import ./sheet { Edit }
@@ -8,13 +8,14 @@ import ./sheet { Edit }
 // An edit changes nothing until its question is answered, so it's simply lost if its client leaves.
 pub type Session { view: View = :blind, unanswered: Edit? = none }
 
-pub type Step = reply(Text) | query(Query) | run(Command) | watch
+pub type Step = reply(Text) | query(Query) | report(Report) | run(Command) | watch
 
 pub fn Session.new() -> Session { Session {} }
 
 pub fn Session.interpret(edit self, desk: Desk, line: [u8]) -> Step {
   match protocol.parse(line) {
     :query(query) => :query(query)
+    :report(report) => :report(report)
     :command(command) => :run(command)
     :watch => :watch
     :status => :reply("STATUS {desk.mode.name} {@view.name}")

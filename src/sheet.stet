@@ -27,6 +27,11 @@ pub fn Sheet.size(self) -> Size { @rows.size() }
 // In the order that they're played.
 pub fn Sheet.cues(self) -> List<Cue> { @rows.all().values() }
 
+// The same, without copying them all at once.
+pub fn Sheet.each_cue<E>(self, visit: fn(Cue) fails E) {
+  for row in @rows.all() { visit(row.value()) }
+}
+
 pub fn Sheet.position(self, number: CueNumber) -> Size {
   if not @rows.has(number.units) { fail Refusal.no_cue }
   @count_before(number)

@@ -1,8 +1,11 @@
 // Handles one connection. A change gets its reply only once it's safely on disk.
+import cores
 import error
 import net
+import tasks
 import server/listener
 import server/rules
+import server/slots
 import ./desk { Command, database }
 import ./protocol { Misuse }
 import ./refusal { Refusal }
@@ -32,6 +35,7 @@ fn ShowClock.now(self) -> Instant { (Clock.monotonic() - @started).ms() }
 pub fn handle_connection(edit connection: listener.Connection, clock: ShowClock) {
   var session = Session.new()
   loop {
+    let_others_run()
     connection.mark_idle()
     line = connection.read_line(max_line_size)
     if line.trim().is_empty() { continue }
@@ -53,6 +57,9 @@ pub fn handle_connection(edit connection: listener.Connection, clock: ShowClock)
   }
 }
 
+// Reads and sends seldom have to wait, so a long batch of either would hold up the operator.
+fn let_others_run() { _ = tasks.sleep(0s) }
+
 fn respond(
   edit connection: listener.Connection,
   edit session: Session,
@@ -63,16 +70,44 @@ fn respond(
   match step {
     :reply(reply) => connection.send("{reply}\n")
     :query(query) => {
-      if query is :cues {
-        connection.reserve_memory(database.state().sheet.size() * max_line_size)
-      }
-
       reply = replies.to_query(database.state(), query, clock.now())
       connection.send("{reply}\n")
     }
+    :report(:cues) => send_cues(edit connection)
+    :report(:check) => send_in_turn(edit connection, check_show)
+    :report(:look(number)) =>
+      send_in_turn(edit connection, () => replies.to_look(database.state(), number))
     :run(command) => connection.send("{run(command, clock)}\n")
     :watch => stream_levels(edit connection, clock)
   }
+}
+
+// The copy shares its rows with the store and no edit changes it, so a client that stops reading
+// holds little memory, and still gets one version of the show.
+fn send_cues(edit connection: listener.Connection) {
+  sheet = copy database.state().sheet
+  replies.to_cues(sheet, line => {
+    connection.send("{line}\n")
+    let_others_run()
+  })
+}
+
+// This lays out the whole show, on another thread so that the stage doesn't wait for it.
+fn check_show() -> Text {
+  desk = database.state()
+  (rig, all_cues) = (copy desk.rig, desk.sheet.cues())
+  cores.compute(() => replies.to_check(rig, all_cues)) else fail listener.EndReason.aborted
+}
+
+// Replies that go through every cue are worked out one at a time, however many clients ask.
+fn send_in_turn<E>(edit connection: listener.Connection, work: fn() -> Text fails E) {
+  connection.flush()
+  reply = slots.run_when_free("reports", () => 1, forever, () => {
+    let_others_run()  // Any that want a report now queue up behind this one.
+    work()
+  }) else fail listener.EndReason.aborted
+
+  connection.send("{reply}\n")
 }
 
 fn run(command: Command, clock: ShowClock) -> Text {

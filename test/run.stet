@@ -3,6 +3,7 @@
 import exec
 import net
 import settings
+import tasks
 import server/listener { Connection }
 
 const lamp_count = 512
@@ -18,6 +19,11 @@ fn send(edit client: Connection, line: Str) -> Text {
 fn exchange(edit client: Connection, line: Str, expected: Str = "OK") {
   reply = send(edit client, line)
   if reply != expected { panic("{line} got {reply}") }
+}
+
+fn read_list(edit client: Connection, query: Str, size: Int) {
+  exchange(edit client, query, "LIST {size}")
+  for _ in 0..size { _ = read_line(edit client) }
 }
 
 fn every_lamp_at(level: Int) -> Text {
@@ -53,6 +59,36 @@ fn perform(edit operator: Connection, edit dimmers: Connection) {
   while read_line(edit dimmers) != "LEVELS 999 {every_lamp_at(10)}" {}
 }
 
+// Fifty clients ask for every report, and read nothing. If OUT had to wait for them, it would take
+// as long as dozens of checks, so it's timed against one, which allows for a slow machine.
+fn black_out_in_a_crowd(edit operator: Connection, port: net.Port) {
+  check_time = time_of(() => read_list(edit operator, "CHECK", lamp_count + 1))
+  crowd = List.filled_by(50, _ => net.connect("127.0.0.1", port))
+  for socket in crowd {
+    // The server lets newcomers in gradually, so they all get in before any of them asks.
+    var client = listener.wrap_outgoing(socket.id(), 60s)
+    exchange(edit client, "BLIND")
+  }
+
+  for at, socket in crowd {
+    requests = if at % 2 == 0 { "CHECK\nLOOK 1000\nCUES\n" } else { "CUES\nCHECK\n" }
+    if Net.write(socket, requests) is not :sent { panic("a client couldn't send its requests") }
+  }
+
+  blackout = "OK out {every_lamp_at(0)}"
+  for _ in 0..50 {
+    delay = time_of(() => exchange(edit operator, "OUT", blackout))
+    if delay > check_time * 10 { panic("OUT took {delay}, and one CHECK took {check_time}") }
+    _ = tasks.sleep(20ms)
+  }
+}
+
+fn time_of<E>(work: fn() fails E) -> Duration {
+  started = Clock.monotonic()
+  work()
+  Clock.monotonic() - started
+}
+
 fn main() {
   program = Env.get("PROGRAM") else panic("PROGRAM isn't set")
   port = settings.port("PORT") else panic("PORT isn't set")
@@ -66,11 +102,11 @@ fn main() {
   record_show(edit client)
   exchange(edit client, "RECORD 1001", "ERR too_many_cues: there's room for 1000 cues")
   for (query, size) in [("CUES", cue_count), ("RIG", 2 * lamp_count), ("CHECK", lamp_count)] {
-    exchange(edit client, query, "LIST {size}")
-    for _ in 0..size { _ = read_line(edit client) }
+    read_list(edit client, query, size)
   }
 
   var dimmers = listener.wrap_outgoing(dimmer_socket.id(), 60s)
   perform(edit client, edit dimmers)
+  black_out_in_a_crowd(edit client, port)
   if exec.stop(server, :term, 10s) is not :exited(0) { panic("the server didn't stop cleanly") }
 }
