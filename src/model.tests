@@ -153,3 +153,199 @@ test "a show is refused exactly when playing it would overload" (cues: [TimedCue
   reply = weak.send("PERFORM")
   expect if has_overloaded { reply.starts_with("ERR overload") } else { reply == "OK" }
 }
+
+// ## Stepping in during a fade
+
+type Position = Int where 0 <= it < 4
+type Power = Int where 1 <= it <= 8  // In units of 250 W, so that loads often meet limits exactly.
+
+type Action =
+  | go
+  | jump(Position, Tick)
+  | out
+  | set(Position, Lamp, Quarters, carries: Bool, is_live: Bool)
+  | time(Position, up: Tick, down: Tick)
+  | follow(Position, Tick?)
+  | supply(Power)
+  | circuit(Side, Power)
+  | patch(Lamp, Side, Power)
+
+type Side = left | right
+
+data Wiring {
+  supply: Int = 2_250,
+  limits: [Int; 2] = [1_500, 1_000],
+  lamps: [(Side, Int); 3] = [(:left, 1_000), (:left, 750), (:right, 1_000)],
+}
+
+fn Wiring.feeds(self, dimmers: [Dimmer]) -> Bool {
+  var loads = [0, 0]
+  for lamp, (side, watts) in @lamps { loads[Int(side)] += watts * dimmers[lamp].level }
+
+  // A load counts in whole hundredths of a watt.
+  [(loads[0], @limits[0]), (loads[1], @limits[1]), (loads.sum(), @supply)].all(
+    ((load, limit)) => load / 60 <= 100 * limit
+  )
+}
+
+// A cue that's been fired, and starts `wait` after the one before it.
+data Fired { number: Int, look: Look, timing: TimedCue, wait: Int }
+
+data Theater {
+  show: List<ModelCue>,
+  timings: [TimedCue; 4],
+  wiring: Wiring = Wiring {},
+  dimmers: [Dimmer; 3] = [Dimmer {}; 3],
+  on_stage: Int = 0,  // A cue's number, or 0 before the first.
+  waiting: List<Fired> = [],
+}
+
+fn Theater.new(timings: [TimedCue; 4]) -> Theater {
+  var show = List<ModelCue>()
+  for at, cue in timings {
+    for lamp in 0..3 {
+      change: Edit = if cue.changes[lamp] is some(level) { :set(lamp, level) } else { :keep(lamp) }
+      _ = apply(edit show, at + 1, change, true)
+    }
+  }
+
+  Theater { show, timings }
+}
+
+fn Theater.start_due_cues(edit self) {
+  while @waiting.first()?.wait == 0 {
+    cue = @waiting.remove(0)
+    @on_stage = cue.number
+    for lamp in 0..3 { @dimmers[lamp].aim(cue.look[lamp], cue.timing) }
+  }
+}
+
+// Lets a millisecond pass, and returns whether the wiring held.
+fn Theater.tick(edit self) -> Bool {
+  held_at_first = @wiring.feeds(@dimmers)
+  for edit dimmer in @dimmers { dimmer.tick() }
+
+  held = held_at_first and @wiring.feeds(@dimmers)
+  if not @waiting.is_empty() { @waiting[0].wait -= 1 }
+  @start_due_cues()
+  held
+}
+
+fn Theater.jump(edit self, number: Int, length: Int) {
+  (@on_stage, @waiting) = (number, [])
+  for lamp, percent in look_before(@show, number) {
+    (level, target) = (@dimmers[lamp].level / 60 * 60, 60 * percent)
+    @dimmers[lamp] = if length == 0 {
+      Dimmer { level: target, target }
+    } else {
+      Dimmer { level, target, step: (target - level) / length, ticks_left: length }
+    }
+  }
+}
+
+fn Theater.go(edit self) {
+  @waiting = []
+  for at in @on_stage..4 {
+    wait = if at == @on_stage { 0 } else { @timings[at].follow else break }
+    @waiting.push(Fired { number: at + 1, look: @show[at].look, timing: @timings[at], wait })
+  }
+
+  @start_due_cues()
+}
+
+// Acts whatever the load, and returns the lines that ask the console for the same.
+fn Theater.act(edit self, action: Action) -> List<Text> {
+  match action {
+    :go => {
+      @go()
+      ["GO"]
+    }
+    :jump(at, length) => {
+      @jump(at + 1, length)
+      ["JUMP {at + 1} 0.00{length}"]
+    }
+    :out => {
+      @jump(0, 0)
+      ["OUT"]
+    }
+    :set(at, lamp, quarters, carries, is_live) => {
+      line = apply(edit @show, at + 1, :set(lamp, quarters), carries) else panic("SET has a line")
+      if is_live { @jump(at + 1, 0) }
+      [if is_live { "LIVE" } else { "BLIND" }, line, if carries { "TRACK" } else { "ONLY" }]
+    }
+    :time(at, up, down) => {
+      @timings[at] = TimedCue { ..@timings[at], up, down }
+      ["TIME {at + 1} 0.00{up} 0.00{down}"]
+    }
+    :follow(at, wait) => {
+      @timings[at].follow = wait
+      ["FOLLOW {at + 1} {wait.map(ticks => "0.00{ticks}") else "off"}"]
+    }
+    :supply(power) => {
+      @wiring.supply = 250 * power
+      ["SUPPLY {250 * power}"]
+    }
+    :circuit(side, power) => {
+      @wiring.limits[Int(side)] = 250 * power
+      ["CIRCUIT {side.name} {250 * power}"]
+    }
+    :patch(lamp, side, power) => {
+      @wiring.lamps[lamp] = (side, 250 * power)
+      ["PATCH {lamp + 1} {side.name} {250 * power}"]
+    }
+  }
+}
+
+fn Theater.stage_text(self) -> Text {
+  cue: Text = if @on_stage == 0 { "out" } else { "{@on_stage}" }
+  "{cue} {look_text([@dimmers[0].level / 60, @dimmers[1].level / 60, @dimmers[2].level / 60])}"
+}
+
+// Where the stage ends up if it's left alone, or none if it overloads on the way.
+fn Theater.outcome(self) -> Text? {
+  var future = copy self
+  for _ in 0..=4 * 6 {
+    if not future.tick() { return none }
+  }
+
+  future.stage_text()
+}
+
+// Tries an action on both, which have to accept it or refuse it alike.
+fn compare(edit booth: Booth, edit theater: Theater, action: Action) {
+  var draft = copy theater, reply = ""
+  for line in draft.act(action) { reply = booth.send(line) }
+
+  if action is :go and theater.on_stage == 4 {
+    expect reply == "ERR end_of_show"
+  } else if draft.outcome() is some(ending) {
+    expect reply == if action is :go | :jump(_, _) | :out { "OK {ending}" } else { "OK" }
+    theater = draft
+  } else {
+    expect reply.starts_with("ERR overload")
+  }
+}
+
+type Pause = Int where 0 <= it <= 3
+
+// Every other action is a GO, so that most of them come during a fade.
+test "whenever anyone steps in, the console moves and refuses as the model does" (
+  cues: [TimedCue; 4],
+  steps: [(Pause, Action, Pause); 8],
+) {
+  var theater = Theater(cues)
+  var booth = Booth(["SUPPLY 2250", "CIRCUIT left 1500", "CIRCUIT right 1000"])
+  booth.run(["PATCH 1 left 1000", "PATCH 2 left 750", "PATCH 3 right 1000"])
+  booth.record_timed(cues)
+  for (before, chosen, after) in steps {
+    for (action, pause) in [(Action.go, before), (chosen, after)] {
+      compare(edit booth, edit theater, action)
+      expect booth.send("LEVELS") == "LEVELS {theater.stage_text()}"
+      for _ in 0..pause {
+        expect theater.tick()
+        booth.wait(1ms)
+        expect booth.send("LEVELS") == "LEVELS {theater.stage_text()}"
+      }
+    }
+  }
+}
