@@ -32,6 +32,26 @@ spec fn looks_alike(a: [Cue], a_at: Int, b: [Cue], b_at: Int) -> Bool {
   every lamp: Lamp { played(a, a_at + 1, lamp) == played(b, b_at + 1, lamp) }
 }
 
+// How many cues come before a number, which is the position of the cue that has it.
+pub spec fn rank(cues: [Cue], number: CueNumber) -> Int { cues.count(cue => cue.number < number) }
+
+// The same, but counting that cue too.
+pub spec fn rank_through(cues: [Cue], number: CueNumber) -> Int {
+  cues.count(cue => cue.number <= number)
+}
+
+pub fn count_before(cues: [Cue], number: CueNumber) -> Size {
+  claim result == rank(cues, number)
+
+  cues.count(cue => cue.number < number)
+}
+
+pub fn count_through(cues: [Cue], number: CueNumber) -> Size {
+  claim result == rank_through(cues, number)
+
+  cues.count(cue => cue.number <= number)
+}
+
 pub fn Cue.lights(self, lamp: Lamp) -> Bool { @changes[lamp] is some(level) and level > 0 }
 
 pub fn Cue.applied_to(self, earlier: Look) -> Look {

@@ -130,7 +130,9 @@ fn Desk.revise(edit self, change: CueChange, now: Instant) {
     :levels(proposed, scope, view) => {
       @check_edit(proposed)
       @sheet.apply(proposed, scope)
-      if view is :live { @snap_to(proposed.number, now) }
+      if view is :live {
+        @put_on_stage(@stage_after_jump(proposed.number, 0, now), now)
+      }
     }
     :time(number, up, down) => @sheet.set_times(number, up, down)
     :follow(number, wait) => @sheet.set_follow(number, wait)
@@ -140,21 +142,27 @@ fn Desk.revise(edit self, change: CueChange, now: Instant) {
 // ## The stage
 
 fn Desk.stage_after(self, move: Move, now: Instant) -> Stage {
-  current = @stage()
   match move {
-    :go => {
-      next = if current.cue_at(now) is some(number) { @sheet.count_through(number) } else { 0 }
-      if next == @sheet.size() { fail Refusal.end_of_show }
-      current.play(@sheet.cues(), next, now)
+    :go => @stage_after_go(now)
+    :jump(number, length) => {
+      @sheet.check_exists(number)
+      @stage_after_jump(number, length, now)
     }
-    :jump(number, length) => current.jump(@sheet.cues(), @sheet.position(number) + 1, length, now)
     :out => Stage.dark()
   }
 }
 
-// Shows a cue's look at once. If the cue has been deleted, it shows the one before.
-fn Desk.snap_to(edit self, number: CueNumber, now: Instant) {
-  @put_on_stage(@stage().jump(@sheet.cues(), @sheet.count_through(number), 0, now), now)
+fn Desk.stage_after_go(self, now: Instant) -> Stage {
+  (current, all_cues) = (@stage(), @sheet.cues())
+  next = if current.cue_at(now) is some(number) { cues.count_through(all_cues, number) } else { 0 }
+  if next == all_cues.size { fail Refusal.end_of_show }
+  current.play(all_cues, next, now)
+}
+
+// If the cue has been deleted, this goes to the one before.
+fn Desk.stage_after_jump(self, number: CueNumber, length: Millis, now: Instant) -> Stage {
+  all_cues = @sheet.cues()
+  @stage().jump(all_cues, cues.count_through(all_cues, number), length, now)
 }
 
 fn Desk.put_on_stage(edit self, take proposed: Stage, now: Instant) {

@@ -16,7 +16,9 @@ pub fn to_query(desk: Desk, query: Query, now: Instant) -> Text {
 }
 
 pub fn to_look(desk: Desk, number: CueNumber) -> Text {
-  look = cues.look_after(desk.sheet.cues(), desk.sheet.position(number) + 1)
+  desk.sheet.check_exists(number)
+  all_cues = desk.sheet.cues()
+  look = cues.look_after(all_cues, cues.count_through(all_cues, number))
   "LOOK {look_text(desk.rig, number, look)}"
 }
 

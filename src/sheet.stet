@@ -1,6 +1,8 @@
 // The cue sheet, which is the saved cues, found by their numbers.
+part proofs/sheet
+
 import server/store
-import ./cues { Changes, Cue, Scope }
+import ./cues { Changes, Cue, played, rank, rank_through, Scope }
 import ./refusal { Refusal }
 import ./units { CueNumber, Lamp, Level, Millis }
 
@@ -22,26 +24,50 @@ pub Sheet is store.Tables
 
 pub fn Sheet.new() -> Sheet { Sheet {} }
 
-pub fn Sheet.size(self) -> Size { @rows.size() }
+// ## Terms for claims
+
+pub spec fn Sheet.is_valid(self) -> Bool {
+  every key: Int {
+    if @rows.row(key) is some(cue) { cue.number.units == key }
+  }
+}
+
+pub spec fn Sheet.cue(self, number: CueNumber) -> Cue? { @rows.row(number.units) }
+
+pub spec fn Sheet.has(self, number: CueNumber) -> Bool { @cue(number) is not none }
+
+pub spec fn Sheet.in_order(self) -> [Cue] { @rows.entries().map(row => row.1) }
+
+// A lamp's level once every cue up to and including that number has finished.
+pub spec fn Sheet.level(self, number: CueNumber, lamp: Lamp) -> Level {
+  played(@in_order(), rank_through(@in_order(), number), lamp)
+}
+
+// ## Finding cues
+
+pub fn Sheet.size(self) -> Size {
+  claim result == @in_order().size
+
+  @rows.size()
+}
 
 // In the order that they're played.
-pub fn Sheet.cues(self) -> List<Cue> { @rows.all().values() }
+pub fn Sheet.cues(self) -> List<Cue> {
+  claim result == @in_order()
+
+  @rows.all().values()
+}
 
 // The same, without copying them all at once.
 pub fn Sheet.each_cue<E>(self, visit: fn(Cue) fails E) {
   for row in @rows.all() { visit(row.value()) }
 }
 
-pub fn Sheet.position(self, number: CueNumber) -> Size {
+pub fn Sheet.check_exists(self, number: CueNumber) {
   if not @rows.has(number.units) { fail Refusal.no_cue }
-  @count_before(number)
 }
 
-pub fn Sheet.count_through(self, number: CueNumber) -> Size {
-  @rows.all().through(number.units).count()
-}
-
-fn Sheet.count_before(self, number: CueNumber) -> Size { @rows.all().before(number.units).count() }
+// ## Editing
 
 pub fn Sheet.check(self, proposed: Edit) {
   exists = @rows.has(proposed.number.units)
@@ -57,8 +83,8 @@ pub fn Sheet.check(self, proposed: Edit) {
 pub fn Sheet.apply(edit self, proposed: Edit, scope: Scope) {
   @check(proposed)
   Edit { action, number, settings } = proposed
-  at = @count_before(number)
   var edited = @cues()
+  at = cues.count_before(edited, number)
   match action {
     :record => {
       cue = Cue { number, changes: with_settings(cues.no_changes, settings) }
