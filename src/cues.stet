@@ -28,8 +28,13 @@ pub spec fn played(cues: [Cue], count: Int, lamp: Lamp) -> Level {
 }
 
 // Whether the cue at `a_at` in one list finishes with the same look as that at `b_at` in another.
-spec fn looks_alike(a: [Cue], a_at: Int, b: [Cue], b_at: Int) -> Bool {
+pub spec fn looks_alike(a: [Cue], a_at: Int, b: [Cue], b_at: Int) -> Bool {
   every lamp: Lamp { played(a, a_at + 1, lamp) == played(b, b_at + 1, lamp) }
+}
+
+// Whether two cues are the same apart from their changes.
+pub spec fn Cue.is_timed_like(self, other: Cue) -> Bool {
+  @number == other.number and @up == other.up and @down == other.down and @follow == other.follow
 }
 
 // How many cues come before a number, which is the position of the cue that has it.
@@ -79,6 +84,8 @@ pub fn rewrite(edit cues: List<Cue>, at: Size, changes: Changes, scope: Scope) {
   require at < cues.size
 
   claim cues.size == old cues.size and cues[at].changes == changes
+  claim every earlier in 0..at { cues[earlier] == (old cues)[earlier] }
+  claim every later in at..cues.size { cues[later].is_timed_like((old cues)[later]) }
 
   // An edit to one cue only leaves every other cue's finished look unchanged.
   claim every other in 0..cues.size {
@@ -100,6 +107,8 @@ pub fn insert(edit cues: List<Cue>, at: Size, cue: Cue, scope: Scope) {
   require at <= cues.size
 
   claim cues.size == old cues.size + 1 and cues[at] == cue
+  claim every earlier in 0..at { cues[earlier] == (old cues)[earlier] }
+  claim every later in at + 1..cues.size { cues[later].is_timed_like((old cues)[later - 1]) }
   claim every earlier in 0..at { looks_alike(cues, earlier, old cues, earlier) }
   claim match scope {
     :only => every later in at + 1..cues.size { looks_alike(cues, later, old cues, later - 1) }
@@ -115,6 +124,8 @@ pub fn delete(edit cues: List<Cue>, at: Size, scope: Scope) {
   require at < cues.size
 
   claim cues.size == old cues.size - 1
+  claim every earlier in 0..at { cues[earlier] == (old cues)[earlier] }
+  claim every later in at..cues.size { cues[later].is_timed_like((old cues)[later + 1]) }
   claim every earlier in 0..at { looks_alike(cues, earlier, old cues, earlier) }
   claim match scope {
     :only => every later in at..cues.size { looks_alike(cues, later, old cues, later + 1) }

@@ -43,6 +43,65 @@ pub spec fn Sheet.level(self, number: CueNumber, lamp: Lamp) -> Level {
   played(@in_order(), rank_through(@in_order(), number), lamp)
 }
 
+// The level that the cue with that number starts from.
+pub spec fn Sheet.level_before(self, number: CueNumber, lamp: Lamp) -> Level {
+  played(@in_order(), rank(@in_order(), number), lamp)
+}
+
+// Whether this is just what an edit should make of the sheet `was`.
+pub spec fn Sheet.is_edit_of(self, was: Sheet, proposed: Edit, scope: Scope) -> Bool {
+  @has_asked_cue(was, proposed) and @has_asked_look(was, proposed) and every other: CueNumber {
+    other == proposed.number or @keeps_cue(was, other, proposed.number, scope)
+  }
+}
+
+// The edited cue is gone, or else it has its old timing, and its old changes with the new on top.
+pub spec fn Sheet.has_asked_cue(self, was: Sheet, proposed: Edit) -> Bool {
+  if proposed.action is :delete { return not @has(proposed.number) }
+  former = was.cue(proposed.number) else Cue { number: proposed.number }
+  cue = @cue(proposed.number) else return false
+  cue.is_timed_like(former) and every lamp: Lamp {
+    cue.changes[lamp] == change_after(former.changes[lamp], proposed.settings.get(lamp))
+  }
+}
+
+spec fn change_after(change: Level?, setting: Setting?) -> Level? {
+  match setting {
+    some(:level(level)) => level
+    some(:keep) => none
+    none => change
+  }
+}
+
+// The edited cue finishes on the levels that were asked for, with its other lamps as they were.
+pub spec fn Sheet.has_asked_look(self, was: Sheet, proposed: Edit) -> Bool {
+  proposed.action is :delete or every lamp: Lamp {
+    @level(proposed.number, lamp) == match proposed.settings.get(lamp) {
+      some(:level(level)) => level
+      some(:keep) => was.level_before(proposed.number, lamp)
+      none => was.level(proposed.number, lamp)
+    }
+  }
+}
+
+// Another cue is neither added, lost nor retimed. It keeps its look unless the edit carries forward
+// into it, and an edit that carries forward leaves its recorded changes alone.
+pub spec fn Sheet.keeps_cue(
+  self,
+  was: Sheet,
+  other: CueNumber,
+  edited: CueNumber,
+  scope: Scope,
+) -> Bool {
+  former = was.cue(other) else return not @has(other)
+  cue = @cue(other) else return false
+  keeps_look = every lamp: Lamp { @level(other, lamp) == was.level(other, lamp) }
+  match scope {
+    :only => cue.is_timed_like(former) and keeps_look
+    :track => cue == former and (other > edited or keeps_look)
+  }
+}
+
 // ## Finding cues
 
 pub fn Sheet.size(self) -> Size {
@@ -81,7 +140,17 @@ pub fn Sheet.check(self, proposed: Edit) {
 }
 
 pub fn Sheet.apply(edit self, proposed: Edit, scope: Scope) {
+  claim succeeds == ((old self).check(proposed) succeeds)
+  claim if succeeds and (old self).is_valid() {
+    @is_valid() and @is_edit_of(old self, proposed, scope)
+  }
+
   @check(proposed)
+  proof if @is_valid() {
+    lists_every_cue(self)
+    rank_finds_cue(self, proposed.number)
+  }
+
   Edit { action, number, settings } = proposed
   var edited = @cues()
   at = cues.count_before(edited, number)
@@ -97,14 +166,76 @@ pub fn Sheet.apply(edit self, proposed: Edit, scope: Scope) {
     }
   }
 
-  for cue in edited {
-    if @rows.get(cue.number.units) != cue { @rows.put(cue.number.units, cue) }
+  proof if (old self).is_valid() {
+    prove is_spliced(old self, edited, proposed, scope)
+    splice_keeps_order(old self, edited, proposed, scope)
+    prove @is_valid() and covers(edited, self)
+  }
+
+  @save(edited)
+  proof if (old self).is_valid() { splice_is_edit(old self, self, proposed, scope) }
+}
+
+// An edit that carries forward lasts until the next cue that sets that lamp.
+pub proof fn tracks_until_next_change(
+  was: Sheet,
+  now: Sheet,
+  proposed: Edit,
+  later: CueNumber,
+  lamp: Lamp,
+) {
+  require was.is_valid(), now.is_valid(), now.is_edit_of(was, proposed, :track)
+  require later >= proposed.number
+
+  decreases later.units
+
+  spec is_set_again = any between: CueNumber {
+    proposed.number < between <= later and was.cue(between)?.changes[lamp] is not none
+  }
+
+  claim now.level(later, lamp)
+    == if is_set_again { was.level(later, lamp) } else { now.level(proposed.number, lamp) }
+
+  if later > proposed.number {
+    previous = CueNumber(later - 0.01)
+    tracks_until_next_change(was, now, proposed, previous, lamp)
+    level_carries(was, previous, later, lamp)
+    level_carries(now, previous, later, lamp)
+    prove now.keeps_cue(was, later, proposed.number, :track)
   }
 }
 
+// Writes just the cues that have changed.
+fn Sheet.save(edit self, list: [Cue]) {
+  claim if (old self).is_valid() and is_ascending(list) and covers(list, old self) {
+    @is_valid() and @in_order() == list
+  }
+
+  for at, cue in list {
+    invariant if (old self).is_valid() { @is_valid() }
+    invariant if covers(list, old self) { covers(list, self) }
+    invariant if is_ascending(list) {
+      every done in 0..at { @cue(list[done].number) == list[done] }
+    }
+
+    if @rows.get(cue.number.units) != cue { @rows.put(cue.number.units, cue) }
+  }
+
+  proof if @is_valid() and is_ascending(list) and covers(list, self) { has_one_listing(self, list) }
+}
+
 fn with_settings(changes: Changes, settings: Settings) -> Changes {
+  claim every lamp: Lamp {
+    result[lamp] == change_after(changes[lamp], settings.get(lamp))
+  }
+
   var updated = changes
   for lamp, setting in settings {
+    invariant every each: Lamp {
+      updated[each]
+        == change_after(changes[each], if _rest.has(each) { none } else { settings.get(each) })
+    }
+
     updated[lamp] = match setting {
       :level(level) => level
       :keep => none

@@ -54,3 +54,159 @@ pub proof fn rank_finds_cue(sheet: Sheet, number: CueNumber) {
   lists_every_cue(sheet)
   if list.find_where(cue => cue.number == number) is some(found) { rank_is_position(list, found) }
 }
+
+proof fn level_carries(sheet: Sheet, previous: CueNumber, number: CueNumber, lamp: Lamp) {
+  require sheet.is_valid(), previous.units + 1 == number.units
+
+  claim sheet.level(number, lamp)
+    == (sheet.cue(number)?.changes[lamp] else sheet.level(previous, lamp))
+
+  rank_finds_cue(sheet, number)
+  prove rank(sheet.in_order(), number) == rank_through(sheet.in_order(), previous)
+}
+
+// ## Saving a list
+
+// Whether the list has a cue with each of the sheet's numbers.
+spec fn covers(list: [Cue], sheet: Sheet) -> Bool {
+  every number: CueNumber {
+    if sheet.has(number) {
+      any cue in list { cue.number == number }
+    }
+  }
+}
+
+proof fn has_one_listing(sheet: Sheet, list: [Cue]) {
+  require sheet.is_valid(), is_ascending(list), covers(list, sheet)
+  require every cue in list { sheet.cue(cue.number) == cue }
+
+  claim sheet.in_order() == list
+
+  lists_every_cue(sheet)
+  prove every cue in list { sheet.in_order().has(cue) }
+  prove every cue in sheet.in_order() { sheet.has(cue.number) and list.has(cue) }
+  same_members_sorted(sheet.in_order(), list, (a, b) => a.number < b.number)
+}
+
+// ## From an edit of the list to an edit of the sheet
+
+// What `cues.insert`, `rewrite` and `delete` have in common.
+spec fn is_spliced(was: Sheet, list: [Cue], proposed: Edit, scope: Scope) -> Bool {
+  former = was.in_order()
+  (at, rest) = (rank(former, proposed.number), rank_through(former, proposed.number))
+  shift = if proposed.action is :delete { at - rest } else { at + 1 - rest }
+  base = was.cue(proposed.number) else Cue { number: proposed.number }
+  at <= rest
+    and list.size == former.size + shift
+    and every earlier in 0..at {
+      list[earlier] == former[earlier] and cues.looks_alike(list, earlier, former, earlier)
+    }
+    and every later in rest..former.size {
+      list[later + shift].is_timed_like(former[later]) and match scope {
+        :only => cues.looks_alike(list, later + shift, former, later)
+        :track => list[later + shift] == former[later]
+      }
+    }
+    and (proposed.action is :delete
+      or list[at].is_timed_like(base) and every lamp: Lamp {
+        list[at].changes[lamp] == change_after(base.changes[lamp], proposed.settings.get(lamp))
+      })
+}
+
+proof fn splice_keeps_order(was: Sheet, list: [Cue], proposed: Edit, scope: Scope) {
+  require was.is_valid(), is_spliced(was, list, proposed, scope)
+
+  claim is_ascending(list)
+  claim every other: CueNumber {
+    other == proposed.number or was.has(other) == any cue in list { cue.number == other }
+  }
+
+  former = was.in_order()
+  (at, rest) = (rank(former, proposed.number), rank_through(former, proposed.number))
+  shift = list.size - former.size
+  lists_every_cue(was)
+  rank_divides(former, proposed.number)
+  prove every index in 0..list.size {
+    list[index].number
+      == if index < at {
+        former[index].number
+      } else if index < rest + shift {
+        proposed.number
+      } else {
+        former[index - shift].number
+      }
+  }
+
+  prove every cue in list { cue.number == proposed.number or was.has(cue.number) }
+  prove every index in 0..former.size {
+    former[index].number == proposed.number
+      or any cue in list { cue.number == former[index].number }
+  } by {
+    if index < at { prove list[index].number == former[index].number }
+    if index >= rest { prove list[index + shift].number == former[index].number }
+  }
+}
+
+proof fn splice_keeps_cue(was: Sheet, now: Sheet, proposed: Edit, scope: Scope, other: CueNumber) {
+  require was.is_valid(), now.is_valid(), is_spliced(was, now.in_order(), proposed, scope)
+  require other != proposed.number
+
+  claim now.keeps_cue(was, other, proposed.number, scope)
+
+  (former, list) = (was.in_order(), now.in_order())
+  splice_keeps_order(was, list, proposed, scope)
+  rank_finds_cue(now, other)
+  if was.has(other) {
+    rank_finds_cue(was, other)
+    from = rank(former, other)
+    prove if other < proposed.number {
+      from < rank(former, proposed.number)
+    } else {
+      from >= rank_through(former, proposed.number)
+    } by {
+      lists_every_cue(was)
+      rank_divides(former, proposed.number)
+    }
+
+    to = if other < proposed.number { from } else { from + list.size - former.size }
+    prove list[to].is_timed_like(former[from])
+    rank_is_position(list, to)
+  }
+}
+
+proof fn splice_is_edit(was: Sheet, now: Sheet, proposed: Edit, scope: Scope) {
+  require was.is_valid(), now.is_valid(), is_spliced(was, now.in_order(), proposed, scope)
+
+  claim now.is_edit_of(was, proposed, scope)
+
+  (number, at) = (proposed.number, rank(was.in_order(), proposed.number))
+  if proposed.action is :delete {
+    prove not now.has(number) by {
+      lists_every_cue(was)
+      rank_divides(was.in_order(), number)
+      rank_finds_cue(now, number)
+    }
+  } else {
+    prove rank(now.in_order(), number) == at and rank_through(now.in_order(), number) == at + 1 by {
+      lists_every_cue(now)
+      rank_is_position(now.in_order(), at)
+    }
+
+    rank_finds_cue(was, number)
+    rank_finds_cue(now, number)
+    prove every lamp: Lamp {
+      now.level_before(number, lamp) == was.level_before(number, lamp)
+    } by {
+      prove at == 0 or cues.looks_alike(now.in_order(), at - 1, was.in_order(), at - 1)
+    }
+
+    prove now.has_asked_cue(was, proposed)
+    prove now.has_asked_look(was, proposed)
+  }
+
+  prove every other: CueNumber {
+    if other != number { now.keeps_cue(was, other, number, scope) }
+  } by {
+    splice_keeps_cue(was, now, proposed, scope, other)
+  }
+}
