@@ -1,7 +1,7 @@
 // The lighting desk: the state that all connections share, and every way to change it.
 import server/saved_state
 import server/store
-import ./cues { Scope }
+import ./cues { Cue, Scope }
 import ./refusal { Refusal }
 import ./rig { Circuit, Fixture, Rig }
 import ./safety { is_safe }
@@ -28,9 +28,13 @@ pub Desk is store.Tables
 pub const database = saved_state.Database<Desk>.new()
 
 pub Desk is saved_state.Stored {
-  // Only `Desk.run` can change a desk, so the rules are claims on that.
-  fn rules(_before: Desk, _after: Desk, edit _tx: saved_state.Tx) {}
+  // Most rules are claims on `Desk.run`. This shows that the desk is always as they assume.
+  fn rules(before: Desk, after: Desk, edit _tx: saved_state.Tx) {
+    proved require if before.sheet.is_valid() { after.sheet.is_valid() }
+  }
 }
+
+pub proof fn new_desk_is_valid() { claim Desk {}.sheet.is_valid() }
 
 pub type Command = rewire(RigChange) | revise(CueChange) | operate(Move) | enter(Mode)
 
@@ -63,6 +67,32 @@ pub fn Desk.run(edit self, command: Command, now: Instant) {
   claim if succeeds and is_safe((old self).stage().value, old @rig, now) {
     is_safe(@stage().value, @rig, now)
   }
+
+  // An edit gives its cue the levels that were asked for, and one to that cue only leaves every
+  // other cue's finished look unchanged.
+  claim if succeeds
+      and (old @sheet).is_valid()
+      and command is :revise(:levels(proposed, scope, _)) {
+    @sheet.is_edit_of(old @sheet, proposed, scope)
+  }
+
+  // A blind edit that makes sense is never refused.
+  claim if command is :revise(:levels(proposed, _, :blind)) {
+    succeeds == (old self).allows(proposed)
+  }
+
+  // TIME and FOLLOW change just that of just that cue, and no other command changes any cue.
+  claim if succeeds and command is :revise(:time(number, up, down)) {
+    (old @sheet).cue(number) is some(cue)
+      and @sheet.replaces_only(old @sheet, number, Cue { ..cue, up, down })
+  }
+
+  claim if succeeds and command is :revise(:follow(number, follow)) {
+    (old @sheet).cue(number) is some(cue)
+      and @sheet.replaces_only(old @sheet, number, Cue { ..cue, follow })
+  }
+
+  claim if command is not :revise(_) { identical(@sheet, old @sheet) }
 
   // Editing blind leaves the stage alone, with its running fades and the cues that will follow.
   claim if command is :revise(change) and change is not :levels(_, _, :live) {
@@ -117,7 +147,15 @@ fn Desk.uses_any(self, lamps: [Lamp], now: Instant) -> Bool {
 
 // ## The cues
 
+pub spec fn Desk.allows(self, proposed: Edit) -> Bool {
+  @mode is :rehearsal
+    and @sheet.allows(proposed)
+    and every lamp, setting in proposed.settings { setting is :keep or @rig.is_patched(lamp) }
+}
+
 pub fn Desk.check_edit(self, proposed: Edit) {
+  claim succeeds == @allows(proposed)
+
   @check_unlocked()
   @sheet.check(proposed)
   for lamp, setting in proposed.settings {

@@ -13,6 +13,18 @@ pub type Step = reply(Text) | query(Query) | report(Report) | run(Command) | wat
 pub fn Session.new() -> Session { Session {} }
 
 pub fn Session.interpret(edit self, desk: Desk, line: [u8]) -> Step {
+  // An edit is made only by an answer to its question, with the scope that was answered, and live
+  // or blind as this connection is.
+  claim if succeeds and result is :run(:revise(:levels(proposed, scope, view))) {
+    identical(old @unanswered, some(proposed))
+      and @unanswered is none
+      and protocol.parse(line) == :answer(scope)
+      and view == old @view
+  }
+
+  claim if succeeds and protocol.parse(line) is :propose(proposed) { @unanswered == proposed }
+  claim @view == if protocol.parse(line) returns :view(view) { view } else { old @view }
+
   match protocol.parse(line) {
     :query(query) => :query(query)
     :report(report) => :report(report)

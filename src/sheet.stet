@@ -48,6 +48,18 @@ pub spec fn Sheet.level_before(self, number: CueNumber, lamp: Lamp) -> Level {
   played(@in_order(), rank(@in_order(), number), lamp)
 }
 
+pub spec fn Sheet.allows(self, proposed: Edit) -> Bool {
+  if proposed.action is not :record { return @has(proposed.number) }
+  not @has(proposed.number) and @in_order().size < 1_000
+}
+
+// Whether this is the sheet `was`, with `cue` in place of the one that has its number.
+pub spec fn Sheet.replaces_only(self, was: Sheet, number: CueNumber, cue: Cue) -> Bool {
+  every each: CueNumber {
+    @cue(each) == if each == number { some(cue) } else { was.cue(each) }
+  }
+}
+
 // Whether this is just what an edit should make of the sheet `was`.
 pub spec fn Sheet.is_edit_of(self, was: Sheet, proposed: Edit, scope: Scope) -> Bool {
   @has_asked_cue(was, proposed) and @has_asked_look(was, proposed) and every other: CueNumber {
@@ -129,6 +141,8 @@ pub fn Sheet.check_exists(self, number: CueNumber) {
 // ## Editing
 
 pub fn Sheet.check(self, proposed: Edit) {
+  claim succeeds == @allows(proposed)
+
   exists = @rows.has(proposed.number.units)
   match proposed.action {
     :record => {
@@ -140,7 +154,7 @@ pub fn Sheet.check(self, proposed: Edit) {
 }
 
 pub fn Sheet.apply(edit self, proposed: Edit, scope: Scope) {
-  claim succeeds == ((old self).check(proposed) succeeds)
+  claim succeeds == (old self).allows(proposed)
   claim if succeeds and (old self).is_valid() {
     @is_valid() and @is_edit_of(old self, proposed, scope)
   }
@@ -246,12 +260,25 @@ fn with_settings(changes: Changes, settings: Settings) -> Changes {
 }
 
 pub fn Sheet.set_times(edit self, number: CueNumber, up: Millis, down: Millis) {
-  edit cue = @rows.get_to_edit(number.units) else fail Refusal.no_cue
-  cue.up = up
-  cue.down = down
+  claim if (old self).is_valid() { @is_valid() }
+  claim if (old self).cue(number) is some(cue) {
+    succeeds and @replaces_only(old self, number, Cue { ..cue, up, down })
+  } else {
+    fails
+  }
+
+  cue = @rows.get(number.units) else fail Refusal.no_cue
+  @rows.put(number.units, Cue { ..cue, up, down })
 }
 
 pub fn Sheet.set_follow(edit self, number: CueNumber, follow: Millis?) {
-  edit cue = @rows.get_to_edit(number.units) else fail Refusal.no_cue
-  cue.follow = follow
+  claim if (old self).is_valid() { @is_valid() }
+  claim if (old self).cue(number) is some(cue) {
+    succeeds and @replaces_only(old self, number, Cue { ..cue, follow })
+  } else {
+    fails
+  }
+
+  cue = @rows.get(number.units) else fail Refusal.no_cue
+  @rows.put(number.units, Cue { ..cue, follow })
 }
