@@ -22,6 +22,9 @@ pub fn Fade.level_at(self, time: Instant) -> Level {
   claim min(@from, @to) <= result <= max(@from, @to)
   claim if time >= @end() { result == @to }
   claim if time <= @start and @length > 0 { result == @from }
+  claim if @start <= time < @start + @length {
+    Int(result) == (Int(@from) * (@start + @length - time) + Int(@to) * (time - @start)) / @length
+  }
 
   if @length == 0 { @to } else { Level(@level_times_length(time) / @length) }
 }

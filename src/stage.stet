@@ -9,7 +9,17 @@ pub data Phase { start: Instant, cue: CueNumber?, fades: Fades }
 
 pub type Stage { pub readonly phases: List<Phase> } where phases.size >= 1
 
+// Whether it's before the first cue, with every lamp off for good.
+pub spec fn Stage.is_out(self) -> Bool {
+  @phases.size == 1
+    and @phases[0].cue is none
+    and @phases[0].is_at_rest(0)
+    and every lamp: Lamp { @final_level(lamp) == 0 }
+}
+
 pub fn Stage.dark() -> Stage {
+  claim result.is_out()
+
   Stage { phases: [Phase { start: 0, cue: none, fades: [at_rest(0); lamp_count] }] }
 }
 
@@ -17,6 +27,8 @@ pub fn Stage.dark() -> Stage {
 
 pub fn Stage.phase_index(self, time: Instant) -> Size {
   claim result < @phases.size
+  claim result == 0 or @phases[result].start <= time
+  claim every later in result + 1..@phases.size { @phases[later].start > time }
 
   @phases.find_last_where(phase => phase.start <= time) else 0
 }
@@ -37,12 +49,21 @@ pub spec fn Stage.level_at(self, time: Instant, lamp: Lamp) -> Level {
   @phases[@phase_index(time)].fades[lamp].level_at(time)
 }
 
+pub spec fn Stage.phase_at(self, time: Instant) -> Phase { @phases[@phase_index(time)] }
+
+pub spec fn Stage.final_phase(self) -> Phase { @phases[@phases.size - 1] }
+
+pub spec fn Phase.is_at_rest(self, time: Int) -> Bool {
+  @start <= time and every lamp: Lamp { @fades[lamp].start + @fades[lamp].length <= time }
+}
+
 pub spec fn Stage.final_level(self, lamp: Lamp) -> Level {
   @phases[@phases.size - 1].fades[lamp].to
 }
 
 // When the last fade of the last cue is over.
 pub fn Stage.settles_at(self) -> Instant {
+  claim @final_phase().is_at_rest(result)
   claim every time: Instant {
     if time >= result {
       every lamp: Lamp { @level_at(time, lamp) == @final_level(lamp) }
@@ -58,6 +79,56 @@ pub fn Stage.settles_at(self) -> Instant {
   }
 
   latest
+}
+
+// ## What it means to play
+
+// Whether this is the cue at `at`, with every lamp heading for its level in that cue's look.
+pub spec fn Phase.aims_at(self, cues: [Cue], at: Int) -> Bool {
+  0 <= at < cues.size
+    and @cue == cues[at].number
+    and every lamp: Lamp { @fades[lamp].to == played(cues, at + 1, lamp) }
+}
+
+// Whether that cue also takes over from `before` as it should. A lamp that it moves sets off from
+// where it is, and takes the cue's time. Any other carries on as it was.
+pub spec fn Phase.fires(self, before: Phase, cues: [Cue], at: Int) -> Bool {
+  @aims_at(cues, at) and every lamp: Lamp {
+    takes_over(@fades[lamp], before.fades[lamp], cues[at], @start)
+  }
+}
+
+pub spec fn takes_over(fade: Fade, was: Fade, cue: Cue, start: Instant) -> Bool {
+  if fade.to == was.to { return fade == was }
+  fade.from == was.level_at(start)
+    and fade.start == start
+    and fade.length == if fade.to > fade.from { cue.up } else { cue.down }
+}
+
+// A cue starts when its wait is up. One with no wait starts after the stage has come to rest.
+pub spec fn Phase.starts_on_time(self, before: Phase, cue: Cue) -> Bool {
+  if cue.follow is some(wait) {
+    @start == before.start + wait
+  } else {
+    before.is_at_rest(@start - 1)
+  }
+}
+
+// Whether this stage fires cues in turn and on time, beginning now with the one at `first`.
+pub spec fn Stage.plays(self, before: Phase, cues: [Cue], first: Int, now: Instant) -> Bool {
+  @phases[0].start == now
+    and @phases[0].fires(before, cues, first)
+    and every step in 1..@phases.size {
+      @phases[step].fires(@phases[step - 1], cues, first + step)
+        and @phases[step].starts_on_time(@phases[step - 1], cues[first + step])
+    }
+}
+
+// Whether `first..end` is a cue and all of those that follow it by themselves.
+pub spec fn is_sequence(cues: [Cue], first: Int, end: Int) -> Bool {
+  0 <= first < end <= cues.size
+    and every at in first + 1..end { cues[at].follow is not none }
+    and (end == cues.size or cues[end].follow is none)
 }
 
 // ## Playing
@@ -80,6 +151,8 @@ pub fn sequence_end(cues: [Cue], first: Size) -> Size {
 pub fn Stage.play(self, cues: [Cue], first: Size, now: Instant) -> Stage {
   require first < cues.size
 
+  claim result.plays(@phase_at(now), cues, first, now)
+  claim is_sequence(cues, first, first + result.phases.size)
   claim every lamp: Lamp {
     result.final_level(lamp) == played(cues, sequence_end(cues, first), lamp)
   }
@@ -90,6 +163,9 @@ pub fn Stage.play(self, cues: [Cue], first: Size, now: Instant) -> Stage {
 // The whole show from a dark stage, with each GO pressed once the stage has come to rest.
 pub fn run_through(cues: [Cue]) -> Stage {
   claim every lamp: Lamp { result.final_level(lamp) == played(cues, cues.size, lamp) }
+  claim if not cues.is_empty() {
+    result.phases.size == cues.size and result.plays(Stage.dark().final_phase(), cues, 0, 0)
+  }
 
   if cues.is_empty() { Stage.dark() } else { Stage.dark().play_range(cues, 0, cues.size, 0) }
 }
@@ -98,11 +174,13 @@ fn Stage.play_range(self, cues: [Cue], first: Size, end: Size, now: Instant) -> 
   require first < end <= cues.size
 
   claim every lamp: Lamp { result.final_level(lamp) == played(cues, end, lamp) }
+  claim result.phases.size == end - first and result.plays(@phase_at(now), cues, first, now)
 
   var look = look_after(cues, first + 1)
   var stage = Stage { phases: [@phases[@phase_index(now)].followed_by(cues[first], look, now)] }
   for at in first + 1..end {
     invariant every lamp: Lamp { look[lamp] == played(cues, at, lamp) }
+    invariant stage.phases.size == at - first and stage.plays(@phase_at(now), cues, first, now)
 
     previous = stage.phases[stage.phases.size - 1]
 
@@ -124,6 +202,8 @@ fn Stage.play_range(self, cues: [Cue], first: Size, end: Size, now: Instant) -> 
 // the stage out of date. A lamp that's already heading for the right level keeps its fade.
 fn Phase.followed_by(self, cue: Cue, look: Look, start: Instant) -> Phase {
   claim every lamp: Lamp { result.fades[lamp].to == look[lamp] }
+  claim every lamp: Lamp { takes_over(result.fades[lamp], @fades[lamp], cue, start) }
+  claim result.start == start and result.cue == cue.number
 
   var fades = @fades
   for lamp in 0..lamp_count {
@@ -137,12 +217,23 @@ fn Phase.followed_by(self, cue: Cue, look: Look, start: Instant) -> Phase {
 
 // ## Jumping
 
+// Whether every lamp sets off now from where it is on `was`, and takes `length`, and no cue
+// follows.
+pub spec fn Stage.crossfades(self, was: Stage, length: Millis, now: Instant) -> Bool {
+  @phases.size == 1 and @phases[0].start == now and every lamp: Lamp {
+    fade = @phases[0].fades[lamp]
+    fade.from == was.level_at(now, lamp) and fade.start == now and fade.length == length
+  }
+}
+
 // Goes to the look that the first `count` cues leave, and stays there. Every lamp takes the same
 // time, so the load never rises above the higher of where it begins and where it ends.
 pub fn Stage.jump(self, cues: [Cue], count: Size, length: Millis, now: Instant) -> Stage {
   require count <= cues.size
 
   claim every lamp: Lamp { result.final_level(lamp) == played(cues, count, lamp) }
+  claim result.final_phase().cue == cues.get(count - 1)?.number
+  claim result.crossfades(self, length, now)
 
   (from, to) = (@levels_at(now), look_after(cues, count))
   var fades: Fades = [at_rest(0); lamp_count]
