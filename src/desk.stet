@@ -1,12 +1,14 @@
 // The lighting desk: the state that all connections share, and every way to change it.
+part proofs/desk
+
 import server/saved_state
 import server/store
-import ./cues { Cue, Scope }
+import ./cues { Cue, rank_through, Scope }
 import ./refusal { Refusal }
 import ./rig { Circuit, Fixture, Rig }
 import ./safety { is_safe }
-import ./sheet { Edit, Sheet }
-import ./stage { run_through, Stage }
+import ./sheet { Edit, position_after_is_next, number_gives_position, rank_finds_cue, Sheet }
+import ./stage { is_sequence, Phase, run_through, Stage }
 import ./units { CircuitName, CueNumber, Instant, Lamp, Millis, Watts }
 
 const stage_key = 0
@@ -99,6 +101,15 @@ pub fn Desk.run(edit self, command: Command, now: Instant) {
     @stage().value == (old self).stage().value
   }
 
+  // GO, JUMP and OUT each land where they should, and a live edit shows its cue at once.
+  claim if succeeds and @sheet.is_valid() and command is :operate(move) {
+    makes_move(@stage().value, (old self).stage().value, @sheet, move, now)
+  }
+
+  claim if succeeds and @sheet.is_valid() and command is :revise(:levels(proposed, _, :live)) {
+    makes_jump(@stage().value, (old self).stage().value, @sheet, proposed.number, 0, now)
+  }
+
   // Performance mode begins only if the whole show fits the wiring, and then neither can change.
   claim if old @mode is :rehearsal and @mode is :performance {
     if @whole_show() returns show { is_safe(show, @rig, 0) }
@@ -179,7 +190,47 @@ fn Desk.revise(edit self, change: CueChange, now: Instant) {
 
 // ## The stage
 
+// Whether `stage` is what a move should make of the stage `was`.
+pub spec fn makes_move(stage: Stage, was: Stage, sheet: Sheet, move: Move, now: Instant) -> Bool {
+  match move {
+    :go => makes_go(stage, was.phase_at(now), sheet, now)
+    :jump(number, length) =>
+      sheet.has(number) and makes_jump(stage, was, sheet, number, length, now)
+    :out => stage.is_out()
+  }
+}
+
+// GO fires the lowest cue after the one on stage, and then just those that follow it by themselves.
+// Each of them heads for its own look.
+pub spec fn makes_go(stage: Stage, before: Phase, sheet: Sheet, now: Instant) -> Bool {
+  first = sheet.position_after(before.cue)
+  stage.phases[0].cue is some(number)
+    and sheet.is_next(number, before.cue)
+    and stage.plays(before, sheet.in_order(), first, now)
+    and is_sequence(sheet.in_order(), first, first + stage.phases.size)
+    and every phase in stage.phases { phase.cue is some(own) and heads_for(phase, sheet, own) }
+}
+
+pub spec fn makes_jump(
+  stage: Stage,
+  was: Stage,
+  sheet: Sheet,
+  number: CueNumber,
+  length: Millis,
+  now: Instant,
+) -> Bool {
+  stage.crossfades(was, length, now)
+    and heads_for(stage.final_phase(), sheet, number)
+    and (stage.final_phase().cue == number or not sheet.has(number))
+}
+
+pub spec fn heads_for(phase: Phase, sheet: Sheet, number: CueNumber) -> Bool {
+  every lamp: Lamp { phase.fades[lamp].to == sheet.level(number, lamp) }
+}
+
 fn Desk.stage_after(self, move: Move, now: Instant) -> Stage {
+  claim if succeeds and @sheet.is_valid() { makes_move(result, @stage().value, @sheet, move, now) }
+
   match move {
     :go => @stage_after_go(now)
     :jump(number, length) => {
@@ -191,14 +242,30 @@ fn Desk.stage_after(self, move: Move, now: Instant) -> Stage {
 }
 
 fn Desk.stage_after_go(self, now: Instant) -> Stage {
+  claim if succeeds and @sheet.is_valid() {
+    makes_go(result, @stage().value.phase_at(now), @sheet, now)
+  }
+
+  claim succeeds == (@sheet.position_after(@stage().cue_at(now)) < @sheet.in_order().size)
+
   (current, all_cues) = (@stage(), @sheet.cues())
   next = if current.cue_at(now) is some(number) { cues.count_through(all_cues, number) } else { 0 }
   if next == all_cues.size { fail Refusal.end_of_show }
-  current.play(all_cues, next, now)
+  fired = current.play(all_cues, next, now)
+  proof if @sheet.is_valid() {
+    playing_makes_go(fired, current.value.phase_at(now), @sheet, now)
+  }
+
+  fired
 }
 
 // If the cue has been deleted, this goes to the one before.
 fn Desk.stage_after_jump(self, number: CueNumber, length: Millis, now: Instant) -> Stage {
+  claim if @sheet.is_valid() {
+    makes_jump(result, @stage().value, @sheet, number, length, now)
+  }
+
+  proof if @sheet.is_valid() { rank_finds_cue(@sheet, number) }
   all_cues = @sheet.cues()
   @stage().jump(all_cues, cues.count_through(all_cues, number), length, now)
 }

@@ -136,3 +136,7 @@ test "an empty show can be performed, and has no cue to play" {
   expect booth.send("CHECK") == "LIST 0"
   expect booth.send("GO") == "ERR end_of_show"
 }
+
+test "the proof that jumping matches playing is about commands that can be accepted" {
+  expect jump_matches_gos(handover().desk, [0, 1_000, 9_000], 500, 0)
+}

@@ -48,6 +48,21 @@ pub spec fn Sheet.level_before(self, number: CueNumber, lamp: Lamp) -> Level {
   played(@in_order(), rank(@in_order(), number), lamp)
 }
 
+// Whether `number` is the lowest cue above `current`, which is none before the first cue.
+pub spec fn Sheet.is_next(self, number: CueNumber, current: CueNumber?) -> Bool {
+  @is_ahead(number, current) and every other: CueNumber {
+    if @is_ahead(other, current) { number <= other }
+  }
+}
+
+pub spec fn Sheet.is_ahead(self, number: CueNumber, current: CueNumber?) -> Bool {
+  @has(number) and if current is some(passed) { number > passed } else { true }
+}
+
+pub spec fn Sheet.position_after(self, current: CueNumber?) -> Int {
+  if current is some(number) { rank_through(@in_order(), number) } else { 0 }
+}
+
 pub spec fn Sheet.allows(self, proposed: Edit) -> Bool {
   if proposed.action is not :record { return @has(proposed.number) }
   not @has(proposed.number) and @in_order().size < 1_000

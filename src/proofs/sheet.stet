@@ -55,6 +55,28 @@ pub proof fn rank_finds_cue(sheet: Sheet, number: CueNumber) {
   if list.find_where(cue => cue.number == number) is some(found) { rank_is_position(list, found) }
 }
 
+pub proof fn position_after_is_next(sheet: Sheet, current: CueNumber?) {
+  require sheet.is_valid()
+
+  claim if sheet.in_order().get(sheet.position_after(current)) is some(cue) {
+    sheet.is_next(cue.number, current)
+  } else {
+    every number: CueNumber { not sheet.is_ahead(number, current) }
+  }
+
+  lists_every_cue(sheet)
+  if current is some(number) { rank_divides(sheet.in_order(), number) }
+}
+
+pub proof fn number_gives_position(sheet: Sheet, at: Int) {
+  require sheet.is_valid(), 0 <= at < sheet.in_order().size
+
+  claim rank_through(sheet.in_order(), sheet.in_order()[at].number) == at + 1
+
+  lists_every_cue(sheet)
+  rank_is_position(sheet.in_order(), at)
+}
+
 proof fn level_carries(sheet: Sheet, previous: CueNumber, number: CueNumber, lamp: Lamp) {
   require sheet.is_valid(), previous.units + 1 == number.units
 
