@@ -23,6 +23,8 @@ pub type Scope = track | only
 
 // A lamp's level after playing the first `count` cues in turn, starting from a dark stage.
 pub spec fn played(cues: [Cue], count: Int, lamp: Lamp) -> Level {
+  claim if none_lights(cues, lamp) { result == 0 }
+
   if not (1 <= count <= cues.size) { return 0 }
   cues[count - 1].changes[lamp] else played(cues, count - 1, lamp)
 }
@@ -58,6 +60,10 @@ pub fn count_through(cues: [Cue], number: CueNumber) -> Size {
 }
 
 pub fn Cue.lights(self, lamp: Lamp) -> Bool { @changes[lamp] is some(level) and level > 0 }
+
+pub spec fn none_lights(cues: [Cue], lamp: Lamp) -> Bool {
+  every cue in cues { not cue.lights(lamp) }
+}
 
 pub fn Cue.applied_to(self, earlier: Look) -> Look {
   claim every lamp: Lamp { result[lamp] == (@changes[lamp] else earlier[lamp]) }

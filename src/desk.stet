@@ -32,11 +32,25 @@ pub const database = saved_state.Database<Desk>.new()
 pub Desk is saved_state.Stored {
   // Most rules are claims on `Desk.run`. This shows that the desk is always as they assume.
   fn rules(before: Desk, after: Desk, edit _tx: saved_state.Tx) {
-    proved require if before.sheet.is_valid() { after.sheet.is_valid() }
+    proved require if before.is_valid() { after.is_valid() }
   }
 }
 
-pub proof fn new_desk_is_valid() { claim Desk {}.sheet.is_valid() }
+// Each cue is saved under its own number, and none lights a lamp that isn't patched.
+pub spec fn Desk.is_valid(self) -> Bool {
+  @sheet.is_valid() and every lamp: Lamp { @rig.is_patched(lamp) or @sheet.leaves_off(lamp) }
+}
+
+// Whether every lamp that's lit from now on is patched, and so is counted by `is_safe`.
+pub spec fn Desk.counts_every_lamp(self, now: Instant) -> Bool {
+  every lamp: Lamp {
+    @rig.is_patched(lamp) or @stage().value.leaves_off(lamp, now)
+  }
+}
+
+pub proof fn new_desk_is_valid(now: Instant) {
+  claim Desk {}.is_valid() and Desk {}.counts_every_lamp(now)
+}
 
 pub type Command = rewire(RigChange) | revise(CueChange) | operate(Move) | enter(Mode)
 
@@ -68,6 +82,12 @@ pub fn Desk.run(edit self, command: Command, now: Instant) {
   // Nothing that's done at the desk overloads the wiring, then or at any time after.
   claim if succeeds and is_safe((old self).stage().value, old @rig, now) {
     is_safe(@stage().value, @rig, now)
+  }
+
+  // No lamp escapes that check by being lit while it isn't patched.
+  claim if succeeds and (old self).is_valid() { @is_valid() }
+  claim if succeeds and (old self).is_valid() and (old self).counts_every_lamp(now) {
+    @counts_every_lamp(now)
   }
 
   // An edit gives its cue the levels that were asked for, and one to that cue only leaves every
@@ -136,6 +156,12 @@ fn Desk.check_unlocked(self) {
 // ## The rig
 
 fn Desk.rewire(edit self, change: RigChange, now: Instant) {
+  claim every lamp: Lamp {
+    if (old @rig).is_patched(lamp) and not @rig.is_patched(lamp) {
+      @sheet.leaves_off(lamp) and @stage().value.leaves_off(lamp, now)
+    }
+  }
+
   match change {
     :supply(limit) => @rig.supply = limit
     :wire(circuit) => @rig.wire(circuit)
@@ -151,8 +177,13 @@ fn Desk.rewire(edit self, change: RigChange, now: Instant) {
 }
 
 fn Desk.uses_any(self, lamps: [Lamp], now: Instant) -> Bool {
+  claim result or every lamp in lamps {
+    @sheet.leaves_off(lamp) and (not @rig.is_patched(lamp) or @stage().value.leaves_off(lamp, now))
+  }
+
   fixtures = @rig.fixtures.filter(fixture => lamps.has(fixture.lamp))
   is_lit = safety.demand(fixtures, @stage().value, now).centiwatts > 0
+  proof if not is_lit { safety.no_load_means_off(fixtures, @stage().value, now) }
   is_lit or @sheet.cues().any(cue => lamps.any(lamp => cue.lights(lamp)))
 }
 
@@ -230,6 +261,7 @@ pub spec fn heads_for(phase: Phase, sheet: Sheet, number: CueNumber) -> Bool {
 
 fn Desk.stage_after(self, move: Move, now: Instant) -> Stage {
   claim if succeeds and @sheet.is_valid() { makes_move(result, @stage().value, @sheet, move, now) }
+  claim if succeeds { @keeps_unused_lamps_off(result, now) }
 
   match move {
     :go => @stage_after_go(now)
@@ -246,6 +278,7 @@ fn Desk.stage_after_go(self, now: Instant) -> Stage {
     makes_go(result, @stage().value.phase_at(now), @sheet, now)
   }
 
+  claim if succeeds { @keeps_unused_lamps_off(result, now) }
   claim succeeds == (@sheet.position_after(@stage().cue_at(now)) < @sheet.in_order().size)
 
   (current, all_cues) = (@stage(), @sheet.cues())
@@ -264,6 +297,8 @@ fn Desk.stage_after_jump(self, number: CueNumber, length: Millis, now: Instant) 
   claim if @sheet.is_valid() {
     makes_jump(result, @stage().value, @sheet, number, length, now)
   }
+
+  claim @keeps_unused_lamps_off(result, now)
 
   proof if @sheet.is_valid() { rank_finds_cue(@sheet, number) }
   all_cues = @sheet.cues()

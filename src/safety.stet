@@ -45,6 +45,31 @@ pub spec fn is_safe(stage: Stage, rig: Rig, now: Instant) -> Bool {
 // The console starts safe, however it's wired.
 pub proof fn dark_is_safe(rig: Rig, now: Instant) { claim is_safe(Stage.dark(), rig, now) }
 
+pub proof fn no_load_means_off(fixtures: [Fixture], stage: Stage, now: Instant) {
+  require every time: Instant {
+    if time >= now { drawn_by(fixtures, stage, time) <= 0 }
+  }
+
+  claim every fixture in fixtures { stage.leaves_off(fixture.lamp, now) }
+
+  prove every time: Instant {
+    if time >= now {
+      every fixture in fixtures { stage.level_at(time, fixture.lamp) == 0 }
+    }
+  } by {
+    lit_lamps_draw(fixtures, stage, time)
+  }
+}
+
+proof fn lit_lamps_draw(fixtures: [Fixture], stage: Stage, time: Instant) {
+  claim drawn_by(fixtures, stage, time) >= 0
+  claim every fixture in fixtures {
+    stage.level_at(time, fixture.lamp) <= drawn_by(fixtures, stage, time)
+  }
+
+  if not fixtures.is_empty() { lit_lamps_draw(fixtures[..fixtures.size - 1], stage, time) }
+}
+
 pub fn check(stage: Stage, rig: Rig, now: Instant) {
   claim if succeeds { is_safe(stage, rig, now) }
 

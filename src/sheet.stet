@@ -63,6 +63,8 @@ pub spec fn Sheet.position_after(self, current: CueNumber?) -> Int {
   if current is some(number) { rank_through(@in_order(), number) } else { 0 }
 }
 
+pub spec fn Sheet.leaves_off(self, lamp: Lamp) -> Bool { cues.none_lights(@in_order(), lamp) }
+
 pub spec fn Sheet.allows(self, proposed: Edit) -> Bool {
   if proposed.action is not :record { return @has(proposed.number) }
   not @has(proposed.number) and @in_order().size < 1_000
@@ -174,6 +176,14 @@ pub fn Sheet.apply(edit self, proposed: Edit, scope: Scope) {
     @is_valid() and @is_edit_of(old self, proposed, scope)
   }
 
+  claim if succeeds and (old self).is_valid() {
+    every lamp: Lamp {
+      if (old self).leaves_off(lamp) and proposed.settings.get(lamp) is not some(:level(_)) {
+        @leaves_off(lamp)
+      }
+    }
+  }
+
   @check(proposed)
   proof if @is_valid() {
     lists_every_cue(self)
@@ -202,7 +212,10 @@ pub fn Sheet.apply(edit self, proposed: Edit, scope: Scope) {
   }
 
   @save(edited)
-  proof if (old self).is_valid() { splice_is_edit(old self, self, proposed, scope) }
+  proof if (old self).is_valid() {
+    splice_is_edit(old self, self, proposed, scope)
+    edit_lights_no_more(old self, self, proposed, scope)
+  }
 }
 
 // An edit that carries forward lasts until the next cue that sets that lamp.
@@ -276,6 +289,10 @@ fn with_settings(changes: Changes, settings: Settings) -> Changes {
 
 pub fn Sheet.set_times(edit self, number: CueNumber, up: Millis, down: Millis) {
   claim if (old self).is_valid() { @is_valid() }
+  claim every lamp: Lamp {
+    if (old self).leaves_off(lamp) { @leaves_off(lamp) }
+  }
+
   claim if (old self).cue(number) is some(cue) {
     succeeds and @replaces_only(old self, number, Cue { ..cue, up, down })
   } else {
@@ -288,6 +305,10 @@ pub fn Sheet.set_times(edit self, number: CueNumber, up: Millis, down: Millis) {
 
 pub fn Sheet.set_follow(edit self, number: CueNumber, follow: Millis?) {
   claim if (old self).is_valid() { @is_valid() }
+  claim every lamp: Lamp {
+    if (old self).leaves_off(lamp) { @leaves_off(lamp) }
+  }
+
   claim if (old self).cue(number) is some(cue) {
     succeeds and @replaces_only(old self, number, Cue { ..cue, follow })
   } else {

@@ -1,6 +1,8 @@
 // What the lamps do from now on, unless somebody steps in. The whole future is laid out when a cue
 // is fired, so it can be checked before it begins, and no later edit can reach into it.
-import ./cues { Cue, look_after, played }
+part proofs/stage
+
+import ./cues { Cue, look_after, none_lights, played }
 import ./fades { at_rest, Fade, Fades }
 import ./units { CueNumber, Instant, Lamp, lamp_count, Level, Look, Millis }
 
@@ -47,6 +49,12 @@ pub fn Stage.levels_at(self, time: Instant) -> Look {
 
 pub spec fn Stage.level_at(self, time: Instant, lamp: Lamp) -> Level {
   @phases[@phase_index(time)].fades[lamp].level_at(time)
+}
+
+pub spec fn Stage.leaves_off(self, lamp: Lamp, now: Instant) -> Bool {
+  every time: Instant {
+    if time >= now { @level_at(time, lamp) == 0 }
+  }
 }
 
 pub spec fn Stage.phase_at(self, time: Instant) -> Phase { @phases[@phase_index(time)] }
@@ -154,6 +162,12 @@ pub fn Stage.play(self, cues: [Cue], first: Size, now: Instant) -> Stage {
   claim result.plays(@phase_at(now), cues, first, now)
   claim is_sequence(cues, first, first + result.phases.size)
   claim every lamp: Lamp {
+    if none_lights(cues, lamp) and @level_at(now, lamp) == 0 { result.leaves_off(lamp, now) }
+  } by {
+    playing_leaves_off(result, @phase_at(now), cues, first, now, lamp)
+  }
+
+  claim every lamp: Lamp {
     result.final_level(lamp) == played(cues, sequence_end(cues, first), lamp)
   }
 
@@ -234,6 +248,9 @@ pub fn Stage.jump(self, cues: [Cue], count: Size, length: Millis, now: Instant) 
   claim every lamp: Lamp { result.final_level(lamp) == played(cues, count, lamp) }
   claim result.final_phase().cue == cues.get(count - 1)?.number
   claim result.crossfades(self, length, now)
+  claim every lamp: Lamp {
+    if none_lights(cues, lamp) and @level_at(now, lamp) == 0 { result.leaves_off(lamp, now) }
+  }
 
   (from, to) = (@levels_at(now), look_after(cues, count))
   var fades: Fades = [at_rest(0); lamp_count]

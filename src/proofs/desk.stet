@@ -45,3 +45,11 @@ proof fn playing_makes_go(stage: Stage, before: Phase, sheet: Sheet, now: Instan
     number_gives_position(sheet, first + step)
   }
 }
+
+spec fn Desk.keeps_unused_lamps_off(self, next: Stage, now: Instant) -> Bool {
+  every lamp: Lamp {
+    if @sheet.leaves_off(lamp) and @stage().value.level_at(now, lamp) == 0 {
+      next.leaves_off(lamp, now)
+    }
+  }
+}

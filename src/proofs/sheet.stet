@@ -232,3 +232,22 @@ proof fn splice_is_edit(was: Sheet, now: Sheet, proposed: Edit, scope: Scope) {
     splice_keeps_cue(was, now, proposed, scope, other)
   }
 }
+
+proof fn edit_lights_no_more(was: Sheet, now: Sheet, proposed: Edit, scope: Scope) {
+  require was.is_valid(), now.is_valid(), now.is_edit_of(was, proposed, scope)
+
+  claim every lamp: Lamp {
+    if was.leaves_off(lamp) and proposed.settings.get(lamp) is not some(:level(_)) {
+      now.leaves_off(lamp)
+    }
+  } by {
+    prove every cue in now.in_order() { not cue.lights(lamp) } by {
+      lists_every_cue(now)
+      rank_finds_cue(was, cue.number)
+      rank_finds_cue(now, cue.number)
+      prove cue.number == proposed.number or now.keeps_cue(was, cue.number, proposed.number, scope)
+      prove was.level(cue.number, lamp) == 0
+      prove if cue.lights(lamp) { now.level(cue.number, lamp) > 0 }
+    }
+  }
+}
