@@ -6,7 +6,7 @@ import server/store
 import ./cues { Cue, rank_through, Scope }
 import ./refusal { Refusal }
 import ./rig { Circuit, Fixture, Rig }
-import ./safety { is_safe }
+import ./safety { fits, is_safe }
 import ./sheet { Edit, position_after_is_next, number_gives_position, rank_finds_cue, Sheet }
 import ./stage { is_sequence, Phase, run_through, Stage }
 import ./units { CircuitName, CueNumber, Instant, Lamp, Millis, Watts }
@@ -129,6 +129,22 @@ pub fn Desk.run(edit self, command: Command, now: Instant) {
   claim if succeeds and @sheet.is_valid() and command is :revise(:levels(proposed, _, :live)) {
     makes_jump(@stage().value, (old self).stage().value, @sheet, proposed.number, 0, now)
   }
+
+  // OUT and REHEARSE are never refused, and PERFORM is refused only if the show doesn't fit.
+  claim if command is :operate(:out) | :enter(:rehearsal) { succeeds }
+  claim if command is :enter(:performance) and @whole_show() returns show {
+    succeeds == fits(show, @rig, 0)
+  }
+
+  claim @mode == if succeeds and command is :enter(mode) { mode } else { old @mode }
+
+  // GO and JUMP say that their cue is missing just when it is.
+  claim if command is :operate(:go) {
+    (fails Refusal)
+      == (@sheet.position_after((old self).stage().cue_at(now)) == @sheet.in_order().size)
+  }
+
+  claim if command is :operate(:jump(number, _)) { (fails Refusal) == not @sheet.has(number) }
 
   // Performance mode begins only if the whole show fits the wiring, and then neither can change.
   claim if old @mode is :rehearsal and @mode is :performance {
@@ -306,6 +322,7 @@ fn Desk.stage_after_jump(self, number: CueNumber, length: Millis, now: Instant) 
 }
 
 fn Desk.put_on_stage(edit self, take proposed: Stage, now: Instant) {
+  proof if proposed.is_out() { safety.blackout_fits(proposed, @rig, now) }
   safety.check(proposed, @rig, now)
   @playback.put(stage_key, Frozen.of(proposed))
 }

@@ -64,6 +64,14 @@ pub fn Rig.feeds(self) -> List<Feed> {
     any feed in result { feed.limit == limit and feed.fixtures == @fixtures }
   }
 
+  // There's nothing else.
+  claim every feed in result {
+    (@supply == feed.limit and feed.fixtures == @fixtures) or any circuit in @circuits {
+      feed.limit == circuit.limit
+        and feed.fixtures == @fixtures.filter(fixture => fixture.circuit == circuit.name)
+    }
+  }
+
   var feeds = @circuits.map(circuit => Feed {
     source: :circuit(circuit.name),
     limit: circuit.limit,

@@ -42,8 +42,66 @@ pub spec fn is_safe(stage: Stage, rig: Rig, now: Instant) -> Bool {
   circuits_hold and supply_holds
 }
 
+// Just what `check` accepts. It's a little stricter than `is_safe`, since it doesn't count on
+// levels being rounded down.
+pub spec fn fits(stage: Stage, rig: Rig, now: Instant) -> Bool {
+  circuits_hold = every circuit in rig.circuits {
+    fits_within(
+      circuit.limit,
+      rig.fixtures.filter(fixture => fixture.circuit == circuit.name),
+      stage,
+      now,
+    )
+  }
+
+  circuits_hold and (rig.supply is not some(limit) or fits_within(limit, rig.fixtures, stage, now))
+}
+
+pub spec fn fits_within(limit: Watts, fixtures: [Fixture], stage: Stage, now: Instant) -> Bool {
+  every index in 0..stage.phases.size { phase_fits(limit, fixtures, stage, index, now) }
+}
+
+spec fn phase_fits(
+  limit: Watts,
+  fixtures: [Fixture],
+  stage: Stage,
+  index: Size,
+  now: Instant,
+) -> Bool {
+  if index >= stage.phases.size { return true }
+  (from, until) = remaining_span(stage, index, now) else return true
+  load.fits(100 * limit, fixtures, stage.phases[index].fades, from, until)
+}
+
 // The console starts safe, however it's wired.
 pub proof fn dark_is_safe(rig: Rig, now: Instant) { claim is_safe(Stage.dark(), rig, now) }
+
+pub proof fn blackout_fits(stage: Stage, rig: Rig, now: Instant) {
+  require stage.is_out()
+
+  claim fits(stage, rig, now)
+
+  prove every circuit in rig.circuits {
+    fits_within(
+      circuit.limit,
+      rig.fixtures.filter(fixture => fixture.circuit == circuit.name),
+      stage,
+      now,
+    )
+  } by {
+    load.darkness_fits(
+      100 * circuit.limit,
+      rig.fixtures.filter(fixture => fixture.circuit == circuit.name),
+      stage.phases[0].fades,
+      now,
+      units.end_of_time,
+    )
+  }
+
+  if rig.supply is some(limit) {
+    load.darkness_fits(100 * limit, rig.fixtures, stage.phases[0].fades, now, units.end_of_time)
+  }
+}
 
 pub proof fn no_load_means_off(fixtures: [Fixture], stage: Stage, now: Instant) {
   require every time: Instant {
@@ -72,6 +130,7 @@ proof fn lit_lamps_draw(fixtures: [Fixture], stage: Stage, time: Instant) {
 
 pub fn check(stage: Stage, rig: Rig, now: Instant) {
   claim if succeeds { is_safe(stage, rig, now) }
+  claim succeeds == fits(stage, rig, now)
 
   for feed in rig.feeds() {
     reading = measure(feed, stage, now)
@@ -83,6 +142,7 @@ pub fn Reading.is_overload(self) -> Bool { @demand.centiwatts > 100 * @limit }
 
 pub fn measure(feed: Feed, stage: Stage, now: Instant) -> Reading {
   claim result.is_overload() or stays_within(feed.limit, feed.fixtures, stage, now)
+  claim result.is_overload() != fits_within(feed.limit, feed.fixtures, stage, now)
 
   Reading { source: feed.source, limit: feed.limit, demand: demand(feed.fixtures, stage, now) }
 }
@@ -92,12 +152,21 @@ pub fn demand(fixtures: [Fixture], stage: Stage, now: Instant) -> Demand {
     if time >= now { drawn_by(fixtures, stage, time) <= result.centiwatts }
   }
 
+  claim every limit: Watts {
+    (result.centiwatts <= 100 * limit) == fits_within(limit, fixtures, stage, now)
+  }
+
   var highest = Demand { centiwatts: 0, cue: none, millis_into_cue: 0 }
   for index, phase in stage.phases {
     invariant every time: Instant {
       if time >= now and stage.phase_index(time) < index {
         drawn_by(fixtures, stage, time) <= highest.centiwatts
       }
+    }
+
+    invariant every limit: Watts {
+      (highest.centiwatts <= 100 * limit)
+        == every done in 0..index { phase_fits(limit, fixtures, stage, done, now) }
     }
 
     (from, until) = remaining_span(stage, index, now) else continue

@@ -11,6 +11,16 @@ spec fn bends_at(fixtures: [Fixture], fades: Fades, time: Instant) -> Bool {
   }
 }
 
+spec fn is_corner(
+  fixtures: [Fixture],
+  fades: Fades,
+  from: Instant,
+  time: Instant,
+  until: Instant,
+) -> Bool {
+  time == from or time == until or (from < time < until and bends_at(fixtures, fades, time))
+}
+
 spec fn is_straight(fade: Fade, from: Instant, until: Instant) -> Bool {
   not (from < fade.start < until) and not (from < fade.end() < until)
 }
@@ -110,4 +120,20 @@ proof fn corners_suffice(
 
 proof fn rounding_only_adds(fixtures: [Fixture], fades: Fades, time: Instant) {
   claim drawn(fixtures, fades, time) * fine_steps <= exact_fine_load(fixtures, fades, time)
+}
+
+// ## Loads that fit
+
+pub proof fn darkness_fits(
+  centiwatts: Int,
+  fixtures: [Fixture],
+  fades: Fades,
+  from: Instant,
+  until: Instant,
+) {
+  require centiwatts >= 0, every lamp: Lamp { fades[lamp].to == 0 and fades[lamp].length == 0 }
+
+  claim fits(centiwatts, fixtures, fades, from, until)
+
+  prove every time: Instant { exact_fine_load(fixtures, fades, time) == 0 }
 }
