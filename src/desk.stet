@@ -3,12 +3,12 @@ part proofs/desk
 
 import server/saved_state
 import server/store
-import ./cues { Cue, rank_through, Scope }
+import ./cues { Cue, Scope }
 import ./refusal { Refusal }
 import ./rig { Circuit, Fixture, Rig }
 import ./safety { fits, is_safe }
-import ./sheet { Edit, position_after_is_next, number_gives_position, rank_finds_cue, Sheet }
-import ./stage { is_sequence, Phase, run_through, Stage }
+import ./sheet { Edit, number_gives_position, position_after_is_next, rank_finds_cue, Sheet }
+import ./stage { is_sequence, Phase, Replay, run_through, Stage }
 import ./units { CircuitName, CueNumber, Instant, Lamp, Millis, Watts }
 
 const stage_key = 0
@@ -140,17 +140,29 @@ pub fn Desk.run(edit self, command: Command, now: Instant) {
 
   // GO and JUMP say that their cue is missing just when it is.
   claim if command is :operate(:go) {
-    (fails Refusal)
+    (fails :end_of_show)
       == (@sheet.position_after((old self).stage().cue_at(now)) == @sheet.in_order().size)
   }
 
-  claim if command is :operate(:jump(number, _)) { (fails Refusal) == not @sheet.has(number) }
+  claim if command is :operate(:jump(number, _)) { (fails :no_cue) == not @sheet.has(number) }
 
-  // Performance mode begins only if the whole show fits the wiring, and then neither can change.
+  // Performance mode begins only if the whole show fits the wiring.
   claim if old @mode is :rehearsal and @mode is :performance {
     if @whole_show() returns show { is_safe(show, @rig, 0) }
   }
 
+  // In a show that fits, a GO is accepted whenever the stage is standing by for it.
+  claim if command is :operate(:go) {
+    every show: Stage {
+      if show.runs_through(@sheet.in_order())
+          and fits(show, @rig, 0)
+          and (old self).stands_by(show, now) {
+        succeeds
+      }
+    }
+  }
+
+  // Neither the rig nor the cues can change during a performance.
   claim if old @mode is :performance { identical(@rig, old @rig) and identical(@sheet, old @sheet) }
 
   if command is :rewire(_) | :revise(_) { @check_unlocked() }
@@ -275,6 +287,14 @@ pub spec fn heads_for(phase: Phase, sheet: Sheet, number: CueNumber) -> Bool {
   every lamp: Lamp { phase.fades[lamp].to == sheet.level(number, lamp) }
 }
 
+// Whether the stage is at rest on its cue's look, and the next cue waits for GO. The clock also
+// needs room for the show, which it has for two million years.
+pub spec fn Desk.stands_by(self, show: Stage, now: Instant) -> Bool {
+  phase = @stage().value.phase_at(now)
+  phase.stands_by(@sheet.in_order(), @sheet.position_after(phase.cue), now)
+    and show.final_phase().is_at_rest(units.end_of_time - now)
+}
+
 fn Desk.stage_after(self, move: Move, now: Instant) -> Stage {
   claim if succeeds and @sheet.is_valid() { makes_move(result, @stage().value, @sheet, move, now) }
   claim if succeeds { @keeps_unused_lamps_off(result, now) }
@@ -295,6 +315,17 @@ fn Desk.stage_after_go(self, now: Instant) -> Stage {
   }
 
   claim if succeeds { @keeps_unused_lamps_off(result, now) }
+  claim every show: Stage {
+    if succeeds
+        and show.runs_through(@sheet.in_order())
+        and fits(show, @rig, 0)
+        and @stands_by(show, now) {
+      fits(result, @rig, now)
+    }
+  } by {
+    go_on_standby_fits(self, show, result, now)
+  }
+
   claim succeeds == (@sheet.position_after(@stage().cue_at(now)) < @sheet.in_order().size)
 
   (current, all_cues) = (@stage(), @sheet.cues())

@@ -140,3 +140,24 @@ test "an empty show can be performed, and has no cue to play" {
 test "the proof that jumping matches playing is about commands that can be accepted" {
   expect jump_matches_gos(handover().desk, [0, 1_000, 9_000], 500, 0)
 }
+
+test "the proof that a performance can be played is about a show that can be accepted" {
+  expect patient_gos_are_accepted(handover().desk, [0, 3_000, 13_000, 16_000], 0)
+}
+
+// These are the two ways to be at rest somewhere that the run-through never was.
+
+test "a GO from a look that a blind edit has outdated can be refused, until a jump" {
+  var booth = handover()
+  booth.run(["JUMP 1", "SET 1 1=0", "TRACK", "SET 2 2=100", "TRACK", "PERFORM"])
+  expect booth.send("GO") == "ERR overload: circuit left peaks at 2000 W of 1000 W, 0 s into cue 2"
+  booth.run(["JUMP 1"])
+  expect booth.send("GO") == "OK 2 1=0 2=100"
+}
+
+test "a GO after a jump into the middle of a sequence can be refused" {
+  var booth = handover()
+  booth.run(["SET 2 2=100", "TRACK", "FOLLOW 2 0", "PERFORM", "JUMP 1"])
+  expect booth.send("GO") == "ERR overload: circuit left peaks at 2000 W of 1000 W, 0 s into cue 2"
+  expect booth.send("JUMP 2 3") == "OK 2 1=0 2=100"
+}

@@ -42,3 +42,25 @@ pub fn Fade.level_times_length(self, time: Instant) -> Int {
 
   Int(@from) * @length + (Int(@to) - Int(@from)) * @elapsed(time)
 }
+
+// Whether this fade does from `now` on what `other` does from `then` on.
+pub spec fn Fade.repeats(self, now: Instant, other: Fade, then: Instant) -> Bool {
+  are_over = @start + @length <= now and other.start + other.length <= then
+  are_in_step =
+    @from == other.from and @length == other.length and @start - now == other.start - then
+  @to == other.to and (are_over or are_in_step)
+}
+
+pub proof fn repeat_has_same_levels(
+  fade: Fade,
+  now: Instant,
+  other: Fade,
+  then: Instant,
+  later: Int,
+) {
+  require fade.repeats(now, other, then), later >= 0
+  require now + later <= units.end_of_time, then + later <= units.end_of_time
+
+  claim fade.level_at(now + later) == other.level_at(then + later)
+  claim fade.fine_level_at(now + later) == other.fine_level_at(then + later)
+}

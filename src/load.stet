@@ -4,7 +4,7 @@
 // too, so its highest point is at a bend, and no other moment has to be tried.
 part proofs/load
 
-import ./fades { Fade, Fades, fine_steps }
+import ./fades { Fade, Fades, fine_steps, repeat_has_same_levels }
 import ./rig { Fixture }
 import ./units { Instant, Lamp }
 

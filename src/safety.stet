@@ -1,8 +1,10 @@
 // Whether the wiring can feed what a stage is going to do.
+part proofs/safety
+
 import ./load
 import ./rig { Feed, Fixture, Rig, Source }
-import ./stage { Stage }
-import ./units { CueNumber, Instant, Watts }
+import ./stage { cues_start_in_order, go_repeats_run_through, Replay, Stage }
+import ./units { CueNumber, end_of_time, Instant, Watts }
 
 // The most that some lamps will draw, and how long after which cue's start they first do.
 pub data Demand { centiwatts: Int, cue: CueNumber?, millis_into_cue: Int }
@@ -76,58 +78,6 @@ spec fn phase_fits(
 // The console starts safe, however it's wired.
 pub proof fn dark_is_safe(rig: Rig, now: Instant) { claim is_safe(Stage.dark(), rig, now) }
 
-pub proof fn blackout_fits(stage: Stage, rig: Rig, now: Instant) {
-  require stage.is_out()
-
-  claim fits(stage, rig, now)
-
-  prove every circuit in rig.circuits {
-    fits_within(
-      circuit.limit,
-      rig.fixtures.filter(fixture => fixture.circuit == circuit.name),
-      stage,
-      now,
-    )
-  } by {
-    load.darkness_fits(
-      100 * circuit.limit,
-      rig.fixtures.filter(fixture => fixture.circuit == circuit.name),
-      stage.phases[0].fades,
-      now,
-      units.end_of_time,
-    )
-  }
-
-  if rig.supply is some(limit) {
-    load.darkness_fits(100 * limit, rig.fixtures, stage.phases[0].fades, now, units.end_of_time)
-  }
-}
-
-pub proof fn no_load_means_off(fixtures: [Fixture], stage: Stage, now: Instant) {
-  require every time: Instant {
-    if time >= now { drawn_by(fixtures, stage, time) <= 0 }
-  }
-
-  claim every fixture in fixtures { stage.leaves_off(fixture.lamp, now) }
-
-  prove every time: Instant {
-    if time >= now {
-      every fixture in fixtures { stage.level_at(time, fixture.lamp) == 0 }
-    }
-  } by {
-    lit_lamps_draw(fixtures, stage, time)
-  }
-}
-
-proof fn lit_lamps_draw(fixtures: [Fixture], stage: Stage, time: Instant) {
-  claim drawn_by(fixtures, stage, time) >= 0
-  claim every fixture in fixtures {
-    stage.level_at(time, fixture.lamp) <= drawn_by(fixtures, stage, time)
-  }
-
-  if not fixtures.is_empty() { lit_lamps_draw(fixtures[..fixtures.size - 1], stage, time) }
-}
-
 pub fn check(stage: Stage, rig: Rig, now: Instant) {
   claim if succeeds { is_safe(stage, rig, now) }
   claim succeeds == fits(stage, rig, now)
@@ -196,6 +146,6 @@ fn remaining_span(stage: Stage, index: Size, now: Instant) -> (Instant, Instant)
   }
 
   from = if index == 0 { now } else { max(now, stage.phases[index].start) }
-  next = stage.phases.get(index + 1) else return (from, units.end_of_time)
+  next = stage.phases.get(index + 1) else return (from, end_of_time)
   if from < next.start { (from, next.start) } else { none }
 }

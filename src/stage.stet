@@ -3,7 +3,7 @@
 part proofs/stage
 
 import ./cues { Cue, look_after, none_lights, played }
-import ./fades { at_rest, Fade, Fades }
+import ./fades { at_rest, Fade, Fades, repeat_has_same_levels }
 import ./units { CueNumber, Instant, Lamp, lamp_count, Level, Look, Millis }
 
 // The time from one cue's start to the next one's. Its fades include those left from earlier cues.
@@ -132,11 +132,28 @@ pub spec fn Stage.plays(self, before: Phase, cues: [Cue], first: Int, now: Insta
     }
 }
 
+pub spec fn Stage.runs_through(self, cues: [Cue]) -> Bool {
+  @phases.size == cues.size and @plays(Stage.dark().final_phase(), cues, 0, 0)
+}
+
 // Whether `first..end` is a cue and all of those that follow it by themselves.
 pub spec fn is_sequence(cues: [Cue], first: Int, end: Int) -> Bool {
   0 <= first < end <= cues.size
     and every at in first + 1..end { cues[at].follow is not none }
     and (end == cues.size or cues[end].follow is none)
+}
+
+// Whether the stage is at rest on the look before the cue at `next`, and that cue waits for GO.
+pub spec fn Phase.stands_by(self, cues: [Cue], next: Int, now: Instant) -> Bool {
+  0 <= next < cues.size
+    and (next == 0 or cues[next].follow is none)
+    and @is_at_rest(now)
+    and every lamp: Lamp { @fades[lamp].to == played(cues, next, lamp) }
+}
+
+// Whether every lamp does from this phase's start what it does from the other's.
+pub spec fn Phase.repeats(self, other: Phase) -> Bool {
+  every lamp: Lamp { @fades[lamp].repeats(@start, other.fades[lamp], other.start) }
 }
 
 // ## Playing
@@ -177,9 +194,7 @@ pub fn Stage.play(self, cues: [Cue], first: Size, now: Instant) -> Stage {
 // The whole show from a dark stage, with each GO pressed once the stage has come to rest.
 pub fn run_through(cues: [Cue]) -> Stage {
   claim every lamp: Lamp { result.final_level(lamp) == played(cues, cues.size, lamp) }
-  claim if not cues.is_empty() {
-    result.phases.size == cues.size and result.plays(Stage.dark().final_phase(), cues, 0, 0)
-  }
+  claim if cues.is_empty() { result.is_out() } else { result.runs_through(cues) }
 
   if cues.is_empty() { Stage.dark() } else { Stage.dark().play_range(cues, 0, cues.size, 0) }
 }

@@ -12,9 +12,7 @@ pub fn jump_matches_gos(desk: Desk, presses: [Instant], length: Millis, now: Ins
   player.run(:operate(:out), now)
   for press in presses {
     invariant identical(player.sheet, desk.sheet)
-    invariant if desk.sheet.is_valid() and player.stage().value.final_phase().cue is some(number) {
-      heads_for(player.stage().value.final_phase(), desk.sheet, number)
-    }
+    invariant if desk.sheet.is_valid() { ends_on_its_look(player.stage().value, desk.sheet) }
 
     player.run(:operate(:go), press)
   }
@@ -27,6 +25,80 @@ pub fn jump_matches_gos(desk: Desk, presses: [Instant], length: Millis, now: Ins
   jumper.run(:operate(:jump(reached, length)), now)
   jumped = jumper.stage()
   jumped.levels_at(jumped.settles_at()) == played.levels_at(played.settles_at())
+}
+
+// Once PERFORM has accepted a show, it can be played from the top to the end. Each GO that's
+// pressed after the stage has come to rest is accepted, however much later that is.
+pub fn patient_gos_are_accepted(desk: Desk, presses: [Instant], now: Instant) -> Bool {
+  claim if succeeds and desk.sheet.is_valid() { result }
+
+  var player = copy desk
+
+  // allow(lost-edit): it's a dry run
+  player.run(:enter(:performance), now)
+  player.run(:operate(:out), now) catch _ { return false }
+  show = desk.whole_show()
+  latest_press = units.end_of_time - show.settles_at()
+  for press in presses {
+    invariant identical(player.sheet, desk.sheet) and identical(player.rig, desk.rig)
+    invariant if desk.sheet.is_valid() { ends_a_sequence(player.stage().value, desk.sheet) }
+
+    current = player.stage()
+    if not (current.settles_at() <= press <= latest_press) { continue }
+    spec before = current.value.phase_at(press)
+    prove before == current.value.final_phase()
+    prove if desk.sheet.is_valid()
+        and desk.sheet.position_after(before.cue) < desk.sheet.in_order().size {
+      player.stands_by(show, press)
+    }
+
+    player.run(:operate(:go), press) catch e { return e is Refusal(:end_of_show) }
+    proof if desk.sheet.is_valid() {
+      go_ends_a_sequence(player.stage().value, before, desk.sheet, press)
+    }
+  }
+
+  true
+}
+
+spec fn ends_on_its_look(stage: Stage, sheet: Sheet) -> Bool {
+  if stage.final_phase().cue is some(number) {
+    heads_for(stage.final_phase(), sheet, number)
+  } else {
+    stage.is_out()
+  }
+}
+
+spec fn ends_a_sequence(stage: Stage, sheet: Sheet) -> Bool {
+  next = sheet.position_after(stage.final_phase().cue)
+  (next == 0 or sheet.in_order().get(next)?.follow is none) and every lamp: Lamp {
+    stage.final_level(lamp) == cues.played(sheet.in_order(), next, lamp)
+  }
+}
+
+proof fn go_ends_a_sequence(stage: Stage, before: Phase, sheet: Sheet, now: Instant) {
+  require sheet.is_valid(), makes_go(stage, before, sheet, now)
+
+  claim ends_a_sequence(stage, sheet)
+
+  last = sheet.position_after(before.cue) + stage.phases.size - 1
+  prove stage.final_phase().aims_at(sheet.in_order(), last)
+  number_gives_position(sheet, last)
+}
+
+proof fn go_on_standby_fits(desk: Desk, show: Stage, stage: Stage, now: Instant) {
+  spec all_cues = desk.sheet.in_order()
+  spec before = desk.stage().value.phase_at(now)
+  spec first = desk.sheet.position_after(before.cue)
+
+  require show.runs_through(all_cues), fits(show, desk.rig, 0), desk.stands_by(show, now)
+  require stage.plays(before, all_cues, first, now)
+  require is_sequence(all_cues, first, first + stage.phases.size)
+
+  claim fits(stage, desk.rig, now)
+
+  opening = Stage.dark().final_phase()
+  safety.go_fits(Replay { cues: all_cues, opening, show, before, stage, first, now }, desk.rig)
 }
 
 proof fn playing_makes_go(stage: Stage, before: Phase, sheet: Sheet, now: Instant) {

@@ -137,3 +137,41 @@ pub proof fn darkness_fits(
 
   prove every time: Instant { exact_fine_load(fixtures, fades, time) == 0 }
 }
+
+// Fades that fit still do when they're repeated at another time, if it's for just as long, or both
+// run to their ends.
+pub proof fn repeat_fits(
+  centiwatts: Int,
+  fixtures: [Fixture],
+  fades: Fades,
+  from: Instant,
+  until: Instant,
+  original: Fades,
+  then: Instant,
+  then_until: Instant,
+) {
+  require from <= until, then <= then_until, fits(centiwatts, fixtures, original, then, then_until)
+  require every lamp: Lamp { fades[lamp].repeats(from, original[lamp], then) }
+  require until - from == then_until - then or every lamp: Lamp {
+    fades[lamp].end() <= until and original[lamp].end() <= then_until
+  }
+
+  claim fits(centiwatts, fixtures, fades, from, until)
+
+  prove every time: Instant {
+    if is_corner(fixtures, fades, from, time, until) {
+      exact_fine_load(fixtures, fades, time) < (centiwatts + 1) * fine_steps
+    }
+  } by {
+    twin = if time == until { then_until } else { time - from + then }
+    prove then <= twin <= then_until
+    prove is_corner(fixtures, original, then, twin, then_until)
+    prove every lamp: Lamp {
+      fades[lamp].fine_level_at(time) == original[lamp].fine_level_at(twin)
+    } by {
+      repeat_has_same_levels(fades[lamp], time, original[lamp], twin, 0)
+    }
+
+    prove exact_fine_load(fixtures, fades, time) == exact_fine_load(fixtures, original, twin)
+  }
+}

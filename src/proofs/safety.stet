@@ -1,0 +1,134 @@
+// Stages that are sure to fit.
+part of safety
+
+// ## Darkness
+
+pub proof fn blackout_fits(stage: Stage, rig: Rig, now: Instant) {
+  require stage.is_out()
+
+  claim fits(stage, rig, now)
+
+  prove every circuit in rig.circuits {
+    fits_within(
+      circuit.limit,
+      rig.fixtures.filter(fixture => fixture.circuit == circuit.name),
+      stage,
+      now,
+    )
+  } by {
+    load.darkness_fits(
+      100 * circuit.limit,
+      rig.fixtures.filter(fixture => fixture.circuit == circuit.name),
+      stage.phases[0].fades,
+      now,
+      end_of_time,
+    )
+  }
+
+  if rig.supply is some(limit) {
+    load.darkness_fits(100 * limit, rig.fixtures, stage.phases[0].fades, now, end_of_time)
+  }
+}
+
+pub proof fn no_load_means_off(fixtures: [Fixture], stage: Stage, now: Instant) {
+  require every time: Instant {
+    if time >= now { drawn_by(fixtures, stage, time) <= 0 }
+  }
+
+  claim every fixture in fixtures { stage.leaves_off(fixture.lamp, now) }
+
+  prove every time: Instant {
+    if time >= now {
+      every fixture in fixtures { stage.level_at(time, fixture.lamp) == 0 }
+    }
+  } by {
+    lit_lamps_draw(fixtures, stage, time)
+  }
+}
+
+proof fn lit_lamps_draw(fixtures: [Fixture], stage: Stage, time: Instant) {
+  claim drawn_by(fixtures, stage, time) >= 0
+  claim every fixture in fixtures {
+    stage.level_at(time, fixture.lamp) <= drawn_by(fixtures, stage, time)
+  }
+
+  if not fixtures.is_empty() { lit_lamps_draw(fixtures[..fixtures.size - 1], stage, time) }
+}
+
+// ## A GO from rest, in a show that fits
+
+pub proof fn go_fits(replay: Replay, rig: Rig) {
+  require replay.is_from_rest(), replay.show.final_phase().is_at_rest(end_of_time - replay.now)
+  require fits(replay.show, rig, 0)
+
+  claim fits(replay.stage, rig, replay.now)
+
+  prove every circuit in rig.circuits {
+    fits_within(
+      circuit.limit,
+      rig.fixtures.filter(fixture => fixture.circuit == circuit.name),
+      replay.stage,
+      replay.now,
+    )
+  } by {
+    go_fits_within(
+      replay,
+      circuit.limit,
+      rig.fixtures.filter(fixture => fixture.circuit == circuit.name),
+    )
+  }
+
+  if rig.supply is some(limit) { go_fits_within(replay, limit, rig.fixtures) }
+}
+
+proof fn go_fits_within(replay: Replay, limit: Watts, fixtures: [Fixture]) {
+  require replay.is_from_rest(), replay.show.final_phase().is_at_rest(end_of_time - replay.now)
+  require fits_within(limit, fixtures, replay.show, 0)
+
+  claim every step in 0..replay.stage.phases.size {
+    phase_fits(limit, fixtures, replay.stage, step, replay.now)
+  } by {
+    step_fits(replay, limit, fixtures, step)
+  }
+}
+
+proof fn step_fits(replay: Replay, limit: Watts, fixtures: [Fixture], step: Size) {
+  require replay.is_from_rest(), replay.show.final_phase().is_at_rest(end_of_time - replay.now)
+  require step < replay.stage.phases.size
+  require phase_fits(limit, fixtures, replay.show, replay.first + step, 0)
+
+  claim phase_fits(limit, fixtures, replay.stage, step, replay.now)
+
+  at = replay.first + step
+  (phase, rehearsed) = (replay.stage.phases[step], replay.show.phases[at])
+  until = replay.stage.phases.get(step + 1)?.start else end_of_time
+  then_until = replay.show.phases.get(at + 1)?.start else end_of_time
+  go_repeats_run_through(replay, step)
+  if step + 1 < replay.stage.phases.size {
+    // The next cue cuts both short, after the same wait.
+    go_repeats_run_through(replay, step + 1)
+  } else {
+    // This is the sequence's last cue, so both run to their ends.
+    if at + 1 < replay.cues.size {
+      prove replay.show.phases[at + 1].starts_on_time(rehearsed, replay.cues[at + 1])
+      cues_start_in_order(replay.show, replay.opening, replay.cues, at + 1)
+    }
+
+    prove rehearsed.is_at_rest(then_until) and rehearsed.is_at_rest(end_of_time - replay.now)
+    prove phase.is_at_rest(end_of_time)
+  }
+
+  if remaining_span(replay.stage, step, replay.now) is not none {
+    prove remaining_span(replay.show, at, 0) == (rehearsed.start, then_until)
+    load.repeat_fits(
+      100 * limit,
+      fixtures,
+      phase.fades,
+      phase.start,
+      until,
+      rehearsed.fades,
+      rehearsed.start,
+      then_until,
+    )
+  }
+}
