@@ -121,6 +121,10 @@ pub fn Desk.run(edit self, command: Command, now: Instant) {
     @stage().value == (old self).stage().value
   }
 
+  // So does a change of rig or mode, and no other command changes the rig.
+  claim if command is :rewire(_) | :enter(_) { @stage().value == (old self).stage().value }
+  claim if command is not :rewire(_) { identical(@rig, old @rig) }
+
   // GO, JUMP and OUT each land where they should, and a live edit shows its cue at once.
   claim if succeeds and @sheet.is_valid() and command is :operate(move) {
     makes_move(@stage().value, (old self).stage().value, @sheet, move, now)

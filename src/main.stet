@@ -10,6 +10,9 @@ import server/saved_state
 import ./desk { database }
 import ./talk
 
+// Every change is made in one place, which hands it to `Desk.run`.
+claim never uses saved_state.Database.change except [talk.run]
+
 data Options is cli.Cli {
   listen: net.Address,  // where clients connect
   data: cli.File?,      // the folder that holds the show (data by default)

@@ -65,6 +65,25 @@ test "a shutdown doesn't wait for an idle client, or one that watches" {
   })
 }
 
+test "a batch of requests is answered in order" {
+  with_server(() => {
+    record_crossfade()
+    expect send("designer", "STATUS\nCHECK\nTIME 2 1 4\nCHECK\nLOOK 1\nCUES\nLEVELS") == """
+      STATUS rehearsal blind
+      LIST 1
+      FITS circuit left peaks at 1000 W of 1000 W, 3 s into cue 1
+      OK
+      LIST 1
+      OVER circuit left peaks at 1750 W of 1000 W, 1 s into cue 2
+      LOOK 1 1=100 2=0
+      LIST 2
+      CUE 1 up 3 down 3 1=100
+      CUE 2 up 1 down 4 1=0 2=100
+      LEVELS out 1=0 2=0
+      """
+  })
+}
+
 test "a watcher is sent every step of a fade, until it sends a line" {
   with_server(() => {
     record_crossfade()
@@ -116,6 +135,33 @@ test "after a power cut the stage is dark, and the performance can be picked up 
     expect send("after", "STATUS") == "STATUS performance blind"
     expect send("after", "LEVELS") == "LEVELS out 1=0 2=0"
     expect send("after", "JUMP 2") == "OK 2 1=0 2=100"
+  })
+}
+
+test "what's been deleted stays deleted after a power cut" {
+  with_server(() => {
+    record_crossfade()
+    prepare(["CIRCUIT spare 500", "DELETE 1", "ONLY", "UNPATCH 1", "UNWIRE spare"])
+    power_loss()
+    start([])
+    expect send("after", "CUES") == "LIST 1\nCUE 2 up 3 down 3 1=0 2=100"
+    expect send("after", "RIG") == "LIST 2\nCIRCUIT left 1000\nPATCH 2 left 1000"
+  })
+}
+
+// Each of these has changed the desk by the time that it's refused, so the store has to undo it.
+test "a command that's refused partway changes nothing, then or after a power cut" {
+  line = each("PATCH 1-2 left 1001", "SUPPLY 999", "UNPATCH 3-4", "LIVE\nSET 1 2=1\nONLY")
+  with_server(() => {
+    record_crossfade()
+    prepare(["PATCH 3 left 10", "JUMP 1"])
+    show = send("reader", "RIG\nCUES")
+    expect send("designer", line).contains("ERR")
+    expect send("reader", "RIG\nCUES") == show
+    expect send("reader", "LEVELS") == "LEVELS 1 1=100 2=0 3=0"
+    power_loss()
+    start([])
+    expect send("after", "RIG\nCUES") == show
   })
 }
 

@@ -5,8 +5,9 @@ import net
 import tasks
 import server/listener
 import server/rules
+import server/saved_state
 import server/slots
-import ./desk { Command, database }
+import ./desk { Command, database, Desk }
 import ./protocol { Misuse }
 import ./refusal { Refusal }
 import ./replies
@@ -111,7 +112,13 @@ fn send_in_turn<E>(edit connection: listener.Connection, work: fn() -> Text fail
 }
 
 fn run(command: Command, clock: ShowClock) -> Text {
+  // No command is confirmed unless the store has said that it's saved.
+  claim if succeeds { saved_state.Database.change returned _ }
+
   database.change(rules.no_caller(), (desk, _) => {
+    // A refusal has to reach the store, or it would keep a change that was only partly made.
+    claim if succeeds { Desk.run returned _ }
+
     // The time is read inside the change, so that it never goes back from one change to the next.
     desk.run(command, clock.now())
     replies.to_command(desk, command)
