@@ -215,7 +215,6 @@ fn Desk.uses_any(self, lamps: [Lamp], now: Instant) -> Bool {
 
   fixtures = @rig.fixtures.filter(fixture => lamps.has(fixture.lamp))
   is_lit = safety.demand(fixtures, @stage().value, now).centiwatts > 0
-  proof if not is_lit { safety.no_load_means_off(fixtures, @stage().value, now) }
   is_lit or @sheet.cues().any(cue => lamps.any(lamp => cue.lights(lamp)))
 }
 

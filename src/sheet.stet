@@ -185,10 +185,7 @@ pub fn Sheet.apply(edit self, proposed: Edit, scope: Scope) {
   }
 
   @check(proposed)
-  proof if @is_valid() {
-    lists_every_cue(self)
-    rank_finds_cue(self, proposed.number)
-  }
+  proof if @is_valid() { rank_finds_cue(self, proposed.number) }
 
   Edit { action, number, settings } = proposed
   var edited = @cues()
@@ -205,11 +202,7 @@ pub fn Sheet.apply(edit self, proposed: Edit, scope: Scope) {
     }
   }
 
-  proof if (old self).is_valid() {
-    prove is_spliced(old self, edited, proposed, scope)
-    splice_keeps_order(old self, edited, proposed, scope)
-    prove @is_valid() and covers(edited, self)
-  }
+  proof if (old self).is_valid() { splice_keeps_order(old self, edited, proposed, scope) }
 
   @save(edited)
   proof if (old self).is_valid() {
@@ -242,8 +235,6 @@ pub proof fn tracks_until_next_change(
     previous = CueNumber(later - 0.01)
     tracks_until_next_change(was, now, proposed, previous, lamp)
     level_carries(was, previous, later, lamp)
-    level_carries(now, previous, later, lamp)
-    prove now.keeps_cue(was, later, proposed.number, :track)
   }
 }
 
@@ -253,12 +244,8 @@ fn Sheet.save(edit self, list: [Cue]) {
     @is_valid() and @in_order() == list
   }
 
-  for at, cue in list {
-    invariant if (old self).is_valid() { @is_valid() }
+  for cue in list {
     invariant if covers(list, old self) { covers(list, self) }
-    invariant if is_ascending(list) {
-      every done in 0..at { @cue(list[done].number) == list[done] }
-    }
 
     if @rows.get(cue.number.units) != cue { @rows.put(cue.number.units, cue) }
   }

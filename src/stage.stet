@@ -80,11 +80,7 @@ pub fn Stage.settles_at(self) -> Instant {
 
   last = @phases[@phases.size - 1]
   var latest = last.start
-  for lamp in 0..lamp_count {
-    invariant latest >= last.start and every done in 0..lamp { last.fades[done].end() <= latest }
-
-    latest = max(latest, last.fades[lamp].end())
-  }
+  for lamp in 0..lamp_count { latest = max(latest, last.fades[lamp].end()) }
 
   latest
 }

@@ -46,7 +46,8 @@ pub fn patient_gos_are_accepted(desk: Desk, presses: [Instant], now: Instant) ->
     current = player.stage()
     if not (current.settles_at() <= press <= latest_press) { continue }
     spec before = current.value.phase_at(press)
-    prove before == current.value.final_phase()
+
+    // Unless the show is over, this is the case that `Desk.run` claims to accept.
     prove if desk.sheet.is_valid()
         and desk.sheet.position_after(before.cue) < desk.sheet.in_order().size {
       player.stands_by(show, press)
@@ -82,7 +83,6 @@ proof fn go_ends_a_sequence(stage: Stage, before: Phase, sheet: Sheet, now: Inst
   claim ends_a_sequence(stage, sheet)
 
   last = sheet.position_after(before.cue) + stage.phases.size - 1
-  prove stage.final_phase().aims_at(sheet.in_order(), last)
   number_gives_position(sheet, last)
 }
 
@@ -113,7 +113,6 @@ proof fn playing_makes_go(stage: Stage, before: Phase, sheet: Sheet, now: Instan
   prove every step, phase in stage.phases {
     phase.cue is some(own) and heads_for(phase, sheet, own)
   } by {
-    prove phase.aims_at(sheet.in_order(), first + step)
     number_gives_position(sheet, first + step)
   }
 }

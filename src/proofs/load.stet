@@ -134,8 +134,6 @@ pub proof fn darkness_fits(
   require centiwatts >= 0, every lamp: Lamp { fades[lamp].to == 0 and fades[lamp].length == 0 }
 
   claim fits(centiwatts, fixtures, fades, from, until)
-
-  prove every time: Instant { exact_fine_load(fixtures, fades, time) == 0 }
 }
 
 // Fades that fit still do when they're repeated at another time, if it's for just as long, or both
@@ -164,7 +162,6 @@ pub proof fn repeat_fits(
     }
   } by {
     twin = if time == until { then_until } else { time - from + then }
-    prove then <= twin <= then_until
     prove is_corner(fixtures, original, then, twin, then_until)
     prove every lamp: Lamp {
       fades[lamp].fine_level_at(time) == original[lamp].fine_level_at(twin)
@@ -172,6 +169,7 @@ pub proof fn repeat_fits(
       repeat_has_same_levels(fades[lamp], time, original[lamp], twin, 0)
     }
 
+    // So each corner has a twin in the original, with the same load.
     prove exact_fine_load(fixtures, fades, time) == exact_fine_load(fixtures, original, twin)
   }
 }

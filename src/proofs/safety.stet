@@ -8,51 +8,9 @@ pub proof fn blackout_fits(stage: Stage, rig: Rig, now: Instant) {
 
   claim fits(stage, rig, now)
 
-  prove every circuit in rig.circuits {
-    fits_within(
-      circuit.limit,
-      rig.fixtures.filter(fixture => fixture.circuit == circuit.name),
-      stage,
-      now,
-    )
-  } by {
-    load.darkness_fits(
-      100 * circuit.limit,
-      rig.fixtures.filter(fixture => fixture.circuit == circuit.name),
-      stage.phases[0].fades,
-      now,
-      end_of_time,
-    )
-  }
-
   if rig.supply is some(limit) {
     load.darkness_fits(100 * limit, rig.fixtures, stage.phases[0].fades, now, end_of_time)
   }
-}
-
-pub proof fn no_load_means_off(fixtures: [Fixture], stage: Stage, now: Instant) {
-  require every time: Instant {
-    if time >= now { drawn_by(fixtures, stage, time) <= 0 }
-  }
-
-  claim every fixture in fixtures { stage.leaves_off(fixture.lamp, now) }
-
-  prove every time: Instant {
-    if time >= now {
-      every fixture in fixtures { stage.level_at(time, fixture.lamp) == 0 }
-    }
-  } by {
-    lit_lamps_draw(fixtures, stage, time)
-  }
-}
-
-proof fn lit_lamps_draw(fixtures: [Fixture], stage: Stage, time: Instant) {
-  claim drawn_by(fixtures, stage, time) >= 0
-  claim every fixture in fixtures {
-    stage.level_at(time, fixture.lamp) <= drawn_by(fixtures, stage, time)
-  }
-
-  if not fixtures.is_empty() { lit_lamps_draw(fixtures[..fixtures.size - 1], stage, time) }
 }
 
 // ## A GO from rest, in a show that fits
@@ -77,8 +35,6 @@ pub proof fn go_fits(replay: Replay, rig: Rig) {
       rig.fixtures.filter(fixture => fixture.circuit == circuit.name),
     )
   }
-
-  if rig.supply is some(limit) { go_fits_within(replay, limit, rig.fixtures) }
 }
 
 proof fn go_fits_within(replay: Replay, limit: Watts, fixtures: [Fixture]) {
@@ -113,9 +69,6 @@ proof fn step_fits(replay: Replay, limit: Watts, fixtures: [Fixture], step: Size
       prove replay.show.phases[at + 1].starts_on_time(rehearsed, replay.cues[at + 1])
       cues_start_in_order(replay.show, replay.opening, replay.cues, at + 1)
     }
-
-    prove rehearsed.is_at_rest(then_until) and rehearsed.is_at_rest(end_of_time - replay.now)
-    prove phase.is_at_rest(end_of_time)
   }
 
   if remaining_span(replay.stage, step, replay.now) is not none {

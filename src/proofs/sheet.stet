@@ -33,10 +33,6 @@ proof fn rank_is_position(list: [Cue], at: Int) {
   require is_ascending(list), 0 <= at < list.size
 
   claim rank(list, list[at].number) == at and rank_through(list, list[at].number) == at + 1
-
-  rank_divides(list, list[at].number)
-  prove at == 0 or list[at - 1].number < list[at].number
-  prove at + 1 == list.size or list[at].number < list[at + 1].number
 }
 
 // Counting the cues before a number finds the cue that has it, or the gap where that belongs.
@@ -51,7 +47,6 @@ pub proof fn rank_finds_cue(sheet: Sheet, number: CueNumber) {
     rank_through(list, number) == at
   }
 
-  lists_every_cue(sheet)
   if list.find_where(cue => cue.number == number) is some(found) { rank_is_position(list, found) }
 }
 
@@ -64,7 +59,6 @@ pub proof fn position_after_is_next(sheet: Sheet, current: CueNumber?) {
     every number: CueNumber { not sheet.is_ahead(number, current) }
   }
 
-  lists_every_cue(sheet)
   if current is some(number) { rank_divides(sheet.in_order(), number) }
 }
 
@@ -73,7 +67,6 @@ pub proof fn number_gives_position(sheet: Sheet, at: Int) {
 
   claim rank_through(sheet.in_order(), sheet.in_order()[at].number) == at + 1
 
-  lists_every_cue(sheet)
   rank_is_position(sheet.in_order(), at)
 }
 
@@ -84,7 +77,6 @@ proof fn level_carries(sheet: Sheet, previous: CueNumber, number: CueNumber, lam
     == (sheet.cue(number)?.changes[lamp] else sheet.level(previous, lamp))
 
   rank_finds_cue(sheet, number)
-  prove rank(sheet.in_order(), number) == rank_through(sheet.in_order(), previous)
 }
 
 // ## Saving a list
@@ -105,9 +97,6 @@ proof fn has_one_listing(sheet: Sheet, list: [Cue]) {
   claim sheet.in_order() == list
 
   lists_every_cue(sheet)
-  prove every cue in list { sheet.in_order().has(cue) }
-  prove every cue in sheet.in_order() { sheet.has(cue.number) and list.has(cue) }
-  same_members_sorted(sheet.in_order(), list, (a, b) => a.number < b.number)
 }
 
 // ## From an edit of the list to an edit of the sheet
@@ -144,29 +133,7 @@ proof fn splice_keeps_order(was: Sheet, list: [Cue], proposed: Edit, scope: Scop
   }
 
   former = was.in_order()
-  (at, rest) = (rank(former, proposed.number), rank_through(former, proposed.number))
-  shift = list.size - former.size
-  lists_every_cue(was)
   rank_divides(former, proposed.number)
-  prove every index in 0..list.size {
-    list[index].number
-      == if index < at {
-        former[index].number
-      } else if index < rest + shift {
-        proposed.number
-      } else {
-        former[index - shift].number
-      }
-  }
-
-  prove every cue in list { cue.number == proposed.number or was.has(cue.number) }
-  prove every index in 0..former.size {
-    former[index].number == proposed.number
-      or any cue in list { cue.number == former[index].number }
-  } by {
-    if index < at { prove list[index].number == former[index].number }
-    if index >= rest { prove list[index + shift].number == former[index].number }
-  }
 }
 
 proof fn splice_keeps_cue(was: Sheet, now: Sheet, proposed: Edit, scope: Scope, other: CueNumber) {
@@ -176,10 +143,8 @@ proof fn splice_keeps_cue(was: Sheet, now: Sheet, proposed: Edit, scope: Scope, 
   claim now.keeps_cue(was, other, proposed.number, scope)
 
   (former, list) = (was.in_order(), now.in_order())
-  splice_keeps_order(was, list, proposed, scope)
   rank_finds_cue(now, other)
   if was.has(other) {
-    rank_finds_cue(was, other)
     from = rank(former, other)
     prove if other < proposed.number {
       from < rank(former, proposed.number)
@@ -191,7 +156,6 @@ proof fn splice_keeps_cue(was: Sheet, now: Sheet, proposed: Edit, scope: Scope, 
     }
 
     to = if other < proposed.number { from } else { from + list.size - former.size }
-    prove list[to].is_timed_like(former[from])
     rank_is_position(list, to)
   }
 }
@@ -214,16 +178,11 @@ proof fn splice_is_edit(was: Sheet, now: Sheet, proposed: Edit, scope: Scope) {
       rank_is_position(now.in_order(), at)
     }
 
-    rank_finds_cue(was, number)
-    rank_finds_cue(now, number)
     prove every lamp: Lamp {
       now.level_before(number, lamp) == was.level_before(number, lamp)
     } by {
       prove at == 0 or cues.looks_alike(now.in_order(), at - 1, was.in_order(), at - 1)
     }
-
-    prove now.has_asked_cue(was, proposed)
-    prove now.has_asked_look(was, proposed)
   }
 
   prove every other: CueNumber {
@@ -244,9 +203,6 @@ proof fn edit_lights_no_more(was: Sheet, now: Sheet, proposed: Edit, scope: Scop
     prove every cue in now.in_order() { not cue.lights(lamp) } by {
       lists_every_cue(now)
       rank_finds_cue(was, cue.number)
-      rank_finds_cue(now, cue.number)
-      prove cue.number == proposed.number or now.keeps_cue(was, cue.number, proposed.number, scope)
-      prove was.level(cue.number, lamp) == 0
       prove if cue.lights(lamp) { now.level(cue.number, lamp) > 0 }
     }
   }

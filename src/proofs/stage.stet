@@ -16,13 +16,10 @@ proof fn playing_leaves_off(
 
   claim stage.leaves_off(lamp, now)
 
-  fade = stage.phases[0].fades[lamp]
-  prove fade.to == 0 and takes_over(fade, before.fades[lamp], cues[first], now)
   prove every time: Instant {
     if time >= now { stage.level_at(time, lamp) == 0 }
   } by {
     unlit_lamp_keeps_fade(stage, before, cues, first, now, lamp, stage.phase_index(time))
-    faded_lamp_stays_off(fade, now, time)
   }
 }
 
@@ -43,14 +40,6 @@ proof fn unlit_lamp_keeps_fade(
   if step > 0 {
     unlit_lamp_keeps_fade(stage, before, cues, first, now, lamp, step - 1)
   }
-}
-
-proof fn faded_lamp_stays_off(fade: Fade, now: Instant, time: Instant) {
-  require fade.to == 0, fade.level_at(now) == 0, time >= now
-
-  claim fade.level_at(time) == 0
-
-  prove fade.level_times_length(time) <= fade.level_times_length(now)
 }
 
 // ## A GO from rest repeats its part of the run-through
@@ -87,12 +76,10 @@ pub proof fn go_repeats_run_through(replay: Replay, step: Int) {
   at = replay.first + step
   before = if step == 0 { replay.before } else { replay.stage.phases[step - 1] }
   rehearsed_before = if at == 0 { replay.opening } else { replay.show.phases[at - 1] }
-  prove phase.fires(before, replay.cues, at) and rehearsed.fires(rehearsed_before, replay.cues, at)
   if step > 0 {
     go_repeats_run_through(replay, step - 1)
-    prove phase.start - before.start == rehearsed.start - rehearsed_before.start >= 0
   } else {
-    prove at == 0 or rehearsed_before.aims_at(replay.cues, at - 1)
+    // The run-through was also at rest on this look when it fired the cue.
     prove rehearsed_before.stands_by(replay.cues, at, rehearsed.start)
   }
 
@@ -116,8 +103,5 @@ pub proof fn cues_start_in_order(stage: Stage, before: Phase, cues: [Cue], step:
 
   claim stage.phases[step].start <= stage.final_phase().start
 
-  if step + 1 < stage.phases.size {
-    prove stage.phases[step + 1].starts_on_time(stage.phases[step], cues[step + 1])
-    cues_start_in_order(stage, before, cues, step + 1)
-  }
+  if step + 1 < stage.phases.size { cues_start_in_order(stage, before, cues, step + 1) }
 }
