@@ -1,7 +1,8 @@
 # Notes
 ## Open questions
 - **What is a "sequence"?** Nobody knows in advance when the operator will press GO. So a sequence here is a cue and the cues that follow it by themselves, and performance mode checks each one from a stage at rest. A GO that comes while earlier fades are running is checked when it's pressed, and refused if it would overload. Should it wait until it's safe instead?
-- **How much does a dimmed lamp draw?** It's taken to draw its watts times its level, so half at 50%. A tungsten lamp on a real dimmer can draw more than that, so leave a margin in each limit, or give us the dimmers' curve.
+- **Should PERFORM put the stage right?** In a show that it accepted, a GO from a stage at rest can still be refused as an overload in two cases, and waiting doesn't help. One is when a blind edit has left the stage on a look or a cue that's out of date. The other is after a JUMP or a live edit into the middle of a sequence, to a look that the show only passes through. JUMP or OUT gets past either. PERFORM could rule out the first by showing the current look, but it leaves the stage alone, since the audience may be in.
+ a dimmed lamp draw?** It's taken to draw its watts times its level, so half at 50%. A tungsten lamp on a real dimmer can draw more than that, so leave a margin in each limit, or give us the dimmers' curve.
 - **Who may connect?** The brief names no accounts, so whoever can reach the port can run the console.
 
 ## What must always hold
@@ -12,6 +13,7 @@
 5. Performance mode refuses a sequence whose fades overload a circuit.
 6. Nothing that I do at the console overloads a circuit or the supply, even for an instant in the middle of a fade.
 7. An edit that the console has confirmed is still there after a power cut.
+8. A show that performance mode accepted can be played from the top to the end, if each GO waits for the stage to come to rest.
 
 ## Other rules
 - The rig, the cues and the mode are saved, but the stage isn't. After a restart it's dark and before the first cue, and JUMP picks the show up.
@@ -29,4 +31,5 @@
 - A change to the rig is refused if what's on stage, or about to be, would overload it.
 - A load that's exactly at a limit fits. Loads are worked out to a hundredth of a watt, and levels in a fade are rounded down to whole percents.
 - A performance doesn't need the disk. But in rehearsal, GO, JUMP and OUT wait for an edit that's being saved, and if its sync fails they're refused until the disk recovers.
+- CUES lists the show as it was when it was asked for, however slowly it's read. LOOK and CHECK are answered one client at a time, and no other command waits in that line.
 - A connection that's silent for four hours is closed, unless it's watching.

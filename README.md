@@ -66,15 +66,24 @@ Lamps are numbered 1 to 512, and `lamps` is one of them or a range such as `1-4`
 GO, JUMP and OUT work in both modes, and reply with the cue and the complete levels that the stage will end on. WATCH is for whatever drives the dimmers, which should keep any lamp that isn't listed off.
 
 ## What's proved
-- **Jumping** to a cue ends on the same levels as playing there from the beginning. Those are the levels that the cues set in turn, with untouched lamps keeping theirs. GO ends on its last cue's levels too, whatever was on stage. That GO and JUMP pick the right cue is only tested.
-- **Changing, adding or deleting one cue only** leaves every other cue's finished look unchanged. An edit that carries forward alters no other cue's recorded changes. This is proved of a list of cues. Finding the cue by its number, and saving the result, are only tested.
+These are proved of `Desk.run`, which the server calls for every change.
+
+- **Jumping** to a cue ends on the same levels as playing there from the beginning, whenever each GO is pressed. Those are the levels that the cues set in turn, with untouched lamps keeping theirs.
+- **GO** fires the lowest cue after the one on stage, and then just those that follow it by themselves, each when its wait is up. Each heads for its own look. A lamp that it moves goes from where it is, in a straight line, in the cue's up or down time. **JUMP** goes to the cue that's named in the time that's given, and a live RECORD or SET shows its cue at once.
+- **An edit** gives its cue the levels that were asked for, and leaves that cue's other lamps alone. With ONLY, changing, adding or deleting a cue leaves every other cue's finished look unchanged. With TRACK, it lasts until the next cue that sets that lamp. No other cue is lost or retimed. An edit is made only once its question is answered, and as it was answered. A blind one that makes sense is never refused in rehearsal.
 - **A blind edit** leaves the stage as it was, including its running fades and the cues that are about to follow.
-- **No command that's accepted overloads** a circuit or the supply, at any millisecond from then on. That takes a lamp to draw its watts times its level (see NOTES.md). That every patched lamp is on exactly one circuit is only tested.
-- **Performance mode** begins only if a run-through of the show never overloads, and the cues and the rig can't change during it. That the run-through has the same timing as the real show is only tested.
+- **No command that's accepted overloads** a circuit or the supply, at any millisecond from then on. Every lamp that's lit is patched, and counts once against the supply and against exactly one circuit. That takes a lamp to draw its watts times its level (see NOTES.md). That the rig ends up with the limits and watts that were typed is only tested.
+- **Performance mode** begins only if a run-through of the show never overloads, and the cues and the rig can't change during it. The run-through has every cue, with the same fades and waits that a GO from rest gives it.
+- **A show that PERFORM accepted can be played to its end.** From OUT, each GO is accepted if it's pressed once the stage has come to rest. So is any GO from rest on the look of the cue on stage, if the next cue waits for GO. NOTES.md has the two cases of rest that this leaves out. The desk never refuses OUT or REHEARSE.
 
-The last three assume that the store's tables work as they're documented to.
+### Where the proofs stop
+They begin with a request that's been read, and end before its reply is worded. "Accepted" means by the desk, so a bad disk can still get a change refused. They assume that the store's tables and transactions work as they're documented to, that the clock never goes back, and that the saved cues were written by this program. They don't rule out a panic, which ends that connection and discards its change.
 
-The rest is only tested: that a show which fits isn't refused, the timing of fades, reading requests and wording replies, WATCH, that a refused command changes nothing, clients that act at once, and that a confirmed edit survives a crash or a power cut. src/model.tests compares the console with a slow model, and test/run.stet plays the largest show. The range of each number is checked as it's read.
+**Checked as it runs:** the range of each number as it's read, and that a saved rig has each lamp on exactly one circuit.
+
+**Only tested:** that nothing is refused as an overload unless it is one, reading requests and wording replies (including LOOK, CHECK and WATCH), that a refused command changes nothing, clients that act at once, and that a confirmed edit survives a crash or a power cut. src/model.tests compares the console with a slow model, a millisecond at a time, with GO, JUMP, edits and changes to the rig in the middle of fades. test/run.stet plays the largest show, and times OUT while 50 clients ask for reports and don't read them.
+
+**Measured by hand,** on the largest show: with 50 clients that asked for CUES and CHECK and didn't read, OUT took at most 54 ms and the server used 36 MB. With 200, it was 0.4 s and 40 MB. Changes run one at a time, and a GO or a PERFORM takes about 55 ms there, so a crowd that sent those would still hold up an OUT.
 
 ## The code
 | In src/ | |
@@ -85,3 +94,4 @@ The rest is only tested: that a show which fits isn't refused, the timing of fad
 | desk | The shared state, and the one function that changes it |
 | protocol, session, replies, refusal, units | Requests, the question about each edit, and replies |
 | talk, main | Connections and startup |
+| proofs/ | Lemmas, and in proofs/desk the rules that take several commands to state |
