@@ -66,11 +66,11 @@ Lamps are numbered 1 to 512, and `lamps` is one of them or a range such as `1-4`
 GO, JUMP and OUT work in both modes, and reply with the cue and the complete levels that the stage will end on. WATCH is for whatever drives the dimmers, which should keep any lamp that isn't listed off.
 
 ## What's proved
-These are proved of `Desk.run`, which the server calls for every change.
+Most of these are claims on `Desk.run`, which the server calls for every change.
 
 - **Jumping** to a cue ends on the same levels as playing there from the beginning, whenever each GO is pressed. Those are the levels that the cues set in turn, with untouched lamps keeping theirs.
 - **GO** fires the lowest cue after the one on stage, and then just those that follow it by themselves, each when its wait is up. Each heads for its own look. A lamp that it moves goes from where it is, in a straight line, in the cue's up or down time. **JUMP** goes to the cue that's named in the time that's given, and a live RECORD or SET shows its cue at once.
-- **An edit** gives its cue the levels that were asked for, and leaves that cue's other lamps alone. With ONLY, changing, adding or deleting a cue leaves every other cue's finished look unchanged. With TRACK, it lasts until the next cue that sets that lamp. No other cue is lost or retimed. An edit is made only once its question is answered, and as it was answered. A blind one that makes sense is never refused in rehearsal.
+- **An edit** to a cue's levels gives it those that were asked for, and leaves that cue's other lamps alone. With ONLY, changing, adding or deleting a cue leaves every other cue's finished look unchanged. With TRACK, it lasts until the next cue that sets that lamp. No other cue is lost or retimed. RECORD, SET and DELETE act only once their question is answered, and as it was answered. A blind one that makes sense is never refused in rehearsal.
 - **A blind edit** leaves the stage as it was, including its running fades and the cues that are about to follow.
 - **No command that's accepted overloads** a circuit or the supply, at any millisecond from then on. Every lamp that's lit is patched, and counts once against the supply and against exactly one circuit. That takes a lamp to draw its watts times its level (see NOTES.md). That the rig ends up with the limits and watts that were typed is only tested.
 - **Performance mode** begins only if a run-through of the show never overloads, and the cues and the rig can't change during it. The run-through has every cue, with the same fades and waits that a GO from rest gives it.
