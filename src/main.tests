@@ -188,6 +188,55 @@ test "a performance runs on a disk that has failed or stalled" {
   })
 }
 
+// The store rewrites its files by itself, about a minute after an edit.
+test "a performance on a slow disk is never held up, however long it goes on" {
+  with_server(() => {
+    record_crossfade()
+    prepare(["TIME 1 2 2", "PERFORM"])
+    set_disk_fault(:slow(5s))
+    for _ in 0..20 {
+      wait(7s)
+      expect send("operator", "JUMP 1") == "OK 1 1=100 2=0"
+    }
+  })
+}
+
+test "a performance can be picked up after a power cut, though the disk is full" {
+  with_server(() => {
+    record_crossfade()
+    prepare(["PERFORM", "GO"])
+    power_loss()
+    set_disk_fault(:full)
+    start([])
+    expect send("operator", "JUMP 1") == "OK 1 1=100 2=0"
+    expect send("operator", "GO") == "OK 2 1=0 2=100"
+  })
+}
+
+test "a performance goes on if REHEARSE can't be saved" {
+  with_server(() => {
+    record_crossfade()
+    prepare(["PERFORM", "GO"])
+    set_disk_fault(:error)
+    expect send("designer", "REHEARSE") == "ERR unsaved: the change may not be saved"
+    expect send("operator", "STATUS") == "STATUS performance blind"
+    expect send("operator", "OUT") == "OK out 1=0 2=0"
+  })
+}
+
+test "a blind edit that's slow to save doesn't cut the beginning off a fade" {
+  with_server(() => {
+    record_crossfade()
+    expect send("dimmers", "WATCH") == "LEVELS out 1=0 2=0"
+    set_disk_fault(:slow(2s))
+    _ = write_bytes("designer", "TIME 2 1 1\n", 0s)
+    wait(100ms)
+    expect send("operator", "GO") == "OK 1 1=100 2=0"
+    wait(4s)
+    expect receive("dimmers") == List.filled_by(101, level => "LEVELS 1 1={level} 2=0").join("\n")
+  })
+}
+
 test "if an edit's sync fails, the stage holds until the disk recovers" {
   with_server(() => {
     record_crossfade()
