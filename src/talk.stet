@@ -112,6 +112,9 @@ fn send_in_turn<E>(edit connection: listener.Connection, work: fn() -> Text fail
 }
 
 fn run(command: Command, clock: ShowClock) -> Text {
+  // The stage runs whatever state the disk is in.
+  claim if command is :operate(_) { saved_state.Database.change never called }
+
   // No command is confirmed unless the store has said that it's saved.
   claim if succeeds { saved_state.Database.change returned _ }
 
