@@ -14,6 +14,7 @@
 6. Nothing that I do at the console overloads a circuit or the supply, even for an instant in the middle of a fade.
 7. An edit that the console has confirmed is still there after a power cut.
 8. A show that performance mode accepted can be played from the top to the end, if each GO waits for the stage to come to rest.
+9. Once the console has started, a slow, full or failed disk never holds up GO, JUMP or OUT, or gets one refused.
 
 ## Other rules
 - The rig, the cues and the mode are saved, but the stage isn't. After a restart it's dark and before the first cue, and JUMP picks the show up.
@@ -28,8 +29,9 @@
 - ONLY puts the old levels back in the next cue. The last cue has none, so a cue that's added after it later inherits the edit.
 - A connection has one open question at most. Its edit is applied to the show as it is when the answer comes, live or blind as the connection is then, and a refused answer ends the question.
 - Only a patched lamp can be given a level, and a lamp can't be unpatched while a cue or the stage lights it.
-- A change to the rig is refused if what's on stage, or about to be, would overload it.
+- A change to the rig is refused if what's on stage, or about to be, would overload it. That includes a cue that's fired while the change is being saved.
 - A load that's exactly at a limit fits. Loads are worked out to a hundredth of a watt, and levels in a fade are rounded down to whole percents.
-- A performance doesn't need the disk. But in rehearsal, GO, JUMP and OUT wait for an edit that's being saved, and if its sync fails they're refused until the disk recovers.
+- A change to the cues, the rig or the mode takes effect once it's saved, and these are saved one at a time. A connection's later requests wait for that, so the operator needs a connection of their own.
+- A change that "may not be" saved isn't in effect, but a restart may bring it back, until another change is saved.
 - CUES lists the show as it was when it was asked for, however slowly it's read. LOOK and CHECK are answered one client at a time, and no other command waits in that line.
 - A connection that's silent for four hours is closed, unless it's watching.

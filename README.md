@@ -75,9 +75,10 @@ Most of these are claims on `Desk.run`, which the server calls for every change.
 - **No command that's accepted overloads** a circuit or the supply, at any millisecond from then on. Every lamp that's lit is patched, and counts once against the supply and against exactly one circuit. That takes a lamp to draw its watts times its level (see NOTES.md). That the rig ends up with the limits and watts that were typed is only tested.
 - **Performance mode** begins only if a run-through of the show never overloads, and the cues and the rig can't change during it. The run-through has every cue, with the same fades and waits that a GO from rest gives it.
 - **A show that PERFORM accepted can be played to its end.** From OUT, each GO is accepted if it's pressed once the stage has come to rest. So is any GO from rest on the look of the cue on stage, if the next cue waits for GO. NOTES.md has the two cases of rest that this leaves out. The desk never refuses OUT or REHEARSE.
+- **GO, JUMP and OUT never write to the store,** or wait in line behind the changes that do. Any other change takes effect only after a save has succeeded.
 
 ### Where the proofs stop
-They begin with a request that's been read, and end before its reply is worded. "Accepted" means by the desk, so a bad disk can still get a change refused. They assume that the store's tables and transactions work as they're documented to, that the clock never goes back, and that the saved cues were written by this program. They don't rule out a panic, which ends that connection and discards its change.
+They begin with a request that's been read, and end before its reply is worded. "Accepted" means by the desk, so a bad disk can still get a change to the cues, the rig or the mode refused. They assume that the store's tables and transactions work as they're documented to, that the clock never goes back, and that the saved cues were written by this program. They don't rule out a panic, which ends that connection and discards its change.
 
 **Checked as it runs:** the range of each number as it's read, and that a saved rig has each lamp on exactly one circuit.
 
@@ -91,7 +92,8 @@ They begin with a request that's been read, and end before its reply is worded. 
 | cues, sheet | How levels carry forward, and the saved cues |
 | fades, stage | What each lamp does over time |
 | rig, load, safety | The wiring, the peak of overlapping fades, and the check against the limits |
-| desk | The shared state, and the one function that changes it |
+| desk | The show and the stage, and the one function that changes them |
+| console, archive | The desk that all connections share, and its copy on disk |
 | protocol, session, replies, refusal, units | Requests, the question about each edit, and replies |
-| talk, main | Connections and startup |
+| talk, turns, main | Connections, how they take turns, and startup |
 | proofs/ | Lemmas, and in proofs/desk the rules that take several commands to state |

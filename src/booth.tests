@@ -54,7 +54,7 @@ fn Booth.respond(edit self, line: Str) -> Text {
     }
     :watch => panic("watching needs a connection")
     :run(command) => {
-      var draft = copy @desk  // As in the store, a change that fails is discarded.
+      var draft = copy @desk  // As in the console, a change that fails is discarded.
       draft.run(command, @now)
       @desk = draft
       replies.to_command(@desk, command)

@@ -1,8 +1,6 @@
-// The lighting desk: the state that all connections share, and every way to change it.
+// The lighting desk: the show and the stage, and every way to change them.
 part proofs/desk
 
-import server/saved_state
-import server/store
 import ./cues { Cue, Scope }
 import ./refusal { Refusal }
 import ./rig { Circuit, Fixture, Rig }
@@ -11,30 +9,18 @@ import ./sheet { Edit, number_gives_position, position_after_is_next, rank_finds
 import ./stage { is_sequence, Phase, Replay, run_through, Stage }
 import ./units { CircuitName, CueNumber, Instant, Lamp, Millis, Watts }
 
-const stage_key = 0
-
 pub type Mode = rehearsal | performance
 
 pub type Desk {
   pub readonly rig: Rig = Rig.new(),
   pub readonly sheet: Sheet = Sheet.new(),
   pub readonly mode: Mode = :rehearsal,
-
-  // The stage isn't saved, so GO doesn't wait for the disk. It's in the store all the same, so that
-  // it changes in one step with the rig that it was checked against.
-  playback: store.Table<Int, Frozen<Stage>, store.Unsaved> = store.Table(),
+  pub readonly stage: Frozen<Stage> = Frozen.of(Stage.dark()),
 }
-
-pub Desk is store.Tables
-
-pub const database = saved_state.Database<Desk>.new()
-
-pub Desk is saved_state.Stored {
   // Most rules are claims on `Desk.run`. This shows that the desk is always as they assume.
-  fn rules(before: Desk, after: Desk, edit _tx: saved_state.Tx) {
-    proved require if before.is_valid() { after.is_valid() }
+  claim every method {
+    if (old self).is_valid() { @is_valid() }
   }
-}
 
 // Each cue is saved under its own number, and none lights a lamp that isn't patched.
 pub spec fn Desk.is_valid(self) -> Bool {
@@ -43,9 +29,7 @@ pub spec fn Desk.is_valid(self) -> Bool {
 
 // Whether every lamp that's lit from now on is patched, and so is counted by `is_safe`.
 pub spec fn Desk.counts_every_lamp(self, now: Instant) -> Bool {
-  every lamp: Lamp {
-    @rig.is_patched(lamp) or @stage().value.leaves_off(lamp, now)
-  }
+  every lamp: Lamp { @rig.is_patched(lamp) or @stage.value.leaves_off(lamp, now) }
 }
 
 pub proof fn new_desk_is_valid(now: Instant) {
@@ -73,15 +57,21 @@ pub type Move = go | jump(CueNumber, Millis) | out
 
 pub fn Desk.new() -> Desk { Desk {} }
 
-pub fn Desk.stage(self) -> Frozen<Stage> { @playback.get(stage_key) else Frozen.of(Stage.dark()) }
+// The stage isn't saved, so it starts dark.
+pub fn Desk.restore(take rig: Rig, take sheet: Sheet, mode: Mode) -> Desk {
+  claim identical(result.rig, rig) and identical(result.sheet, sheet) and result.mode == mode
+  claim result.stage.value.is_out()
+
+  Desk { rig, sheet, mode }
+}
 
 pub fn Desk.whole_show(self) -> Stage { run_through(@sheet.cues()) }
 
-// If this fails, the desk may be partly changed, and the store discards it.
+// If this fails, the desk may be partly changed, so run it on a copy.
 pub fn Desk.run(edit self, command: Command, now: Instant) {
   // Nothing that's done at the desk overloads the wiring, then or at any time after.
-  claim if succeeds and is_safe((old self).stage().value, old @rig, now) {
-    is_safe(@stage().value, @rig, now)
+  claim if succeeds and is_safe((old self).stage.value, old @rig, now) {
+    is_safe(@stage.value, @rig, now)
   }
 
   // No lamp escapes that check by being lit while it isn't patched.
@@ -118,20 +108,20 @@ pub fn Desk.run(edit self, command: Command, now: Instant) {
 
   // Editing blind leaves the stage alone, with its running fades and the cues that will follow.
   claim if command is :revise(change) and change is not :levels(_, _, :live) {
-    @stage().value == (old self).stage().value
+    @stage.value == (old self).stage.value
   }
 
   // So does a change of rig or mode, and no other command changes the rig.
-  claim if command is :rewire(_) | :enter(_) { @stage().value == (old self).stage().value }
+  claim if command is :rewire(_) | :enter(_) { @stage.value == (old self).stage.value }
   claim if command is not :rewire(_) { identical(@rig, old @rig) }
 
   // GO, JUMP and OUT each land where they should, and a live edit shows its cue at once.
   claim if succeeds and @sheet.is_valid() and command is :operate(move) {
-    makes_move(@stage().value, (old self).stage().value, @sheet, move, now)
+    makes_move(@stage.value, (old self).stage.value, @sheet, move, now)
   }
 
   claim if succeeds and @sheet.is_valid() and command is :revise(:levels(proposed, _, :live)) {
-    makes_jump(@stage().value, (old self).stage().value, @sheet, proposed.number, 0, now)
+    makes_jump(@stage.value, (old self).stage.value, @sheet, proposed.number, 0, now)
   }
 
   // OUT and REHEARSE are never refused, and PERFORM is refused only if the show doesn't fit.
@@ -145,7 +135,7 @@ pub fn Desk.run(edit self, command: Command, now: Instant) {
   // GO and JUMP say that their cue is missing just when it is.
   claim if command is :operate(:go) {
     (fails :end_of_show)
-      == (@sheet.position_after((old self).stage().cue_at(now)) == @sheet.in_order().size)
+      == (@sheet.position_after((old self).stage.cue_at(now)) == @sheet.in_order().size)
   }
 
   claim if command is :operate(:jump(number, _)) { (fails :no_cue) == not @sheet.has(number) }
@@ -190,7 +180,7 @@ fn Desk.check_unlocked(self) {
 fn Desk.rewire(edit self, change: RigChange, now: Instant) {
   claim every lamp: Lamp {
     if (old @rig).is_patched(lamp) and not @rig.is_patched(lamp) {
-      @sheet.leaves_off(lamp) and @stage().value.leaves_off(lamp, now)
+      @sheet.leaves_off(lamp) and @stage.value.leaves_off(lamp, now)
     }
   }
 
@@ -205,16 +195,16 @@ fn Desk.rewire(edit self, change: RigChange, now: Instant) {
     }
   }
 
-  safety.check(@stage().value, @rig, now)
+  safety.check(@stage.value, @rig, now)
 }
 
 fn Desk.uses_any(self, lamps: [Lamp], now: Instant) -> Bool {
   claim result or every lamp in lamps {
-    @sheet.leaves_off(lamp) and (not @rig.is_patched(lamp) or @stage().value.leaves_off(lamp, now))
+    @sheet.leaves_off(lamp) and (not @rig.is_patched(lamp) or @stage.value.leaves_off(lamp, now))
   }
 
   fixtures = @rig.fixtures.filter(fixture => lamps.has(fixture.lamp))
-  is_lit = safety.demand(fixtures, @stage().value, now).centiwatts > 0
+  is_lit = safety.demand(fixtures, @stage.value, now).centiwatts > 0
   is_lit or @sheet.cues().any(cue => lamps.any(lamp => cue.lights(lamp)))
 }
 
@@ -293,13 +283,13 @@ pub spec fn heads_for(phase: Phase, sheet: Sheet, number: CueNumber) -> Bool {
 // Whether the stage is at rest on its cue's look, and the next cue waits for GO. The clock also
 // needs room for the show, which it has for two million years.
 pub spec fn Desk.stands_by(self, show: Stage, now: Instant) -> Bool {
-  phase = @stage().value.phase_at(now)
+  phase = @stage.value.phase_at(now)
   phase.stands_by(@sheet.in_order(), @sheet.position_after(phase.cue), now)
     and show.final_phase().is_at_rest(units.end_of_time - now)
 }
 
 fn Desk.stage_after(self, move: Move, now: Instant) -> Stage {
-  claim if succeeds and @sheet.is_valid() { makes_move(result, @stage().value, @sheet, move, now) }
+  claim if succeeds and @sheet.is_valid() { makes_move(result, @stage.value, @sheet, move, now) }
   claim if succeeds { @keeps_unused_lamps_off(result, now) }
 
   match move {
@@ -314,7 +304,7 @@ fn Desk.stage_after(self, move: Move, now: Instant) -> Stage {
 
 fn Desk.stage_after_go(self, now: Instant) -> Stage {
   claim if succeeds and @sheet.is_valid() {
-    makes_go(result, @stage().value.phase_at(now), @sheet, now)
+    makes_go(result, @stage.value.phase_at(now), @sheet, now)
   }
 
   claim if succeeds { @keeps_unused_lamps_off(result, now) }
@@ -329,9 +319,9 @@ fn Desk.stage_after_go(self, now: Instant) -> Stage {
     go_on_standby_fits(self, show, result, now)
   }
 
-  claim succeeds == (@sheet.position_after(@stage().cue_at(now)) < @sheet.in_order().size)
+  claim succeeds == (@sheet.position_after(@stage.cue_at(now)) < @sheet.in_order().size)
 
-  (current, all_cues) = (@stage(), @sheet.cues())
+  (current, all_cues) = (@stage, @sheet.cues())
   next = if current.cue_at(now) is some(number) { cues.count_through(all_cues, number) } else { 0 }
   if next == all_cues.size { fail Refusal.end_of_show }
   fired = current.play(all_cues, next, now)
@@ -345,18 +335,18 @@ fn Desk.stage_after_go(self, now: Instant) -> Stage {
 // If the cue has been deleted, this goes to the one before.
 fn Desk.stage_after_jump(self, number: CueNumber, length: Millis, now: Instant) -> Stage {
   claim if @sheet.is_valid() {
-    makes_jump(result, @stage().value, @sheet, number, length, now)
+    makes_jump(result, @stage.value, @sheet, number, length, now)
   }
 
   claim @keeps_unused_lamps_off(result, now)
 
   proof if @sheet.is_valid() { rank_finds_cue(@sheet, number) }
   all_cues = @sheet.cues()
-  @stage().jump(all_cues, cues.count_through(all_cues, number), length, now)
+  @stage.jump(all_cues, cues.count_through(all_cues, number), length, now)
 }
 
 fn Desk.put_on_stage(edit self, take proposed: Stage, now: Instant) {
   proof if proposed.is_out() { safety.blackout_fits(proposed, @rig, now) }
   safety.check(proposed, @rig, now)
-  @playback.put(stage_key, Frozen.of(proposed))
+  @stage = Frozen.of(proposed)
 }

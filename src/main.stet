@@ -3,15 +3,23 @@
 // A lighting console for a theater with weak wiring. README.md describes its protocol.
 import cli
 import net
+import shared_state
 import system
 import tasks
 import server/listener
 import server/saved_state
-import ./desk { database }
+import ./archive { database }
+import ./console
 import ./talk
 
 // Every change is made in one place, which hands it to `Desk.run`.
-claim never uses saved_state.Database.change except [talk.run]
+claim never uses shared_state.change except [console.apply]
+claim never uses console.apply except [console.run]
+
+// The store is read at startup, and after that only written, by `console.run`.
+claim never uses saved_state.Database.change except [archive.save]
+claim never uses archive.save except [console.run]
+claim never uses saved_state.Database.state except [console.start]
 
 data Options is cli.Cli {
   listen: net.Address,  // where clients connect
@@ -19,7 +27,7 @@ data Options is cli.Cli {
 }
 
 fn serve(address: net.Address) {
-  clock = talk.ShowClock.start()
+  clock = console.ShowClock.start()
   has_listened = listener.serve(
     address.host,
     address.port,
@@ -36,6 +44,6 @@ fn main() {
   options = cli.read<Options>("lights")
   folder: Path = options.data?.path() else "data"
   with saved_state.Store = database.open_in(folder) {
-    database.upkeep().run(() => serve(options.listen))
+    with console.Running = console.start() { database.upkeep().run(() => serve(options.listen)) }
   }
 }

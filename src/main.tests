@@ -149,7 +149,7 @@ test "what's been deleted stays deleted after a power cut" {
   })
 }
 
-// Each of these has changed the desk by the time that it's refused, so the store has to undo it.
+// Each of these has changed the desk by the time that it's refused, so that has to be undone.
 test "a command that's refused partway changes nothing, then or after a power cut" {
   line = each("PATCH 1-2 left 1001", "SUPPLY 999", "UNPATCH 3-4", "LIVE\nSET 1 2=1\nONLY")
   with_server(() => {
@@ -237,18 +237,61 @@ test "a blind edit that's slow to save doesn't cut the beginning off a fade" {
   })
 }
 
-test "if an edit's sync fails, the stage holds until the disk recovers" {
+test "if an edit's sync fails, the stage still runs, and edits are refused until the disk recovers" {
   with_server(() => {
     record_crossfade()
     prepare(["JUMP 1"])
     set_disk_fault(:error)
     expect send("designer", "TIME 1 1 1") == "ERR unsaved: the change may not be saved"
-    expect send("operator", "GO") == "ERR unsaved: the change wasn't saved"
+    expect send("designer", "TIME 2 1 1") == "ERR unsaved: the change wasn't saved"
     expect send("operator", "LEVELS") == "LEVELS 1 1=100 2=0"
+    expect send("operator", "GO") == "OK 2 1=0 2=100"
 
     set_disk_fault(:ok)
     wait(5s)
-    expect send("operator", "GO") == "OK 2 1=0 2=100"
+    expect send("designer", "TIME 2 5 1") == "OK"
+    power_loss()
+    start([])
+    expect send("after", "CUES") == "LIST 2\nCUE 1 up 3 down 3 1=100\nCUE 2 up 5 down 1 1=0 2=100"
+  })
+}
+
+// The circuit's new limit suits a dark stage, but not the cue that's fired while it's being saved.
+fn fire_cue_while_rewiring() {
+  record_crossfade()
+  set_disk_fault(:slow(2s))
+  _ = write_bytes("designer", "CIRCUIT left 500\n", 0s)
+  wait(100ms)
+  expect send("operator", "JUMP 1") == "OK 1 1=100 2=0"
+}
+
+test "a change of rig is refused and forgotten if a cue that's fired meanwhile would overload it" {
+  with_server(() => {
+    fire_cue_while_rewiring()
+    wait(10s)
+    expect receive("designer").starts_with("ERR overload: circuit left peaks at 1000 W of 500 W")
+    expect send("reader", "RIG").contains("CIRCUIT left 1000")
+    set_disk_fault(:ok)
+    power_loss()
+    start([])
+    expect send("after", "RIG").contains("CIRCUIT left 1000")
+  })
+}
+
+test "if that change can't be taken off the disk, its client is told that it may be saved" {
+  with_server(() => {
+    fire_cue_while_rewiring()
+    set_disk_fault(:full)
+    wait(10s)
+    expect receive("designer") == "ERR unsaved: the change may not be saved"
+    expect send("reader", "RIG").contains("CIRCUIT left 1000")
+
+    set_disk_fault(:ok)
+    wait(5s)
+    prepare(["TIME 1 1 1"])
+    power_loss()
+    start([])
+    expect send("after", "RIG").contains("CIRCUIT left 1000")
   })
 }
 
@@ -302,6 +345,16 @@ test "of two live edits that don't fit together, one is refused" {
       == ["ERR overload: circuit left peaks at 1200 W of 1000 W, 0 s into cue 0.5", "OK"]
     expect send("operator", "LEVELS")
       == if replies[0] == "OK" { "LEVELS 0.5 1=60 2=0" } else { "LEVELS 0.5 1=0 2=60" }
+  })
+}
+
+test "two edits at once are both saved" {
+  with_server(() => {
+    record_crossfade()
+    expect race([("a", "TIME 1 1 1"), ("b", "TIME 2 2 2")]) == ["OK", "OK"]
+    power_loss()
+    start([])
+    expect send("after", "CUES") == "LIST 2\nCUE 1 up 1 down 1 1=100\nCUE 2 up 2 down 2 1=0 2=100"
   })
 }
 

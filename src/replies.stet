@@ -35,12 +35,16 @@ pub fn to_check(rig: Rig, all_cues: [Cue]) -> Text {
 
 // Takes the desk as the command left it.
 pub fn to_command(desk: Desk, command: Command) -> Text {
-  if command is :operate(_) { "OK {stage_text(desk, desk.stage().settles_at())}" } else { "OK" }
+  if command is :operate(_) { "OK {stage_text(desk, desk.stage.settles_at())}" } else { "OK" }
 }
 
 pub fn levels(desk: Desk, now: Instant) -> Text { "LEVELS {stage_text(desk, now)}" }
 
 pub fn overload(reading: Reading) -> Text { "ERR overload: {reading_text(reading)}" }
+
+pub fn unsaved(is_certain: Bool) -> Text {
+  "ERR unsaved: the change {if is_certain { "wasn't" } else { "may not be" }} saved"
+}
 
 pub fn question(proposed: Edit) -> Text {
   "ASK carry this forward (TRACK), change cue {cue_text(proposed.number)} alone (ONLY), or CANCEL?"
@@ -95,7 +99,7 @@ fn reading_text(reading: Reading) -> Text {
 }
 
 fn stage_text(desk: Desk, time: Instant) -> Text {
-  stage = desk.stage()
+  stage = desk.stage
   look_text(desk.rig, stage.cue_at(time), stage.levels_at(time))
 }
 

@@ -238,6 +238,19 @@ pub proof fn tracks_until_next_change(
   }
 }
 
+// Gives this sheet the same cues as another, by editing just the rows that differ.
+pub fn Sheet.copy_from(edit self, other: Sheet) {
+  claim if (old self).is_valid() and other.is_valid() {
+    @is_valid() and @in_order() == other.in_order()
+  }
+
+  for cue in @cues() {
+    if not other.rows.has(cue.number.units) { @rows.remove(cue.number.units) }
+  }
+
+  @save(other.cues())
+}
+
 // Writes just the cues that have changed.
 fn Sheet.save(edit self, list: [Cue]) {
   claim if (old self).is_valid() and is_ascending(list) and covers(list, old self) {

@@ -12,18 +12,18 @@ pub fn jump_matches_gos(desk: Desk, presses: [Instant], length: Millis, now: Ins
   player.run(:operate(:out), now)
   for press in presses {
     invariant identical(player.sheet, desk.sheet)
-    invariant if desk.sheet.is_valid() { ends_on_its_look(player.stage().value, desk.sheet) }
+    invariant if desk.sheet.is_valid() { ends_on_its_look(player.stage.value, desk.sheet) }
 
     player.run(:operate(:go), press)
   }
 
-  played = player.stage()
+  played = player.stage
   reached = played.cue_at(played.settles_at()) else return true
   var jumper = copy desk
 
   // allow(lost-edit): so is this
   jumper.run(:operate(:jump(reached, length)), now)
-  jumped = jumper.stage()
+  jumped = jumper.stage
   jumped.levels_at(jumped.settles_at()) == played.levels_at(played.settles_at())
 }
 
@@ -41,9 +41,9 @@ pub fn patient_gos_are_accepted(desk: Desk, presses: [Instant], now: Instant) ->
   latest_press = units.end_of_time - show.settles_at()
   for press in presses {
     invariant identical(player.sheet, desk.sheet) and identical(player.rig, desk.rig)
-    invariant if desk.sheet.is_valid() { ends_a_sequence(player.stage().value, desk.sheet) }
+    invariant if desk.sheet.is_valid() { ends_a_sequence(player.stage.value, desk.sheet) }
 
-    current = player.stage()
+    current = player.stage
     if not (current.settles_at() <= press <= latest_press) { continue }
     spec before = current.value.phase_at(press)
 
@@ -55,7 +55,7 @@ pub fn patient_gos_are_accepted(desk: Desk, presses: [Instant], now: Instant) ->
 
     player.run(:operate(:go), press) catch e { return e is Refusal(:end_of_show) }
     proof if desk.sheet.is_valid() {
-      go_ends_a_sequence(player.stage().value, before, desk.sheet, press)
+      go_ends_a_sequence(player.stage.value, before, desk.sheet, press)
     }
   }
 
@@ -88,7 +88,7 @@ proof fn go_ends_a_sequence(stage: Stage, before: Phase, sheet: Sheet, now: Inst
 
 proof fn go_on_standby_fits(desk: Desk, show: Stage, stage: Stage, now: Instant) {
   spec all_cues = desk.sheet.in_order()
-  spec before = desk.stage().value.phase_at(now)
+  spec before = desk.stage.value.phase_at(now)
   spec first = desk.sheet.position_after(before.cue)
 
   require show.runs_through(all_cues), fits(show, desk.rig, 0), desk.stands_by(show, now)
@@ -119,7 +119,7 @@ proof fn playing_makes_go(stage: Stage, before: Phase, sheet: Sheet, now: Instan
 
 spec fn Desk.keeps_unused_lamps_off(self, next: Stage, now: Instant) -> Bool {
   every lamp: Lamp {
-    if @sheet.leaves_off(lamp) and @stage().value.level_at(now, lamp) == 0 {
+    if @sheet.leaves_off(lamp) and @stage.value.level_at(now, lamp) == 0 {
       next.leaves_off(lamp, now)
     }
   }
