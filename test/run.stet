@@ -59,11 +59,14 @@ fn perform(edit operator: Connection, edit dimmers: Connection) {
   while read_line(edit dimmers) != "LEVELS 999 {every_lamp_at(10)}" {}
 }
 
-// Fifty clients ask for every report, and read nothing. If OUT had to wait for them, it would take
-// as long as dozens of checks, so it's timed against one, which allows for a slow machine.
-fn black_out_in_a_crowd(edit operator: Connection, port: net.Port) {
+// Some clients each send a batch of requests, and read nothing. The operator has only just
+// connected. If OUT had to wait for the batches, it would take as long as dozens of checks, so it's
+// timed against one, which allows for a slow machine.
+fn black_out_in_a_crowd(port: net.Port, batches: [Text]) {
+  operator_socket = net.connect("127.0.0.1", port)
+  var operator = listener.wrap_outgoing(operator_socket.id(), 60s)
   check_time = time_of(() => read_list(edit operator, "CHECK", lamp_count + 1))
-  crowd = List.filled_by(50, _ => net.connect("127.0.0.1", port))
+  crowd = batches.map(_ => net.connect("127.0.0.1", port))
   for socket in crowd {
     // The server lets newcomers in gradually, so they all get in before any of them asks.
     var client = listener.wrap_outgoing(socket.id(), 60s)
@@ -71,16 +74,29 @@ fn black_out_in_a_crowd(edit operator: Connection, port: net.Port) {
   }
 
   for at, socket in crowd {
-    requests = if at % 2 == 0 { "CHECK\nLOOK 1000\nCUES\n" } else { "CUES\nCHECK\n" }
-    if Net.write(socket, requests) is not :sent { panic("a client couldn't send its requests") }
+    if Net.write(socket, batches[at]) is not :sent { panic("a client couldn't send its requests") }
   }
 
   blackout = "OK out {every_lamp_at(0)}"
   for _ in 0..50 {
     delay = time_of(() => exchange(edit operator, "OUT", blackout))
-    if delay > check_time * 10 { panic("OUT took {delay}, and one CHECK took {check_time}") }
+    if delay > check_time * 10 {
+      panic("OUT took {delay} behind {batches[0].first_bytes(5)}, and one CHECK took {check_time}")
+    }
+
     _ = tasks.sleep(20ms)
   }
+}
+
+fn crowds() -> List<List<Text>> {
+  reports: [Text; 2] = ["CHECK\nLOOK 1000\nCUES\n", "CUES\nCHECK\n"]
+  long_edit = "SET 1{" 1-512=1".repeat(1_000)}\n"
+  [
+    List.filled(20, long_edit.repeat(30)),
+    ["GO\n".repeat(100)],
+    List.filled(50, "PERFORM\n"),
+    List.filled_by(50, at => reports[at % 2]),
+  ]
 }
 
 fn time_of<E>(work: fn() fails E) -> Duration {
@@ -107,6 +123,7 @@ fn main() {
 
   var dimmers = listener.wrap_outgoing(dimmer_socket.id(), 60s)
   perform(edit client, edit dimmers)
-  black_out_in_a_crowd(edit client, port)
+  for crowd in crowds() { black_out_in_a_crowd(port, crowd) }
+
   if exec.stop(server, :term, 10s) is not :exited(0) { panic("the server didn't stop cleanly") }
 }
