@@ -18,6 +18,7 @@ pub const options: listener.Options = listener.Options {
   idle_timeout: 4h,  // An operator may have nothing to say for a whole act.
   request_read_timeout: 60s,
   shutdown_timeout: 4s,
+  queues_new_callers: false,  // Or an operator who reconnects would wait for others' whole batches.
   files_per_connection: 0,
   memory_per_connection: 64 << 10,  // A line, a frame, and an edit that awaits its answer.
 }
