@@ -3,14 +3,20 @@ import error
 import server/rules
 import server/saved_state
 import server/store
+import ./cues { Cue }
 import ./desk { Desk, Mode }
 import ./rig { Rig }
-import ./sheet { Sheet }
+import ./sheet { max_cues, Sheet }
+import ./units { CueNumber }
 
 // All of the desk but its stage.
-pub type Show { rig: Rig = Rig.new(), sheet: Sheet = Sheet.new(), mode: Mode = :rehearsal }
+pub type Show { rig: Rig = Rig.new(), sheet: SavedCues = SavedCues {}, mode: Mode = :rehearsal }
+
+// Each cue's key is its number in hundredths.
+pub type SavedCues { rows: store.Table<Int, Cue> = store.Table(max_rows: max_cues) }
 
 pub Show is store.Tables
+pub SavedCues is store.Tables
 
 pub Show is saved_state.Stored {
   // It only ever copies the desk, which keeps the rules.
@@ -36,21 +42,72 @@ pub fn save(desk: Desk) {
 
 fn Show.to_desk(self) -> Desk {
   claim identical(result.rig, @rig) and result.mode == @mode
-  claim if @sheet.is_valid() {
-    result.sheet.is_valid() and result.sheet.in_order() == @sheet.in_order()
-  }
+  claim if @sheet.is_valid() { result.sheet.is_valid() and @sheet.matches(result.sheet) }
 
-  var sheet = Sheet.new()
-  sheet.copy_from(@sheet)
-  Desk.restore(@rig, sheet, @mode)
+  Desk.restore(@rig, @sheet.to_sheet(), @mode)
 }
 
 fn Show.copy_from(edit self, desk: Desk) {
   claim identical(@rig, desk.rig) and @mode == desk.mode
   claim if (old @sheet).is_valid() and desk.sheet.is_valid() {
-    @sheet.is_valid() and @sheet.in_order() == desk.sheet.in_order()
+    @sheet.is_valid() and @sheet.matches(desk.sheet)
   }
 
   (@rig, @mode) = (desk.rig, desk.mode)
   @sheet.copy_from(desk.sheet)
+}
+
+fn SavedCues.to_sheet(self) -> Sheet {
+  claim if @is_valid() { result.is_valid() and @matches(result) }
+
+  list = @rows.all().values()
+  prove list == @rows.entries().map(row => row.1)
+  proof if @is_valid() {
+    prove every row in @rows.entries() { row.1.number.units == row.0 }
+    prove sheet.is_ascending(list)
+  }
+
+  loaded = Sheet.of(list)
+  proof if @is_valid() { sheet.lists_every_cue(loaded) }
+  loaded
+}
+
+// Writes just the rows that differ.
+fn SavedCues.copy_from(edit self, wanted: Sheet) {
+  claim if (old self).is_valid() and wanted.is_valid() { @is_valid() and @matches(wanted) }
+
+  proof if wanted.is_valid() { sheet.lists_every_cue(wanted) }
+  former = @rows.all().values()
+  for done, cue in former {
+    invariant if (old self).is_valid() {
+      @is_valid() and every number: CueNumber {
+        @rows.row(number.units) is none
+          or wanted.has(number)
+          or any later in done..former.size { former[later].number == number }
+      }
+    }
+
+    if not wanted.has(cue.number) { @rows.remove(cue.number.units) }
+  }
+
+  list = wanted.cues()
+  for done, cue in list {
+    invariant if (old self).is_valid() and wanted.is_valid() {
+      @is_valid()
+        and every number: CueNumber { @rows.row(number.units) is none or wanted.has(number) }
+        and every saved in list[..done] { @rows.row(saved.number.units) == saved }
+    }
+
+    if @rows.get(cue.number.units) != cue { @rows.put(cue.number.units, cue) }
+  }
+}
+
+spec fn SavedCues.is_valid(self) -> Bool {
+  every key: Int {
+    if @rows.row(key) is some(cue) { cue.number.units == key }
+  }
+}
+
+spec fn SavedCues.matches(self, other: Sheet) -> Bool {
+  every number: CueNumber { @rows.row(number.units) == other.cue(number) }
 }

@@ -1,12 +1,12 @@
-// The cue sheet, which is the saved cues, found by their numbers.
+// The cue sheet, which is the show's cues, found by their numbers.
 part proofs/sheet
 
-import server/store
+import sorted { SortedMap }
 import ./cues { Changes, Cue, played, rank, rank_through, Scope }
 import ./refusal { Refusal }
 import ./units { CueNumber, Lamp, Level, Millis }
 
-const max_cues = 1_000
+pub const max_cues = 1_000
 
 // What an edit does to one lamp. With `keep`, the cue no longer changes it.
 pub type Setting = level(Level) | keep
@@ -17,26 +17,29 @@ pub type Action = record | set | delete
 // An edit that may affect later cues. To delete a cue, it needs no settings.
 pub data Edit { action: Action, number: CueNumber, settings: Settings = Map() }
 
-// Each cue's key is its number in hundredths.
-pub type Sheet { rows: store.Table<Int, Cue> = store.Table(max_rows: max_cues) }
-
-pub Sheet is store.Tables
+// Each cue's key is its number in hundredths. Copies of a sheet share their cues.
+pub type Sheet { rows: SortedMap<Int, Frozen<Cue>> = SortedMap.new() }
+  claim @rows.is_valid()
 
 pub fn Sheet.new() -> Sheet { Sheet {} }
+
+pub fn Sheet.of(list: [Cue]) -> Sheet {
+  claim if is_ascending(list) { result.is_valid() and result.in_order() == list }
+
+  var sheet = Sheet.new()
+  sheet.save(list)
+  sheet
+}
 
 // ## Terms for claims
 
 pub spec fn Sheet.is_valid(self) -> Bool {
   every key: Int {
-    if @rows.row(key) is some(cue) { cue.number.units == key }
+    if @rows.get(key) is some(cue) { cue.number.units == key }
   }
 }
 
-pub spec fn Sheet.cue(self, number: CueNumber) -> Cue? { @rows.row(number.units) }
-
-pub spec fn Sheet.has(self, number: CueNumber) -> Bool { @cue(number) is not none }
-
-pub spec fn Sheet.in_order(self) -> [Cue] { @rows.entries().map(row => row.1) }
+pub spec fn Sheet.in_order(self) -> [Cue] { @rows.entries().map(row => row.value.value) }
 
 // A lamp's level once every cue up to and including that number has finished.
 pub spec fn Sheet.level(self, number: CueNumber, lamp: Lamp) -> Level {
@@ -133,26 +136,30 @@ pub spec fn Sheet.keeps_cue(
 
 // ## Finding cues
 
+pub fn Sheet.cue(self, number: CueNumber) -> Cue? { @rows.get(number.units)?.value }
+
+pub fn Sheet.has(self, number: CueNumber) -> Bool { @cue(number) is not none }
+
 pub fn Sheet.size(self) -> Size {
   claim result == @in_order().size
 
-  @rows.size()
+  @rows.size
 }
 
 // In the order that they're played.
 pub fn Sheet.cues(self) -> List<Cue> {
   claim result == @in_order()
 
-  @rows.all().values()
+  @rows.values().map(cue => cue.value)
 }
 
 // The same, without copying them all at once.
 pub fn Sheet.each_cue<E>(self, visit: fn(Cue) fails E) {
-  for row in @rows.all() { visit(row.value()) }
+  for row in @rows.iter() { visit(row.value) }
 }
 
 pub fn Sheet.check_exists(self, number: CueNumber) {
-  if not @rows.has(number.units) { fail Refusal.no_cue }
+  if not @has(number) { fail Refusal.no_cue }
 }
 
 // ## Editing
@@ -160,11 +167,11 @@ pub fn Sheet.check_exists(self, number: CueNumber) {
 pub fn Sheet.check(self, proposed: Edit) {
   claim succeeds == @allows(proposed)
 
-  exists = @rows.has(proposed.number.units)
+  exists = @has(proposed.number)
   match proposed.action {
     :record => {
       if exists { fail Refusal.cue_exists }
-      if @rows.size() >= max_cues { fail Refusal.too_many_cues }
+      if @rows.size >= max_cues { fail Refusal.too_many_cues }
     }
     :set | :delete => if not exists { fail Refusal.no_cue }
   }
@@ -198,7 +205,7 @@ pub fn Sheet.apply(edit self, proposed: Edit, scope: Scope) {
     :set => cues.rewrite(edit edited, at, with_settings(edited[at].changes, settings), scope)
     :delete => {
       cues.delete(edit edited, at, scope)
-      @rows.remove(number.units)
+      _ = @rows.remove(number.units)
     }
   }
 
@@ -238,20 +245,7 @@ pub proof fn tracks_until_next_change(
   }
 }
 
-// Gives this sheet the same cues as another, by editing just the rows that differ.
-pub fn Sheet.copy_from(edit self, other: Sheet) {
-  claim if (old self).is_valid() and other.is_valid() {
-    @is_valid() and @in_order() == other.in_order()
-  }
-
-  for cue in @cues() {
-    if not other.rows.has(cue.number.units) { @rows.remove(cue.number.units) }
-  }
-
-  @save(other.cues())
-}
-
-// Writes just the cues that have changed.
+// Replaces just the cues that have changed.
 fn Sheet.save(edit self, list: [Cue]) {
   claim if (old self).is_valid() and is_ascending(list) and covers(list, old self) {
     @is_valid() and @in_order() == list
@@ -260,7 +254,7 @@ fn Sheet.save(edit self, list: [Cue]) {
   for cue in list {
     invariant if covers(list, old self) { covers(list, self) }
 
-    if @rows.get(cue.number.units) != cue { @rows.put(cue.number.units, cue) }
+    if @cue(cue.number) != cue { _ = @rows.put(cue.number.units, Frozen.of(cue)) }
   }
 
   proof if @is_valid() and is_ascending(list) and covers(list, self) { has_one_listing(self, list) }
@@ -299,8 +293,8 @@ pub fn Sheet.set_times(edit self, number: CueNumber, up: Millis, down: Millis) {
     fails
   }
 
-  cue = @rows.get(number.units) else fail Refusal.no_cue
-  @rows.put(number.units, Cue { ..cue, up, down })
+  cue = @cue(number) else fail Refusal.no_cue
+  _ = @rows.put(number.units, Frozen.of(Cue { ..cue, up, down }))
 }
 
 pub fn Sheet.set_follow(edit self, number: CueNumber, follow: Millis?) {
@@ -315,6 +309,6 @@ pub fn Sheet.set_follow(edit self, number: CueNumber, follow: Millis?) {
     fails
   }
 
-  cue = @rows.get(number.units) else fail Refusal.no_cue
-  @rows.put(number.units, Cue { ..cue, follow })
+  cue = @cue(number) else fail Refusal.no_cue
+  _ = @rows.put(number.units, Frozen.of(Cue { ..cue, follow }))
 }

@@ -73,7 +73,7 @@ fn respond(
   }
 }
 
-// The copy shares its rows with the desk and no edit changes it, so a client that stops reading
+// The copy shares its cues with the desk and no edit changes it, so a client that stops reading
 // holds little memory, and still gets one version of the show.
 fn send_cues(edit connection: listener.Connection) {
   sheet = copy console.current().sheet

@@ -1,7 +1,7 @@
-// How the saved rows relate to the list of cues.
+// How the sheet's rows relate to the list of cues.
 part of sheet
 
-spec fn is_ascending(list: [Cue]) -> Bool {
+pub spec fn is_ascending(list: [Cue]) -> Bool {
   every later in 0..list.size {
     every earlier in 0..later { list[earlier].number < list[later].number }
   }
@@ -14,6 +14,11 @@ pub proof fn lists_every_cue(sheet: Sheet) {
   claim every cue in sheet.in_order() { sheet.cue(cue.number) == cue }
   claim every number: CueNumber {
     if sheet.cue(number) is some(cue) { cue.number == number and sheet.in_order().has(cue) }
+  }
+
+  sheet.rows.is_ascending_when_valid()
+  prove every entry in sheet.rows.entries() { entry.value.number.units == entry.key } by {
+    prove sheet.rows.get(entry.key) == entry.value
   }
 }
 
@@ -47,6 +52,7 @@ pub proof fn rank_finds_cue(sheet: Sheet, number: CueNumber) {
     rank_through(list, number) == at
   }
 
+  lists_every_cue(sheet)
   if list.find_where(cue => cue.number == number) is some(found) { rank_is_position(list, found) }
 }
 
@@ -59,6 +65,7 @@ pub proof fn position_after_is_next(sheet: Sheet, current: CueNumber?) {
     every number: CueNumber { not sheet.is_ahead(number, current) }
   }
 
+  lists_every_cue(sheet)
   if current is some(number) { rank_divides(sheet.in_order(), number) }
 }
 
@@ -67,6 +74,7 @@ pub proof fn number_gives_position(sheet: Sheet, at: Int) {
 
   claim rank_through(sheet.in_order(), sheet.in_order()[at].number) == at + 1
 
+  lists_every_cue(sheet)
   rank_is_position(sheet.in_order(), at)
 }
 
@@ -133,6 +141,7 @@ proof fn splice_keeps_order(was: Sheet, list: [Cue], proposed: Edit, scope: Scop
   }
 
   former = was.in_order()
+  lists_every_cue(was)
   rank_divides(former, proposed.number)
 }
 
