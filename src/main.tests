@@ -98,6 +98,19 @@ test "a watcher is sent every step of a fade, until it sends a line" {
   })
 }
 
+test "a watcher that has sent only part of a line is still sent the blackout" {
+  (first, second) = each(("WATCH\n", "STA"), ("WATCH\nSTA", ""), ("WATCH\nS", "TA"))
+  with_server(() => {
+    record_crossfade()
+    prepare(["JUMP 1"])
+    expect write_bytes("dimmers", first, 1s).bytes() == "LEVELS 1 1=100 2=0\n"
+    expect write_bytes("dimmers", second, 1s).bytes() == ""
+    prepare(["OUT"])
+    expect receive("dimmers") == "LEVELS out 1=0 2=0"
+    expect send("dimmers", "TUS") == "STATUS rehearsal blind"
+  })
+}
+
 test "a watcher sees one client's live edit, and nothing of another's blind one" {
   with_server(() => {
     record_crossfade()
