@@ -96,8 +96,11 @@ fn send_in_turn<E>(edit connection: listener.Connection, work: fn() -> Text fail
   connection.send("{turns.in_line("reports", work)}\n")
 }
 
-// Sends the complete levels, and again whenever they change, until the client sends something.
+// Sends the complete levels, and again whenever they change, until the client sends a line.
 fn stream_levels(edit connection: listener.Connection, clock: ShowClock) {
+  // The dimmers are never left waiting on a connection that's open and has asked for nothing else.
+  claim if succeeds { holds_a_line(connection.buffered()) }
+
   var sent = ""
   loop {
     (version, now) = (console.version(), clock.now())
@@ -114,6 +117,9 @@ fn stream_levels(edit connection: listener.Connection, clock: ShowClock) {
     if woken is :input { return }
   }
 }
+
+// One that's too long counts, since reading it ends the connection.
+spec fn holds_a_line(input: [u8]) -> Bool { input.has('\n') or input.size > max_line_size }
 
 pub fn send_goodbye(socket: net.Conn, reason: listener.EndReason) {
   match reason {
