@@ -34,4 +34,5 @@
 - A change to the cues, the rig or the mode takes effect once it's saved, and these are saved one at a time. A connection's later requests wait for that, so the operator needs a connection of their own.
 - A change that "may not be" saved isn't in effect, but a restart may bring it back, until another change is saved.
 - CUES lists the show as it was when it was asked for, however slowly it's read. LOOK and CHECK are answered one client at a time, and no other command waits in that line.
-- A connection that's silent for four hours is closed, unless it's watching.
+- A connection that's silent for four hours is closed, unless it's watching. One that leaves a line unfinished is closed after a minute in which it's sent nothing.
+- Any whole line ends WATCH. An empty one does too, and gets no reply, so the dimmers' driver mustn't send those to keep its connection alive.

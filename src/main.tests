@@ -111,6 +111,14 @@ test "a watcher that has sent only part of a line is still sent the blackout" {
   })
 }
 
+test "a watcher's line is limited like any other" {
+  with_server(() => {
+    expect send("dimmers", "WATCH") == "LEVELS out"
+    expect write_bytes("dimmers", "x".repeat(9_000), 1s).bytes()
+      == "ERR too_long: a line may have 8192 bytes\n"
+  })
+}
+
 test "a watcher sees one client's live edit, and nothing of another's blind one" {
   with_server(() => {
     record_crossfade()

@@ -113,13 +113,17 @@ fn stream_levels(edit connection: listener.Connection, clock: ShowClock) {
 
     pause = if now < settles_at { frame_interval } else { forever }
     connection.mark_idle()
-    woken = connection.wait_for_input_or(console.changed, pause, () => console.version() != version)
-    if woken is :input { return }
+    _ = connection.wait_for_more_input_or(
+      console.changed,
+      pause,
+      () => console.version() != version,
+    )
+    if holds_a_line(connection.buffered()) { return }
   }
 }
 
 // One that's too long counts, since reading it ends the connection.
-spec fn holds_a_line(input: [u8]) -> Bool { input.has('\n') or input.size > max_line_size }
+fn holds_a_line(input: [u8]) -> Bool { input.has('\n') or input.size > max_line_size }
 
 pub fn send_goodbye(socket: net.Conn, reason: listener.EndReason) {
   match reason {
