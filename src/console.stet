@@ -62,9 +62,9 @@ fn apply(command: Command, clock: ShowClock) -> Frozen<Desk> {
     claim if succeeds { Desk.run returned _ }
 
     // The time is read inside the change, so that it never goes back from one change to the next.
-    var desk = copy state.desk.value
-    desk.run(command, clock.now())
-    state = State { desk: Frozen.of(desk), version: state.version + 1 }
+    now = clock.now()
+    state.desk.edit_value(desk => desk.run(command, now))
+    state.version += 1
     tx.wake_all(changed)
     state.desk
   })
