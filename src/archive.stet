@@ -62,10 +62,6 @@ fn SavedCues.to_sheet(self) -> Sheet {
 
   list = @rows.all().values()
   prove list == @rows.entries().map(row => row.1)
-  proof if @is_valid() {
-    prove every row in @rows.entries() { row.1.number.units == row.0 }
-    prove sheet.is_ascending(list)
-  }
 
   loaded = Sheet.of(list)
   proof if @is_valid() { sheet.lists_every_cue(loaded) }

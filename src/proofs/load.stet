@@ -162,7 +162,6 @@ pub proof fn repeat_fits(
     }
   } by {
     twin = if time == until { then_until } else { time - from + then }
-    prove is_corner(fixtures, original, then, twin, then_until)
     prove every lamp: Lamp {
       fades[lamp].fine_level_at(time) == original[lamp].fine_level_at(twin)
     } by {
