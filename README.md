@@ -75,21 +75,21 @@ Most of these are claims on `Desk.run`, which the server calls for every change.
 - **No command that's accepted overloads** a circuit or the supply, at any millisecond from then on. Every lamp that's lit is patched, and counts once against the supply and against exactly one circuit. That takes a lamp to draw its watts times its level (see NOTES.md). That the rig ends up with the limits and watts that were typed is only tested.
 - **Performance mode** begins only if a run-through of the show never overloads, and the cues and the rig can't change during it. The run-through has every cue, with the same fades and waits that a GO from rest gives it.
 - **A show that PERFORM accepted can be played to its end.** From OUT, each GO is accepted if it's pressed once the stage has come to rest. So is any GO from rest on the look of the cue on stage, if the next cue waits for GO. NOTES.md has the two cases of rest that this leaves out. The desk never refuses OUT or REHEARSE.
-- **GO, JUMP and OUT never write to the store,** or wait in line behind the changes that do. Any other change takes effect only after a save has succeeded.
+- **GO, JUMP and OUT never save anything,** or wait in line behind the changes that do. Any other change takes effect only after a save has succeeded.
 
 ### Where the proofs stop
-They begin with a request that's been read, and end before its reply is worded. "Accepted" means by the desk, so a bad disk can still get a change to the cues, the rig or the mode refused. They assume that the store's tables and transactions work as they're documented to, that the clock never goes back, and that the saved cues were written by this program. They don't rule out a panic, which ends that connection and discards its change.
+They begin with a request that's been read, and end before its reply is worded. "Accepted" means by the desk, so a bad disk can still get a change to the cues, the rig or the mode refused. They assume that the store and the shared state work as they're documented to, that the clock never goes back, and that the saved cues were written by this program. They don't rule out a panic, which ends that connection and discards its change.
 
 **Checked as it runs:** the range of each number as it's read, and that a saved rig has each lamp on exactly one circuit.
 
-**Only tested:** that nothing is refused as an overload unless it is one, reading requests and wording replies (including LOOK, CHECK and WATCH), that a refused command changes nothing, clients that act at once, and that a confirmed edit survives a crash or a power cut. src/model.tests compares the console with a slow model, a millisecond at a time, with GO, JUMP, edits and changes to the rig in the middle of fades. test/run.stet plays the largest show, and times OUT while 50 clients ask for reports and don't read them.
+**Only tested:** that nothing is refused as an overload unless it is one, reading requests and wording replies (including LOOK, CHECK and WATCH), what a live DELETE puts on stage, that a refused command changes nothing, clients that act at once, that the stage runs on a bad disk, and that a confirmed edit survives a crash or a power cut. src/model.tests compares the console with a slow model, a millisecond at a time, with GO, JUMP, edits and changes to the rig in the middle of fades. test/run.stet plays the largest show, and times a new connection's OUT behind other clients' reports, edits, GOs and PERFORMs.
 
-**Measured by hand,** on the largest show: with 50 clients that asked for CUES and CHECK and didn't read, OUT took at most 54 ms and the server used 36 MB. With 200, it was 0.4 s and 40 MB. Changes run one at a time, and a GO or a PERFORM takes about 55 ms there, so a crowd that sent those would still hold up an OUT.
+**Measured by hand,** on the largest show: with 200 clients that asked for CUES and CHECK and didn't read, OUT took at most 50 ms and the server used 48 MB. With 50 that sent PERFORM, it took 0.2 s. Moves run one at a time, and a GO takes about 40 ms there, so 50 clients that sent GO held up an OUT for 2 s.
 
 ## The code
 | In src/ | |
 |-|-|
-| cues, sheet | How levels carry forward, and the saved cues |
+| cues, sheet | How levels carry forward, and the show's cues |
 | fades, stage | What each lamp does over time |
 | rig, load, safety | The wiring, the peak of overlapping fades, and the check against the limits |
 | desk | The show and the stage, and the one function that changes them |
