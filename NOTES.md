@@ -4,7 +4,7 @@
 - **Should PERFORM put the stage right?** In a show that it accepted, a GO from a stage at rest can still be refused as an overload in two cases, and waiting doesn't help. One is when a blind edit has left the stage on a look or a cue that's out of date. The other is after a JUMP or a live edit into the middle of a sequence, to a look that the show only passes through. JUMP or OUT gets past either. PERFORM could rule out the first by showing the current look, but it leaves the stage alone, since the audience may be in.
 - **Should PERFORM require that every cue can be jumped to?** It accepts a cue whose look would overload if the next cue always takes over before that's reached. A JUMP to that cue is refused, so the show has to be picked up at another. Refusing such a show would rule that out, but would also refuse fades that fit.
 - **Should OUT overtake a GO that's waiting?** Moves run in the order that they arrive, so on the largest show, 50 clients that each send GO hold up a blackout for 2 s. If OUT went first, those GOs would light the stage again after it, unless it also refused them.
-- **Should the console start on a disk that has failed?** It starts on a full one, but exits if syncs fail, and then the stage can't be run.
+- **Must the stage run with no disk at all?** The console starts on a full disk, but exits at startup if syncs fail. And a mount that hangs altogether, as one on a network can, may freeze the whole process inside the store, so keep `--data` on a local disk. Ruling those out would take a second process for the stage.
 - **How much does a dimmed lamp draw?** It's taken to draw its watts times its level, so half at 50%. A tungsten lamp on a real dimmer can draw more than that, so leave a margin in each limit, or give us the dimmers' curve.
 - **Who may connect?** The brief names no accounts, so whoever can reach the port can run the console.
 
