@@ -1,12 +1,6 @@
 # Notes
 ## Open questions
-- **What is a "sequence"?** Nobody knows in advance when the operator will press GO. So a sequence here is a cue and the cues that follow it by themselves, and performance mode checks each one from a stage at rest. A GO that comes while earlier fades are running is checked when it's pressed, and refused if it would overload. Should it wait until it's safe instead?
-- **Should PERFORM put the stage right?** In a show that it accepted, a GO from a stage at rest can still be refused as an overload in two cases, and waiting doesn't help. One is when a blind edit has left the stage on a look or a cue that's out of date. The other is after a JUMP or a live edit into the middle of a sequence, to a look that the show only passes through. JUMP or OUT gets past either. PERFORM could rule out the first by showing the current look, but it leaves the stage alone, since the audience may be in.
 - **Should PERFORM require that every cue can be jumped to?** It accepts a cue whose look would overload if the next cue always takes over before that's reached. A JUMP to that cue is refused, so the show has to be picked up at another. Refusing such a show would rule that out, but would also refuse fades that fit.
-- **Should OUT overtake a GO that's waiting?** Moves run in the order that they arrive, so on the largest show, 50 clients that each send GO hold up a blackout for 2 s. If OUT went first, those GOs would light the stage again after it, unless it also refused them.
-- **Must the stage run with no disk at all?** The console starts on a full disk, but exits at startup if syncs fail. And a mount that hangs altogether, as one on a network can, may freeze the whole process inside the store, so keep `--data` on a local disk. Ruling those out would take a second process for the stage.
-- **How much does a dimmed lamp draw?** It's taken to draw its watts times its level, so half at 50%. A tungsten lamp on a real dimmer can draw more than that, so leave a margin in each limit, or give us the dimmers' curve.
-- **Who may connect?** The brief names no accounts, so whoever can reach the port can run the console.
 
 ## What must always hold
 1. Jumping to a cue gives the same final levels as playing there from the beginning.
@@ -22,6 +16,9 @@
 ## Other rules
 - The rig, the cues and the mode are saved, but the stage isn't. After a restart it's dark and before the first cue, and JUMP picks the show up.
 - A blind edit may record a cue that overloads. A live edit that would overload is refused, and isn't recorded.
+- A sequence is a cue and those that follow it by themselves, and PERFORM checks each one from a stage at rest. A GO that comes while earlier fades are running is checked when it's pressed. If it would overload, it's refused, and never delayed.
+- PERFORM leaves the stage alone. So a GO from rest can be refused as an overload if a blind edit has left the stage on a look or a cue that's out of date. So can one after a JUMP or a live edit into the middle of a sequence. JUMP or OUT gets past either.
+- Moves run in the order that they arrive, and OUT overtakes none.
 - GO is refused as a whole if any cue that would follow it by itself overloads.
 - GO fires the cue after the one on stage, even if that was waiting to follow by itself.
 - GO fades to the cue's complete look, so it brings in earlier blind edits. A lamp that's already heading for the right level keeps its old fade.

@@ -4,7 +4,10 @@ A lighting console, over TCP, for a playhouse that has more lamps than its wirin
     stet build
     tmp/main --listen 127.0.0.1:9000 --data data
 
-The show is saved in the `--data` folder. There's no sign-in, so listen only on a network that you trust.
+## Limits
+- **Leave a margin for tungsten lamps** in each circuit's limit and the supply's. A dimmed lamp is taken to draw its watts times its level, so half at 50%, and a tungsten lamp on a real dimmer can draw more than that.
+- **The console needs a working local disk to start.** The show is saved in the `--data` folder. It starts on a full disk, but exits if syncs fail, and a network mount that hangs may freeze it.
+- **There's no sign-in,** so listen only on a network that you trust.
 
 ## A first show
 Connect with `nc 127.0.0.1 9000`, and type what's after each `>`. Both cues fit the circuit, but at first the new lamp rises faster than the old one falls.
@@ -72,7 +75,7 @@ Most of these are claims on `Desk.run`, which the server calls for every change.
 - **GO** fires the lowest cue after the one on stage, and then just those that follow it by themselves, each when its wait is up. Each heads for its own look. A lamp that it moves goes from where it is, in a straight line, in the cue's up or down time. **JUMP** goes to the cue that's named in the time that's given, and a live RECORD or SET shows its cue at once.
 - **An edit** to a cue's levels gives it those that were asked for, and leaves that cue's other lamps alone. With ONLY, changing, adding or deleting a cue leaves every other cue's finished look unchanged. With TRACK, it lasts until the next cue that sets that lamp. No other cue is lost or retimed. RECORD, SET and DELETE act only once their question is answered, and as it was answered. A blind one that makes sense is never refused in rehearsal.
 - **A blind edit** leaves the stage as it was, including its running fades and the cues that are about to follow.
-- **No command that's accepted overloads** a circuit or the supply, at any millisecond from then on. Every lamp that's lit is patched, and counts once against the supply and against exactly one circuit. That takes a lamp to draw its watts times its level (see NOTES.md). That the rig ends up with the limits and watts that were typed is only tested.
+- **No command that's accepted overloads** a circuit or the supply, at any millisecond from then on. Every lamp that's lit is patched, and counts once against the supply and against exactly one circuit. That takes a lamp to draw its watts times its level (see Limits). That the rig ends up with the limits and watts that were typed is only tested.
 - **Performance mode** begins only if a run-through of the show never overloads, and the cues and the rig can't change during it. The run-through has every cue, with the same fades and waits that a GO from rest gives it.
 - **A show that PERFORM accepted can be played to its end.** From OUT, each GO is accepted if it's pressed once the stage has come to rest. So is any GO from rest on the look of the cue on stage, if the next cue waits for GO. NOTES.md has the two cases of rest that this leaves out. The desk never refuses OUT or REHEARSE.
 - **GO, JUMP and OUT never save anything,** or wait in line behind the changes that do. Any other change takes effect only after a save has succeeded.
