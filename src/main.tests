@@ -111,11 +111,40 @@ test "a watcher that has sent only part of a line is still sent the blackout" {
   })
 }
 
+test "a watcher that sends empty lines is still sent the blackout" {
+  with_server(() => {
+    record_crossfade()
+    prepare(["JUMP 1"])
+    expect send("dimmers", "WATCH") == "LEVELS 1 1=100 2=0"
+    expect write_bytes("dimmers", "\n".repeat(10_000) + "  \r\n", 1s).bytes() == ""
+    prepare(["OUT"])
+    expect receive("dimmers") == "LEVELS out 1=0 2=0"
+
+    expect send("dimmers", "\nSTATUS") == "STATUS rehearsal blind"
+    prepare(["JUMP 1"])
+    expect receive("dimmers") == ""
+  })
+}
+
+test "a watcher that's halfway through the longest line's ending is still sent the blackout" {
+  with_server(() => {
+    record_crossfade()
+    prepare(["JUMP 1"])
+    expect send("dimmers", "WATCH") == "LEVELS 1 1=100 2=0"
+    expect write_bytes("dimmers", "STATUS".pad_end(8_192) + "\r", 1s).bytes() == ""
+    prepare(["OUT"])
+    expect receive("dimmers") == "LEVELS out 1=0 2=0"
+    expect send("dimmers", "") == "STATUS rehearsal blind"
+  })
+}
+
 test "a watcher's line is limited like any other" {
+  line = each("x", " ").repeat(each(8_193, 9_000)) + each("", "\n")
   with_server(() => {
     expect send("dimmers", "WATCH") == "LEVELS out"
-    expect write_bytes("dimmers", "x".repeat(9_000), 1s).bytes()
-      == "ERR too_long: a line may have 8192 bytes\n"
+    reply = write_bytes("dimmers", line, 1s)
+    expect reply.bytes() == "ERR too_long: a line may have 8192 bytes\n"
+    expect reply.is_closed()
   })
 }
 
