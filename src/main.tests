@@ -138,6 +138,45 @@ test "a watcher that's halfway through the longest line's ending is still sent t
   })
 }
 
+table Gap | bytes: Str {
+  lf      | "\n"
+  crlf    | "\r\n"
+  cr      | "\r"
+  space   | " "
+  tab     | "\t"
+}
+
+data Filler { gap: Gap, ends_packet: Bool }
+
+test "whatever white space a watcher sends, however it's split, only a request ends the levels" (
+  before: [Filler; 5],
+  after: [Filler; 3],
+) {
+  var packets: List<Text> = [""]
+  for (request, fillers) in [("WATCH\n", before[..]), ("STATUS", after[..])] {
+    packets[packets.size - 1].add(request)
+    for filler in fillers {
+      packets[packets.size - 1].add(filler.gap.bytes)
+      if filler.ends_packet { packets.push("") }
+    }
+  }
+
+  packets[packets.size - 1].add("\n")
+  with_server(() => {
+    record_crossfade()
+    var written = "", heard = "", expected = "LEVELS out 1=0 2=0\n"
+    for at, packet in packets {
+      written.add(packet)
+      heard.add(write_bytes("dimmers", packet, 1s).bytes().utf8_lossy())
+      look = send("operator", "JUMP {at % 2 + 1}").trim_prefix("OK ")
+      has_asked = written.cut_last('\n').0.contains("STATUS")
+      if not has_asked { expected.add("LEVELS {look}\n") }
+      heard.add(write_bytes("dimmers", "", 1s).bytes().utf8_lossy())
+      expect heard == expected + if has_asked { "STATUS rehearsal blind\n" } else { "" }
+    }
+  })
+}
+
 test "a watcher's line is limited like any other" {
   line = each("x", " ").repeat(each(8_193, 9_000)) + each("", "\n")
   with_server(() => {

@@ -99,7 +99,7 @@ fn send_in_turn<E>(edit connection: listener.Connection, work: fn() -> Text fail
 // Sends the complete levels, and again whenever they change, until the client sends a line.
 fn stream_levels(edit connection: listener.Connection, clock: ShowClock) {
   // The dimmers are never left waiting on a connection that's open and has asked for nothing else.
-  claim if succeeds { holds_a_line(connection.buffered()) }
+  claim if succeeds { begins_with_request(connection.buffered()) }
 
   var sent = ""
   loop {
@@ -120,6 +120,11 @@ fn stream_levels(edit connection: listener.Connection, clock: ShowClock) {
     )
     if holds_a_line(connection.buffered()) { return }
   }
+}
+
+// Whether the first line is whole and has more than white space, so that it's answered at once.
+spec fn begins_with_request(input: [u8]) -> Bool {
+  input.find('\n') is some(end) and any byte in input[..end] { not byte.is_space() }
 }
 
 // One that's too long counts, since reading it ends the connection.
