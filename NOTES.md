@@ -12,6 +12,7 @@
 7. An edit that the console has confirmed is still there after a power cut.
 8. A show that performance mode accepted can be played from the top to the end, if each GO waits for the stage to come to rest.
 9. Once the console has started, a slow, full or failed disk never holds up GO, JUMP or OUT, or gets one refused.
+10. A watcher whose connection is open keeps getting the levels until it asks for something else.
 
 ## Other rules
 - The rig, the cues and the mode are saved, but the stage isn't. After a restart it's dark and before the first cue, and JUMP picks the show up.
@@ -35,4 +36,4 @@
 - A change that "may not be" saved isn't in effect, but a restart may bring it back, until another change is saved.
 - CUES lists the show as it was when it was asked for, however slowly it's read. LOOK and CHECK are answered one client at a time, and no other command waits in that line.
 - A connection that's silent for four hours is closed, unless it's watching. One that leaves a line unfinished is closed after a minute in which it's sent nothing.
-- Any whole line ends WATCH. An empty one does too, and gets no reply, so the dimmers' driver mustn't send those to keep its connection alive.
+- White space is spaces, tabs, carriage returns and form feeds. Any whole line that has more than those ends WATCH, even if it's refused.

@@ -36,7 +36,7 @@ Connect with `nc 127.0.0.1 9000`, and type what's after each `>`. Both cues fit 
     OK 1 1=100 2=0
 
 ## The protocol
-A request is one line, in upper or lower case. A reply is one line, or `LIST n` and then n lines. A refusal is `ERR reason: explanation`, and changes nothing, unless it's an `ERR unsaved` that says the change "may not be" saved. A line that doesn't begin with a command, or is over 8,192 bytes, closes the connection.
+A request is one line, in upper or lower case. A line that's empty, or only white space, is ignored. A reply is one line, or `LIST n` and then n lines. A refusal is `ERR reason: explanation`, and changes nothing, unless it's an `ERR unsaved` that says the change "may not be" saved. A line that doesn't begin with a command, or is over 8,192 bytes, closes the connection.
 
 Lamps are numbered 1 to 512, and `lamps` is one of them or a range such as `1-4`. Levels are whole percents. There's room for 1,000 cues, numbered from 0.01 to 9999.99. Times are in seconds, up to an hour.
 
@@ -64,7 +64,7 @@ Lamps are numbered 1 to 512, and `lamps` is one of them or a range such as `1-4`
 | `JUMP cue [seconds]` | Goes to a cue's look and stays there, at once or by an even crossfade |
 | `OUT` | Blacks out at once, and goes back to before the first cue |
 | `LEVELS` | Gives the cue on stage, or `out`, and every patched lamp's level now |
-| `WATCH` | Sends that line whenever it changes, up to 40 times a second in a fade, until you send another line |
+| `WATCH` | Sends that line whenever it changes, up to 40 times a second in a fade, until you send a line that isn't empty |
 
 GO, JUMP and OUT work in both modes, and reply with the cue and the complete levels that the stage will end on. WATCH is for whatever drives the dimmers, which should keep any lamp that isn't listed off.
 

@@ -126,6 +126,19 @@ test "a watcher that sends empty lines is still sent the blackout" {
   })
 }
 
+test "a watcher that keeps its connection alive with empty lines can still fall silent" {
+  with_server(() => {
+    record_crossfade()
+    expect send("dimmers", "WATCH") == "LEVELS out 1=0 2=0"
+    for _ in 0..5 { expect write_bytes("dimmers", "\n\r", 30s).bytes() == "" }
+
+    expect send("dimmers", "") == ""
+    wait(5h)
+    expect send("operator", "JUMP 1") == "OK 1 1=100 2=0"
+    expect receive("dimmers") == "LEVELS 1 1=100 2=0"
+  })
+}
+
 test "a watcher that's halfway through the longest line's ending is still sent the blackout" {
   with_server(() => {
     record_crossfade()

@@ -29,7 +29,7 @@ pub fn handle_connection(edit connection: listener.Connection, clock: ShowClock)
     let_others_run()
     connection.mark_idle()
     line = connection.read_line(max_line_size)
-    if line.trim().is_empty() { continue }
+    if is_empty_line(line) { continue }
 
     respond(edit connection, edit session, line, clock) catch e {
       reply = match e {
@@ -96,7 +96,7 @@ fn send_in_turn<E>(edit connection: listener.Connection, work: fn() -> Text fail
   connection.send("{turns.in_line("reports", work)}\n")
 }
 
-// Sends the complete levels, and again whenever they change, until the client sends a line.
+// Sends the complete levels, and again whenever they change, until the client sends a request.
 fn stream_levels(edit connection: listener.Connection, clock: ShowClock) {
   // The dimmers are never left waiting on a connection that's open and has asked for nothing else.
   claim if succeeds { begins_with_request(connection.buffered()) }
@@ -108,6 +108,7 @@ fn stream_levels(edit connection: listener.Connection, clock: ShowClock) {
     settles_at = console.current().stage.settles_at()
     if frame != sent {
       connection.send("{frame}\n")
+      connection.flush()  // Or it's held back for as long as empty lines keep coming.
       sent = frame
     }
 
@@ -118,7 +119,7 @@ fn stream_levels(edit connection: listener.Connection, clock: ShowClock) {
       pause,
       () => console.version() != version,
     )
-    if holds_a_line(connection.buffered()) { return }
+    if skip_to_request(edit connection) { return }
   }
 }
 
@@ -127,8 +128,20 @@ spec fn begins_with_request(input: [u8]) -> Bool {
   input.find('\n') is some(end) and any byte in input[..end] { not byte.is_space() }
 }
 
-// One that's too long counts, since reading it ends the connection.
-fn holds_a_line(input: [u8]) -> Bool { input.has('\n') or input.size > max_line_size }
+// Drops the empty lines that have arrived, and returns whether a whole request is next. It never
+// waits for the rest of a line.
+fn skip_to_request(edit connection: listener.Connection) -> Bool {
+  loop {
+    (line, rest) = connection.buffered().cut('\n')
+    if (line.strip_suffix("\r") else line).size > max_line_size { fail listener.EndReason.too_long }
+    if rest is none { return false }
+    if not is_empty_line(line) { return true }
+    connection.skip(line.size + 1)
+    let_others_run()
+  }
+}
+
+fn is_empty_line(line: [u8]) -> Bool { line.all(byte => byte.is_space()) }
 
 pub fn send_goodbye(socket: net.Conn, reason: listener.EndReason) {
   match reason {
