@@ -54,6 +54,30 @@ test "a mistake in a command is explained, but a line that isn't one closes the 
   })
 }
 
+const unknown = "ERR unknown: that isn't a command"
+
+test "a typo leaves the operator connected, live, and with the question still open" {
+  with_server(() => {
+    prepare(["CIRCUIT a 1000", "PATCH 1-2 a 1000", "LIVE", "RECORD 1 1=40"])
+    expect send("designer", "TRAKC") == unknown
+    expect send("designer", "TRACK") == "OK"
+    expect send("designer", "LEVELS") == "LEVELS 1 1=40 2=0"
+  })
+}
+
+test "a line that isn't a command closes a watcher, and a connection that's only been refused" {
+  with_server(() => {
+    record_crossfade()
+    prepare(["JUMP 1"])
+    to_stranger = write_bytes("stranger", "GO 1\nHELLO\nOUT\n", 1s)
+    expect to_stranger.bytes() == "ERR usage: GO\n{unknown}\n" and to_stranger.is_closed()
+
+    expect send("dimmers", "WATCH") == "LEVELS 1 1=100 2=0"
+    to_watcher = write_bytes("dimmers", "x\n", 1s)
+    expect to_watcher.bytes() == "{unknown}\n" and to_watcher.is_closed()
+  })
+}
+
 test "a shutdown doesn't wait for an idle client, or one that watches" {
   with_server(() => {
     expect send("dimmers", "WATCH") == "LEVELS out"
