@@ -78,6 +78,39 @@ test "a line that isn't a command closes a watcher, and a connection that's only
   })
 }
 
+table Remark | line: Str | reply: Str {
+  accepted   | "LEVELS"  | "LEVELS out\n"
+  misused    | "GO 1"    | "ERR usage: GO\n"
+  refused    | "GO"      | "ERR end_of_show: there's no next cue\n"
+  watch      | "WATCH"   | "LEVELS out\n"
+  empty      | " "       | ""
+  typo       | "GOO"     | "ERR unknown: that isn't a command\n"
+}
+
+test "whatever was said before, a typo closes only a stranger or a watcher" (
+  remarks: [Remark; 6],
+  is_batch: Bool,
+) {
+  var said = List<Remark>(), should_close = false
+  for remark in remarks[..] + [Remark.typo] {
+    is_stranger = not said.any(earlier => earlier.reply.starts_with("LEVELS"))
+    is_watching = said.last_where(earlier => earlier is not :empty) is some(:watch)
+    said.push(remark)
+    should_close = remark is :typo and (is_stranger or is_watching)
+    if should_close { break }
+  }
+
+  lines: List<Text> = said.map(remark => "{remark.line}\n")
+  packets: List<Text> = if is_batch { [lines.join("")] } else { lines }
+  with_server(() => {
+    replies = packets.map(packet => write_bytes("a", packet, 1s))
+    expect replies.map(reply => reply.bytes().utf8_lossy()).join("")
+      == said.map(remark => remark.reply).join("")
+    expect replies.find_where(reply => reply.is_closed())
+      == if should_close { some(replies.size - 1) } else { none }
+  })
+}
+
 test "a shutdown doesn't wait for an idle client, or one that watches" {
   with_server(() => {
     expect send("dimmers", "WATCH") == "LEVELS out"

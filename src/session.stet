@@ -25,6 +25,9 @@ pub fn Session.interpret(edit self, desk: Desk, line: [u8]) -> Step {
   claim if succeeds and protocol.parse(line) is :propose(proposed) { @unanswered == proposed }
   claim @view == if protocol.parse(line) returns :view(view) { view } else { old @view }
 
+  // A line that can't be read calls for nothing, and leaves the view and any question as they were.
+  claim if protocol.parse(line) fails { fails and identical(self, old self) }
+
   match protocol.parse(line) {
     :query(query) => :query(query)
     :report(report) => :report(report)

@@ -54,6 +54,9 @@ fn respond(
   line: [u8],
   clock: ShowClock,
 ) {
+  // A line that isn't a command changes neither the show nor the stage.
+  claim before console.run(_, _) { protocol.parse(line) returns _ }
+
   step = session.interpret(console.current(), line)
   match step {
     :reply(reply) => connection.send("{reply}\n")
