@@ -13,6 +13,7 @@
 8. A show that performance mode accepted can be played from the top to the end, if each GO waits for the stage to come to rest.
 9. Once the console has started, a slow, full or failed disk never holds up GO, JUMP or OUT, or gets one refused.
 10. A watcher whose connection is open keeps getting the levels until it asks for something else.
+11. A line that isn't a command changes neither the show nor the stage.
 
 ## Other rules
 - The rig, the cues and the mode are saved, but the stage isn't. After a restart it's dark and before the first cue, and JUMP picks the show up.
@@ -37,3 +38,4 @@
 - CUES lists the show as it was when it was asked for, however slowly it's read. LOOK and CHECK are answered one client at a time, and no other command waits in that line.
 - A connection that's silent for four hours is closed, unless it's watching. One that leaves a line unfinished is closed after a minute in which it's sent nothing.
 - White space is spaces, tabs, carriage returns and form feeds. Any whole line that has more than those ends WATCH, even if it's refused.
+- A typo closes a watcher only if it's the line that ends WATCH. Once a command has ended WATCH, even one that's refused, the connection is like the operator's.

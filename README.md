@@ -36,7 +36,9 @@ Connect with `nc 127.0.0.1 9000`, and type what's after each `>`. Both cues fit 
     OK 1 1=100 2=0
 
 ## The protocol
-A request is one line, in upper or lower case. A line that's empty, or only white space, is ignored. A reply is one line, or `LIST n` and then n lines. A refusal is `ERR reason: explanation`, and changes nothing, unless it's an `ERR unsaved` that says the change "may not be" saved. A line that doesn't begin with a command, or is over 8,192 bytes, closes the connection.
+A request is one line, in upper or lower case. A line that's empty, or only white space, is ignored. A reply is one line, or `LIST n` and then n lines. A refusal is `ERR reason: explanation`, and changes nothing, unless it's an `ERR unsaved` that says the change "may not be" saved.
+
+A line that doesn't begin with a command gets `ERR unknown`. The connection stays open, live or blind as it was and with any open question, unless it was watching or has had no reply but `ERR`. A line that's over 8,192 bytes closes any connection.
 
 Lamps are numbered 1 to 512, and `lamps` is one of them or a range such as `1-4`. Levels are whole percents. There's room for 1,000 cues, numbered from 0.01 to 9999.99. Times are in seconds, up to an hour.
 

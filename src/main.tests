@@ -41,7 +41,7 @@ test "the wiring survives a power cut" {
   })
 }
 
-test "a mistake in a command is explained, but a line that isn't one closes the connection" {
+test "a mistake in a command is explained, but a line that isn't one closes a new connection" {
   with_server(() => {
     expect send("a", "CIRCUIT left") == "ERR usage: CIRCUIT name watts"
     expect send("a", "CIRCUIT left 0") == "ERR bad_watts: watts are a whole number from 1 to 100000"

@@ -23,15 +23,23 @@ pub const options: listener.Options = listener.Options {
   memory_per_connection: 64 << 10,  // A line, a frame, and an edit that awaits its answer.
 }
 
+// What a client was before its latest line. It's a stranger until it has had a reply that isn't
+// ERR.
+table Role | survives_typo: Bool {
+  stranger | false  // It may be speaking another protocol, so its later lines mustn't run.
+  operator | true
+  watcher  | false  // The line ends its levels, and the dimmers' driver has to notice.
+}
+
 pub fn handle_connection(edit connection: listener.Connection, clock: ShowClock) {
-  var session = Session.new()
+  var session = Session.new(), role = Role.stranger
   loop {
     let_others_run()
     connection.mark_idle()
     line = connection.read_line(max_line_size)
     if is_empty_line(line) { continue }
 
-    respond(edit connection, edit session, line, clock) catch e {
+    role = respond(edit connection, edit session, line, clock) catch e {
       reply = match e {
         Refusal(reason) => "ERR {reason.name}: {reason.explanation}"
         Misuse(misuse) => "ERR usage: {misuse.verb.usage}"
@@ -41,19 +49,19 @@ pub fn handle_connection(edit connection: listener.Connection, clock: ShowClock)
       }
 
       connection.send("{reply}\n")
-
-      // The client may be speaking another protocol, so its later lines mustn't run as commands.
-      if e is Refusal(:unknown) { return }
+      if e is Refusal(:unknown) and not role.survives_typo { return }
+      if role is :watcher { :operator } else { role }
     }
   }
 }
 
+// Returns what the client is once it has had the reply.
 fn respond(
   edit connection: listener.Connection,
   edit session: Session,
   line: [u8],
   clock: ShowClock,
-) {
+) -> Role {
   // A line that isn't a command changes neither the show nor the stage.
   claim before console.run(_, _) { protocol.parse(line) returns _ }
 
@@ -74,6 +82,8 @@ fn respond(
     }
     :watch => stream_levels(edit connection, clock)
   }
+
+  if step is :watch { :watcher } else { :operator }
 }
 
 // The copy shares its cues with the desk and no edit changes it, so a client that stops reading
