@@ -161,3 +161,69 @@ test "a GO after a jump into the middle of a sequence can be refused" {
   expect booth.send("GO") == "ERR overload: circuit left peaks at 2000 W of 1000 W, 0 s into cue 2"
   expect booth.send("JUMP 2 3") == "OK 2 1=0 2=100"
 }
+
+// ## Finished looks
+
+fn one_circuit() -> Booth { Booth(["CIRCUIT a 1000", "PATCH 1-2 a 1000"]) }
+
+// The first cue would overload, but the second takes over long before it does.
+fn cut_short() -> Booth {
+  var booth = one_circuit()
+  booth.record(["1 1-2=100", "2 1-2=0"])
+  booth.run(["TIME 1 10 10", "FOLLOW 2 2"])
+  booth
+}
+
+test "a cue that can't be jumped to can be rehearsed, but not performed" {
+  var booth = cut_short()
+  expect booth.send("PERFORM") == "ERR overload: cue 1 holds circuit a at 2000 W of 1000 W"
+  expect booth.send("CHECK") == """
+    LIST 2
+    FITS circuit a peaks at 400 W of 1000 W, 2 s into cue 1
+    OVER cue 1 holds circuit a at 2000 W of 1000 W
+    """
+  expect booth.send("GO") == "OK 2 1=0 2=0"
+
+  booth.run(["SET 1 1-2=50", "TRACK"])
+  expect booth.send("PERFORM") == "OK"
+  expect booth.send("JUMP 1") == "OK 1 1=50 2=50"
+}
+
+test "a look that breaks several limits is listed once, with the first" {
+  var booth = cut_short()
+  booth.run(["SUPPLY 1500"])
+  expect booth.send("CHECK") == """
+    LIST 3
+    FITS circuit a peaks at 400 W of 1000 W, 2 s into cue 1
+    FITS supply peaks at 400 W of 1500 W, 2 s into cue 1
+    OVER cue 1 holds circuit a at 2000 W of 1000 W
+    """
+
+  booth.run(["CIRCUIT 0 999", "PATCH 3 0 1009", "SET 1 3=100", "ONLY"])
+  expect booth.send("PERFORM") == "ERR overload: cue 1 holds circuit a at 2000 W of 1000 W"
+  booth.run(["CIRCUIT a 2000", "SET 1 3=99", "ONLY"])
+  expect booth.send("PERFORM") == "ERR overload: cue 1 holds supply at 2998.91 W of 1500 W"
+  booth.run(["SET 1 3=0", "ONLY"])
+  expect booth.send("PERFORM") == "ERR overload: cue 1 holds supply at 2000 W of 1500 W"
+}
+
+test "every look that overloads is listed, but PERFORM names the run-through's overload first" {
+  var booth = one_circuit()
+  booth.record(["1 1=100", "2 2=50", "3"])
+  expect booth.send("CHECK") == """
+    LIST 3
+    OVER circuit a peaks at 1500 W of 1000 W, 3 s into cue 2
+    OVER cue 2 holds circuit a at 1500 W of 1000 W
+    OVER cue 3 holds circuit a at 1500 W of 1000 W
+    """
+  expect booth.send("PERFORM")
+    == "ERR overload: circuit a peaks at 1500 W of 1000 W, 3 s into cue 2"
+}
+
+test "a performance that was saved with such a look plays on, and is refused its next PERFORM" {
+  saved = cut_short().desk
+  var booth = Booth { desk: Desk.restore(saved.rig, saved.sheet, :performance) }
+  expect booth.send("GO") == "OK 2 1=0 2=0"
+  expect booth.send("PERFORM") == "ERR overload: cue 1 holds circuit a at 2000 W of 1000 W"
+  expect booth.send("STATUS") == "STATUS performance blind"
+}
