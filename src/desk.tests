@@ -145,6 +145,10 @@ test "the proof that a performance can be played is about a show that can be acc
   expect patient_gos_are_accepted(handover().desk, [0, 3_000, 13_000, 16_000], 0)
 }
 
+test "the proof that any cue can be jumped to is about a show that can be accepted" {
+  expect jump_is_accepted(handover().desk, 3, 500, 0)
+}
+
 // These are the two ways to be at rest somewhere that the run-through never was.
 
 test "a GO from a look that a blind edit has outdated can be refused, until a jump" {

@@ -112,6 +112,33 @@ fn overloads(dimmers: [Dimmer]) -> Bool {
   left > 1_200 * 6_000 or left + 900 * dimmers[2].level > 1_700 * 6_000
 }
 
+fn show_of(cues: [TimedCue]) -> List<ModelCue> {
+  var show = List<ModelCue>()
+  for at, cue in cues {
+    for lamp in 0..3 {
+      change: Edit = if cue.changes[lamp] is some(level) { :set(lamp, level) } else { :keep(lamp) }
+      _ = apply(edit show, at + 1, change, true)
+    }
+  }
+
+  show
+}
+
+// The first limit that a cue's finished look breaks. Lamp 3 can't overload its own circuit.
+fn held_overload(cue: ModelCue) -> Text? {
+  left = F64(1_000 * cue.look[0] + 650 * cue.look[1]) / 100.0
+  total = left + F64(9 * cue.look[2])
+  if left > 1_200.0 {
+    return "cue {cue.number} holds circuit left at {left} W of 1200 W"
+  }
+
+  if total > 1_700.0 {
+    return "cue {cue.number} holds supply at {total} W of 1700 W"
+  }
+
+  none
+}
+
 fn Booth.record_timed(edit self, cues: [TimedCue]) {
   for at, cue in cues {
     var line = "{at + 1}"
@@ -125,7 +152,9 @@ fn Booth.record_timed(edit self, cues: [TimedCue]) {
   }
 }
 
-test "a show is refused exactly when playing it would overload" (cues: [TimedCue; 5]) {
+test "a show is refused exactly when playing it, or holding any look, would overload" (
+  cues: [TimedCue; 5],
+) {
   // The show is played on wiring that can take anything, to see what it would draw.
   var weak = Booth(wiring), strong = Booth(wiring)
   strong.run(["SUPPLY off", "CIRCUIT left 9000"])
@@ -150,8 +179,15 @@ test "a show is refused exactly when playing it would overload" (cues: [TimedCue
     }
   }
 
+  heavy = show_of(cues).filter_map(cue => held_overload(cue))
+  expect weak.send("CHECK").lines()[4..].join("\n") == heavy.map(line => "OVER {line}").join("\n")
+
   reply = weak.send("PERFORM")
-  expect if has_overloaded { reply.starts_with("ERR overload") } else { reply == "OK" }
+  if has_overloaded {
+    expect reply.starts_with("ERR overload") and reply.contains(" peaks at ")
+  } else {
+    expect reply == if heavy.first() is some(line) { "ERR overload: {line}" } else { "OK" }
+  }
 }
 
 // ## Stepping in during a fade
@@ -200,17 +236,7 @@ data Theater {
   waiting: List<Fired> = [],
 }
 
-fn Theater.new(timings: [TimedCue; 4]) -> Theater {
-  var show = List<ModelCue>()
-  for at, cue in timings {
-    for lamp in 0..3 {
-      change: Edit = if cue.changes[lamp] is some(level) { :set(lamp, level) } else { :keep(lamp) }
-      _ = apply(edit show, at + 1, change, true)
-    }
-  }
-
-  Theater { show, timings }
-}
+fn Theater.new(timings: [TimedCue; 4]) -> Theater { Theater { show: show_of(timings), timings } }
 
 fn Theater.start_due_cues(edit self) {
   while @waiting.first()?.wait == 0 {

@@ -62,6 +62,24 @@ pub fn patient_gos_are_accepted(desk: Desk, presses: [Instant], now: Instant) ->
   true
 }
 
+// A show that PERFORM accepts can be picked up at any cue, at once or timed. The stage may be doing
+// anything that's safe, as `Desk.run` claims that it always is.
+pub fn jump_is_accepted(desk: Desk, number: CueNumber, length: Millis, now: Instant) -> Bool {
+  claim if succeeds
+      and desk.sheet.has(number)
+      and is_safe(desk.stage.value, desk.rig, now)
+      and now + length <= units.end_of_time {
+    result
+  }
+
+  var player = copy desk
+
+  // allow(lost-edit): it's a dry run
+  player.run(:enter(:performance), now)
+  player.run(:operate(:jump(number, length)), now) catch _ { return false }
+  true
+}
+
 spec fn ends_on_its_look(stage: Stage, sheet: Sheet) -> Bool {
   if stage.final_phase().cue is some(number) {
     heads_for(stage.final_phase(), sheet, number)
