@@ -1,7 +1,4 @@
 # Notes
-## Open questions
-- **Should PERFORM require that every cue can be jumped to?** It accepts a cue whose look would overload if the next cue always takes over before that's reached. A JUMP to that cue is refused, so the show has to be picked up at another. Refusing such a show would rule that out, but would also refuse fades that fit.
-
 ## What must always hold
 1. Jumping to a cue gives the same final levels as playing there from the beginning.
 2. An edit to one cue only leaves every other cue's finished look unchanged.
@@ -14,10 +11,13 @@
 9. Once the console has started, a slow, full or failed disk never holds up GO, JUMP or OUT, or gets one refused.
 10. A watcher whose connection is open keeps getting the levels until it asks for something else.
 11. A line that isn't a command changes neither the show nor the stage.
+12. In a show that PERFORM has accepted, a JUMP to any of its cues is accepted, at once or timed, whatever the stage is doing.
 
 ## Other rules
 - The rig, the cues and the mode are saved, but the stage isn't. After a restart it's dark and before the first cue, and JUMP picks the show up.
 - A blind edit may record a cue that overloads. A live edit that would overload is refused, and isn't recorded.
+- A cue whose finished look overloads can be played through in rehearsal, if one that follows cuts it short in time.
+- A show that was saved in performance mode opens in it, even with such a cue, which can't be jumped to. Its next PERFORM is refused, and leaves the mode as it was.
 - A sequence is a cue and those that follow it by themselves, and PERFORM checks each one from a stage at rest. A GO that comes while earlier fades are running is checked when it's pressed. If it would overload, it's refused, and never delayed.
 - PERFORM leaves the stage alone. So a GO from rest can be refused as an overload if a blind edit has left the stage on a look or a cue that's out of date. So can one after a JUMP or a live edit into the middle of a sequence. JUMP or OUT gets past either.
 - Moves run in the order that they arrive, and OUT overtakes none.

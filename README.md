@@ -59,8 +59,8 @@ Lamps are numbered 1 to 512, and `lamps` is one of them or a range such as `1-4`
 | `FOLLOW cue seconds`, `FOLLOW cue off` | Has the cue start by itself, that long after the one before starts, or wait for GO |
 | `CUES`, `LOOK cue` | Lists the cues with their changes, or gives one cue's complete finished levels |
 | **Playing** | |
-| `CHECK` | Lists the show's peak load on each circuit and the supply, as `FITS …` or `OVER …` |
-| `PERFORM`, `REHEARSE` | Enters performance mode if the show fits, which locks the cues and the rig, or leaves it |
+| `CHECK` | Lists the show's peak load on each circuit and the supply, as `FITS …` or `OVER …`. Then it lists each cue whose finished look overloads, with the first of those limits that it breaks, as `OVER cue 1 holds …` |
+| `PERFORM`, `REHEARSE` | Enters performance mode, which locks the cues and the rig, or leaves it. PERFORM is refused for the first `OVER` that CHECK would list |
 | `STATUS` | Gives the mode, and whether this connection is live or blind |
 | `GO` | Fires the next cue and those that follow it by themselves |
 | `JUMP cue [seconds]` | Goes to a cue's look and stays there, at once or by an even crossfade |
@@ -78,8 +78,9 @@ Most of these are claims on `Desk.run`, which the server calls for every change.
 - **An edit** to a cue's levels gives it those that were asked for, and leaves that cue's other lamps alone. With ONLY, changing, adding or deleting a cue leaves every other cue's finished look unchanged. With TRACK, it lasts until the next cue that sets that lamp. No other cue is lost or retimed. RECORD, SET and DELETE act only once their question is answered, and as it was answered. A blind one that makes sense is never refused in rehearsal.
 - **A blind edit** leaves the stage as it was, including its running fades and the cues that are about to follow.
 - **No command that's accepted overloads** a circuit or the supply, at any millisecond from then on. Every lamp that's lit is patched, and counts once against the supply and against exactly one circuit. That takes a lamp to draw its watts times its level (see Limits). That the rig ends up with the limits and watts that were typed is only tested.
-- **Performance mode** begins only if a run-through of the show never overloads, and the cues and the rig can't change during it. The run-through has every cue, with the same fades and waits that a GO from rest gives it.
+- **Performance mode** begins only if a run-through of the show never overloads and every cue's finished look fits. The cues and the rig can't change during it. The run-through has every cue, with the same fades and waits that a GO from rest gives it.
 - **A show that PERFORM accepted can be played to its end.** From OUT, each GO is accepted if it's pressed once the stage has come to rest. So is any GO from rest on the look of the cue on stage, if the next cue waits for GO. NOTES.md has the two cases of rest that this leaves out. The desk never refuses OUT or REHEARSE.
+- **A show that PERFORM accepts can be picked up anywhere.** A JUMP to any of its cues is accepted, at once or timed, whatever the stage is doing.
 - **GO, JUMP and OUT never save anything,** or wait in line behind the changes that do. Any other change takes effect only after a save has succeeded.
 
 ### Where the proofs stop

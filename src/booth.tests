@@ -3,7 +3,7 @@ import ./desk { Desk }
 import ./protocol { Misuse }
 import ./refusal { Refusal }
 import ./replies
-import ./safety { Overload }
+import ./safety { HeavyLook, Overload }
 import ./session { Session }
 import ./units { Instant }
 
@@ -36,6 +36,7 @@ pub fn Booth.send(edit self, line: Str) -> Text {
     match e {
       Refusal(reason) => "ERR {reason.name}"
       Overload(overload) => replies.overload(overload.reading)
+      HeavyLook(heavy) => replies.heavy_look(heavy)
       Misuse(_) => "ERR usage"
     }
   }

@@ -4,7 +4,7 @@ part proofs/desk
 import ./cues { Cue, Scope }
 import ./refusal { Refusal }
 import ./rig { Circuit, Fixture, Rig }
-import ./safety { fits, is_safe }
+import ./safety { fits, is_safe, looks_fit }
 import ./sheet { Edit, number_gives_position, position_after_is_next, rank_finds_cue, Sheet }
 import ./stage { is_sequence, Phase, Replay, run_through, Stage }
 import ./units { CircuitName, CueNumber, Instant, Lamp, Millis, Watts }
@@ -124,12 +124,14 @@ pub fn Desk.run(edit self, command: Command, now: Instant) {
     makes_jump(@stage.value, (old self).stage.value, @sheet, proposed.number, 0, now)
   }
 
-  // OUT and REHEARSE are never refused, and PERFORM is refused only if the show doesn't fit.
+  // OUT and REHEARSE are never refused, and PERFORM is refused just if the run-through or a
+  // finished look doesn't fit.
   claim if command is :operate(:out) | :enter(:rehearsal) { succeeds }
   claim if command is :enter(:performance) and @whole_show() returns show {
-    succeeds == fits(show, @rig, 0)
+    succeeds == (fits(show, @rig, 0) and looks_fit(@sheet.in_order(), @rig))
   }
 
+  claim if succeeds and command is :enter(:performance) { looks_fit(@sheet.in_order(), @rig) }
   claim @mode == if succeeds and command is :enter(mode) { mode } else { old @mode }
 
   // GO and JUMP say that their cue is missing just when it is.
@@ -156,6 +158,11 @@ pub fn Desk.run(edit self, command: Command, now: Instant) {
     }
   }
 
+  // If every look fits, any cue can be jumped to.
+  claim if command is :operate(:jump(number, length)) and (old self).can_jump(number, length, now) {
+    succeeds
+  }
+
   // Neither the rig nor the cues can change during a performance.
   claim if old @mode is :performance { identical(@rig, old @rig) and identical(@sheet, old @sheet) }
 
@@ -165,7 +172,11 @@ pub fn Desk.run(edit self, command: Command, now: Instant) {
     :revise(change) => @revise(change, now)
     :operate(move) => @put_on_stage(@stage_after(move, now), now)
     :enter(mode) => {
-      if mode is :performance { safety.check(@whole_show(), @rig, 0) }
+      if mode is :performance {
+        safety.check(@whole_show(), @rig, 0)
+        safety.check_looks(@sheet.cues(), @rig)
+      }
+
       @mode = mode
     }
   }
@@ -288,6 +299,14 @@ pub spec fn Desk.stands_by(self, show: Stage, now: Instant) -> Bool {
     and show.final_phase().is_at_rest(units.end_of_time - now)
 }
 
+// This asks nothing of the stage but that it's safe, as it always is.
+pub spec fn Desk.can_jump(self, number: CueNumber, length: Millis, now: Instant) -> Bool {
+  @sheet.has(number)
+    and looks_fit(@sheet.in_order(), @rig)
+    and is_safe(@stage.value, @rig, now)
+    and now + length <= units.end_of_time
+}
+
 fn Desk.stage_after(self, move: Move, now: Instant) -> Stage {
   claim if succeeds and @sheet.is_valid() { makes_move(result, @stage.value, @sheet, move, now) }
   claim if succeeds { @keeps_unused_lamps_off(result, now) }
@@ -339,6 +358,10 @@ fn Desk.stage_after_jump(self, number: CueNumber, length: Millis, now: Instant) 
   }
 
   claim @keeps_unused_lamps_off(result, now)
+  claim if @can_jump(number, length, now) { fits(result, @rig, now) } by {
+    count = @sheet.position_after(number)
+    safety.jump_fits(result, @stage.value, @rig, @sheet.in_order(), count, length, now)
+  }
 
   proof if @sheet.is_valid() { rank_finds_cue(@sheet, number) }
   all_cues = @sheet.cues()

@@ -2,11 +2,11 @@
 import ./cues { Cue }
 import ./desk { Command, Desk }
 import ./protocol { Query }
-import ./rig { Rig }
-import ./safety { Reading }
+import ./rig { Rig, Source }
+import ./safety { HeavyLook, Reading }
 import ./sheet { Edit, Sheet }
 import ./stage { run_through }
-import ./units { CueNumber, Hundredths, Instant, Lamp, lamp_count, Look, Seconds }
+import ./units { CueNumber, Hundredths, Instant, Lamp, lamp_count, Look, Seconds, Watts }
 
 pub fn to_query(desk: Desk, query: Query, now: Instant) -> Text {
   match query {
@@ -30,7 +30,8 @@ pub fn to_cues<E>(sheet: Sheet, send_line: fn(Str) fails E) {
 
 pub fn to_check(rig: Rig, all_cues: [Cue]) -> Text {
   show = run_through(all_cues)
-  listing(rig.feeds().map(feed => check_line(safety.measure(feed, show, 0))))
+  peaks = rig.feeds().map(feed => check_line(safety.measure(feed, show, 0)))
+  listing(peaks + safety.heavy_looks(all_cues, rig).map(heavy => "OVER {heavy_look_text(heavy)}"))
 }
 
 // Takes the desk as the command left it.
@@ -41,6 +42,8 @@ pub fn to_command(desk: Desk, command: Command) -> Text {
 pub fn levels(desk: Desk, now: Instant) -> Text { "LEVELS {stage_text(desk, now)}" }
 
 pub fn overload(reading: Reading) -> Text { "ERR overload: {reading_text(reading)}" }
+
+pub fn heavy_look(heavy: HeavyLook) -> Text { "ERR overload: {heavy_look_text(heavy)}" }
 
 pub fn unsaved(is_certain: Bool) -> Text {
   "ERR unsaved: the change {if is_certain { "wasn't" } else { "may not be" }} saved"
@@ -87,15 +90,25 @@ fn check_line(reading: Reading) -> Text {
 
 fn reading_text(reading: Reading) -> Text {
   Reading { source, limit, demand } = reading
-  name: Text = match source {
+  amount = "{source_text(source)} peaks at {load_text(demand.centiwatts, limit)}"
+  cue = demand.cue else return amount
+  "{amount}, {seconds_text(demand.millis_into_cue)} s into cue {cue_text(cue)}"
+}
+
+fn heavy_look_text(heavy: HeavyLook) -> Text {
+  HeavyLook { cue, source, limit, centiwatts } = heavy
+  "cue {cue_text(cue)} holds {source_text(source)} at {load_text(centiwatts, limit)}"
+}
+
+fn source_text(source: Source) -> Text {
+  match source {
     :circuit(circuit) => "circuit {circuit}"
     :supply => "supply"
   }
+}
 
-  watts = Hundredths.units(demand.centiwatts).text().without_trailing_zeros()
-  amount = "{name} peaks at {watts} W of {limit} W"
-  cue = demand.cue else return amount
-  "{amount}, {seconds_text(demand.millis_into_cue)} s into cue {cue_text(cue)}"
+fn load_text(centiwatts: Int, limit: Watts) -> Text {
+  "{Hundredths.units(centiwatts).text().without_trailing_zeros()} W of {limit} W"
 }
 
 fn stage_text(desk: Desk, time: Instant) -> Text {

@@ -1,10 +1,11 @@
-// Whether the wiring can feed what a stage is going to do.
+// Whether the wiring can feed what a stage is going to do, and each cue's finished look.
 part proofs/safety
 
+import ./cues { Cue, played }
 import ./load
 import ./rig { Feed, Fixture, Rig, Source }
 import ./stage { cues_start_in_order, go_repeats_run_through, Replay, Stage }
-import ./units { CueNumber, end_of_time, Instant, Watts }
+import ./units { CueNumber, end_of_time, Instant, Lamp, Look, Millis, Watts }
 
 // The most that some lamps will draw, and how long after which cue's start they first do.
 pub data Demand { centiwatts: Int, cue: CueNumber?, millis_into_cue: Int }
@@ -148,4 +149,70 @@ fn remaining_span(stage: Stage, index: Size, now: Instant) -> (Instant, Instant)
   from = if index == 0 { now } else { max(now, stage.phases[index].start) }
   next = stage.phases.get(index + 1) else return (from, end_of_time)
   if from < next.start { (from, next.start) } else { none }
+}
+
+// ## Finished looks
+
+// A cue whose finished look overloads, and the first limit that it breaks.
+pub data HeavyLook { cue: CueNumber, source: Source, limit: Watts, centiwatts: Int }
+
+// Whether the wiring could hold each cue's finished look, even one that the next cue cuts short.
+pub spec fn looks_fit(cues: [Cue], rig: Rig) -> Bool {
+  every at in 0..cues.size { look_fits(cues, at + 1, rig) }
+}
+
+// The same, for the look that the first `count` cues leave.
+pub spec fn look_fits(cues: [Cue], count: Int, rig: Rig) -> Bool {
+  circuits_hold = every circuit in rig.circuits {
+    held_by(rig.fixtures.filter(fixture => fixture.circuit == circuit.name), cues, count)
+      <= 100 * circuit.limit
+  }
+
+  circuits_hold
+    and (rig.supply is not some(limit) or held_by(rig.fixtures, cues, count) <= 100 * limit)
+}
+
+pub spec fn held_by(fixtures: [Fixture], cues: [Cue], count: Int) -> Int {
+  fixtures.sum(fixture => fixture.watts * Int(played(cues, count, fixture.lamp)))
+}
+
+pub fn check_looks(cues: [Cue], rig: Rig) {
+  claim succeeds == looks_fit(cues, rig)
+
+  if heavy_looks(cues, rig).first() is some(heavy) { fail heavy }
+}
+
+// In the order of the cues.
+pub fn heavy_looks(cues: [Cue], rig: Rig) -> List<HeavyLook> {
+  claim result.is_empty() == looks_fit(cues, rig)
+
+  feeds = rig.feeds()
+  var found = List<HeavyLook>(), look = units.dark
+  for at, cue in cues {
+    invariant every lamp: Lamp { look[lamp] == played(cues, at, lamp) }
+    invariant found.is_empty() == every done in 0..at { look_fits(cues, done + 1, rig) }
+
+    look = cue.applied_to(look)
+    prove every feed in feeds {
+      load_of(feed.fixtures, look) == held_by(feed.fixtures, cues, at + 1)
+    } by {
+      load_is_held(feed.fixtures, look, cues, at + 1)
+    }
+
+    if weigh_look(cue.number, look, feeds) is some(heavy) { found.push(heavy) }
+  }
+
+  found
+}
+
+fn weigh_look(cue: CueNumber, look: Look, feeds: [Feed]) -> HeavyLook? {
+  claim (result is none) == every feed in feeds { load_of(feed.fixtures, look) <= 100 * feed.limit }
+
+  for feed in feeds {
+    Feed { source, limit, fixtures } = feed
+    centiwatts = fixtures.sum(fixture => fixture.watts * Int(look[fixture.lamp]))
+    if centiwatts > 100 * limit { return HeavyLook { cue, source, limit, centiwatts } }
+  }
+
+  none
 }

@@ -34,7 +34,7 @@ test "two cues that fit in turn can overload when they overlap" {
   expect booth.overload() == (:circuit("left"), in_cue(3, 3_000, 1_001))
 }
 
-test "a look that's never reached can't overload" {
+test "a look that's never reached doesn't overload the run-through" {
   var booth = weak_circuit()
   booth.record(["1 1-2=100", "2 1-2=0"])
   booth.run(["FOLLOW 2 {each("0", "1.5")}"])

@@ -7,7 +7,7 @@ import ./console { ShowClock }
 import ./protocol { Misuse }
 import ./refusal { Refusal }
 import ./replies
-import ./safety { Overload }
+import ./safety { HeavyLook, Overload }
 import ./session { Session }
 import ./turns { let_others_run }
 
@@ -44,6 +44,7 @@ pub fn handle_connection(edit connection: listener.Connection, clock: ShowClock)
         Refusal(reason) => "ERR {reason.name}: {reason.explanation}"
         Misuse(misuse) => "ERR usage: {misuse.verb.usage}"
         Overload(overload) => replies.overload(overload.reading)
+        HeavyLook(heavy) => replies.heavy_look(heavy)
         Unsaved(failure) => replies.unsaved(failure.is_certain)
         listener.EndReason(reason) => fail reason
       }

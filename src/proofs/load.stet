@@ -172,3 +172,57 @@ pub proof fn repeat_fits(
     prove exact_fine_load(fixtures, fades, time) == exact_fine_load(fixtures, original, twin)
   }
 }
+
+// If every lamp takes the same time, the only corners are where they all begin and end.
+pub proof fn crossfade_fits(
+  centiwatts: Int,
+  fixtures: [Fixture],
+  fades: Fades,
+  start: Instant,
+  length: Size,
+  until: Instant,
+) {
+  require every lamp: Lamp { fades[lamp].start == start and fades[lamp].length == length }
+  require start + length <= until
+  require fixtures.sum(fixture => fixture.watts * Int(fades[fixture.lamp].from)) <= centiwatts
+  require fixtures.sum(fixture => fixture.watts * Int(fades[fixture.lamp].to)) <= centiwatts
+
+  claim fits(centiwatts, fixtures, fades, start, until)
+
+  prove every time: Instant {
+    if is_corner(fixtures, fades, start, time, until) {
+      exact_fine_load(fixtures, fades, time) <= centiwatts * fine_steps
+    }
+  } by {
+    ends_are_exact(fixtures, fades, start, length, time)
+  }
+}
+
+proof fn ends_are_exact(
+  fixtures: [Fixture],
+  fades: Fades,
+  start: Instant,
+  length: Size,
+  time: Instant,
+) {
+  require every lamp: Lamp { fades[lamp].start == start and fades[lamp].length == length }
+
+  spec total = exact_fine_load(fixtures, fades, time)
+  claim if time == start and length > 0 {
+    total == fixtures.sum(fixture => fixture.watts * Int(fades[fixture.lamp].from)) * fine_steps
+  }
+
+  claim if time >= start + length {
+    total == fixtures.sum(fixture => fixture.watts * Int(fades[fixture.lamp].to)) * fine_steps
+  }
+
+  if fixtures.last() is some(fixture) {
+    fade = fades[fixture.lamp]
+    ends_are_exact(fixtures[..fixtures.size - 1], fades, start, length, time)
+    prove if time == start and length > 0 {
+      fade.fine_level_at(time) == Int(fade.from) * fine_steps
+    }
+
+    prove if time >= start + length { fade.fine_level_at(time) == Int(fade.to) * fine_steps }
+  }
+}

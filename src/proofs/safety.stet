@@ -85,3 +85,73 @@ proof fn step_fits(replay: Replay, limit: Watts, fixtures: [Fixture], step: Size
     )
   }
 }
+
+// ## The load of a finished look
+
+spec fn load_of(fixtures: [Fixture], look: Look) -> Int {
+  fixtures.sum(fixture => fixture.watts * Int(look[fixture.lamp]))
+}
+
+proof fn load_is_held(fixtures: [Fixture], look: Look, cues: [Cue], count: Int) {
+  require every lamp: Lamp { look[lamp] == played(cues, count, lamp) }
+
+  claim load_of(fixtures, look) == held_by(fixtures, cues, count)
+}
+
+// ## A jump from a safe stage to a look that fits
+
+pub proof fn jump_fits(
+  stage: Stage,
+  was: Stage,
+  rig: Rig,
+  cues: [Cue],
+  count: Int,
+  length: Millis,
+  now: Instant,
+) {
+  require stage.crossfades(was, length, now), now + length <= end_of_time
+  require every lamp: Lamp { stage.final_level(lamp) == played(cues, count, lamp) }
+  require is_safe(was, rig, now), look_fits(cues, count, rig)
+
+  claim fits(stage, rig, now)
+
+  prove every circuit in rig.circuits {
+    fits_within(
+      circuit.limit,
+      rig.fixtures.filter(fixture => fixture.circuit == circuit.name),
+      stage,
+      now,
+    )
+  } by {
+    fixtures = rig.fixtures.filter(fixture => fixture.circuit == circuit.name)
+    jump_fits_within(stage, was, circuit.limit, fixtures, cues, count, length, now)
+  }
+
+  if rig.supply is some(limit) {
+    jump_fits_within(stage, was, limit, rig.fixtures, cues, count, length, now)
+  }
+}
+
+proof fn jump_fits_within(
+  stage: Stage,
+  was: Stage,
+  limit: Watts,
+  fixtures: [Fixture],
+  cues: [Cue],
+  count: Int,
+  length: Millis,
+  now: Instant,
+) {
+  require stage.crossfades(was, length, now), now + length <= end_of_time
+  require every lamp: Lamp { stage.final_level(lamp) == played(cues, count, lamp) }
+  require drawn_by(fixtures, was, now) <= 100 * limit, held_by(fixtures, cues, count) <= 100 * limit
+
+  claim fits_within(limit, fixtures, stage, now)
+
+  fades = stage.phases[0].fades
+  prove fixtures.sum(fixture => fixture.watts * Int(fades[fixture.lamp].from))
+    == drawn_by(fixtures, was, now)
+  prove fixtures.sum(fixture => fixture.watts * Int(fades[fixture.lamp].to))
+    == held_by(fixtures, cues, count)
+  load.crossfade_fits(100 * limit, fixtures, fades, now, length, end_of_time)
+}
