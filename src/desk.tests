@@ -154,7 +154,9 @@ test "the proof that any cue can be jumped to is about a show that can be accept
 test "a GO from a look that a blind edit has outdated can be refused, until a jump" {
   var booth = handover()
   booth.run(["JUMP 1", "SET 1 1=0", "TRACK", "SET 2 2=100", "TRACK", "PERFORM"])
-  expect booth.send("GO") == "ERR overload: circuit left peaks at 2000 W of 1000 W, 0 s into cue 2"
+  expect booth.send("GO")
+    == "ERR overload: circuit left peaks at 2000 W of 1000 W, 0 s into cue 2"
+      + "; waiting won't help, JUMP 2"
   booth.run(["JUMP 1"])
   expect booth.send("GO") == "OK 2 1=0 2=100"
 }
@@ -162,7 +164,9 @@ test "a GO from a look that a blind edit has outdated can be refused, until a ju
 test "a GO after a jump into the middle of a sequence can be refused" {
   var booth = handover()
   booth.run(["SET 2 2=100", "TRACK", "FOLLOW 2 0", "PERFORM", "JUMP 1"])
-  expect booth.send("GO") == "ERR overload: circuit left peaks at 2000 W of 1000 W, 0 s into cue 2"
+  expect booth.send("GO")
+    == "ERR overload: circuit left peaks at 2000 W of 1000 W, 0 s into cue 2"
+      + "; waiting won't help, JUMP 2"
   expect booth.send("JUMP 2 3") == "OK 2 1=0 2=100"
 }
 
@@ -230,4 +234,37 @@ test "a performance that was saved with such a look plays on, and is refused its
   expect booth.send("GO") == "OK 2 1=0 2=0"
   expect booth.send("PERFORM") == "ERR overload: cue 1 holds circuit a at 2000 W of 1000 W"
   expect booth.send("STATUS") == "STATUS performance blind"
+  expect booth.send("JUMP 1") == "ERR overload: circuit a peaks at 2000 W of 1000 W, 0 s into cue 1"
+}
+
+// ## What to do about a refused GO
+
+test "in a performance, a GO that's refused from rest says that waiting won't help" {
+  var booth = one_circuit()
+  booth.record(["1 1=100", "2 1=0 2=100"])
+  booth.run(["TIME 2 1 4", "JUMP 1", "SET 1 1=0", "TRACK"])
+  refusal = "ERR overload: circuit a peaks at 1750 W of 1000 W, 1 s into cue 2"
+  expect booth.send("GO") == refusal
+  expect booth.send("PERFORM") == "OK"
+  expect booth.send("GO") == "{refusal}; waiting won't help, JUMP 2"
+  expect booth.send("JUMP 2 4") == "OK 2 1=0 2=100"
+}
+
+test "in a performance, a GO that's refused during a fade says to wait" {
+  var booth = one_circuit()
+  booth.record(["1 1=100", "2 1=0", "3 2=100"])
+  booth.run(["TIME 2 60 60", "TIME 3 1 1", "PERFORM", "JUMP 1", "GO"])
+  expect booth.send("GO")
+    == "ERR overload: circuit a peaks at 1983.33 W of 1000 W, 1 s into cue 3; wait, or JUMP 3"
+  expect booth.send("JUMP 3 2") == "OK 3 1=0 2=100"
+}
+
+test "a refused GO names the cue that it would have fired, and says to wait until the fade ends" {
+  var booth = one_circuit()
+  booth.record(["1 1=100", "1.5", "2 1=0 2=100"])
+  booth.run(["TIME 1.5 4 4", "TIME 2 0 0", "FOLLOW 2 0", "GO", "SET 1 1=0", "TRACK", "PERFORM"])
+  booth.wait(2_999ms)
+  expect booth.send("GO").ends_with(" into cue 2; wait, or JUMP 1.5")
+  booth.wait(1ms)
+  expect booth.send("GO").ends_with(" into cue 2; waiting won't help, JUMP 1.5")
 }
