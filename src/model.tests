@@ -1,6 +1,7 @@
 // Compares the console, by its protocol alone, with a slow one that's written from the brief. The
 // model keeps every cue's complete look, and steps through fades a millisecond at a time.
 import ./booth { Booth }
+import ./desk { Desk }
 
 type Lamp = Int where 0 <= it < 3
 type Number = Int where 1 <= it <= 5
@@ -234,6 +235,7 @@ data Theater {
   dimmers: [Dimmer; 3] = [Dimmer {}; 3],
   on_stage: Int = 0,  // A cue's number, or 0 before the first.
   waiting: List<Fired> = [],
+  is_performing: Bool = false,
 }
 
 fn Theater.new(timings: [TimedCue; 4]) -> Theater { Theater { show: show_of(timings), timings } }
@@ -337,6 +339,11 @@ fn Theater.outcome(self) -> Text? {
   future.stage_text()
 }
 
+fn Theater.advice(self) -> Text {
+  is_moving = not @waiting.is_empty() or @dimmers.any(dimmer => dimmer.ticks_left > 0)
+  "{if is_moving { "wait, or" } else { "waiting won't help," }} JUMP {@on_stage + 1}"
+}
+
 // Tries an action on both, which have to accept it or refuse it alike.
 fn compare(edit booth: Booth, edit theater: Theater, action: Action) {
   var draft = copy theater, reply = ""
@@ -349,7 +356,21 @@ fn compare(edit booth: Booth, edit theater: Theater, action: Action) {
     theater = draft
   } else {
     expect reply.starts_with("ERR overload")
+    is_advised = action is :go and theater.is_performing
+    expect (reply.cut_text("; ").1 else "") == if is_advised { theater.advice() } else { "" }
+    if reply.contains("waiting won't help") {
+      var later = copy booth
+      later.wait(1h)
+      expect later.send("GO") == reply
+    }
   }
+}
+
+fn booth_with(cues: [TimedCue]) -> Booth {
+  var booth = Booth(["SUPPLY 2250", "CIRCUIT left 1500", "CIRCUIT right 1000"])
+  booth.run(["PATCH 1 left 1000", "PATCH 2 left 750", "PATCH 3 right 1000"])
+  booth.record_timed(cues)
+  booth
 }
 
 type Pause = Int where 0 <= it <= 3
@@ -359,10 +380,7 @@ test "whenever anyone steps in, the console moves and refuses as the model does"
   cues: [TimedCue; 4],
   steps: [(Pause, Action, Pause); 8],
 ) {
-  var theater = Theater(cues)
-  var booth = Booth(["SUPPLY 2250", "CIRCUIT left 1500", "CIRCUIT right 1000"])
-  booth.run(["PATCH 1 left 1000", "PATCH 2 left 750", "PATCH 3 right 1000"])
-  booth.record_timed(cues)
+  var theater = Theater(cues), booth = booth_with(cues)
   for (before, chosen, after) in steps {
     for (action, pause) in [(Action.go, before), (chosen, after)] {
       compare(edit booth, edit theater, action)
@@ -372,6 +390,24 @@ test "whenever anyone steps in, the console moves and refuses as the model does"
         booth.wait(1ms)
         expect booth.send("LEVELS") == "LEVELS {theater.stage_text()}"
       }
+    }
+  }
+}
+
+// This skips PERFORM, since few of the shows that it accepts would ever have a GO refused.
+test "in a performance, every refused GO gives the model's advice" (
+  cues: [TimedCue; 4],
+  steps: [((Position, Tick)?, Pause); 12],
+) {
+  recorded = booth_with(cues).desk
+  var booth = Booth { desk: Desk.restore(recorded.rig, recorded.sheet, :performance) }
+  var theater = Theater { ..Theater(cues), is_performing: true }
+  for (jump, pause) in steps {
+    action: Action = if jump is some((at, length)) { :jump(at, length) } else { :go }
+    compare(edit booth, edit theater, action)
+    for _ in 0..pause {
+      expect theater.tick()
+      booth.wait(1ms)
     }
   }
 }
