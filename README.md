@@ -70,6 +70,8 @@ Lamps are numbered 1 to 512, and `lamps` is one of them or a range such as `1-4`
 
 GO, JUMP and OUT work in both modes, and reply with the cue and the complete levels that the stage will end on. WATCH is for whatever drives the dimmers, which should keep any lamp that isn't listed off.
 
+In performance mode, a GO that's refused as an overload says what to do, where n is the cue that it would have fired. The reply ends with `; wait, or JUMP n` if a fade is running or a cue is waiting to follow, and with `; waiting won't help, JUMP n` if the stage is at rest.
+
 ## What's proved
 Most of these are claims on `Desk.run`, which the server calls for every change.
 
@@ -81,6 +83,7 @@ Most of these are claims on `Desk.run`, which the server calls for every change.
 - **Performance mode** begins only if a run-through of the show never overloads and every cue's finished look fits. The cues and the rig can't change during it. The run-through has every cue, with the same fades and waits that a GO from rest gives it.
 - **A show that PERFORM accepted can be played to its end.** From OUT, each GO is accepted if it's pressed once the stage has come to rest. So is any GO from rest on the look of the cue on stage, if the next cue waits for GO. NOTES.md has the two cases of rest that this leaves out. The desk never refuses OUT or REHEARSE.
 - **A show that PERFORM accepts can be picked up anywhere.** A JUMP to any of its cues is accepted, at once or timed, whatever the stage is doing.
+- **A GO that's refused as an overload in a performance** names the cue that it would have fired, and says rightly whether the stage is at rest. That waiting then won't help is only tested.
 - **GO, JUMP and OUT never save anything,** or wait in line behind the changes that do. Any other change takes effect only after a save has succeeded.
 
 ### Where the proofs stop

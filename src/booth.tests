@@ -1,5 +1,5 @@
 // Lets a test work a desk by typing lines at it, with no network or disk.
-import ./desk { Desk }
+import ./desk { Desk, RefusedGo }
 import ./protocol { Misuse }
 import ./refusal { Refusal }
 import ./replies
@@ -36,6 +36,7 @@ pub fn Booth.send(edit self, line: Str) -> Text {
     match e {
       Refusal(reason) => "ERR {reason.name}"
       Overload(overload) => replies.overload(overload.reading)
+      RefusedGo(refused) => replies.refused_go(refused)
       HeavyLook(heavy) => replies.heavy_look(heavy)
       Misuse(_) => "ERR usage"
     }

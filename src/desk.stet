@@ -4,7 +4,7 @@ part proofs/desk
 import ./cues { Cue, Scope }
 import ./refusal { Refusal }
 import ./rig { Circuit, Fixture, Rig }
-import ./safety { fits, is_safe, looks_fit }
+import ./safety { fits, is_safe, looks_fit, Overload, Reading }
 import ./sheet { Edit, number_gives_position, position_after_is_next, rank_finds_cue, Sheet }
 import ./stage { is_sequence, Phase, Replay, run_through, Stage }
 import ./units { CircuitName, CueNumber, Instant, Lamp, Millis, Watts }
@@ -54,6 +54,9 @@ pub type CueChange =
 pub type View = live | blind
 
 pub type Move = go | jump(CueNumber, Millis) | out
+
+// A GO that would overload in a performance, with what the operator needs to get past it.
+pub data RefusedGo { reading: Reading, cue: CueNumber, is_at_rest: Bool }
 
 pub fn Desk.new() -> Desk { Desk {} }
 
@@ -158,6 +161,17 @@ pub fn Desk.run(edit self, command: Command, now: Instant) {
     }
   }
 
+  // Just a GO in a performance is refused with advice. That names the lowest cue after the one on
+  // stage, and says whether every fade is over and no cue is waiting to follow.
+  claim if command is :operate(:go) and old @mode is :performance { never fails Overload }
+  claim if fails RefusedGo { cue, is_at_rest, .. } {
+    was = (old self).stage.value
+    command is :operate(:go)
+      and @mode is :performance
+      and is_at_rest == was.final_phase().is_at_rest(now)
+      and (not @sheet.is_valid() or @sheet.is_next(cue, was.cue_at(now)))
+  }
+
   // If every look fits, any cue can be jumped to.
   claim if command is :operate(:jump(number, length)) and (old self).can_jump(number, length, now) {
     succeeds
@@ -170,7 +184,7 @@ pub fn Desk.run(edit self, command: Command, now: Instant) {
   match command {
     :rewire(change) => @rewire(change, now)
     :revise(change) => @revise(change, now)
-    :operate(move) => @put_on_stage(@stage_after(move, now), now)
+    :operate(move) => @operate(move, now)
     :enter(mode) => {
       if mode is :performance {
         safety.check(@whole_show(), @rig, 0)
@@ -307,6 +321,18 @@ pub spec fn Desk.can_jump(self, number: CueNumber, length: Millis, now: Instant)
     and now + length <= units.end_of_time
 }
 
+fn Desk.operate(edit self, move: Move, now: Instant) {
+  proposed = @stage_after(move, now)
+  first_cue = proposed.phases[0].cue
+  @put_on_stage(proposed, now) catch overload {
+    if move is :go and @mode is :performance and first_cue is some(cue) {
+      fail RefusedGo { reading: overload.reading, cue, is_at_rest: @stage.settles_at() <= now }
+    }
+
+    fail overload
+  }
+}
+
 fn Desk.stage_after(self, move: Move, now: Instant) -> Stage {
   claim if succeeds and @sheet.is_valid() { makes_move(result, @stage.value, @sheet, move, now) }
   claim if succeeds { @keeps_unused_lamps_off(result, now) }
@@ -369,6 +395,8 @@ fn Desk.stage_after_jump(self, number: CueNumber, length: Millis, now: Instant) 
 }
 
 fn Desk.put_on_stage(edit self, take proposed: Stage, now: Instant) {
+  claim if succeeds { is_safe(@stage.value, @rig, now) }
+
   proof if proposed.is_out() { safety.blackout_fits(proposed, @rig, now) }
   safety.check(proposed, @rig, now)
   @stage = Frozen.of(proposed)

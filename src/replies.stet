@@ -1,6 +1,6 @@
 // Words what the desk has to say. A reply doesn't include its last line ending.
 import ./cues { Cue }
-import ./desk { Command, Desk }
+import ./desk { Command, Desk, RefusedGo }
 import ./protocol { Query }
 import ./rig { Rig, Source }
 import ./safety { HeavyLook, Reading }
@@ -42,6 +42,11 @@ pub fn to_command(desk: Desk, command: Command) -> Text {
 pub fn levels(desk: Desk, now: Instant) -> Text { "LEVELS {stage_text(desk, now)}" }
 
 pub fn overload(reading: Reading) -> Text { "ERR overload: {reading_text(reading)}" }
+
+pub fn refused_go(refused: RefusedGo) -> Text {
+  advice = if refused.is_at_rest { "waiting won't help," } else { "wait, or" }
+  "{overload(refused.reading)}; {advice} JUMP {cue_text(refused.cue)}"
+}
 
 pub fn heavy_look(heavy: HeavyLook) -> Text { "ERR overload: {heavy_look_text(heavy)}" }
 

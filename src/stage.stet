@@ -72,6 +72,7 @@ pub spec fn Stage.final_level(self, lamp: Lamp) -> Level {
 // When the last fade of the last cue is over.
 pub fn Stage.settles_at(self) -> Instant {
   claim @final_phase().is_at_rest(result)
+  claim not @final_phase().is_at_rest(result - 1)
   claim every time: Instant {
     if time >= result {
       every lamp: Lamp { @level_at(time, lamp) == @final_level(lamp) }

@@ -4,6 +4,7 @@ import net
 import server/listener
 import ./archive { Unsaved }
 import ./console { ShowClock }
+import ./desk { RefusedGo }
 import ./protocol { Misuse }
 import ./refusal { Refusal }
 import ./replies
@@ -44,6 +45,7 @@ pub fn handle_connection(edit connection: listener.Connection, clock: ShowClock)
         Refusal(reason) => "ERR {reason.name}: {reason.explanation}"
         Misuse(misuse) => "ERR usage: {misuse.verb.usage}"
         Overload(overload) => replies.overload(overload.reading)
+        RefusedGo(refused) => replies.refused_go(refused)
         HeavyLook(heavy) => replies.heavy_look(heavy)
         Unsaved(failure) => replies.unsaved(failure.is_certain)
         listener.EndReason(reason) => fail reason
