@@ -44,6 +44,9 @@ fn record_show(edit designer: Connection) {
 }
 
 fn perform(edit operator: Connection, edit dimmers: Connection) {
+  exchange(edit operator, "SUPPLY 5119")  // Every look is too much for this.
+  read_list(edit operator, "CHECK", lamp_count + 1 + cue_count)
+
   exchange(edit operator, "SUPPLY 51199")
   exchange(
     edit operator,
@@ -54,6 +57,8 @@ fn perform(edit operator: Connection, edit dimmers: Connection) {
   exchange(edit operator, "PERFORM")
 
   exchange(edit dimmers, "WATCH", "LEVELS out {every_lamp_at(0)}")
+  dimmers.send("\n".repeat(1_000_000))
+  dimmers.flush()
   exchange(edit operator, "GO", "OK 1000 {every_lamp_at(100)}")
   exchange(edit operator, "JUMP 999 0.2", "OK 999 {every_lamp_at(10)}")
   while read_line(edit dimmers) != "LEVELS 999 {every_lamp_at(10)}" {}
