@@ -84,10 +84,12 @@ Most of these are claims on `Desk.run`, which the server calls for every change.
 - **A show that PERFORM accepted can be played to its end.** From OUT, each GO is accepted if it's pressed once the stage has come to rest. So is any GO from rest on the look of the cue on stage, if the next cue waits for GO. NOTES.md has the two cases of rest that this leaves out. The desk never refuses OUT or REHEARSE.
 - **A show that PERFORM accepts can be picked up anywhere.** A JUMP to any of its cues is accepted, at once or timed, whatever the stage is doing.
 - **A GO that's refused as an overload in a performance** names the cue that it would have fired, and says rightly whether the stage is at rest. That waiting then won't help is only tested.
+- **A line that can't be read as a command** changes neither the show nor the stage, and leaves the connection's view and open question as they were. Which lines those are, and which connections they close, is only tested.
+- **WATCH** ends on an open connection only once a whole line has arrived that has more than white space. That each change is sent until then is only tested.
 - **GO, JUMP and OUT never save anything,** or wait in line behind the changes that do. Any other change takes effect only after a save has succeeded.
 
 ### Where the proofs stop
-They begin with a request that's been read, and end before its reply is worded. "Accepted" means by the desk, so a bad disk can still get a change to the cues, the rig or the mode refused. They assume that the store and the shared state work as they're documented to, that the clock never goes back, and that the saved cues were written by this program. They don't rule out a panic, which ends that connection and discards its change.
+Most begin with a request that's been read, and all end before its reply is worded. "Accepted" means by the desk, so a bad disk can still get a change to the cues, the rig or the mode refused. They assume that the store and the shared state work as they're documented to, that the clock never goes back, and that the saved cues were written by this program. They don't rule out a panic, which ends that connection and discards its change.
 
 **Checked as it runs:** the range of each number as it's read, and that a saved rig has each lamp on exactly one circuit.
 
@@ -100,7 +102,7 @@ They begin with a request that's been read, and end before its reply is worded. 
 |-|-|
 | cues, sheet | How levels carry forward, and the show's cues |
 | fades, stage | What each lamp does over time |
-| rig, load, safety | The wiring, the peak of overlapping fades, and the check against the limits |
+| rig, load, safety | The wiring, the peak of overlapping fades, and the check of fades and finished looks against the limits |
 | desk | The show and the stage, and the one function that changes them |
 | console, archive | The desk that all connections share, and its copy on disk |
 | protocol, session, replies, refusal, units | Requests, the question about each edit, and replies |
