@@ -149,9 +149,5 @@ proof fn jump_fits_within(
   claim fits_within(limit, fixtures, stage, now)
 
   fades = stage.phases[0].fades
-  prove fixtures.sum(fixture => fixture.watts * Int(fades[fixture.lamp].from))
-    == drawn_by(fixtures, was, now)
-  prove fixtures.sum(fixture => fixture.watts * Int(fades[fixture.lamp].to))
-    == held_by(fixtures, cues, count)
   load.crossfade_fits(100 * limit, fixtures, fades, now, length, end_of_time)
 }
