@@ -268,3 +268,22 @@ test "a refused GO names the cue that it would have fired, and says to wait unti
   booth.wait(1ms)
   expect booth.send("GO").ends_with(" into cue 2; waiting won't help, JUMP 1.5")
 }
+
+test "a timed JUMP isn't worth waiting for if it moves no lamp" {
+  var booth = one_circuit()
+  booth.record(["1", "2 1=100", "3 1=0 2=100"])
+  booth.run(["TIME 3 1 4", "FOLLOW 3 0", "PERFORM", "JUMP 2", "JUMP 2 60"])
+  expect booth.send("GO").ends_with("; waiting won't help, JUMP 3")
+
+  booth.run(["JUMP 1", "JUMP 2 60"])
+  booth.wait(59s)
+  expect booth.send("GO").ends_with("; wait, or JUMP 3")
+}
+
+test "a timed JUMP isn't worth waiting for once a finished cue has taken over its lamps" {
+  var booth = one_circuit()
+  booth.record(["1 1=50", "2 1=100", "3 1=0 2=100"])
+  booth.run(["TIME 3 1 4", "JUMP 1 60", "GO", "SET 2 1=0", "TRACK", "PERFORM"])
+  booth.wait(3s)
+  expect booth.send("GO").ends_with("; waiting won't help, JUMP 3")
+}

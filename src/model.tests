@@ -340,7 +340,7 @@ fn Theater.outcome(self) -> Text? {
 }
 
 fn Theater.advice(self) -> Text {
-  is_moving = not @waiting.is_empty() or @dimmers.any(dimmer => dimmer.ticks_left > 0)
+  is_moving = not @waiting.is_empty() or @dimmers.any(dimmer => dimmer.level != dimmer.target)
   "{if is_moving { "wait, or" } else { "waiting won't help," }} JUMP {@on_stage + 1}"
 }
 
