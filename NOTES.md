@@ -20,7 +20,7 @@
 - A show that was saved in performance mode opens in it, even with such a cue, which can't be jumped to. Its next PERFORM is refused, and leaves the mode as it was.
 - A sequence is a cue and those that follow it by themselves, and PERFORM checks each one from a stage at rest. A GO that comes while earlier fades are running is checked when it's pressed. If it would overload, it's refused, and never delayed.
 - PERFORM leaves the stage alone. So a GO from rest can be refused as an overload if a blind edit has left the stage on a look or a cue that's out of date. So can one after a JUMP or a live edit into the middle of a sequence. JUMP or OUT gets past either.
-- A refused GO says "wait" until the stage is at rest, even if it will still be refused then. A timed JUMP counts as a running fade for all of its time, even if it moves no lamp.
+- A refused GO says "wait" until the stage is at rest, even if it will still be refused then. A fade that moves no lamp, such as a timed JUMP to the look that's on stage, doesn't count as running.
 - Moves run in the order that they arrive, and OUT overtakes none.
 - GO is refused as a whole if any cue that would follow it by itself overloads.
 - GO fires the cue after the one on stage, even if that was waiting to follow by itself.

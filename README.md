@@ -81,9 +81,9 @@ Most of these are claims on `Desk.run`, which the server calls for every change.
 - **A blind edit** leaves the stage as it was, including its running fades and the cues that are about to follow.
 - **No command that's accepted overloads** a circuit or the supply, at any millisecond from then on. Every lamp that's lit is patched, and counts once against the supply and against exactly one circuit. That takes a lamp to draw its watts times its level (see Limits). That the rig ends up with the limits and watts that were typed is only tested.
 - **Performance mode** begins only if a run-through of the show never overloads and every cue's finished look fits. The cues and the rig can't change during it. The run-through has every cue, with the same fades and waits that a GO from rest gives it.
-- **A show that PERFORM accepted can be played to its end.** From OUT, each GO is accepted if it's pressed once the stage has come to rest. So is any GO from rest on the look of the cue on stage, if the next cue waits for GO. NOTES.md has the two cases of rest that this leaves out. The desk never refuses OUT or REHEARSE.
+- **A show that PERFORM accepted can be played to its end.** From OUT, each GO is accepted if it's pressed once the stage has come to rest. So is any GO from rest on the look of the cue on stage, if the next cue waits for GO and any JUMP's time is up. NOTES.md has the two cases of rest that this leaves out. The desk never refuses OUT or REHEARSE.
 - **A show that PERFORM accepts can be picked up anywhere.** A JUMP to any of its cues is accepted, at once or timed, whatever the stage is doing.
-- **A GO that's refused as an overload in a performance** names the cue that it would have fired, and says rightly whether the stage is at rest. That waiting then won't help is only tested.
+- **A GO that's refused as an overload in a performance** names the cue that it would have fired, and says that waiting won't help only if neither the cue on stage nor any level is going to change. It always says so once the last cue's fades are over. That a later GO would be refused too is only tested.
 - **A line that can't be read as a command** changes neither the show nor the stage, and leaves the connection's view and open question as they were. Which lines those are, and which connections they close, is only tested.
 - **WATCH** ends on an open connection only once a whole line has arrived that has more than white space. That each change is sent until then is only tested.
 - **GO, JUMP and OUT never save anything,** or wait in line behind the changes that do. Any other change takes effect only after a save has succeeded.

@@ -56,7 +56,7 @@ pub type View = live | blind
 pub type Move = go | jump(CueNumber, Millis) | out
 
 // A GO that would overload in a performance, with what the operator needs to get past it.
-pub data RefusedGo { reading: Reading, cue: CueNumber, is_at_rest: Bool }
+pub data RefusedGo { reading: Reading, cue: CueNumber, is_still: Bool }
 
 pub fn Desk.new() -> Desk { Desk {} }
 
@@ -162,13 +162,13 @@ pub fn Desk.run(edit self, command: Command, now: Instant) {
   }
 
   // Just a GO in a performance is refused with advice. That names the lowest cue after the one on
-  // stage, and says whether every fade is over and no cue is waiting to follow.
+  // stage, and says whether there's anything to wait for.
   claim if command is :operate(:go) and old @mode is :performance { never fails Overload }
-  claim if fails RefusedGo { cue, is_at_rest, .. } {
+  claim if fails RefusedGo { cue, is_still, .. } {
     was = (old self).stage.value
     command is :operate(:go)
       and @mode is :performance
-      and is_at_rest == was.final_phase().is_at_rest(now)
+      and is_still == was.is_still(now)
       and (not @sheet.is_valid() or @sheet.is_next(cue, was.cue_at(now)))
   }
 
@@ -326,7 +326,7 @@ fn Desk.operate(edit self, move: Move, now: Instant) {
   first_cue = proposed.phases[0].cue
   @put_on_stage(proposed, now) catch overload {
     if move is :go and @mode is :performance and first_cue is some(cue) {
-      fail RefusedGo { reading: overload.reading, cue, is_at_rest: @stage.settles_at() <= now }
+      fail RefusedGo { reading: overload.reading, cue, is_still: @stage.is_still(now) }
     }
 
     fail overload

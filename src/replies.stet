@@ -44,7 +44,7 @@ pub fn levels(desk: Desk, now: Instant) -> Text { "LEVELS {stage_text(desk, now)
 pub fn overload(reading: Reading) -> Text { "ERR overload: {reading_text(reading)}" }
 
 pub fn refused_go(refused: RefusedGo) -> Text {
-  advice = if refused.is_at_rest { "waiting won't help," } else { "wait, or" }
+  advice = if refused.is_still { "waiting won't help," } else { "wait, or" }
   "{overload(refused.reading)}; {advice} JUMP {cue_text(refused.cue)}"
 }
 

@@ -72,7 +72,6 @@ pub spec fn Stage.final_level(self, lamp: Lamp) -> Level {
 // When the last fade of the last cue is over.
 pub fn Stage.settles_at(self) -> Instant {
   claim @final_phase().is_at_rest(result)
-  claim not @final_phase().is_at_rest(result - 1)
   claim every time: Instant {
     if time >= result {
       every lamp: Lamp { @level_at(time, lamp) == @final_level(lamp) }
@@ -84,6 +83,21 @@ pub fn Stage.settles_at(self) -> Instant {
   for lamp in 0..lamp_count { latest = max(latest, last.fades[lamp].end()) }
 
   latest
+}
+
+// Whether no cue is waiting to follow, and no lamp is moving. That can be before `settles_at`,
+// since a timed jump gives a fade even to the lamps that it leaves where they are.
+pub fn Stage.is_still(self, now: Instant) -> Bool {
+  claim if @final_phase().is_at_rest(now) { result }
+  claim every time: Instant {
+    if result and time >= now {
+      @cue_at(time) == @cue_at(now)
+        and every lamp: Lamp { @level_at(time, lamp) == @level_at(now, lamp) }
+    }
+  }
+
+  last = @phases[@phases.size - 1]
+  last.start <= now and last.fades.all(fade => fade.from == fade.to or fade.end() <= now)
 }
 
 // ## What it means to play
