@@ -7,32 +7,42 @@
 5. Performance mode refuses a sequence whose fades overload a circuit.
 6. Nothing that I do at the console overloads a circuit or the supply, even for an instant in the middle of a fade.
 7. An edit that the console has confirmed is still there after a power cut.
-8. A show that performance mode accepted can be played from the top to the end, if each GO waits for the stage to come to rest.
-9. Once the console has started, a slow, full or failed disk never holds up GO, JUMP or OUT, or gets one refused.
+8. A show that performance mode accepted can be played from the top to the end, if each GO waits for the stage to come to rest and no lamp is held.
+9. Once the console has started, a slow, full or failed disk never holds up GO, JUMP, OUT, AT or RELEASE, or gets one refused.
 10. A watcher whose connection is open keeps getting the levels until it asks for something else.
 11. A line that isn't a command changes neither the show nor the stage.
 12. In a show that PERFORM has accepted, a JUMP to any of its cues is accepted, at once or timed, whatever the stage is doing.
+13. Held lamps never overload a circuit or the supply, even for an instant.
+14. A plain RELEASE is never refused, and leaves the stage just where the cues have it.
+15. AT and RELEASE change no cue, and a cue recorded from the stage looks just as the stage did.
 
 ## Other rules
-- The rig, the cues and the mode are saved, but the stage isn't. After a restart it's dark and before the first cue, and JUMP picks the show up.
+- The rig, the cues and the mode are saved, but the stage and the holds aren't. After a restart it's dark and before the first cue, and JUMP picks the show up.
 - A blind edit may record a cue that overloads. A live edit that would overload is refused, and isn't recorded.
 - A cue whose finished look overloads can be played through in rehearsal, if one that follows cuts it short in time.
 - A show that was saved in performance mode opens in it, even with such a cue, which can't be jumped to. Its next PERFORM is refused, and leaves the mode as it was.
 - A sequence is a cue and those that follow it by themselves, and PERFORM checks each one from a stage at rest. A GO that comes while earlier fades are running is checked when it's pressed. If it would overload, it's refused, and never delayed.
 - PERFORM leaves the stage alone. So a GO from rest can be refused as an overload if a blind edit has left the stage on a look or a cue that's out of date. So can one after a JUMP or a live edit into the middle of a sequence. JUMP or OUT gets past either.
 - A refused GO says "wait" until the stage is at rest, even if it will still be refused then. A fade that moves no lamp, such as a timed JUMP to the look that's on stage, doesn't count as running.
+- The choice between "wait" and "waiting won't help" goes by the cues alone, as the check that refused the GO did. So a cue's fade under a held lamp counts as running, and an AT's fade doesn't.
 - Moves run in the order that they arrive, and OUT overtakes none.
 - GO is refused as a whole if any cue that would follow it by itself overloads.
 - GO fires the cue after the one on stage, even if that was waiting to follow by itself.
 - GO fades to the cue's complete look, so it brings in earlier blind edits. A lamp that's already heading for the right level keeps its old fade.
-- JUMP, OUT and a live edit stop the running fades and any cues that were waiting to follow. TIME and FOLLOW never move the stage.
+- JUMP, OUT and a live edit stop the running fades and any cues that were waiting to follow, but a lamp that stays held finishes its AT's fade. TIME and FOLLOW never move the stage.
+- A live edit releases the lamps that it names, even with `keep`. So a live DELETE releases none.
+- Under a hold, a cue's fade sets off from where the cues have the lamp, and not from its held level.
+- RELEASE may name a lamp that isn't patched. If it leaves no lamp held, it's never refused.
 - A live DELETE shows the cue before the deleted one.
 - A cue follows whichever cue is before it now, so adding or deleting one can change what sets it off. The first cue always waits for GO.
 - A cue that sets a lamp to the level that it already had still stops earlier edits from carrying through.
 - ONLY puts the old levels back in the next cue. The last cue has none, so a cue that's added after it later inherits the edit.
 - A connection has one open question at most. Its edit is applied to the show as it is when the answer comes, live or blind as the connection is then, and a refused answer ends the question.
-- Only a patched lamp can be given a level, and a lamp can't be unpatched while a cue or the stage lights it.
-- A change to the rig is refused if what's on stage, or about to be, would overload it. That includes a cue that's fired while the change is being saved.
+- Only a patched lamp can be given a level, and a lamp can't be unpatched while it's held, or a cue or the stage lights it.
+- STAGE takes a lamp that isn't patched to be at 0, so the cue turns off one that's patched and lit before the answer. The answer gets `ERR unpatched` only if a lamp that was lit has been unpatched.
+- SET with STAGE never removes a change from its cue, even one that it brings back to the level of the cue before.
+- `IN` anywhere but before AT's last word, or `STAGE` with any other word after the cue, gets `ERR usage`.
+- A change to the rig is refused if what's on stage, or about to be, would overload it. That includes a cue that's fired, or a lamp that's held, while the change is being saved.
 - A load that's exactly at a limit fits. Loads are worked out to a hundredth of a watt, and levels in a fade are rounded down to whole percents.
 - A change to the cues, the rig or the mode takes effect once it's saved, and these are saved one at a time. A connection's later requests wait for that, so the operator needs a connection of their own.
 - A change that "may not be" saved isn't in effect, but a restart may bring it back, until another change is saved.
