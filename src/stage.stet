@@ -4,6 +4,7 @@ part proofs/stage
 
 import ./cues { Cue, look_after, none_lights, played }
 import ./fades { at_rest, Fade, Fades, repeat_has_same_levels }
+import ./holds { Holds }
 import ./units { CueNumber, Instant, Lamp, lamp_count, Level, Look, Millis }
 
 // The time from one cue's start to the next one's. Its fades include those left from earlier cues.
@@ -301,4 +302,32 @@ pub proof fn jumping_matches_playing(
   claim if run_through(cues[..count]) returns from_the_top {
     stage.jump(cues, count, length, now).final_level(lamp) == from_the_top.final_level(lamp)
   }
+}
+
+// ## Holding
+
+// Whether this is the stage `beneath`, but with each held lamp on its own fade throughout.
+pub spec fn Stage.overlays(self, beneath: Stage, holds: Holds) -> Bool {
+  @phases.size == beneath.phases.size and every at in 0..@phases.size {
+    (phase, covered) = (@phases[at], beneath.phases[at])
+    phase.start == covered.start and phase.cue == covered.cue and every lamp: Lamp {
+      phase.fades[lamp] == (holds.fades[lamp] else covered.fades[lamp])
+    }
+  }
+}
+
+pub fn Stage.with_holds(self, holds: Holds) -> Stage {
+  claim result.overlays(self, holds)
+
+  Stage { phases: @phases.map(phase => phase.with_holds(holds)) }
+}
+
+fn Phase.with_holds(self, holds: Holds) -> Phase {
+  claim result.start == @start and result.cue == @cue
+  claim every lamp: Lamp { result.fades[lamp] == (holds.fades[lamp] else @fades[lamp]) }
+
+  var fades = @fades
+  for lamp in 0..lamp_count { fades[lamp] = holds.fades[lamp] else @fades[lamp] }
+
+  Phase { ..self, fades }
 }

@@ -40,3 +40,15 @@ test "a run-through waits for the stage to rest before each GO" {
   cues = [cue_of(1, 100, none), cue_of(2, none, 80, follow: 200), cue_of(3, 0, 0)]
   expect run_through(cues).phases.map(phase => phase.start) == [0, 200, 1_201]
 }
+
+test "a held lamp keeps to its own fade through every cue, and the others play on" {
+  cues = [cue_of(1, 100, 100), cue_of(2, 0, 20, follow: 2_000)]
+  played = Stage.dark().play(cues, 0, 0)
+  holds = Holds {}.adding(Map.of_pairs([(0, 90)]), played.levels_at(500), 8_000, 500)
+  stage = played.with_holds(holds)
+  expect stage.pair_at(500) == (50, 50)
+  expect stage.pair_at(4_500) == (70, 50)
+  expect stage.settles_at() == 8_500
+  expect stage.pair_at(60_000) == (90, 20)
+  expect played.with_holds(holds.without([0, 1])) == played
+}
