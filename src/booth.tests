@@ -16,6 +16,13 @@ pub fn Booth.new(lines: [Str]) -> Booth {
   booth
 }
 
+// The circuit can feed one of its three lamps at full, and the second cue uses all of that.
+pub fn Booth.with_spare_lamp() -> Booth {
+  var booth = Booth(["CIRCUIT a 1000", "PATCH 1-3 a 1000"])
+  booth.record(["1 1=60", "2 2=40", "3 1=0"])
+  booth
+}
+
 pub fn Booth.run(edit self, lines: [Str]) {
   for line in lines {
     reply = @send(line)

@@ -1,7 +1,9 @@
-// The lighting desk: the show and the stage, and every way to change them.
+// The lighting desk: the show, the stage and the held lamps, and every way to change them.
 part proofs/desk
 
 import ./cues { Cue, Scope }
+import ./fades { Fade }
+import ./holds { Holds, Levels }
 import ./refusal { Refusal }
 import ./rig { Circuit, Fixture, Rig }
 import ./safety { fits, is_safe, looks_fit, Overload, Reading }
@@ -15,21 +17,35 @@ pub type Desk {
   pub readonly rig: Rig = Rig.new(),
   pub readonly sheet: Sheet = Sheet.new(),
   pub readonly mode: Mode = :rehearsal,
-  pub readonly stage: Frozen<Stage> = Frozen.of(Stage.dark()),
+  pub readonly stage: Frozen<Stage> = Frozen.of(Stage.dark()),  // As the cues have it.
+  pub readonly holds: Holds = Holds {},
+  pub readonly output: Frozen<Stage> = Frozen.of(Stage.dark()),  // What the lamps really do.
 }
+  claim @output.value.overlays(@stage.value, @holds)
+  claim if @holds.is_empty() { @output.value == @stage.value }
   // Most rules are claims on `Desk.run`. This shows that the desk is always as they assume.
   claim every method {
     if (old self).is_valid() { @is_valid() }
   }
 
-// Each cue is saved under its own number, and none lights a lamp that isn't patched.
+// Each cue is saved under its own number. A lamp that isn't patched is lit by none, and isn't held.
 pub spec fn Desk.is_valid(self) -> Bool {
-  @sheet.is_valid() and every lamp: Lamp { @rig.is_patched(lamp) or @sheet.leaves_off(lamp) }
+  @sheet.is_valid() and every lamp: Lamp {
+    @rig.is_patched(lamp) or (@sheet.leaves_off(lamp) and not @holds.has(lamp))
+  }
+}
+
+// Whether the wiring can feed the lamps from now on, and still could if they were all released.
+pub spec fn Desk.is_safe(self, now: Instant) -> Bool {
+  is_safe(@output.value, @rig, now) and is_safe(@stage.value, @rig, now)
 }
 
 // Whether every lamp that's lit from now on is patched, and so is counted by `is_safe`.
 pub spec fn Desk.counts_every_lamp(self, now: Instant) -> Bool {
-  every lamp: Lamp { @rig.is_patched(lamp) or @stage.value.leaves_off(lamp, now) }
+  every lamp: Lamp {
+    @rig.is_patched(lamp)
+      or (@output.value.leaves_off(lamp, now) and @stage.value.leaves_off(lamp, now))
+  }
 }
 
 pub proof fn new_desk_is_valid(now: Instant) {
@@ -53,17 +69,23 @@ pub type CueChange =
 // A live edit puts its cue on stage, and a blind one doesn't.
 pub type View = live | blind
 
-pub type Move = go | jump(CueNumber, Millis) | out
+pub type Move =
+  | go
+  | jump(CueNumber, Millis)
+  | out
+  | hold(Levels, Millis)
+  | release(List<Lamp>)
+  | release_all
 
 // A GO that would overload in a performance, with what the operator needs to get past it.
 pub data RefusedGo { reading: Reading, cue: CueNumber, is_still: Bool }
 
 pub fn Desk.new() -> Desk { Desk {} }
 
-// The stage isn't saved, so it starts dark.
+// The stage and the holds aren't saved, so it starts dark.
 pub fn Desk.restore(take rig: Rig, take sheet: Sheet, mode: Mode) -> Desk {
   claim identical(result.rig, rig) and identical(result.sheet, sheet) and result.mode == mode
-  claim result.stage.value.is_out()
+  claim result.stage.value.is_out() and result.holds.is_empty()
 
   Desk { rig, sheet, mode }
 }
@@ -73,9 +95,7 @@ pub fn Desk.whole_show(self) -> Stage { run_through(@sheet.cues()) }
 // If this fails, the desk may be partly changed, so run it on a copy.
 pub fn Desk.run(edit self, command: Command, now: Instant) {
   // Nothing that's done at the desk overloads the wiring, then or at any time after.
-  claim if succeeds and is_safe((old self).stage.value, old @rig, now) {
-    is_safe(@stage.value, @rig, now)
-  }
+  claim if succeeds and (old self).is_safe(now) { @is_safe(now) }
 
   // No lamp escapes that check by being lit while it isn't patched.
   claim if succeeds and (old self).is_valid() { @is_valid() }
@@ -118,18 +138,28 @@ pub fn Desk.run(edit self, command: Command, now: Instant) {
   claim if command is :rewire(_) | :enter(_) { @stage.value == (old self).stage.value }
   claim if command is not :rewire(_) { identical(@rig, old @rig) }
 
-  // GO, JUMP and OUT each land where they should, and a live edit shows its cue at once.
+  // A lamp is held or released by just the commands that should.
+  claim if succeeds {
+    every lamp: Lamp {
+      @holds.fades[lamp] == (old self).hold_after(command, lamp, now)
+    }
+  }
+
+  // Each move lands where it should, and a live edit shows its cue at once.
   claim if succeeds and @sheet.is_valid() and command is :operate(move) {
-    makes_move(@stage.value, (old self).stage.value, @sheet, move, now)
+    makes_move(@stage.value, old self, move, now)
   }
 
   claim if succeeds and @sheet.is_valid() and command is :revise(:levels(proposed, _, :live)) {
-    makes_jump(@stage.value, (old self).stage.value, @sheet, proposed.number, 0, now)
+    makes_jump(@stage.value, (old self).output.value, @sheet, proposed.number, 0, now)
   }
 
-  // OUT and REHEARSE are never refused, and PERFORM is refused just if the run-through or a
+  // A plain RELEASE leaves the lamps just where the cues have them.
+  claim if command is :operate(:release_all) { @output.value == (old self).stage.value }
+
+  // That, OUT and REHEARSE are never refused, and PERFORM is refused just if the run-through or a
   // finished look doesn't fit.
-  claim if command is :operate(:out) | :enter(:rehearsal) { succeeds }
+  claim if command is :operate(:out | :release_all) | :enter(:rehearsal) { succeeds }
   claim if command is :enter(:performance) and @whole_show() returns show {
     succeeds == (fits(show, @rig, 0) and looks_fit(@sheet.in_order(), @rig))
   }
@@ -150,8 +180,9 @@ pub fn Desk.run(edit self, command: Command, now: Instant) {
     if @whole_show() returns show { is_safe(show, @rig, 0) }
   }
 
-  // In a show that fits, a GO is accepted whenever the stage is standing by for it.
-  claim if command is :operate(:go) {
+  // In a show that fits, a GO is accepted whenever the stage is standing by for it, and no lamp is
+  // held.
+  claim if command is :operate(:go) and (old @holds).is_empty() {
     every show: Stage {
       if show.runs_through(@sheet.in_order())
           and fits(show, @rig, 0)
@@ -205,7 +236,7 @@ fn Desk.check_unlocked(self) {
 fn Desk.rewire(edit self, change: RigChange, now: Instant) {
   claim every lamp: Lamp {
     if (old @rig).is_patched(lamp) and not @rig.is_patched(lamp) {
-      @sheet.leaves_off(lamp) and @stage.value.leaves_off(lamp, now)
+      @sheet.leaves_off(lamp) and @stage.value.leaves_off(lamp, now) and not @holds.has(lamp)
     }
   }
 
@@ -215,12 +246,13 @@ fn Desk.rewire(edit self, change: RigChange, now: Instant) {
     :unwire(name) => @rig.unwire(name)
     :patch(fixtures) => for fixture in fixtures { @rig.patch(fixture) }
     :unpatch(lamps) => {
-      if @uses_any(lamps, now) { fail Refusal.lamp_in_use }
+      if @uses_any(lamps, now) or lamps.any(lamp => @holds.has(lamp)) { fail Refusal.lamp_in_use }
       for lamp in lamps { @rig.unpatch(lamp) }
     }
   }
 
   safety.check(@stage.value, @rig, now)
+  if not @holds.is_empty() { safety.check(@output.value, @rig, now) }
 }
 
 fn Desk.uses_any(self, lamps: [Lamp], now: Instant) -> Bool {
@@ -257,7 +289,8 @@ fn Desk.revise(edit self, change: CueChange, now: Instant) {
       @check_edit(proposed)
       @sheet.apply(proposed, scope)
       if view is :live {
-        @put_on_stage(@stage_after_jump(proposed.number, 0, now), now)
+        holds = @holds.without(proposed.settings.keys())
+        @put_on_stage(@stage_after_jump(proposed.number, 0, now), holds, now)
       }
     }
     :time(number, up, down) => @sheet.set_times(number, up, down)
@@ -267,13 +300,31 @@ fn Desk.revise(edit self, change: CueChange, now: Instant) {
 
 // ## The stage
 
-// Whether `stage` is what a move should make of the stage `was`.
-pub spec fn makes_move(stage: Stage, was: Stage, sheet: Sheet, move: Move, now: Instant) -> Bool {
+// Whether `stage` is what the cues should do after a move on the desk `was`. They run on beneath
+// the holds, but a jump sets off from where the lamps really are.
+pub spec fn makes_move(stage: Stage, was: Desk, move: Move, now: Instant) -> Bool {
   match move {
-    :go => makes_go(stage, was.phase_at(now), sheet, now)
+    :go => makes_go(stage, was.stage.value.phase_at(now), was.sheet, now)
     :jump(number, length) =>
-      sheet.has(number) and makes_jump(stage, was, sheet, number, length, now)
+      was.sheet.has(number) and makes_jump(stage, was.output.value, was.sheet, number, length, now)
     :out => stage.is_out()
+    :hold(_, _) | :release(_) | :release_all => stage == was.stage.value
+  }
+}
+
+// The fade that a lamp should be held on after a command, or none if it should be left to the cues.
+pub spec fn Desk.hold_after(self, command: Command, lamp: Lamp, now: Instant) -> Fade? {
+  match command {
+    :operate(:hold(levels, length)) if levels.get(lamp) is some(to) => Fade {
+      from: @output.value.level_at(now, lamp),
+      to,
+      start: now,
+      length,
+    }
+    :operate(:jump(_, _) | :out | :release_all) => none
+    :operate(:release(lamps)) if lamps.has(lamp) => none
+    :revise(:levels(proposed, _, :live)) if proposed.settings.has(lamp) => none
+    else => @holds.fades[lamp]
   }
 }
 
@@ -317,33 +368,36 @@ pub spec fn Desk.stands_by(self, show: Stage, now: Instant) -> Bool {
 pub spec fn Desk.can_jump(self, number: CueNumber, length: Millis, now: Instant) -> Bool {
   @sheet.has(number)
     and looks_fit(@sheet.in_order(), @rig)
-    and is_safe(@stage.value, @rig, now)
+    and is_safe(@output.value, @rig, now)
     and now + length <= units.end_of_time
 }
 
 fn Desk.operate(edit self, move: Move, now: Instant) {
-  proposed = @stage_after(move, now)
+  match move {
+    :go => @go(now)
+    :jump(number, length) => {
+      @sheet.check_exists(number)
+      @put_on_stage(@stage_after_jump(number, length, now), Holds {}, now)
+    }
+    :out => @put_on_stage(Stage.dark(), Holds {}, now)
+    :hold(levels, length) => {
+      if not levels.all((lamp, _) => @rig.is_patched(lamp)) { fail Refusal.unpatched }
+      @hold_over(@stage, @holds.adding(levels, @output.levels_at(now), length, now), now)
+    }
+    :release(lamps) => @hold_over(@stage, @holds.without(lamps), now)
+    :release_all => @hold_over(@stage, Holds {}, now)
+  }
+}
+
+fn Desk.go(edit self, now: Instant) {
+  proposed = @stage_after_go(now)
   first_cue = proposed.phases[0].cue
-  @put_on_stage(proposed, now) catch overload {
-    if move is :go and @mode is :performance and first_cue is some(cue) {
+  @put_on_stage(proposed, @holds, now) catch overload {
+    if @mode is :performance and first_cue is some(cue) {
       fail RefusedGo { reading: overload.reading, cue, is_still: @stage.is_still(now) }
     }
 
     fail overload
-  }
-}
-
-fn Desk.stage_after(self, move: Move, now: Instant) -> Stage {
-  claim if succeeds and @sheet.is_valid() { makes_move(result, @stage.value, @sheet, move, now) }
-  claim if succeeds { @keeps_unused_lamps_off(result, now) }
-
-  match move {
-    :go => @stage_after_go(now)
-    :jump(number, length) => {
-      @sheet.check_exists(number)
-      @stage_after_jump(number, length, now)
-    }
-    :out => Stage.dark()
   }
 }
 
@@ -380,24 +434,36 @@ fn Desk.stage_after_go(self, now: Instant) -> Stage {
 // If the cue has been deleted, this goes to the one before.
 fn Desk.stage_after_jump(self, number: CueNumber, length: Millis, now: Instant) -> Stage {
   claim if @sheet.is_valid() {
-    makes_jump(result, @stage.value, @sheet, number, length, now)
+    makes_jump(result, @output.value, @sheet, number, length, now)
   }
 
   claim @keeps_unused_lamps_off(result, now)
   claim if @can_jump(number, length, now) { fits(result, @rig, now) } by {
     count = @sheet.position_after(number)
-    safety.jump_fits(result, @stage.value, @rig, @sheet.in_order(), count, length, now)
+    safety.jump_fits(result, @output.value, @rig, @sheet.in_order(), count, length, now)
   }
 
   proof if @sheet.is_valid() { rank_finds_cue(@sheet, number) }
   all_cues = @sheet.cues()
-  @stage.jump(all_cues, cues.count_through(all_cues, number), length, now)
+  @output.jump(all_cues, cues.count_through(all_cues, number), length, now)
 }
 
-fn Desk.put_on_stage(edit self, take proposed: Stage, now: Instant) {
-  claim if succeeds { is_safe(@stage.value, @rig, now) }
+// It has to fit twice: as if no lamp were held, and then with these holds.
+fn Desk.put_on_stage(edit self, take proposed: Stage, holds: Holds, now: Instant) {
+  claim if succeeds { @is_safe(now) }
 
   proof if proposed.is_out() { safety.blackout_fits(proposed, @rig, now) }
   safety.check(proposed, @rig, now)
-  @stage = Frozen.of(proposed)
+  @hold_over(Frozen.of(proposed), holds, now)
+}
+
+// Takes a stage that has passed its own check. So with no lamp held, there's nothing to refuse.
+fn Desk.hold_over(edit self, take stage: Frozen<Stage>, holds: Holds, now: Instant) {
+  var output = stage
+  if not holds.is_empty() {
+    output = Frozen.of(stage.with_holds(holds))
+    safety.check(output.value, @rig, now)
+  }
+
+  (@stage, @holds, @output) = (stage, holds, output)
 }

@@ -1,6 +1,7 @@
 // Parses a line into a request. README.md describes the commands.
 import ./cues { Scope }
 import ./desk { Command, CueChange, Move, RigChange, View }
+import ./holds { Levels }
 import ./refusal { Refusal }
 import ./rig { Circuit, Fixture }
 import ./sheet { Action, Edit, Setting, Settings }
@@ -26,6 +27,9 @@ pub table Verb | usage: Str {
   go           | "GO"
   jump         | "JUMP cue [seconds]"
   out          | "OUT"
+  at           | "AT lamps=level ... [IN seconds]"
+  release      | "RELEASE [lamps]"
+  held         | "HELD"
   levels       | "LEVELS"
   live         | "LIVE"
   blind        | "BLIND"
@@ -39,7 +43,7 @@ pub table Verb | usage: Str {
 // The line began with a command, but had too few or too many words for it.
 pub data Misuse { verb: Verb }
 
-pub type Query = rig | levels
+pub type Query = rig | levels | held
 
 // A query that goes through every cue, and so could hold up the operator.
 pub type Report = cues | look(CueNumber) | check
@@ -88,6 +92,10 @@ pub fn parse(line: [u8]) -> Request {
     ["jump", cue] => operate(:jump(parse_cue(cue), 0))
     ["jump", cue, length] => operate(:jump(parse_cue(cue), parse_time(length)))
     ["out"] => operate(:out)
+    ["at", ..] => operate(parse_hold(words[1..]))
+    ["release"] => operate(:release_all)
+    ["release", lamps] => operate(:release(parse_lamps(lamps)))
+    ["held"] => :query(:held)
     ["levels"] => :query(:levels)
     ["watch"] => :watch
     ["check"] => :report(:check)
@@ -100,7 +108,7 @@ pub fn parse(line: [u8]) -> Request {
 
 fn rewire(take change: RigChange) -> Request { :command(:rewire(change)) }
 fn revise(take change: CueChange) -> Request { :command(:revise(change)) }
-fn operate(move: Move) -> Request { :command(:operate(move)) }
+fn operate(take move: Move) -> Request { :command(:operate(move)) }
 
 fn parse_name(word: Str) -> CircuitName { CircuitName.of(word) else fail Refusal.bad_name }
 
@@ -137,16 +145,38 @@ fn parse_edit(action: Action, cue: Str, words: [Str]) -> Edit {
   number = parse_cue(cue)
   var settings: Settings = Map()
   for word in words {
-    (lamps, level) = word.cut('=')
-    setting = parse_setting(level else fail Refusal.bad_level)
-    for lamp in parse_lamps(lamps) { settings[lamp] = setting }
+    (lamps, setting) = parse_setting(word)
+    for lamp in lamps { settings[lamp] = setting }
   }
 
   Edit { action, number, settings }
 }
 
-fn parse_setting(word: Str) -> Setting {
-  if word == "keep" { return :keep }
+// Reads the words after AT. The later word wins here too.
+fn parse_hold(words: [Str]) -> Move {
+  is_timed = words.get(words.size - 2) == "in"
+  settings = if is_timed { words[..words.size - 2] } else { words }
+  if settings.is_empty() or settings.has("in") { fail Misuse { verb: :at } }
+
+  var levels: Levels = Map()
+  for word in settings {
+    (lamps, setting) = parse_setting(word)
+    :level(level) = setting else fail Refusal.bad_level
+    for lamp in lamps { levels[lamp] = level }
+  }
+
+  :hold(levels, if is_timed { parse_time(words[words.size - 1]) } else { 0 })
+}
+
+// Reads "1-4=50" or "7=keep".
+fn parse_setting(word: Str) -> (List<Lamp>, Setting) {
+  (lamps, value) = word.cut('=')
+  level = value else fail Refusal.bad_level
+  setting: Setting = if level == "keep" { :keep } else { :level(parse_level(level)) }
+  (parse_lamps(lamps), setting)
+}
+
+fn parse_level(word: Str) -> Level {
   number = word.parse_digits(10) else fail Refusal.bad_level
-  :level(Level.of(number) else fail Refusal.bad_level)
+  Level.of(number) else fail Refusal.bad_level
 }

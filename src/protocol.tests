@@ -23,6 +23,21 @@ test "a word that's out of range is refused, with the reason" {
     ("TIME 1 -1 1", "bad_time"),
     ("TIME 1 1 3600.001", "bad_time"),
     ("FOLLOW 1 0.0001", "bad_time"),
+    ("AT", "usage"),
+    ("AT IN", "usage"),
+    ("AT IN 2", "usage"),
+    ("AT 1=5 IN", "usage"),
+    ("AT 1=5 IN 2 2=5", "usage"),
+    ("AT 1=5 IN 2 IN 2", "usage"),
+    ("AT 1", "bad_level"),
+    ("AT 1=101", "bad_level"),
+    ("AT 1=keep", "bad_level"),
+    ("AT 1=keep 1=5", "bad_level"),
+    ("AT 513=5", "bad_lamp"),
+    ("AT 1=0 IN 3601", "bad_time"),
+    ("RELEASE 0", "bad_lamp"),
+    ("RELEASE 1 2", "usage"),
+    ("HELD 1", "usage"),
   ] {
     expect booth.send(line) == "ERR {reason}"
   }

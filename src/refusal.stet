@@ -15,7 +15,7 @@ pub table Refusal   | explanation: Str {
   too_many_circuits | "there's room for 512 circuits"
   too_many_cues     | "there's room for 1000 cues"
   cue_exists        | "that cue is already recorded"
-  lamp_in_use       | "a cue still lights that lamp"
+  lamp_in_use       | "a cue still lights that lamp, or it's held"
   unanswered        | "first answer TRACK, ONLY or CANCEL"
   no_question       | "no edit is waiting for an answer"
   end_of_show       | "there's no next cue"

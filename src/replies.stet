@@ -1,6 +1,7 @@
 // Words what the desk has to say. A reply doesn't include its last line ending.
 import ./cues { Cue }
 import ./desk { Command, Desk, RefusedGo }
+import ./holds { Holds }
 import ./protocol { Query }
 import ./rig { Rig, Source }
 import ./safety { HeavyLook, Reading }
@@ -12,6 +13,7 @@ pub fn to_query(desk: Desk, query: Query, now: Instant) -> Text {
   match query {
     :rig => listing(rig_lines(desk.rig))
     :levels => levels(desk, now)
+    :held => held_line(desk.holds)
   }
 }
 
@@ -36,7 +38,7 @@ pub fn to_check(rig: Rig, all_cues: [Cue]) -> Text {
 
 // Takes the desk as the command left it.
 pub fn to_command(desk: Desk, command: Command) -> Text {
-  if command is :operate(_) { "OK {stage_text(desk, desk.stage.settles_at())}" } else { "OK" }
+  if command is :operate(_) { "OK {stage_text(desk, desk.output.settles_at())}" } else { "OK" }
 }
 
 pub fn levels(desk: Desk, now: Instant) -> Text { "LEVELS {stage_text(desk, now)}" }
@@ -89,6 +91,15 @@ fn cue_line(cue: Cue) -> Text {
   line
 }
 
+fn held_line(holds: Holds) -> Text {
+  var line = "HELD"
+  for lamp in 0..lamp_count {
+    if holds.fades[lamp] is some(fade) { line.add(" {lamp_text(lamp)}={fade.to}") }
+  }
+
+  line
+}
+
 fn check_line(reading: Reading) -> Text {
   "{if reading.is_overload() { "OVER" } else { "FITS" }} {reading_text(reading)}"
 }
@@ -117,7 +128,7 @@ fn load_text(centiwatts: Int, limit: Watts) -> Text {
 }
 
 fn stage_text(desk: Desk, time: Instant) -> Text {
-  stage = desk.stage
+  stage = desk.output
   look_text(desk.rig, stage.cue_at(time), stage.levels_at(time))
 }
 

@@ -121,7 +121,7 @@ fn stream_levels(edit connection: listener.Connection, clock: ShowClock) {
   loop {
     (version, now) = (console.version(), clock.now())
     frame = replies.levels(console.current(), now)
-    settles_at = console.current().stage.settles_at()
+    settles_at = console.current().output.settles_at()
     if frame != sent {
       connection.send("{frame}\n")
       connection.flush()  // Or it's held back for as long as empty lines keep coming.

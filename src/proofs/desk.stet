@@ -11,19 +11,19 @@ pub fn jump_matches_gos(desk: Desk, presses: [Instant], length: Millis, now: Ins
   // allow(lost-edit): it's a dry run
   player.run(:operate(:out), now)
   for press in presses {
-    invariant identical(player.sheet, desk.sheet)
+    invariant identical(player.sheet, desk.sheet) and player.holds.is_empty()
     invariant if desk.sheet.is_valid() { ends_on_its_look(player.stage.value, desk.sheet) }
 
     player.run(:operate(:go), press)
   }
 
-  played = player.stage
+  played = player.output
   reached = played.cue_at(played.settles_at()) else return true
   var jumper = copy desk
 
   // allow(lost-edit): so is this
   jumper.run(:operate(:jump(reached, length)), now)
-  jumped = jumper.stage
+  jumped = jumper.output
   jumped.levels_at(jumped.settles_at()) == played.levels_at(played.settles_at())
 }
 
@@ -41,6 +41,7 @@ pub fn patient_gos_are_accepted(desk: Desk, presses: [Instant], now: Instant) ->
   latest_press = units.end_of_time - show.settles_at()
   for press in presses {
     invariant identical(player.sheet, desk.sheet) and identical(player.rig, desk.rig)
+    invariant player.holds.is_empty()
     invariant if desk.sheet.is_valid() { ends_a_sequence(player.stage.value, desk.sheet) }
 
     current = player.stage
@@ -67,7 +68,7 @@ pub fn patient_gos_are_accepted(desk: Desk, presses: [Instant], now: Instant) ->
 pub fn jump_is_accepted(desk: Desk, number: CueNumber, length: Millis, now: Instant) -> Bool {
   claim if succeeds
       and desk.sheet.has(number)
-      and is_safe(desk.stage.value, desk.rig, now)
+      and is_safe(desk.output.value, desk.rig, now)
       and now + length <= units.end_of_time {
     result
   }
@@ -137,7 +138,7 @@ proof fn playing_makes_go(stage: Stage, before: Phase, sheet: Sheet, now: Instan
 
 spec fn Desk.keeps_unused_lamps_off(self, next: Stage, now: Instant) -> Bool {
   every lamp: Lamp {
-    if @sheet.leaves_off(lamp) and @stage.value.level_at(now, lamp) == 0 {
+    if @sheet.leaves_off(lamp) and not @holds.has(lamp) and @stage.value.level_at(now, lamp) == 0 {
       next.leaves_off(lamp, now)
     }
   }
