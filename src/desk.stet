@@ -78,7 +78,10 @@ pub type Move =
   | release_all
 
 // A GO that would overload in a performance, with what the operator needs to get past it.
-pub data RefusedGo { reading: Reading, cue: CueNumber, is_still: Bool }
+pub data RefusedGo { reading: Reading, cue: CueNumber, advice: Advice }
+
+// A JUMP is always offered, and this says what else may help.
+pub type Advice = wait | release | only_jump
 
 pub fn Desk.new() -> Desk { Desk {} }
 
@@ -193,13 +196,17 @@ pub fn Desk.run(edit self, command: Command, now: Instant) {
   }
 
   // Just a GO in a performance is refused with advice. That names the lowest cue after the one on
-  // stage, and says whether there's anything to wait for.
+  // stage. It says to release only if a lamp is held, or else whether there's anything to wait for.
   claim if command is :operate(:go) and old @mode is :performance { never fails Overload }
-  claim if fails RefusedGo { cue, is_still, .. } {
+  claim if fails RefusedGo { cue, advice, .. } {
     was = (old self).stage.value
     command is :operate(:go)
       and @mode is :performance
-      and is_still == was.is_still(now)
+      and match advice {
+        :release => not (old @holds).is_empty()
+        :wait => not was.is_still(now)
+        :only_jump => was.is_still(now)
+      }
       and (not @sheet.is_valid() or @sheet.is_next(cue, was.cue_at(now)))
   }
 
@@ -392,13 +399,21 @@ fn Desk.operate(edit self, move: Move, now: Instant) {
 fn Desk.go(edit self, now: Instant) {
   proposed = @stage_after_go(now)
   first_cue = proposed.phases[0].cue
-  @put_on_stage(proposed, @holds, now) catch overload {
-    if @mode is :performance and first_cue is some(cue) {
-      fail RefusedGo { reading: overload.reading, cue, is_still: @stage.is_still(now) }
-    }
-
-    fail overload
+  safety.check(proposed, @rig, now) catch overload {
+    @refuse_go(overload, first_cue, if @stage.is_still(now) { :only_jump } else { :wait })
   }
+
+  @hold_over(Frozen.of(proposed), @holds, now) catch overload {
+    @refuse_go(overload, first_cue, :release)
+  }
+}
+
+fn Desk.refuse_go(self, take overload: Overload, first_cue: CueNumber?, advice: Advice) -> never {
+  if @mode is :performance and first_cue is some(cue) {
+    fail RefusedGo { reading: overload.reading, cue, advice }
+  }
+
+  fail overload
 }
 
 fn Desk.stage_after_go(self, now: Instant) -> Stage {

@@ -90,3 +90,29 @@ test "a lamp that a timed JUMP has released can't be unpatched until it's dark" 
   booth.wait(2s)
   expect booth.send("UNPATCH 3") == "OK"
 }
+
+// ## What to do about a refused GO
+
+test "a GO that only the holds would overload says to release them, or to jump" {
+  var booth = Booth.with_spare_lamp()
+  booth.run(["JUMP 1", "AT 3=40"])
+  refusal = overload(1_400, "1000 W, 3 s into cue 2")
+  expect booth.send("GO") == refusal
+  expect booth.send("CHECK") == "LIST 1\nFITS circuit a peaks at 1000 W of 1000 W, 3 s into cue 2"
+  expect booth.send("PERFORM") == "OK"
+  expect booth.send("GO") == "{refusal}; RELEASE, or JUMP 2"
+  expect booth.send("JUMP 2 4") == "OK 2 1=60 2=40 3=0"
+  expect booth.send("HELD") == "HELD"
+  booth.wait(2s)
+  expect booth.send("LEVELS") == "LEVELS 2 1=60 2=20 3=20"
+}
+
+test "a GO that the cues alone would overload gets the advice that it would with no holds" {
+  var booth = Booth.with_spare_lamp()
+  booth.run(["SET 2 1=0 2=100", "TRACK", "TIME 2 1 4", "JUMP 1", "SET 1 1=0", "TRACK", "PERFORM"])
+  booth.run([each("AT 1=0", "AT 3=10 IN 60")])
+  expect booth.send("GO") == overload(1_450, "1000 W, 1 s into cue 2; waiting won't help, JUMP 2")
+
+  booth.run(["RELEASE", "JUMP 1 60", "AT 1=0"])
+  expect booth.send("GO") == overload(1_590, "1000 W, 1 s into cue 2; wait, or JUMP 2")
+}

@@ -46,7 +46,12 @@ pub fn levels(desk: Desk, now: Instant) -> Text { "LEVELS {stage_text(desk, now)
 pub fn overload(reading: Reading) -> Text { "ERR overload: {reading_text(reading)}" }
 
 pub fn refused_go(refused: RefusedGo) -> Text {
-  advice = if refused.is_still { "waiting won't help," } else { "wait, or" }
+  advice = match refused.advice {
+    :wait => "wait, or"
+    :release => "RELEASE, or"
+    :only_jump => "waiting won't help,"
+  }
+
   "{overload(refused.reading)}; {advice} JUMP {cue_text(refused.cue)}"
 }
 
