@@ -102,6 +102,13 @@ fn Dimmer.aim(edit self, percent: Int, cue: TimedCue) {
   if @ticks_left == 0 { @level = @target } else { @step = (@target - @level) / @ticks_left }
 }
 
+// Sets off from this dimmer's whole percent, even if it's already heading for that level.
+fn Dimmer.sent_to(self, percent: Int, length: Int) -> Dimmer {
+  (level, target) = (@level / 60 * 60, 60 * percent)
+  if length == 0 { return Dimmer { level: target, target } }
+  Dimmer { level, target, step: (target - level) / length, ticks_left: length }
+}
+
 fn Dimmer.tick(edit self) {
   if @ticks_left == 0 { return }
   @level += @step
@@ -200,6 +207,8 @@ type Action =
   | go
   | jump(Position, Tick)
   | out
+  | hold(Lamp, Quarters, Tick)
+  | release(Lamp?)
   | set(Position, Lamp, Quarters, carries: Bool, is_live: Bool)
   | time(Position, up: Tick, down: Tick)
   | follow(Position, Tick?)
@@ -232,13 +241,20 @@ data Theater {
   show: List<ModelCue>,
   timings: [TimedCue; 4],
   wiring: Wiring = Wiring {},
-  dimmers: [Dimmer; 3] = [Dimmer {}; 3],
+  dimmers: [Dimmer; 3] = [Dimmer {}; 3],  // As the cues have them.
+  held: [Dimmer?; 3] = [none; 3],
   on_stage: Int = 0,  // A cue's number, or 0 before the first.
   waiting: List<Fired> = [],
   is_performing: Bool = false,
 }
 
 fn Theater.new(timings: [TimedCue; 4]) -> Theater { Theater { show: show_of(timings), timings } }
+
+fn Theater.lamps(self) -> List<Dimmer> {
+  List.filled_by(3, lamp => @held[lamp] else @dimmers[lamp])
+}
+
+fn Theater.without_holds(self) -> Theater { Theater { ..self, held: [none; 3] } }
 
 fn Theater.start_due_cues(edit self) {
   while @waiting.first()?.wait == 0 {
@@ -250,10 +266,13 @@ fn Theater.start_due_cues(edit self) {
 
 // Lets a millisecond pass, and returns whether the wiring held.
 fn Theater.tick(edit self) -> Bool {
-  held_at_first = @wiring.feeds(@dimmers)
-  for edit dimmer in @dimmers { dimmer.tick() }
+  held_at_first = @wiring.feeds(@lamps())
+  for lamp in 0..3 {
+    @dimmers[lamp].tick()
+    if edit @held[lamp] is some(dimmer) { dimmer.tick() }
+  }
 
-  held = held_at_first and @wiring.feeds(@dimmers)
+  held = held_at_first and @wiring.feeds(@lamps())
   if not @waiting.is_empty() { @waiting[0].wait -= 1 }
   @start_due_cues()
   held
@@ -262,12 +281,7 @@ fn Theater.tick(edit self) -> Bool {
 fn Theater.jump(edit self, number: Int, length: Int) {
   (@on_stage, @waiting) = (number, [])
   for lamp, percent in look_before(@show, number) {
-    (level, target) = (@dimmers[lamp].level / 60 * 60, 60 * percent)
-    @dimmers[lamp] = if length == 0 {
-      Dimmer { level: target, target }
-    } else {
-      Dimmer { level, target, step: (target - level) / length, ticks_left: length }
-    }
+    @dimmers[lamp] = @lamps()[lamp].sent_to(percent, length)
   }
 }
 
@@ -290,15 +304,33 @@ fn Theater.act(edit self, action: Action) -> List<Text> {
     }
     :jump(at, length) => {
       @jump(at + 1, length)
+      @held = [none; 3]
       ["JUMP {at + 1} 0.00{length}"]
     }
     :out => {
       @jump(0, 0)
+      @held = [none; 3]
       ["OUT"]
+    }
+    :hold(lamp, quarters, length) => {
+      @held[lamp] = @lamps()[lamp].sent_to(25 * quarters, length)
+      ["AT {lamp + 1}={25 * quarters} IN 0.00{length}"]
+    }
+    :release(some(lamp)) => {
+      @held[lamp] = none
+      ["RELEASE {lamp + 1}"]
+    }
+    :release(none) => {
+      @held = [none; 3]
+      ["RELEASE"]
     }
     :set(at, lamp, quarters, carries, is_live) => {
       line = apply(edit @show, at + 1, :set(lamp, quarters), carries) else panic("SET has a line")
-      if is_live { @jump(at + 1, 0) }
+      if is_live {
+        @jump(at + 1, 0)
+        @held[lamp] = none
+      }
+
       [if is_live { "LIVE" } else { "BLIND" }, line, if carries { "TRACK" } else { "ONLY" }]
     }
     :time(at, up, down) => {
@@ -324,9 +356,23 @@ fn Theater.act(edit self, action: Action) -> List<Text> {
   }
 }
 
+fn Theater.look(self) -> Look {
+  lamps = @lamps()
+  [lamps[0].level / 60, lamps[1].level / 60, lamps[2].level / 60]
+}
+
+fn Theater.held_text(self) -> Text {
+  var text = "HELD"
+  for lamp in 0..3 {
+    if @held[lamp] is some(dimmer) { text.add(" {lamp + 1}={dimmer.target / 60}") }
+  }
+
+  text
+}
+
 fn Theater.stage_text(self) -> Text {
   cue: Text = if @on_stage == 0 { "out" } else { "{@on_stage}" }
-  "{cue} {look_text([@dimmers[0].level / 60, @dimmers[1].level / 60, @dimmers[2].level / 60])}"
+  "{cue} {look_text(@look())}"
 }
 
 // Where the stage ends up if it's left alone, or none if it overloads on the way.
@@ -349,20 +395,43 @@ fn compare(edit booth: Booth, edit theater: Theater, action: Action) {
   var draft = copy theater, reply = ""
   for line in draft.act(action) { reply = booth.send(line) }
 
+  var unheld = theater.without_holds()
+  _ = unheld.act(action)
+  fits_unheld = unheld.without_holds().outcome() is not none
   if action is :go and theater.on_stage == 4 {
     expect reply == "ERR end_of_show"
-  } else if draft.outcome() is some(ending) {
-    expect reply == if action is :go | :jump(_, _) | :out { "OK {ending}" } else { "OK" }
+  } else if fits_unheld and draft.outcome() is some(ending) {
+    is_move = action is :go | :jump(_, _) | :out | :hold(_, _, _) | :release(_)
+    expect reply == if is_move { "OK {ending}" } else { "OK" }
     theater = draft
   } else {
-    expect reply.starts_with("ERR overload")
+    expect reply.starts_with("ERR overload") and action is not :release(none)
+    advice = if fits_unheld { "RELEASE, or JUMP {theater.on_stage + 1}" } else { theater.advice() }
     is_advised = action is :go and theater.is_performing
-    expect (reply.cut_text("; ").1 else "") == if is_advised { theater.advice() } else { "" }
+    expect (reply.cut_text("; ").1 else "") == if is_advised { advice } else { "" }
     if reply.contains("waiting won't help") {
       var later = copy booth
       later.wait(1h)
       expect later.send("GO") == reply
     }
+
+    if reply.contains("RELEASE") {
+      var released = copy booth
+      released.run(["RELEASE", "GO"])
+    }
+  }
+
+  expect booth.send("HELD") == theater.held_text()
+}
+
+// The same, and then compares the levels for a while.
+fn compare_and_pause(edit booth: Booth, edit theater: Theater, action: Action, pause: Pause) {
+  compare(edit booth, edit theater, action)
+  expect booth.send("LEVELS") == "LEVELS {theater.stage_text()}"
+  for _ in 0..pause {
+    expect theater.tick()
+    booth.wait(1ms)
+    expect booth.send("LEVELS") == "LEVELS {theater.stage_text()}"
   }
 }
 
@@ -382,27 +451,37 @@ test "whenever anyone steps in, the console moves and refuses as the model does"
 ) {
   var theater = Theater(cues), booth = booth_with(cues)
   for (before, chosen, after) in steps {
-    for (action, pause) in [(Action.go, before), (chosen, after)] {
-      compare(edit booth, edit theater, action)
-      expect booth.send("LEVELS") == "LEVELS {theater.stage_text()}"
-      for _ in 0..pause {
-        expect theater.tick()
-        booth.wait(1ms)
-        expect booth.send("LEVELS") == "LEVELS {theater.stage_text()}"
-      }
-    }
+    compare_and_pause(edit booth, edit theater, :go, before)
+    compare_and_pause(edit booth, edit theater, chosen, after)
+  }
+}
+
+// An AT comes before each GO and each other action, so that most of them meet a held lamp.
+test "with lamps held, the console moves and refuses as the model does" (
+  cues: [TimedCue; 4],
+  steps: [((Lamp, Quarters, Tick), Pause, Action?, Pause); 10],
+) {
+  var theater = Theater(cues), booth = booth_with(cues)
+  for ((lamp, quarters, length), before, chosen, after) in steps {
+    compare_and_pause(edit booth, edit theater, :hold(lamp, quarters, length), before)
+    compare_and_pause(edit booth, edit theater, chosen else :go, after)
   }
 }
 
 // This skips PERFORM, since few of the shows that it accepts would ever have a GO refused.
 test "in a performance, every refused GO gives the model's advice" (
   cues: [TimedCue; 4],
-  steps: [((Position, Tick)?, Pause); 12],
+  steps: [((Lamp, Quarters, Tick)?, (Position, Tick)?, Pause); 12],
+  uses_holds: Bool,
 ) {
   recorded = booth_with(cues).desk
   var booth = Booth { desk: Desk.restore(recorded.rig, recorded.sheet, :performance) }
   var theater = Theater { ..Theater(cues), is_performing: true }
-  for (jump, pause) in steps {
+  for (hold, jump, pause) in steps {
+    if uses_holds and hold is some((lamp, quarters, length)) {
+      compare(edit booth, edit theater, :hold(lamp, quarters, length))
+    }
+
     action: Action = if jump is some((at, length)) { :jump(at, length) } else { :go }
     compare(edit booth, edit theater, action)
     for _ in 0..pause {
