@@ -281,6 +281,54 @@ test "a watcher is sent a timed jump to the cue that's already on stage" {
   })
 }
 
+// ## Holds
+
+// The circuit can feed one of its three lamps at full, and the second cue uses all of that.
+fn record_with_spare_lamp() {
+  prepare(["CIRCUIT a 1000", "PATCH 1-3 a 1000"])
+  prepare(["RECORD 1 1=60", "TRACK", "RECORD 2 2=40", "TRACK", "RECORD 3 1=0", "TRACK"])
+}
+
+test "holds reach a watcher and outlast their connection, but not a restart" {
+  with_server(() => {
+    record_with_spare_lamp()
+    prepare(["JUMP 1"])
+    expect send("dimmers", "WATCH") == "LEVELS 1 1=60 2=0 3=0"
+    expect send("operator", "AT 2-3=10 3=30") == "OK 1 1=60 2=10 3=30"
+    expect receive("dimmers") == "LEVELS 1 1=60 2=10 3=30"
+    expect send("operator", "AT IN 2") == "ERR usage: AT lamps=level ... [IN seconds]"
+    expect write_bytes("operator", "x".repeat(9_000), 1s).is_closed()
+    expect send("newcomer", "HELD") == "HELD 2=10 3=30"
+
+    prepare(["TIME 1 1 1"])  // This saves the show while the lamps are held.
+    power_loss()
+    start([])
+    expect send("after", "HELD") == "HELD"
+  })
+}
+
+test "a watcher is sent every step of an AT's fade, and of a cue's once its lamp is released" {
+  with_server(() => {
+    record_with_spare_lamp()
+    prepare(["TIME 1 4 4"])
+    expect send("dimmers", "WATCH") == "LEVELS out 1=0 2=0 3=0"
+    expect send("operator", "AT 1=100 IN 3") == "OK out 1=100 2=0 3=0"
+    wait(4s)
+    expect receive("dimmers")
+      == List.filled_by(100, step => "LEVELS out 1={step + 1} 2=0 3=0").join("\n")
+
+    pressed = checkpoint().at
+    expect send("operator", "GO") == "OK 1 1=100 2=0 3=0"
+
+    // The cue has the lamp at 30 from 2,000 to 2,066 ms, and sending takes some of that time.
+    wait(Duration.from_ms(pressed + 2_033 - checkpoint().at))
+    expect send("operator", "RELEASE 1-2") == "OK 1 1=60 2=0 3=0"
+    wait(3s)
+    levels = [100] + List.filled_by(31, step => 30 + step)
+    expect receive("dimmers") == levels.map(level => "LEVELS 1 1={level} 2=0 3=0").join("\n")
+  })
+}
+
 // ## Failures
 
 test "after a power cut the stage is dark, and the performance can be picked up by a jump" {
@@ -343,6 +391,8 @@ test "a performance runs on a disk that has failed or stalled" {
     set_disk_fault(each(:error, :slow(60s)), optional: true)  // Nothing should run into it.
     expect send("operator", "GO") == "OK 1 1=100 2=0"
     expect send("operator", "JUMP 2") == "OK 2 1=0 2=100"
+    expect send("operator", "AT 1=70 2=0") == "OK 2 1=70 2=0"
+    expect send("operator", "RELEASE") == "OK 2 1=0 2=100"
     expect send("operator", "OUT") == "OK out 1=0 2=0"
   })
 }
@@ -454,6 +504,30 @@ test "if that change can't be taken off the disk, its client is told that it may
   })
 }
 
+test "a change is refused and forgotten if it doesn't suit a lamp that's held while it's saved" {
+  (change, refusal) = each(
+    ("UNPATCH 3", "ERR lamp_in_use: a cue still lights that lamp, or it's held"),
+    ("CIRCUIT a 499", "ERR overload: circuit a peaks at 500 W of 499 W"),
+    ("TRACK", "ERR overload: circuit a peaks at 1010 W of 1000 W, 0 s into cue 1"),
+  )
+  with_server(() => {
+    record_with_spare_lamp()
+    prepare(["LIVE", "SET 1 1=51"])
+    show = send("reader", "RIG\nCUES")
+    set_disk_fault(:slow(2s))
+    _ = write_bytes("designer", "{change}\n", 0s)
+    wait(100ms)
+    expect send("operator", "AT 3=50") == "OK out 1=0 2=0 3=50"
+    wait(10s)
+    expect receive("designer") == refusal
+    expect send("operator", "LEVELS") == "LEVELS out 1=0 2=0 3=50"
+    set_disk_fault(:ok)
+    power_loss()
+    start([])
+    expect send("after", "RIG\nCUES") == show
+  })
+}
+
 test "setting the machine's clock doesn't disturb a fade" {
   with_server(() => {
     record_crossfade()
@@ -504,6 +578,20 @@ test "of two live edits that don't fit together, one is refused" {
       == ["ERR overload: circuit left peaks at 1200 W of 1000 W, 0 s into cue 0.5", "OK"]
     expect send("operator", "LEVELS")
       == if replies[0] == "OK" { "LEVELS 0.5 1=60 2=0" } else { "LEVELS 0.5 1=0 2=60" }
+  })
+}
+
+test "of an AT and another move that don't fit together, one is refused" {
+  (rival, levels) = each(("AT 2=40", "1 1=60 2=40 3=0"), ("GO", "2 1=60 2=40 3=0"))
+  with_server(() => {
+    record_with_spare_lamp()
+    prepare(["JUMP 1"])
+    replies = race([("a", "AT 3=10"), ("b", rival)])
+    (refused, accepted) = (replies.sorted()[0], replies.sorted()[1])
+    expect refused.starts_with("ERR overload: circuit a peaks at 1100 W of 1000 W")
+    expect accepted == if replies[1] == accepted { "OK {levels}" } else { "OK 1 1=60 2=0 3=10" }
+    wait(3s)
+    expect send("reader", "LEVELS") == "LEVELS {accepted.trim_prefix("OK ")}"
   })
 }
 
