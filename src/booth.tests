@@ -30,6 +30,13 @@ pub fn Booth.run(edit self, lines: [Str]) {
   }
 }
 
+// The same, from another connection.
+pub fn Booth.run_elsewhere(edit self, lines: [Str]) {
+  own = replace(edit @session, Session.new())
+  @run(lines)
+  @session = own
+}
+
 // Records cues such as "2.5 1=50", which carry forward.
 pub fn Booth.record(edit self, cues: [Str]) {
   for cue in cues { @run(["RECORD {cue}", "TRACK"]) }
@@ -51,7 +58,7 @@ pub fn Booth.send(edit self, line: Str) -> Text {
 }
 
 fn Booth.respond(edit self, line: Str) -> Text {
-  match @session.interpret(@desk, line) {
+  match @session.interpret(@desk, line, @now) {
     :reply(reply) => reply
     :query(query) => replies.to_query(@desk, query, @now)
     :report(:look(number)) => replies.to_look(@desk, number)

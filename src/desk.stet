@@ -275,9 +275,9 @@ fn Desk.uses_any(self, lamps: [Lamp], now: Instant) -> Bool {
 // ## The cues
 
 pub spec fn Desk.allows(self, proposed: Edit) -> Bool {
-  @mode is :rehearsal
-    and @sheet.allows(proposed)
-    and every lamp, setting in proposed.settings { setting is :keep or @rig.is_patched(lamp) }
+  @mode is :rehearsal and @sheet.allows(proposed) and every lamp, setting in proposed.settings {
+    not setting.needs_lamp() or @rig.is_patched(lamp)
+  }
 }
 
 pub fn Desk.check_edit(self, proposed: Edit) {
@@ -286,7 +286,7 @@ pub fn Desk.check_edit(self, proposed: Edit) {
   @check_unlocked()
   @sheet.check(proposed)
   for lamp, setting in proposed.settings {
-    if setting is :level(_) and not @rig.is_patched(lamp) { fail Refusal.unpatched }
+    if setting.needs_lamp() and not @rig.is_patched(lamp) { fail Refusal.unpatched }
   }
 }
 

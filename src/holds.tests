@@ -23,6 +23,7 @@ test "a spare lamp covers for a blown one in a performance" {
   expect booth.send("RELEASE 1") == overload(1_600, "1000 W, 3 s into cue 2")
   expect booth.send(each("RELEASE 2", "RELEASE 4-512")) == "OK 2 1=0 2=40 3=60"
   expect booth.send("RELEASE") == "OK 2 1=60 2=40 3=0"
+  expect booth.send("SET 2 STAGE") == "ERR performing"
 }
 
 test "AT is checked through a cue that's waiting to follow, and OUT releases every lamp" {

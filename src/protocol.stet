@@ -14,8 +14,8 @@ pub table Verb | usage: Str {
   unwire       | "UNWIRE name"
   patch        | "PATCH lamps circuit watts"
   unpatch      | "UNPATCH lamps"
-  record       | "RECORD cue [lamps=level ...]"
-  set          | "SET cue lamps=level ..."
+  record       | "RECORD cue [lamps=level ...], or RECORD cue STAGE"
+  set          | "SET cue lamps=level ..., or SET cue STAGE"
   delete       | "DELETE cue"
   track        | "TRACK"
   only         | "ONLY"
@@ -54,6 +54,7 @@ pub type Request =
   | command(Command)
   | view(View)
   | propose(Edit)
+  | propose_stage(Action, CueNumber)
   | answer(Scope)
   | cancel
   | status
@@ -77,6 +78,9 @@ pub fn parse(line: [u8]) -> Request {
     ["rig"] => :query(:rig)
     ["live"] => :view(:live)
     ["blind"] => :view(:blind)
+    ["record", cue, "stage"] => :propose_stage(:record, parse_cue(cue))
+    ["set", cue, "stage"] => :propose_stage(:set, parse_cue(cue))
+    ["record" | "set", _, ..] if words[2..].has("stage") => fail Misuse { verb }
     ["record", cue, ..] => :propose(parse_edit(:record, cue, words[2..]))
     ["set", cue, _, ..] => :propose(parse_edit(:set, cue, words[2..]))
     ["delete", cue] => :propose(Edit { action: :delete, number: parse_cue(cue) })

@@ -23,6 +23,11 @@ test "a word that's out of range is refused, with the reason" {
     ("TIME 1 -1 1", "bad_time"),
     ("TIME 1 1 3600.001", "bad_time"),
     ("FOLLOW 1 0.0001", "bad_time"),
+    ("RECORD 4 STAGE 1=5", "usage"),
+    ("SET 4 1=5 STAGE", "usage"),
+    ("SET 4 STAGE STAGE", "usage"),
+    ("RECORD STAGE", "bad_cue"),
+    ("RECORD 0 STAGE", "bad_cue"),
     ("AT", "usage"),
     ("AT IN", "usage"),
     ("AT IN 2", "usage"),

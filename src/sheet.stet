@@ -4,18 +4,39 @@ part proofs/sheet
 import sorted { SortedMap }
 import ./cues { Changes, Cue, played, rank, rank_through, Scope }
 import ./refusal { Refusal }
-import ./units { CueNumber, Lamp, Level, Millis }
+import ./units { CueNumber, Lamp, lamp_count, Level, Look, Millis }
 
 pub const max_cues = 1_000
 
-// What an edit does to one lamp. With `keep`, the cue no longer changes it.
-pub type Setting = level(Level) | keep
+// What an edit does to one lamp. With `keep`, the cue no longer changes it. With `reach`, the cue
+// gets that level only if it would otherwise finish at another.
+pub type Setting = level(Level) | keep | reach(Level)
 pub type Settings = Map<Lamp, Setting>
+
+// Reaching 0 needs no lamp, since no cue lights one that isn't patched.
+pub fn Setting.needs_lamp(self) -> Bool {
+  match self {
+    :level(_) => true
+    :keep => false
+    :reach(level) => level > 0
+  }
+}
 
 pub type Action = record | set | delete
 
 // An edit that may affect later cues. To delete a cue, it needs no settings.
 pub data Edit { action: Action, number: CueNumber, settings: Settings = Map() }
+
+// The edit that has a cue finish on just this look, whatever the cues are when it's made.
+pub fn Edit.reaching(action: Action, number: CueNumber, look: Look) -> Edit {
+  claim result.action == action and result.number == number
+  claim every lamp: Lamp { result.settings.get(lamp) == :reach(look[lamp]) }
+
+  var settings: Settings = Map()
+  for lamp in 0..lamp_count { settings[lamp] = :reach(look[lamp]) }
+
+  Edit { action, number, settings }
+}
 
 // Each cue's key is its number in hundredths. Copies of a sheet share their cues.
 pub type Sheet { rows: SortedMap<Int, Frozen<Cue>> = SortedMap.new() }
@@ -93,14 +114,16 @@ pub spec fn Sheet.has_asked_cue(self, was: Sheet, proposed: Edit) -> Bool {
   former = was.cue(proposed.number) else Cue { number: proposed.number }
   cue = @cue(proposed.number) else return false
   cue.is_timed_like(former) and every lamp: Lamp {
-    cue.changes[lamp] == change_after(former.changes[lamp], proposed.settings.get(lamp))
+    inherited = was.level_before(proposed.number, lamp)
+    cue.changes[lamp] == change_after(former.changes[lamp], inherited, proposed.settings.get(lamp))
   }
 }
 
-spec fn change_after(change: Level?, setting: Setting?) -> Level? {
+spec fn change_after(change: Level?, inherited: Level, setting: Setting?) -> Level? {
   match setting {
     some(:level(level)) => level
     some(:keep) => none
+    some(:reach(level)) => if (change else inherited) == level { change } else { level }
     none => change
   }
 }
@@ -109,7 +132,7 @@ spec fn change_after(change: Level?, setting: Setting?) -> Level? {
 pub spec fn Sheet.has_asked_look(self, was: Sheet, proposed: Edit) -> Bool {
   proposed.action is :delete or every lamp: Lamp {
     @level(proposed.number, lamp) == match proposed.settings.get(lamp) {
-      some(:level(level)) => level
+      some(:level(level) | :reach(level)) => level
       some(:keep) => was.level_before(proposed.number, lamp)
       none => was.level(proposed.number, lamp)
     }
@@ -185,7 +208,7 @@ pub fn Sheet.apply(edit self, proposed: Edit, scope: Scope) {
 
   claim if succeeds and (old self).is_valid() {
     every lamp: Lamp {
-      if (old self).leaves_off(lamp) and proposed.settings.get(lamp) is not some(:level(_)) {
+      if (old self).leaves_off(lamp) and proposed.settings.get(lamp)?.needs_lamp() != true {
         @leaves_off(lamp)
       }
     }
@@ -197,12 +220,14 @@ pub fn Sheet.apply(edit self, proposed: Edit, scope: Scope) {
   Edit { action, number, settings } = proposed
   var edited = @cues()
   at = cues.count_before(edited, number)
+  inherited = cues.look_after(edited, at)
   match action {
     :record => {
-      cue = Cue { number, changes: with_settings(cues.no_changes, settings) }
+      cue = Cue { number, changes: with_settings(cues.no_changes, inherited, settings) }
       cues.insert(edit edited, at, cue, scope)
     }
-    :set => cues.rewrite(edit edited, at, with_settings(edited[at].changes, settings), scope)
+    :set =>
+      cues.rewrite(edit edited, at, with_settings(edited[at].changes, inherited, settings), scope)
     :delete => {
       cues.delete(edit edited, at, scope)
       _ = @rows.remove(number.units)
@@ -260,21 +285,22 @@ fn Sheet.save(edit self, list: [Cue]) {
   proof if @is_valid() and is_ascending(list) and covers(list, self) { has_one_listing(self, list) }
 }
 
-fn with_settings(changes: Changes, settings: Settings) -> Changes {
+fn with_settings(changes: Changes, inherited: Look, settings: Settings) -> Changes {
   claim every lamp: Lamp {
-    result[lamp] == change_after(changes[lamp], settings.get(lamp))
+    result[lamp] == change_after(changes[lamp], inherited[lamp], settings.get(lamp))
   }
 
   var updated = changes
   for lamp, setting in settings {
     invariant every each: Lamp {
-      updated[each]
-        == change_after(changes[each], if _rest.has(each) { none } else { settings.get(each) })
+      done = if _rest.has(each) { none } else { settings.get(each) }
+      updated[each] == change_after(changes[each], inherited[each], done)
     }
 
-    updated[lamp] = match setting {
-      :level(level) => level
-      :keep => none
+    match setting {
+      :level(level) => updated[lamp] = level
+      :keep => updated[lamp] = none
+      :reach(level) => if (changes[lamp] else inherited[lamp]) != level { updated[lamp] = level }
     }
   }
 

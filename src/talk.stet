@@ -68,7 +68,7 @@ fn respond(
   // A line that isn't a command changes neither the show nor the stage.
   claim before console.run(_, _) { protocol.parse(line) returns _ }
 
-  step = session.interpret(console.current(), line)
+  step = session.interpret(console.current(), line, clock.now())
   match step {
     :reply(reply) => connection.send("{reply}\n")
     :query(query) => {

@@ -128,7 +128,9 @@ spec fn is_spliced(was: Sheet, list: [Cue], proposed: Edit, scope: Scope) -> Boo
     }
     and (proposed.action is :delete
       or list[at].is_timed_like(base) and every lamp: Lamp {
-        list[at].changes[lamp] == change_after(base.changes[lamp], proposed.settings.get(lamp))
+        inherited = was.level_before(proposed.number, lamp)
+        list[at].changes[lamp]
+          == change_after(base.changes[lamp], inherited, proposed.settings.get(lamp))
       })
 }
 
@@ -205,7 +207,7 @@ proof fn edit_lights_no_more(was: Sheet, now: Sheet, proposed: Edit, scope: Scop
   require was.is_valid(), now.is_valid(), now.is_edit_of(was, proposed, scope)
 
   claim every lamp: Lamp {
-    if was.leaves_off(lamp) and proposed.settings.get(lamp) is not some(:level(_)) {
+    if was.leaves_off(lamp) and proposed.settings.get(lamp)?.needs_lamp() != true {
       now.leaves_off(lamp)
     }
   } by {
