@@ -329,6 +329,23 @@ test "a watcher is sent every step of an AT's fade, and of a cue's once its lamp
   })
 }
 
+test "a cue that's recorded in mid-fade has the levels that it was asked at, after a power cut too" {
+  with_server(() => {
+    record_with_spare_lamp()
+    prepare(["JUMP 1", "AT 3=10 IN 1000"])
+    wait(550s)
+    expect send("designer", "RECORD 4 STAGE 1=5")
+      == "ERR usage: RECORD cue [lamps=level ...], or RECORD cue STAGE"
+    prepare(["RECORD 4 STAGE"])
+    wait(500s)
+    expect send("assistant", "SET 1 1=50\nTRACK").ends_with("\nOK")
+    prepare(["TRACK"])
+    power_loss()
+    start([])
+    expect send("after", "LOOK 4") == "LOOK 4 1=60 2=0 3=5"
+  })
+}
+
 // ## Failures
 
 test "after a power cut the stage is dark, and the performance can be picked up by a jump" {

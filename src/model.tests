@@ -81,6 +81,64 @@ test "after any edits, playing and jumping give the model's looks" (
   }
 }
 
+// Gives a cue this look, and touches just the lamps that have to change for that.
+fn record_look(edit show: List<ModelCue>, number: Int, look: Look, carries: Bool) {
+  at = show.count(cue => cue.number < number)
+  if show.get(at)?.number != number {
+    show.insert(at, ModelCue { number, look: look_before(show, at) })
+  }
+
+  for lamp in 0..3 {
+    if show[at].look[lamp] != look[lamp] { show[at].touches[lamp] = true }
+  }
+
+  show[at].look = look
+  reconcile(edit show, at + 1, carries)
+}
+
+fn cue_line(cue: ModelCue) -> Text {
+  var line = "CUE {cue.number} up 3 down 3"
+  for lamp in 0..3 {
+    if cue.touches[lamp] { line.add(" {lamp + 1}={cue.look[lamp]}") }
+  }
+
+  line
+}
+
+fn edit_elsewhere(edit booth: Booth, edit show: List<ModelCue>, edits: [(Number, Edit, Bool)]) {
+  for (number, change, carries) in edits {
+    line = apply(edit show, number, change, carries) else continue
+    booth.run_elsewhere([line, if carries { "TRACK" } else { "ONLY" }])
+  }
+}
+
+test "whatever is edited before the answer, recording the stage gives the model's cues" (
+  earlier: [(Number, Edit, Bool); 8],
+  on_stage: [Quarters; 3],
+  number: Number,
+  meanwhile: [(Number, Edit, Bool); 3],
+  carries: Bool,
+) {
+  var booth = Booth(["CIRCUIT strong 3000", "PATCH 1-3 strong 1000"]), show = List<ModelCue>()
+  edit_elsewhere(edit booth, edit show, earlier)
+  look = [25 * on_stage[0], 25 * on_stage[1], 25 * on_stage[2]]
+  existed = show.any(cue => cue.number == number)
+  booth.run(["AT {look_text(look)}", "{if existed { "SET" } else { "RECORD" }} {number} STAGE"])
+  booth.run(["OUT"])
+  edit_elsewhere(edit booth, edit show, meanwhile)
+
+  reply = booth.send(if carries { "TRACK" } else { "ONLY" })
+  if existed == show.any(cue => cue.number == number) {
+    expect reply == "OK"
+    expect booth.send("LOOK {number}") == "LOOK {number} {look_text(look)}"
+    record_look(edit show, number, look, carries)
+  } else {
+    expect reply == if existed { "ERR no_cue" } else { "ERR cue_exists" }
+  }
+
+  expect booth.send("CUES").lines()[1..].join("\n") == show.map(cue => cue_line(cue)).join("\n")
+}
+
 // ## Fading
 
 // Lamps 1 and 2 share a circuit, and lamp 3 has one to itself.
@@ -210,6 +268,7 @@ type Action =
   | hold(Lamp, Quarters, Tick)
   | release(Lamp?)
   | set(Position, Lamp, Quarters, carries: Bool, is_live: Bool)
+  | set_stage(Position, carries: Bool, is_live: Bool)
   | time(Position, up: Tick, down: Tick)
   | follow(Position, Tick?)
   | supply(Power)
@@ -331,6 +390,16 @@ fn Theater.act(edit self, action: Action) -> List<Text> {
         @held[lamp] = none
       }
 
+      [if is_live { "LIVE" } else { "BLIND" }, line, if carries { "TRACK" } else { "ONLY" }]
+    }
+    :set_stage(at, carries, is_live) => {
+      record_look(edit @show, at + 1, @look(), carries)
+      if is_live {
+        @jump(at + 1, 0)
+        @held = [none; 3]
+      }
+
+      line = "SET {at + 1} STAGE"
       [if is_live { "LIVE" } else { "BLIND" }, line, if carries { "TRACK" } else { "ONLY" }]
     }
     :time(at, up, down) => {
