@@ -43,6 +43,23 @@ fn record_show(edit designer: Connection) {
   }
 }
 
+// Every lamp is held on a fade of its own, while all the cues wait to follow.
+fn hold_and_record(edit operator: Connection) {
+  for lamp in 1..=lamp_count { _ = send(edit operator, "AT {lamp}=50 IN {lamp}") }
+
+  exchange(edit operator, "HELD", "HELD {every_lamp_at(50)}")
+  exchange(edit operator, "GO", "OK 1000 {every_lamp_at(50)}")
+  exchange(edit operator, "AT{" 1-512=1".repeat(1_000)} IN 3600", "OK 1000 {every_lamp_at(1)}")
+  exchange(edit operator, "AT {every_lamp_at(100)}", "OK 1000 {every_lamp_at(100)}")
+  exchange(edit operator, "RELEASE 2-512", "OK 1000 {every_lamp_at(100)}")
+  exchange(edit operator, "AT 1-512=11", "OK 1000 {every_lamp_at(11)}")
+  _ = send(edit operator, "SET 501 STAGE")
+  exchange(edit operator, "ONLY")
+  exchange(edit operator, "LOOK 501", "LOOK 501 {every_lamp_at(11)}")
+  exchange(edit operator, "RELEASE", "OK 1000 {every_lamp_at(100)}")
+  exchange(edit operator, "OUT", "OK out {every_lamp_at(0)}")
+}
+
 fn perform(edit operator: Connection, edit dimmers: Connection) {
   exchange(edit operator, "SUPPLY 5119")  // Every look is too much for this.
   read_list(edit operator, "CHECK", lamp_count + 1 + cue_count)
@@ -126,6 +143,7 @@ fn main() {
     read_list(edit client, query, size)
   }
 
+  hold_and_record(edit client)
   var dimmers = listener.wrap_outgoing(dimmer_socket.id(), 60s)
   perform(edit client, edit dimmers)
   for crowd in crowds() { black_out_in_a_crowd(port, crowd) }
