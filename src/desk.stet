@@ -104,6 +104,9 @@ pub fn Desk.run(edit self, command: Command, now: Instant) {
   claim if succeeds and (old self).is_valid() { @is_valid() }
   claim if succeeds and (old self).is_valid() and (old self).counts_every_lamp(now) {
     @counts_every_lamp(now)
+  } by {
+    prove @cues_count_every_lamp(now)
+    holds_are_counted(self, now)
   }
 
   // An edit gives its cue the levels that were asked for, and one to that cue only leaves every
@@ -146,6 +149,20 @@ pub fn Desk.run(edit self, command: Command, now: Instant) {
     every lamp: Lamp {
       @holds.fades[lamp] == (old self).hold_after(command, lamp, now)
     }
+  }
+
+  // A held lamp does just what its hold says, and any other does what the cues say.
+  claim every time: Instant {
+    every lamp: Lamp {
+      @output.value.level_at(time, lamp)
+        == if @holds.fades[lamp] is some(fade) {
+          fade.level_at(time)
+        } else {
+          @stage.value.level_at(time, lamp)
+        }
+    }
+  } by {
+    output_follows_holds(self)
   }
 
   // Each move lands where it should, and a live edit shows its cue at once.
@@ -241,6 +258,7 @@ fn Desk.check_unlocked(self) {
 // ## The rig
 
 fn Desk.rewire(edit self, change: RigChange, now: Instant) {
+  claim if succeeds { @is_safe(now) }
   claim every lamp: Lamp {
     if (old @rig).is_patched(lamp) and not @rig.is_patched(lamp) {
       @sheet.leaves_off(lamp) and @stage.value.leaves_off(lamp, now) and not @holds.has(lamp)
@@ -276,7 +294,7 @@ fn Desk.uses_any(self, lamps: [Lamp], now: Instant) -> Bool {
 
 pub spec fn Desk.allows(self, proposed: Edit) -> Bool {
   @mode is :rehearsal and @sheet.allows(proposed) and every lamp, setting in proposed.settings {
-    not setting.needs_lamp() or @rig.is_patched(lamp)
+    setting is :keep | :reach(0) or @rig.is_patched(lamp)
   }
 }
 
@@ -291,18 +309,41 @@ pub fn Desk.check_edit(self, proposed: Edit) {
 }
 
 fn Desk.revise(edit self, change: CueChange, now: Instant) {
+  claim if succeeds and (old self).is_safe(now) { @is_safe(now) }
+  claim if succeeds and (old self).is_valid() and (old self).counts_every_lamp(now) {
+    @cues_count_every_lamp(now)
+  }
+
   match change {
     :levels(proposed, scope, view) => {
       @check_edit(proposed)
       @sheet.apply(proposed, scope)
-      if view is :live {
-        holds = @holds.without(proposed.settings.keys())
-        @put_on_stage(@stage_after_jump(proposed.number, 0, now), holds, now)
-      }
+      if view is :live { @show_edit(proposed, now) }
     }
     :time(number, up, down) => @sheet.set_times(number, up, down)
     :follow(number, wait) => @sheet.set_follow(number, wait)
   }
+}
+
+// Puts the edited cue on stage at once, and releases just the lamps that the edit names.
+fn Desk.show_edit(edit self, proposed: Edit, now: Instant) {
+  claim if succeeds {
+    @is_safe(now) and (old self).keeps_unused_lamps_off(@stage.value, now)
+  }
+
+  claim if succeeds and @sheet.is_valid() {
+    makes_jump(@stage.value, (old self).output.value, @sheet, proposed.number, 0, now)
+  }
+
+  claim if succeeds {
+    every lamp: Lamp {
+      @holds.fades[lamp]
+        == if proposed.settings.has(lamp) { none } else { (old @holds).fades[lamp] }
+    }
+  }
+
+  holds = @holds.without(proposed.settings.keys())
+  @put_on_stage(@stage_after_jump(proposed.number, 0, now), holds, now)
 }
 
 // ## The stage
@@ -380,6 +421,15 @@ pub spec fn Desk.can_jump(self, number: CueNumber, length: Millis, now: Instant)
 }
 
 fn Desk.operate(edit self, move: Move, now: Instant) {
+  claim if succeeds and @sheet.is_valid() { makes_move(@stage.value, old self, move, now) }
+  claim if succeeds {
+    every lamp: Lamp {
+      @holds.fades[lamp] == (old self).hold_after(:operate(move), lamp, now)
+    }
+  }
+
+  claim if succeeds { (old self).keeps_unused_lamps_off(@stage.value, now) }
+
   match move {
     :go => @go(now)
     :jump(number, length) => {
@@ -465,7 +515,13 @@ fn Desk.stage_after_jump(self, number: CueNumber, length: Millis, now: Instant) 
 
 // It has to fit twice: as if no lamp were held, and then with these holds.
 fn Desk.put_on_stage(edit self, take proposed: Stage, holds: Holds, now: Instant) {
-  claim if succeeds { @is_safe(now) }
+  proved require @can_hold(holds)
+
+  claim if succeeds {
+    @is_safe(now) and @stage.value == proposed and @holds == holds
+  }
+
+  claim if holds.is_empty() and (proposed.is_out() or fits(proposed, @rig, now)) { succeeds }
 
   proof if proposed.is_out() { safety.blackout_fits(proposed, @rig, now) }
   safety.check(proposed, @rig, now)
@@ -474,6 +530,12 @@ fn Desk.put_on_stage(edit self, take proposed: Stage, holds: Holds, now: Instant
 
 // Takes a stage that has passed its own check. So with no lamp held, there's nothing to refuse.
 fn Desk.hold_over(edit self, take stage: Frozen<Stage>, holds: Holds, now: Instant) {
+  proved require @can_hold(holds)
+
+  claim if succeeds { @stage.value == stage.value and @holds == holds }
+  claim if succeeds and is_safe(stage.value, @rig, now) { @is_safe(now) }
+  claim if holds.is_empty() { succeeds }
+
   var output = stage
   if not holds.is_empty() {
     output = Frozen.of(stage.with_holds(holds))

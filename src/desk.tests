@@ -149,6 +149,12 @@ test "the proof that any cue can be jumped to is about a show that can be accept
   expect jump_is_accepted(handover().desk, 3, 500, 0)
 }
 
+test "the proof that a recording matches the stage is about an edit that can be accepted" {
+  var booth = handover()
+  booth.run(["AT 2=80 IN 2"])
+  expect recording_matches_stage(booth.desk, 1_000, handover().desk, 2, :only, :live, 5_000)
+}
+
 // These are the two ways to be at rest somewhere that the run-through never was.
 
 test "a GO from a look that a blind edit has outdated can be refused, until a jump" {

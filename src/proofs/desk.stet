@@ -81,6 +81,29 @@ pub fn jump_is_accepted(desk: Desk, number: CueNumber, length: Millis, now: Inst
   true
 }
 
+// A cue that's recorded from the stage looks just as the stage did on the desk `asked`, whatever
+// the desk is like when the question is answered.
+pub fn recording_matches_stage(
+  asked: Desk,
+  then: Instant,
+  desk: Desk,
+  number: CueNumber,
+  scope: Scope,
+  view: View,
+  now: Instant,
+) -> Bool {
+  claim if succeeds and desk.sheet.is_valid() { result }
+
+  seen = asked.output.levels_at(then)
+  proposed = Edit.reaching(if desk.sheet.has(number) { :set } else { :record }, number, seen)
+  var recorder = copy desk
+
+  // allow(lost-edit): it's a dry run
+  recorder.run(:revise(:levels(proposed, scope, view)), now)
+  all_cues = recorder.sheet.cues()
+  cues.look_after(all_cues, cues.count_through(all_cues, number)) == seen
+}
+
 spec fn ends_on_its_look(stage: Stage, sheet: Sheet) -> Bool {
   if stage.final_phase().cue is some(number) {
     heads_for(stage.final_phase(), sheet, number)
@@ -138,8 +161,36 @@ proof fn playing_makes_go(stage: Stage, before: Phase, sheet: Sheet, now: Instan
 
 spec fn Desk.keeps_unused_lamps_off(self, next: Stage, now: Instant) -> Bool {
   every lamp: Lamp {
-    if @sheet.leaves_off(lamp) and not @holds.has(lamp) and @stage.value.level_at(now, lamp) == 0 {
+    if @sheet.leaves_off(lamp)
+        and @output.value.level_at(now, lamp) == 0
+        and @stage.value.leaves_off(lamp, now) {
       next.leaves_off(lamp, now)
     }
   }
+}
+
+// Whether the desk would still be valid with these holds.
+spec fn Desk.can_hold(self, holds: Holds) -> Bool {
+  not @is_valid() or every lamp: Lamp { @rig.is_patched(lamp) or not holds.has(lamp) }
+}
+
+proof fn output_follows_holds(desk: Desk) {
+  claim every lamp: Lamp {
+    every time: Instant {
+      desk.holds.has(lamp)
+        or desk.output.value.level_at(time, lamp) == desk.stage.value.level_at(time, lamp)
+    }
+  }
+}
+
+spec fn Desk.cues_count_every_lamp(self, now: Instant) -> Bool {
+  every lamp: Lamp { @rig.is_patched(lamp) or @stage.value.leaves_off(lamp, now) }
+}
+
+proof fn holds_are_counted(desk: Desk, now: Instant) {
+  require desk.is_valid(), desk.cues_count_every_lamp(now)
+
+  claim desk.counts_every_lamp(now)
+
+  output_follows_holds(desk)
 }
