@@ -191,6 +191,4 @@ proof fn holds_are_counted(desk: Desk, now: Instant) {
   require desk.is_valid(), desk.cues_count_every_lamp(now)
 
   claim desk.counts_every_lamp(now)
-
-  output_follows_holds(desk)
 }
