@@ -1,5 +1,5 @@
 # Basement theater lighting cues
-A lighting console, over TCP, for a playhouse that has more lamps than its wiring can feed at once. Cues record only their changes, and can be edited live or blind. The console works out the load throughout every fade, and refuses to start one that would overload a circuit or the supply.
+A lighting console, over TCP, for a playhouse that has more lamps than its wiring can feed at once. Cues record only their changes, and can be edited live or blind. Lamps can be held by hand, and what's on stage can be recorded. The console works out the load throughout every fade, and refuses to start one that would overload a circuit or the supply.
 
     stet build
     tmp/main --listen 127.0.0.1:9000 --data data
@@ -35,6 +35,22 @@ Connect with `nc 127.0.0.1 9000`, and type what's after each `>`. Both cues fit 
     > GO
     OK 1 1=100 2=0
 
+## Covering a blown lamp
+Hold the blown lamp at 0, and a spare at the level that's wanted. This works in a performance, and changes no cue. Here lamp 3 covers for lamp 1, which cues 1 and 2 have at 60.
+
+    > LEVELS
+    LEVELS 1 1=60 2=0 3=0
+    > AT 1=0 3=60
+    OK 1 1=0 2=0 3=60
+    > GO
+    OK 2 1=0 2=40 3=60
+    > HELD
+    HELD 1=0 3=60
+    > RELEASE
+    OK 2 1=60 2=40 3=0
+
+The spare stays at that level whatever the cues do, so send another `AT` where lamp 1 would have changed. JUMP, OUT and a restart release every lamp, so cover it again after those. To keep a look that you've built this way, send `SET 2 STAGE` in rehearsal, before you release it.
+
 ## The protocol
 A request is one line, in upper or lower case. A line that's empty, or only white space, is ignored. A reply is one line, or `LIST n` and then n lines. A refusal is `ERR reason: explanation`, and changes nothing, unless it's an `ERR unsaved` that says the change "may not be" saved.
 
@@ -53,8 +69,9 @@ Lamps are numbered 1 to 512, and `lamps` is one of them or a range such as `1-4`
 | `BLIND`, `LIVE` | Chooses how this connection edits. It starts blind, which leaves the stage alone. A live edit puts its cue on stage at once |
 | `RECORD cue [lamps=level ...]` | Adds a cue |
 | `SET cue lamps=level ...` | Changes a cue. With `7=keep`, the cue no longer touches lamp 7 |
+| `RECORD cue STAGE`, `SET cue STAGE` | Has the cue finish on the levels that LEVELS gives as it's asked. It writes just the lamps that would otherwise finish at another level |
 | `DELETE cue` | Removes a cue |
-| `TRACK`, `ONLY`, `CANCEL` | Answers the `ASK` that those three get. `TRACK` carries the edit forward until a cue sets that lamp. `ONLY` keeps every other cue's look |
+| `TRACK`, `ONLY`, `CANCEL` | Answers the `ASK` that those get. `TRACK` carries the edit forward until a cue sets that lamp. `ONLY` keeps every other cue's look |
 | `TIME cue up down` | Sets how long lamps take to rise and to fall, which is 3 seconds at first |
 | `FOLLOW cue seconds`, `FOLLOW cue off` | Has the cue start by itself, that long after the one before starts, or wait for GO |
 | `CUES`, `LOOK cue` | Lists the cues with their changes, or gives one cue's complete finished levels |
@@ -65,45 +82,53 @@ Lamps are numbered 1 to 512, and `lamps` is one of them or a range such as `1-4`
 | `GO` | Fires the next cue and those that follow it by themselves |
 | `JUMP cue [seconds]` | Goes to a cue's look and stays there, at once or by an even crossfade |
 | `OUT` | Blacks out at once, and goes back to before the first cue |
+| `AT lamps=level ... [IN seconds]` | Holds lamps at those levels, whatever the cues do. They go there at once, or in a straight line |
+| `RELEASE [lamps]` | Puts those lamps, or all of them, at once where the cues have them now |
+| `HELD` | Gives the held lamps, with the levels that they'll end on |
 | `LEVELS` | Gives the cue on stage, or `out`, and every patched lamp's level now |
 | `WATCH` | Sends that line whenever it changes, up to 40 times a second in a fade, until you send a line that isn't empty |
 
-GO, JUMP and OUT work in both modes, and reply with the cue and the complete levels that the stage will end on. WATCH is for whatever drives the dimmers, which should keep any lamp that isn't listed off.
+GO, JUMP, OUT, AT and RELEASE are the moves. They work in both modes, live or blind, and reply with the cue and the complete levels that the stage will end on. WATCH is for whatever drives the dimmers, which should keep any lamp that isn't listed off.
 
-In performance mode, a GO that's refused as an overload says what to do, where n is the cue that it would have fired. The reply ends with `; wait, or JUMP n` if a fade is running or a cue is waiting to follow, and with `; waiting won't help, JUMP n` if the stage is at rest.
+Holds belong to the console, and not to a connection. LEVELS, WATCH and each move's reply include them, and LOOK, CUES, CHECK and PERFORM ignore them. JUMP and OUT release every lamp, and a live edit releases those that it names, which with STAGE is all of them. A held lamp can't be unpatched. A move, a live edit or a change to the rig has to fit the wiring twice: as if no lamp were held, and then with the holds that it leaves.
+
+In performance mode, a GO that's refused as an overload says what to do, where n is the cue that it would have fired. The reply ends with `; wait, or JUMP n` if a fade is running or a cue is waiting to follow, and with `; waiting won't help, JUMP n` if the stage is at rest. If only the holds are in the way, it ends with `; RELEASE, or JUMP n`.
 
 ## What's proved
 Most of these are claims on `Desk.run`, which the server calls for every change.
 
 - **Jumping** to a cue ends on the same levels as playing there from the beginning, whenever each GO is pressed. Those are the levels that the cues set in turn, with untouched lamps keeping theirs.
-- **GO** fires the lowest cue after the one on stage, and then just those that follow it by themselves, each when its wait is up. Each heads for its own look. A lamp that it moves goes from where it is, in a straight line, in the cue's up or down time. **JUMP** goes to the cue that's named in the time that's given, and a live RECORD or SET shows its cue at once.
+- **GO** fires the lowest cue after the one on stage, and then just those that follow it by themselves, each when its wait is up. Each heads for its own look. A lamp that it moves goes from where the cues have it, in a straight line, in the cue's up or down time. **JUMP** goes from where the lamps really are to the cue that's named, in the time that's given. A live RECORD or SET shows its cue at once, apart from lamps that stay held.
+- **A held lamp** goes from where it is to its level, in a straight line in the time that's given, and stays there. Every other lamp does what the cues say. AT and RELEASE change no cue, and leave the cues running as they were. A hold is ended only by RELEASE, JUMP, OUT or a live edit that names its lamp, and by each of those. That an AT or a RELEASE of some lamps is accepted whenever it fits is only tested.
+- **A plain RELEASE** is never refused, and leaves the stage just where the cues have it.
+- **A cue that's recorded from the stage** finishes on the levels that the lamps had when it was asked about, whatever has changed by the answer. It gains a change only for a lamp that would otherwise finish at another level.
 - **An edit** to a cue's levels gives it those that were asked for, and leaves that cue's other lamps alone. With ONLY, changing, adding or deleting a cue leaves every other cue's finished look unchanged. With TRACK, it lasts until the next cue that sets that lamp. No other cue is lost or retimed. RECORD, SET and DELETE act only once their question is answered, and as it was answered. A blind one that makes sense is never refused in rehearsal.
 - **A blind edit** leaves the stage as it was, including its running fades and the cues that are about to follow.
-- **No command that's accepted overloads** a circuit or the supply, at any millisecond from then on. Every lamp that's lit is patched, and counts once against the supply and against exactly one circuit. That takes a lamp to draw its watts times its level (see Limits). That the rig ends up with the limits and watts that were typed is only tested.
+- **No command that's accepted overloads** a circuit or the supply, at any millisecond from then on, with the held lamps or if they were all released. Every lamp that's lit or held is patched, and counts once against the supply and against exactly one circuit. That takes a lamp to draw its watts times its level (see Limits). That the rig ends up with the limits and watts that were typed is only tested.
 - **Performance mode** begins only if a run-through of the show never overloads and every cue's finished look fits. The cues and the rig can't change during it. The run-through has every cue, with the same fades and waits that a GO from rest gives it.
-- **A show that PERFORM accepted can be played to its end.** From OUT, each GO is accepted if it's pressed once the stage has come to rest. So is any GO from rest on the look of the cue on stage, if the next cue waits for GO and any JUMP's time is up. NOTES.md has the two cases of rest that this leaves out. The desk never refuses OUT or REHEARSE.
+- **A show that PERFORM accepted can be played to its end,** while no lamp is held. From OUT, each GO is accepted if it's pressed once the stage has come to rest. So is any GO from rest on the look of the cue on stage, if the next cue waits for GO and any JUMP's time is up. NOTES.md has the two cases of rest that this leaves out. The desk never refuses OUT or REHEARSE.
 - **A show that PERFORM accepts can be picked up anywhere.** A JUMP to any of its cues is accepted, at once or timed, whatever the stage is doing.
-- **A GO that's refused as an overload in a performance** names the cue that it would have fired, and says that waiting won't help only if neither the cue on stage nor any level is going to change. It always says so once the last cue's fades are over. That a later GO would be refused too is only tested.
+- **A GO that's refused as an overload in a performance** names the cue that it would have fired, and says that waiting won't help only if the cues aren't going to change the cue on stage or any level. It never says to wait once the last cue's fades are over, and says RELEASE only if a lamp is held. That a later GO would be refused too, and that RELEASE is offered just when it would help, are only tested.
 - **A line that can't be read as a command** changes neither the show nor the stage, and leaves the connection's view and open question as they were. Which lines those are, and which connections they close, is only tested.
 - **WATCH** ends on an open connection only once a whole line has arrived that has more than white space. That each change is sent until then is only tested.
-- **GO, JUMP and OUT never save anything,** or wait in line behind the changes that do. Any other change takes effect only after a save has succeeded.
+- **A move never saves anything,** or waits in line behind the changes that do. Any other change takes effect only after a save has succeeded.
 
 ### Where the proofs stop
 Most begin with a request that's been read, and all end before its reply is worded. "Accepted" means by the desk, so a bad disk can still get a change to the cues, the rig or the mode refused. They assume that the store and the shared state work as they're documented to, that the clock never goes back, and that the saved cues were written by this program. They don't rule out a panic, which ends that connection and discards its change.
 
 **Checked as it runs:** the range of each number as it's read, and that a saved rig has each lamp on exactly one circuit.
 
-**Only tested:** that nothing is refused as an overload unless it is one, reading requests and wording replies (including LOOK, CHECK and WATCH), what a live DELETE puts on stage, that a refused command changes nothing, clients that act at once, that the stage runs on a bad disk, and that a confirmed edit survives a crash or a power cut. src/model.tests compares the console with a slow model, a millisecond at a time, with GO, JUMP, edits and changes to the rig in the middle of fades. test/run.stet plays the largest show, and times a new connection's OUT behind other clients' reports, edits, GOs and PERFORMs.
+**Only tested:** that nothing is refused as an overload unless it is one, reading requests and wording replies (including LOOK, CHECK, HELD and WATCH), which of the two checks words a refusal, what a live DELETE puts on stage, that a refused command changes nothing, clients that act at once, that the stage runs on a bad disk, and that a confirmed edit survives a crash or a power cut. src/model.tests compares the console with a slow model, a millisecond at a time, with GO, JUMP, holds, edits and changes to the rig in the middle of fades. test/run.stet plays the largest show, holds every lamp in it, and times a new connection's OUT behind other clients' reports, edits, GOs and PERFORMs.
 
-**Measured by hand,** on the largest show: with 200 clients that asked for CUES and CHECK and didn't read, OUT took at most 50 ms and the server used 48 MB. With 50 that sent PERFORM, it took 0.2 s. Moves run one at a time, and a GO takes about 40 ms there, so 50 clients that sent GO held up an OUT for 2 s.
+**Measured by hand,** on the largest show: with 200 clients that asked for CUES and CHECK and didn't read, OUT took at most 50 ms and the server used 48 MB. With 50 that sent PERFORM, it took 0.2 s. Moves run one at a time, and a GO takes about 40 ms there, so 50 clients that sent GO held up an OUT for 2 s. An AT takes as long as that GO, and while a lamp is held, a GO or a change to the rig takes twice as long, and the server uses about 18 MB more.
 
 ## The code
 | In src/ | |
 |-|-|
 | cues, sheet | How levels carry forward, and the show's cues |
-| fades, stage | What each lamp does over time |
+| fades, stage, holds | What each lamp does over time, by the cues or by hand |
 | rig, load, safety | The wiring, the peak of overlapping fades, and the check of fades and finished looks against the limits |
-| desk | The show and the stage, and the one function that changes them |
+| desk | The show, the stage and the holds, and the one function that changes them |
 | console, archive | The desk that all connections share, and its copy on disk |
 | protocol, session, replies, refusal, units | Requests, the question about each edit, and replies |
 | talk, turns, main | Connections, how they take turns, and startup |
