@@ -1,4 +1,8 @@
 # Notes
+## Open questions
+- Should a TIME or FOLLOW in a performance ever be refused as an overload? The ticket on retiming doesn't say so, but rules 5 and 8 need it, so it is. A change that takes two commands may have to be sent in the order that fits at each step.
+- Rule 8 is about playing from the top. A retime protects the next GO after a JUMP too, since the stage is on the same look either way. Is that wanted?
+
 ## What must always hold
 1. Jumping to a cue gives the same final levels as playing there from the beginning.
 2. An edit to one cue only leaves every other cue's finished look unchanged.
@@ -15,21 +19,26 @@
 13. Held lamps never overload a circuit or the supply, even for an instant.
 14. A plain RELEASE is never refused, and leaves the stage just where the cues have it.
 15. AT and RELEASE change no cue, and a cue recorded from the stage looks just as the stage did.
+16. In a performance, nothing adds or removes a cue, or changes a cue's finished look or the rig.
+17. TIME and FOLLOW never move the stage.
 
 ## Other rules
 - The rig, the cues and the mode are saved, but the stage and the holds aren't. After a restart it's dark and before the first cue, and JUMP picks the show up.
 - A blind edit may record a cue that overloads. A live edit that would overload is refused, and isn't recorded.
 - A cue whose finished look overloads can be played through in rehearsal, if one that follows cuts it short in time.
-- A show that was saved in performance mode opens in it, even with such a cue, which can't be jumped to. Its next PERFORM is refused, and leaves the mode as it was.
+- A show that was saved in performance mode opens in it, even with such a cue, which can't be jumped to. It can be retimed, but its next PERFORM is refused, and leaves the mode as it was.
 - A sequence is a cue and those that follow it by themselves, and PERFORM checks each one from a stage at rest. A GO that comes while earlier fades are running is checked when it's pressed. If it would overload, it's refused, and never delayed.
 - PERFORM leaves the stage alone. So a GO from rest can be refused as an overload if a blind edit has left the stage on a look or a cue that's out of date. So can one after a JUMP or a live edit into the middle of a sequence. JUMP or OUT gets past either.
+- In a performance, TIME or FOLLOW gets `ERR overload` if the show's run-through would then overload, even in a cue that's been played. It ignores holds and running fades, and finished looks, which it can't change.
+- FOLLOW can leave the stage waiting in the middle of a sequence, where the run-through never rests. So if the cues will come to rest on their cue's look, a retime in a performance is also refused if the GO from there fits now, and wouldn't then.
+- New timing counts from the next GO. So a cue that's waiting to follow still does after `FOLLOW cue off`, and one whose cue before has already been fired waits for GO, even if it's now set to follow.
 - A refused GO says "wait" until the stage is at rest, even if it will still be refused then. A fade that moves no lamp, such as a timed JUMP to the look that's on stage, doesn't count as running.
 - The choice between "wait" and "waiting won't help" goes by the cues alone, as the check that refused the GO did. So a cue's fade under a held lamp counts as running, and an AT's fade doesn't.
 - Moves run in the order that they arrive, and OUT overtakes none.
 - GO is refused as a whole if any cue that would follow it by itself overloads.
 - GO fires the cue after the one on stage, even if that was waiting to follow by itself.
 - GO fades to the cue's complete look, so it brings in earlier blind edits. A lamp that's already heading for the right level keeps its old fade.
-- JUMP, OUT and a live edit stop the running fades and any cues that were waiting to follow, but a lamp that stays held finishes its AT's fade. TIME and FOLLOW never move the stage.
+- JUMP, OUT and a live edit stop the running fades and any cues that were waiting to follow, but a lamp that stays held finishes its AT's fade.
 - A live edit releases the lamps that it names, even with `keep`. So a live DELETE releases none.
 - Under a hold, a cue's fade sets off from where the cues have the lamp, and not from its held level.
 - RELEASE may name a lamp that isn't patched. If it leaves no lamp held, it's never refused.
