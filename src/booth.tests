@@ -48,7 +48,7 @@ pub fn Booth.wait(edit self, time: Duration) { @now += time.ms() }
 pub fn Booth.send(edit self, line: Str) -> Text {
   @respond(line) catch e {
     match e {
-      Refusal(reason) => "ERR {reason.name}"
+      Refusal(reason) => "ERR {reason.code()}"
       Overload(overload) => replies.overload(overload.reading)
       RefusedGo(refused) => replies.refused_go(refused)
       HeavyLook(heavy) => replies.heavy_look(heavy)

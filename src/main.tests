@@ -307,6 +307,23 @@ test "holds reach a watcher and outlast their connection, but not a restart" {
   })
 }
 
+test "AT doesn't offer keep when it refuses a level, but RECORD and SET do" {
+  with_server(() => {
+    record_with_spare_lamp()
+    prepare(["PERFORM"])
+    for line in ["AT 1=keep", "AT 1=101", "AT 1", "AT 1=", "AT 1=5 2=full IN 2"] {
+      expect send("operator", line)
+        == "ERR bad_level: a lamp is held as in 7=50, at a whole number from 0 to 100"
+    }
+
+    prepare(["REHEARSE"])
+    for line in ["SET 1 1=101", "RECORD 4 1"] {
+      expect send("operator", line)
+        == "ERR bad_level: a lamp is set as in 7=50, to a whole number from 0 to 100 or to keep"
+    }
+  })
+}
+
 test "a watcher is sent every step of an AT's fade, and of a cue's once its lamp is released" {
   with_server(() => {
     record_with_spare_lamp()

@@ -164,8 +164,8 @@ fn parse_hold(words: [Str]) -> Move {
 
   var levels: Levels = Map()
   for word in settings {
-    (lamps, setting) = parse_setting(word)
-    :level(level) = setting else fail Refusal.bad_level
+    (lamps, setting) = parse_setting(word) catch :bad_level { fail Refusal.bad_held_level }
+    :level(level) = setting else fail Refusal.bad_held_level
     for lamp in lamps { levels[lamp] = level }
   }
 

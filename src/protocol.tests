@@ -39,6 +39,7 @@ test "a word that's out of range is refused, with the reason" {
     ("AT 1=keep", "bad_level"),
     ("AT 1=keep 1=5", "bad_level"),
     ("AT 513=5", "bad_lamp"),
+    ("AT 513=keep", "bad_lamp"),
     ("AT 1=0 IN 3601", "bad_time"),
     ("RELEASE 0", "bad_lamp"),
     ("RELEASE 1 2", "usage"),

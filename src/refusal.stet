@@ -1,4 +1,4 @@
-// Why a request is refused. The reply gives the case's name and its explanation.
+// Why a request is refused. The reply gives the case's code and its explanation.
 
 pub table Refusal   | explanation: Str {
   unknown           | "that isn't a command"
@@ -6,6 +6,7 @@ pub table Refusal   | explanation: Str {
   bad_watts         | "watts are a whole number from 1 to 100000"
   bad_lamp          | "lamps are a number from 1 to 512, or a range such as 1-4"
   bad_level         | "a lamp is set as in 7=50, to a whole number from 0 to 100 or to keep"
+  bad_held_level    | "a lamp is held as in 7=50, at a whole number from 0 to 100"
   bad_cue           | "a cue's number is from 0.01 to 9999.99"
   bad_time          | "a time is from 0 to 3600 seconds, with up to three decimals"
   no_cue            | "there's no such cue"
@@ -20,4 +21,9 @@ pub table Refusal   | explanation: Str {
   no_question       | "no edit is waiting for an answer"
   end_of_show       | "there's no next cue"
   performing        | "the cues and the rig are locked until REHEARSE"
+}
+
+// A client sees one code for a bad level, whichever command it was in.
+pub fn Refusal.code(self) -> Str {
+  if self is :bad_held_level { "bad_level" } else { @name }
 }

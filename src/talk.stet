@@ -42,7 +42,7 @@ pub fn handle_connection(edit connection: listener.Connection, clock: ShowClock)
 
     role = respond(edit connection, edit session, line, clock) catch e {
       reply = match e {
-        Refusal(reason) => "ERR {reason.name}: {reason.explanation}"
+        Refusal(reason) => "ERR {reason.code()}: {reason.explanation}"
         Misuse(misuse) => "ERR usage: {misuse.verb.usage}"
         Overload(overload) => replies.overload(overload.reading)
         RefusedGo(refused) => replies.refused_go(refused)
