@@ -54,6 +54,8 @@ pub proof fn new_desk_is_valid(now: Instant) {
 
 pub type Command = rewire(RigChange) | revise(CueChange) | operate(Move) | enter(Mode)
 
+pub spec fn Command.is_retime(self) -> Bool { self is :revise(:time(_, _, _) | :follow(_, _)) }
+
 pub type RigChange =
   | supply(Watts?)
   | wire(Circuit)
@@ -232,10 +234,12 @@ pub fn Desk.run(edit self, command: Command, now: Instant) {
     succeeds
   }
 
-  // Neither the rig nor the cues can change during a performance.
-  claim if old @mode is :performance { identical(@rig, old @rig) and identical(@sheet, old @sheet) }
+  // Only TIME and FOLLOW can change the cues during a performance, and nothing can change the rig.
+  claim if old @mode is :performance {
+    identical(@rig, old @rig) and (command.is_retime() or identical(@sheet, old @sheet))
+  }
 
-  if command is :rewire(_) | :revise(_) { @check_unlocked() }
+  if command is :rewire(_) | :revise(:levels(_, _, _)) { @check_unlocked() }
   match command {
     :rewire(change) => @rewire(change, now)
     :revise(change) => @revise(change, now)
@@ -320,9 +324,15 @@ fn Desk.revise(edit self, change: CueChange, now: Instant) {
       @sheet.apply(proposed, scope)
       if view is :live { @show_edit(proposed, now) }
     }
-    :time(number, up, down) => @sheet.set_times(number, up, down)
-    :follow(number, wait) => @sheet.set_follow(number, wait)
+    :time(number, up, down) => @retime(sheet => sheet.set_times(number, up, down))
+    :follow(number, wait) => @retime(sheet => sheet.set_follow(number, wait))
   }
+}
+
+// A performance has to stay playable. Timing changes no finished look, so those aren't checked.
+fn Desk.retime<E>(edit self, change: fn(edit Sheet) fails E) {
+  change(edit @sheet)
+  if @mode is :performance { safety.check(@whole_show(), @rig, 0) }
 }
 
 // Puts the edited cue on stage at once, and releases just the lamps that the edit names.

@@ -124,11 +124,11 @@ test "performance mode refuses a sequence whose fades overload, until its timing
 test "a performance locks the show, even against an edit that was asked about before it" {
   var booth = handover()
   booth.run(["SET 1 2=100", "PERFORM"])
-  for line in ["TRACK", "SET 1 2=1", "DELETE 2", "TIME 3 0 0", "FOLLOW 3 0", "CIRCUIT left 10"] {
+  for line in ["TRACK", "SET 1 2=1", "DELETE 2", "RECORD 4", "CIRCUIT left 10"] {
     expect booth.send(line) == "ERR performing"
   }
 
-  booth.run(["REHEARSE", "FOLLOW 3 0"])
+  booth.run(["REHEARSE", "FOLLOW 3 0", "DELETE 2", "TRACK"])
 }
 
 test "an empty show can be performed, and has no cue to play" {
@@ -292,4 +292,101 @@ test "a timed JUMP isn't worth waiting for once a finished cue has taken over it
   booth.run(["TIME 3 1 4", "JUMP 1 60", "GO", "SET 2 1=0", "TRACK", "PERFORM"])
   booth.wait(3s)
   expect booth.send("GO").ends_with("; waiting won't help, JUMP 3")
+}
+
+// ## Retiming in a performance
+
+fn roomy_performance() -> Booth {
+  var booth = Booth.with_spare_lamp()
+  booth.run(["CIRCUIT a 3000", "PERFORM"])
+  booth
+}
+
+test "a new time shows in CHECK, and is played by the next GO" {
+  var booth = roomy_performance()
+  booth.run(["JUMP 1"])
+  expect booth.send("TIME 2 4 4") == "OK"
+  expect booth.send("CHECK") == "LIST 1\nFITS circuit a peaks at 1000 W of 3000 W, 4 s into cue 2"
+  expect booth.send("GO") == "OK 2 1=60 2=40 3=0"
+  booth.wait(2s)
+  expect booth.send("LEVELS") == "LEVELS 2 1=60 2=20 3=0"
+}
+
+test "FOLLOW decides how far the next GO runs" {
+  var booth = roomy_performance()
+  booth.run(["JUMP 1", "FOLLOW 3 1"])
+  expect booth.send("GO") == "OK 3 1=0 2=40 3=0"
+  booth.run(["JUMP 1", "FOLLOW 3 off"])
+  expect booth.send("GO") == "OK 2 1=60 2=40 3=0"
+}
+
+test "what an earlier GO set off runs on as it was" {
+  var booth = roomy_performance()
+  booth.run(["JUMP 1", "FOLLOW 3 2", "GO"])
+  expect booth.send("TIME 2 60 60") == "OK"
+  expect booth.send("FOLLOW 3 off") == "OK"
+  booth.wait(6s)
+  expect booth.send("LEVELS") == "LEVELS 3 1=0 2=40 3=0"
+}
+
+test "a live retime moves no lamp, releases none, and leaves an open question alone" {
+  var booth = roomy_performance()
+  booth.run(["JUMP 1", "AT 3=10"])
+  booth.run_elsewhere(["LIVE", "TIME 2 5 5"])
+  expect booth.send("LEVELS") == "LEVELS 1 1=60 2=0 3=10"
+  expect booth.send("HELD") == "HELD 3=10"
+
+  booth.run(["REHEARSE", "SET 2 2=50", "PERFORM", "FOLLOW 2 1", "REHEARSE", "TRACK"])
+  expect booth.send("CUES").lines().has("CUE 2 up 5 down 5 follow 1 2=50")
+}
+
+test "a bad retime changes nothing, and every other edit is still locked" {
+  var booth = roomy_performance()
+  (cues, rig) = (booth.send("CUES"), booth.send("RIG"))
+  expect booth.send(each("TIME 9 1 1", "FOLLOW 9 off")) == "ERR no_cue"
+  expect booth.send("FOLLOW 2 3601") == "ERR bad_time"
+  for line in ["SET 2 2=50", "RECORD 4", "DELETE 2", "CIRCUIT a 4000", "SUPPLY off", "UNPATCH 3"] {
+    expect booth.send(line) == "ERR performing"
+  }
+
+  expect booth.send("CUES") == cues and booth.send("RIG") == rig
+}
+
+// The circuit can feed one of its two lamps, and the second cue crossfades between them.
+fn crossfade_performance() -> Booth {
+  var booth = one_circuit()
+  booth.record(["1 1=100", "2 1=0 2=100"])
+  booth.run(["PERFORM"])
+  booth
+}
+
+test "a time that would overload the show is refused, even in a cue that's been played" {
+  var booth = crossfade_performance()
+  booth.run([each("OUT", "JUMP 1", "JUMP 2", "AT 1-2=0")])
+  cues = booth.send("CUES")
+  expect booth.send("TIME 2 1 4")
+    == "ERR overload: circuit a peaks at 1750 W of 1000 W, 1 s into cue 2"
+  expect booth.send("CUES") == cues
+  booth.run(["REHEARSE", "TIME 2 1 4"])
+}
+
+test "a FOLLOW that would overload the show is refused, whether it sets a wait or removes one" {
+  var booth = handover()
+  booth.run(["PERFORM"])
+  expect booth.send("FOLLOW 3 2")
+    == "ERR overload: circuit left peaks at 1500 W of 1000 W, 3 s into cue 3"
+  expect booth.send("FOLLOW 3 7") == "OK"
+
+  booth = crossfade_performance()
+  booth.run(["FOLLOW 2 0", "TIME 2 1 4"])
+  expect booth.send("FOLLOW 2 off")
+    == "ERR overload: circuit a peaks at 1750 W of 1000 W, 1 s into cue 2"
+}
+
+test "a performance that was saved with a look that overloads can be retimed, while it fits" {
+  saved = cut_short().desk
+  var booth = Booth { desk: Desk.restore(saved.rig, saved.sheet, :performance) }
+  expect booth.send("FOLLOW 2 5") == "OK"
+  expect booth.send("FOLLOW 2 6")
+    == "ERR overload: circuit a peaks at 1200 W of 1000 W, 6 s into cue 1"
 }

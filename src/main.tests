@@ -379,6 +379,27 @@ test "after a power cut the stage is dark, and the performance can be picked up 
   })
 }
 
+test "a retime in a performance is saved, and the performance goes on" {
+  with_server(() => {
+    record_with_spare_lamp()
+    prepare(["CIRCUIT a 3000", "PERFORM"])
+    expect send("before", "TIME 2 8 1\nFOLLOW 3 2.5") == "OK\nOK"
+    expect send("before", "DELETE 2")
+      == "ERR performing: only TIME and FOLLOW can edit the show until REHEARSE"
+    expected = """
+      LIST 3
+      CUE 1 up 3 down 3 1=60
+      CUE 2 up 8 down 1 2=40
+      CUE 3 up 3 down 3 follow 2.5 1=0
+      STATUS performance blind
+      """
+    expect send("before", "CUES\nSTATUS") == expected
+    power_loss()
+    start([])
+    expect send("after", "CUES\nSTATUS") == expected
+  })
+}
+
 test "what's been deleted stays deleted after a power cut" {
   with_server(() => {
     record_crossfade()
@@ -597,8 +618,7 @@ test "an edit that overloads can't slip in as a performance begins" {
     record_crossfade()
     replies = race([("designer", "TIME 2 1 4"), ("operator", "PERFORM")])
     overload = "ERR overload: circuit left peaks at 1750 W of 1000 W, 1 s into cue 2"
-    locked = "ERR performing: the cues and the rig are locked until REHEARSE"
-    expect replies == ["OK", overload] or replies == [locked, "OK"]
+    expect replies == ["OK", overload] or replies == [overload, "OK"]
   })
 }
 

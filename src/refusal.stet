@@ -20,7 +20,7 @@ pub table Refusal   | explanation: Str {
   unanswered        | "first answer TRACK, ONLY or CANCEL"
   no_question       | "no edit is waiting for an answer"
   end_of_show       | "there's no next cue"
-  performing        | "the cues and the rig are locked until REHEARSE"
+  performing        | "only TIME and FOLLOW can edit the show until REHEARSE"
 }
 
 // A client sees one code for a bad level, whichever command it was in.
