@@ -49,7 +49,7 @@ fn save_and_apply(command: Command, clock: ShowClock) -> Frozen<Desk> {
   draft.run(command, clock.now())
   archive.save(draft)
 
-  // A new rig may not suit a cue that was fired meanwhile, and then it has to come off the disk.
+  // A change may not suit a cue that was fired meanwhile, and then it has to come off the disk.
   apply(command, clock) catch refusal {
     archive.save(current()) catch _ { fail Unsaved { is_certain: false } }
     fail refusal

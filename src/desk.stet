@@ -8,7 +8,7 @@ import ./refusal { Refusal }
 import ./rig { Circuit, Fixture, Rig }
 import ./safety { fits, is_safe, looks_fit, Overload, Reading }
 import ./sheet { Edit, number_gives_position, position_after_is_next, rank_finds_cue, Sheet }
-import ./stage { is_sequence, Phase, Replay, run_through, Stage }
+import ./stage { is_sequence, Phase, Replay, run_from_rest, run_through, Stage }
 import ./units { CircuitName, CueNumber, Instant, Lamp, Millis, Watts }
 
 pub type Mode = rehearsal | performance
@@ -331,8 +331,27 @@ fn Desk.revise(edit self, change: CueChange, now: Instant) {
 
 // A performance has to stay playable. Timing changes no finished look, so those aren't checked.
 fn Desk.retime<E>(edit self, change: fn(edit Sheet) fails E) {
+  former = copy @sheet
   change(edit @sheet)
-  if @mode is :performance { safety.check(@whole_show(), @rig, 0) }
+  if @mode is :performance {
+    safety.check(@whole_show(), @rig, 0)
+    @check_next_go(former)
+  }
+}
+
+// FOLLOW can leave the stage waiting in the middle of a sequence, where the run-through never
+// rests. If the GO from there fitted with the `former` timing, it still has to.
+fn Desk.check_next_go(self, former: Sheet) {
+  (all_cues, at_rest) = (@sheet.cues(), @stage.settles_at())
+  number = @stage.cue_at(at_rest) else return
+  next = cues.count_through(all_cues, number)
+  if all_cues.get(next)?.follow is none { return }
+  if @stage.levels_at(at_rest) != cues.look_after(all_cues, next) { return }
+
+  safety.check(run_from_rest(all_cues, next), @rig, 0) catch overload {
+    safety.check(run_from_rest(former.cues(), next), @rig, 0) catch _ { return }
+    fail overload
+  }
 }
 
 // Puts the edited cue on stage at once, and releases just the lamps that the edit names.

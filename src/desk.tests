@@ -390,3 +390,44 @@ test "a performance that was saved with a look that overloads can be retimed, wh
   expect booth.send("FOLLOW 2 6")
     == "ERR overload: circuit a peaks at 1200 W of 1000 W, 6 s into cue 1"
 }
+
+// Once cue 2 follows at once, the run-through never has lamp 1 up, so any crossfade fits it.
+test "a retime can't get the GO refused that the stage is waiting for, or is about to" {
+  var booth = crossfade_performance()
+  booth.run([each("GO", "JUMP 1", "JUMP 1 5"), "FOLLOW 2 0", each("RELEASE", "AT 1-2=0")])
+  booth.wait(each(0s, 1h))
+  expect booth.send("TIME 2 1 4")
+    == "ERR overload: circuit a peaks at 1750 W of 1000 W, 1 s into cue 2"
+  expect booth.send("TIME 2 4 1") == "OK"
+  booth.wait(5s)
+  booth.run(["RELEASE"])
+  expect booth.send("GO") == "OK 2 1=0 2=100"
+  expect booth.send("TIME 2 1 4") == "OK"
+}
+
+test "that GO is the one after the cues that are still waiting to follow" {
+  var booth = one_circuit()
+  booth.record(["1", "2 1=100", "3 1=0 2=100"])
+  booth.run(["FOLLOW 2 60", "PERFORM", "GO", "FOLLOW 3 0"])
+  expect booth.send("TIME 3 1 4")
+    == "ERR overload: circuit a peaks at 1750 W of 1000 W, 1 s into cue 3"
+  booth.wait(63s)
+  expect booth.send("GO") == "OK 3 1=0 2=100"
+}
+
+test "a retime isn't blamed for a GO that was going to be refused anyway, and can mend it" {
+  var booth = crossfade_performance()
+  booth.run(["FOLLOW 2 0", "TIME 2 1 4", "JUMP 1"])
+  expect booth.send("TIME 2 2 4") == "OK"
+  expect booth.send("GO").ends_with("; waiting won't help, JUMP 2")
+  expect booth.send("TIME 2 4 4") == "OK"
+  expect booth.send("GO") == "OK 2 1=0 2=100"
+}
+
+test "nor for a GO from a look that a blind edit has outdated, which is checked when it's pressed" {
+  var booth = one_circuit()
+  booth.record(["1 1=100", "2 1=0 2=100"])
+  booth.run(["JUMP 1", "SET 1 1=90", "TRACK", "FOLLOW 2 0", "PERFORM"])
+  expect booth.send("TIME 2 1 4") == "OK"
+  expect booth.send("GO").ends_with("; waiting won't help, JUMP 2")
+}

@@ -583,6 +583,26 @@ test "a change is refused and forgotten if it doesn't suit a lamp that's held wh
   })
 }
 
+test "a retime is refused and forgotten if it doesn't suit where the stage goes while it's saved" {
+  with_server(() => {
+    record_crossfade()
+    prepare(["FOLLOW 2 0", "PERFORM"])
+    sheet = send("reader", "CUES")
+    set_disk_fault(:slow(2s))
+    _ = write_bytes("designer", "TIME 2 1 4\n", 0s)
+    wait(100ms)
+    expect send("operator", "JUMP 1") == "OK 1 1=100 2=0"
+    wait(10s)
+    expect receive("designer")
+      == "ERR overload: circuit left peaks at 1750 W of 1000 W, 1 s into cue 2"
+    expect send("operator", "GO") == "OK 2 1=0 2=100"
+    set_disk_fault(:ok)
+    power_loss()
+    start([])
+    expect send("after", "CUES") == sheet
+  })
+}
+
 test "setting the machine's clock doesn't disturb a fade" {
   with_server(() => {
     record_crossfade()

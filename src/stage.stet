@@ -211,6 +211,13 @@ pub fn run_through(cues: [Cue]) -> Stage {
   if cues.is_empty() { Stage.dark() } else { Stage.dark().play_range(cues, 0, cues.size, 0) }
 }
 
+// Just the sequence that a GO fires at `first`, from rest on the look before it.
+pub fn run_from_rest(cues: [Cue], first: Size) -> Stage {
+  require first < cues.size
+
+  Stage.dark().jump(cues, first, 0, 0).play(cues, first, 0)
+}
+
 fn Stage.play_range(self, cues: [Cue], first: Size, end: Size, now: Instant) -> Stage {
   require first < end <= cues.size
 
