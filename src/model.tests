@@ -445,13 +445,30 @@ fn Theater.stage_text(self) -> Text {
 }
 
 // Where the stage ends up if it's left alone, or none if it overloads on the way.
-fn Theater.outcome(self) -> Text? {
+fn Theater.settled(self) -> Theater? {
   var future = copy self
   for _ in 0..=4 * 6 {
     if not future.tick() { return none }
   }
 
-  future.stage_text()
+  future
+}
+
+fn Theater.outcome(self) -> Text? { @settled()?.stage_text() }
+
+// Whether the rest of the show fits with no lamp held, if each GO waits for the stage to rest.
+fn Theater.plays_to_end(self) -> Bool {
+  var future = @without_holds().settled() else return false
+  if future.on_stage == 4 { return true }
+  future.go()
+  future.plays_to_end()
+}
+
+// A retime has to leave a performance playable from the top, and from here if it was before.
+fn Theater.allows_retime(self, retimed: Theater) -> Bool {
+  var from_the_top = copy retimed
+  from_the_top.jump(0, 0)
+  from_the_top.plays_to_end() and (retimed.plays_to_end() or not @plays_to_end())
 }
 
 fn Theater.advice(self) -> Text {
@@ -467,8 +484,11 @@ fn compare(edit booth: Booth, edit theater: Theater, action: Action) {
   var unheld = theater.without_holds()
   _ = unheld.act(action)
   fits_unheld = unheld.without_holds().outcome() is not none
+  is_checked_retime = theater.is_performing and action is :time(_, _, _) | :follow(_, _)
   if action is :go and theater.on_stage == 4 {
     expect reply == "ERR end_of_show"
+  } else if is_checked_retime and not theater.allows_retime(draft) {
+    expect reply.starts_with("ERR overload") and not reply.contains(";")
   } else if fits_unheld and draft.outcome() is some(ending) {
     is_move = action is :go | :jump(_, _) | :out | :hold(_, _, _) | :release(_)
     expect reply == if is_move { "OK {ending}" } else { "OK" }
@@ -558,4 +578,57 @@ test "in a performance, every refused GO gives the model's advice" (
       booth.wait(1ms)
     }
   }
+}
+
+// ## Retiming in a performance
+
+// Each cue crossfades to one lamp at full, which is all that the supply can feed. So the show fits
+// at first, and many changes to its timing don't.
+fn tight_performance(lit: [Lamp; 4]) -> (Booth, Theater) {
+  var cues = [TimedCue { changes: [some(0); 3], up: 4, down: 4, follow: none }; 4]
+  for at, lamp in lit { cues[at].changes[lamp] = 4 }
+
+  var theater = Theater(cues), booth = booth_with(cues)
+  compare(edit booth, edit theater, :supply(4))
+  booth.run(["PERFORM"])
+  (booth, Theater { ..theater, is_performing: true })
+}
+
+type Wait = Int where 0 <= it <= 2  // Short enough to cut the cue before short.
+
+// A cue gets a new wait and then new times.
+data Retime { at: Position, wait: Wait?, up: Tick, down: Tick }
+
+fn Retime.actions(self) -> [Action; 2] { [:follow(@at, @wait), :time(@at, @up, @down)] }
+
+test "in a performance, the console retimes and refuses as the model does" (
+  lit: [Lamp; 4],
+  steps: [(Action, Retime, Pause); 10],
+) {
+  var (booth, theater) = tight_performance(lit)
+  for (chosen, retime, pause) in steps {
+    is_move = chosen is :jump(_, _) | :out | :hold(_, _, _) | :release(_)
+    compare(edit booth, edit theater, if is_move { chosen } else { :go })
+    for action in retime.actions() { compare_and_pause(edit booth, edit theater, action, pause) }
+  }
+}
+
+test "however a performance is retimed, a GO that waits for the stage to rest is accepted" (
+  lit: [Lamp; 4],
+  retimes: [[(Retime, Pause); 4]; 4],
+) {
+  var (booth, theater) = tight_performance(lit)
+  for between_gos in retimes {
+    reply = booth.send("GO")
+    expect reply.starts_with("OK") or reply == "ERR end_of_show"
+    for (retime, pause) in between_gos {
+      for action in retime.actions() { _ = booth.send(theater.act(action)[0]) }
+
+      booth.wait(1ms * pause)
+    }
+
+    booth.wait(1s)
+  }
+
+  expect booth.send("LEVELS") == "LEVELS 4 {look_text(theater.show[3].look)}"
 }
