@@ -81,6 +81,15 @@ fn perform(edit operator: Connection, edit dimmers: Connection) {
   while read_line(edit dimmers) != "LEVELS 999 {every_lamp_at(10)}" {}
 }
 
+// The stage waits in the middle of the one sequence, so each retime checks the next GO as well.
+fn retime(edit operator: Connection) {
+  exchange(edit operator, "JUMP 1", "OK 1 {every_lamp_at(10)}")
+  exchange(edit operator, "TIME 2 3600 3600")
+  exchange(edit operator, "FOLLOW 1000 off")
+  exchange(edit operator, "GO", "OK 999 {every_lamp_at(10)}")
+  exchange(edit operator, "FOLLOW 1000 1")
+}
+
 // Some clients each send a batch of requests, and read nothing. The operator has only just
 // connected. If OUT had to wait for the batches, it would take as long as dozens of checks, so it's
 // timed against one, which allows for a slow machine.
@@ -117,6 +126,7 @@ fn crowds() -> List<List<Text>> {
     List.filled(20, long_edit.repeat(30)),
     ["GO\n".repeat(100)],
     List.filled(50, "PERFORM\n"),
+    List.filled_by(20, at => "TIME 2 {at} {at}\n"),
     List.filled_by(50, at => reports[at % 2]),
   ]
 }
@@ -146,6 +156,7 @@ fn main() {
   hold_and_record(edit client)
   var dimmers = listener.wrap_outgoing(dimmer_socket.id(), 60s)
   perform(edit client, edit dimmers)
+  retime(edit client)
   for crowd in crowds() { black_out_in_a_crowd(port, crowd) }
 
   if exec.stop(server, :term, 10s) is not :exited(0) { panic("the server didn't stop cleanly") }
