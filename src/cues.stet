@@ -39,6 +39,12 @@ pub spec fn Cue.is_timed_like(self, other: Cue) -> Bool {
   @number == other.number and @up == other.up and @down == other.down and @follow == other.follow
 }
 
+// Whether two lists have the same cues with the same finished looks, however they're timed.
+pub spec fn differ_only_in_timing(a: [Cue], b: [Cue]) -> Bool {
+  a.size == b.size
+    and every at in 0..a.size { a[at].number == b[at].number and looks_alike(a, at, b, at) }
+}
+
 // How many cues come before a number, which is the position of the cue that has it.
 pub spec fn rank(cues: [Cue], number: CueNumber) -> Int { cues.count(cue => cue.number < number) }
 

@@ -239,6 +239,33 @@ pub fn Desk.run(edit self, command: Command, now: Instant) {
     identical(@rig, old @rig) and (command.is_retime() or identical(@sheet, old @sheet))
   }
 
+  // So a performance adds and removes no cue, and changes no finished look.
+  claim if old @mode is :performance and (old @sheet).is_valid() { @sheet.has_looks_of(old @sheet) }
+
+  // TIME and FOLLOW never move the stage, and are refused only for a missing cue or an overload.
+  claim if command.is_retime() {
+    @output.value == (old self).output.value and @holds == old @holds
+  }
+
+  claim if command is :revise(:time(number, _, _) | :follow(number, _)) {
+    if (old @sheet).has(number) {
+      succeeds or (@mode is :performance and fails Overload)
+    } else {
+      fails :no_cue
+    }
+  }
+
+  // After them, a performance still fits as PERFORM found that it did.
+  claim if succeeds and command.is_retime() and @mode is :performance {
+    if @whole_show() returns show { fits(show, @rig, 0) and is_safe(show, @rig, 0) }
+  }
+
+  claim if old @mode is :performance and (old @sheet).is_valid() {
+    looks_fit(@sheet.in_order(), @rig) == looks_fit((old @sheet).in_order(), @rig)
+  } by {
+    safety.same_looks_fit(@sheet.in_order(), (old @sheet).in_order(), @rig)
+  }
+
   if command is :rewire(_) | :revise(:levels(_, _, _)) { @check_unlocked() }
   match command {
     :rewire(change) => @rewire(change, now)

@@ -1,7 +1,7 @@
 // Whether the wiring can feed what a stage is going to do, and each cue's finished look.
 part proofs/safety
 
-import ./cues { Cue, played }
+import ./cues { Cue, differ_only_in_timing, played }
 import ./load
 import ./rig { Feed, Fixture, Rig, Source }
 import ./stage { cues_start_in_order, go_repeats_run_through, Replay, Stage }

@@ -101,6 +101,14 @@ pub spec fn Sheet.replaces_only(self, was: Sheet, number: CueNumber, cue: Cue) -
   }
 }
 
+// Whether this has just the cues that `was` has, each with the same finished look.
+pub spec fn Sheet.has_looks_of(self, was: Sheet) -> Bool {
+  cues.differ_only_in_timing(@in_order(), was.in_order()) and every number: CueNumber {
+    @has(number) == was.has(number)
+      and every lamp: Lamp { @level(number, lamp) == was.level(number, lamp) }
+  }
+}
+
 // Whether this is just what an edit should make of the sheet `was`.
 pub spec fn Sheet.is_edit_of(self, was: Sheet, proposed: Edit, scope: Scope) -> Bool {
   @has_asked_cue(was, proposed) and @has_asked_look(was, proposed) and every other: CueNumber {
@@ -308,7 +316,7 @@ fn with_settings(changes: Changes, inherited: Look, settings: Settings) -> Chang
 }
 
 pub fn Sheet.set_times(edit self, number: CueNumber, up: Millis, down: Millis) {
-  claim if (old self).is_valid() { @is_valid() }
+  claim if (old self).is_valid() { @is_valid() and @has_looks_of(old self) }
   claim every lamp: Lamp {
     if (old self).leaves_off(lamp) { @leaves_off(lamp) }
   }
@@ -321,10 +329,13 @@ pub fn Sheet.set_times(edit self, number: CueNumber, up: Millis, down: Millis) {
 
   cue = @cue(number) else fail Refusal.no_cue
   _ = @rows.put(number.units, Frozen.of(Cue { ..cue, up, down }))
+  proof if (old self).is_valid() {
+    retiming_keeps_looks(old self, self, Cue { ..cue, up, down })
+  }
 }
 
 pub fn Sheet.set_follow(edit self, number: CueNumber, follow: Millis?) {
-  claim if (old self).is_valid() { @is_valid() }
+  claim if (old self).is_valid() { @is_valid() and @has_looks_of(old self) }
   claim every lamp: Lamp {
     if (old self).leaves_off(lamp) { @leaves_off(lamp) }
   }
@@ -337,4 +348,5 @@ pub fn Sheet.set_follow(edit self, number: CueNumber, follow: Millis?) {
 
   cue = @cue(number) else fail Refusal.no_cue
   _ = @rows.put(number.units, Frozen.of(Cue { ..cue, follow }))
+  proof if (old self).is_valid() { retiming_keeps_looks(old self, self, Cue { ..cue, follow }) }
 }

@@ -218,3 +218,45 @@ proof fn edit_lights_no_more(was: Sheet, now: Sheet, proposed: Edit, scope: Scop
     }
   }
 }
+
+// ## Retiming
+
+proof fn retiming_keeps_looks(was: Sheet, now: Sheet, cue: Cue) {
+  require was.is_valid(), now.is_valid(), now.replaces_only(was, cue.number, cue)
+  require was.cue(cue.number)?.changes == cue.changes
+
+  claim now.has_looks_of(was)
+
+  (former, list) = (was.in_order(), now.in_order())
+  lists_every_cue(was)
+  retimed = former.map(each => if each.number == cue.number { cue } else { each })
+  has_one_listing(now, retimed)
+  prove every count in 0..=list.size {
+    every lamp: Lamp { played(list, count, lamp) == played(former, count, lamp) }
+  } by {
+    same_changes_play_alike(list, former, count)
+  }
+
+  prove every number: CueNumber { rank_through(list, number) == rank_through(former, number) } by {
+    same_numbers_rank_alike(list, former, number)
+  }
+}
+
+proof fn same_changes_play_alike(a: [Cue], b: [Cue], count: Int) {
+  require 0 <= count <= a.size, a.size == b.size
+  require every at in 0..a.size { a[at].changes == b[at].changes }
+
+  claim every lamp: Lamp { played(a, count, lamp) == played(b, count, lamp) }
+
+  if count > 0 { same_changes_play_alike(a, b, count - 1) }
+}
+
+pub proof fn same_numbers_rank_alike(a: [Cue], b: [Cue], number: CueNumber) {
+  require a.size == b.size, every at in 0..a.size { a[at].number == b[at].number }
+
+  claim rank_through(a, number) == rank_through(b, number)
+
+  if not a.is_empty() {
+    same_numbers_rank_alike(a[..a.size - 1], b[..b.size - 1], number)
+  }
+}
