@@ -214,6 +214,13 @@ pub fn Desk.run(edit self, command: Command, now: Instant) {
     }
   }
 
+  // So is one from rest in the middle of a sequence, if the rest of that sequence fits from there.
+  claim if command is :operate(:go) and (old @holds).is_empty() {
+    every trial: Stage {
+      if (old self).rests_before(trial, now) and fits(trial, @rig, 0) { succeeds }
+    }
+  }
+
   // Just a GO in a performance is refused with advice. That names the lowest cue after the one on
   // stage. It says to release only if a lamp is held, or else whether there's anything to wait for.
   claim if command is :operate(:go) and old @mode is :performance { never fails Overload }
@@ -240,7 +247,9 @@ pub fn Desk.run(edit self, command: Command, now: Instant) {
   }
 
   // So a performance adds and removes no cue, and changes no finished look.
-  claim if old @mode is :performance and (old @sheet).is_valid() { @sheet.has_looks_of(old @sheet) }
+  claim if old @mode is :performance and (old @sheet).is_valid() {
+    @sheet.is_valid() and @sheet.has_looks_of(old @sheet)
+  }
 
   // TIME and FOLLOW never move the stage, and are refused only for a missing cue or an overload.
   claim if command.is_retime() {
@@ -260,6 +269,13 @@ pub fn Desk.run(edit self, command: Command, now: Instant) {
     if @whole_show() returns show { fits(show, @rig, 0) and is_safe(show, @rig, 0) }
   }
 
+  // And if the stage is left waiting in the middle of a sequence, they never stop the rest of that
+  // sequence from fitting.
+  claim if succeeds and command.is_retime() and @mode is :performance and (old @sheet).is_valid() {
+    @keeps_next_go(old @sheet)
+  }
+
+  // A look that could be jumped to still can.
   claim if old @mode is :performance and (old @sheet).is_valid() {
     looks_fit(@sheet.in_order(), @rig) == looks_fit((old @sheet).in_order(), @rig)
   } by {
@@ -369,6 +385,8 @@ fn Desk.retime<E>(edit self, change: fn(edit Sheet) fails E) {
 // FOLLOW can leave the stage waiting in the middle of a sequence, where the run-through never
 // rests. If the GO from there fitted with the `former` timing, it still has to.
 fn Desk.check_next_go(self, former: Sheet) {
+  claim if succeeds { @keeps_next_go(former) }
+
   (all_cues, at_rest) = (@sheet.cues(), @stage.settles_at())
   number = @stage.cue_at(at_rest) else return
   next = cues.count_through(all_cues, number)
@@ -379,6 +397,32 @@ fn Desk.check_next_go(self, former: Sheet) {
     safety.check(run_from_rest(former.cues(), next), @rig, 0) catch _ { return }
     fail overload
   }
+}
+
+// Whether a GO from the middle of a sequence, where the stage will rest, fits if it did before.
+pub spec fn Desk.keeps_next_go(self, former: Sheet) -> Bool {
+  next = @sheet.position_after(@stage.value.final_phase().cue)
+  not ends_on_look(@stage.value, @sheet)
+    or waits_for_go(@sheet, next)
+    or not fits_from_rest(former, next, @rig)
+    or fits_from_rest(@sheet, next, @rig)
+}
+
+pub spec fn ends_on_look(stage: Stage, sheet: Sheet) -> Bool {
+  next = sheet.position_after(stage.final_phase().cue)
+  every lamp: Lamp {
+    stage.final_level(lamp) == cues.played(sheet.in_order(), next, lamp)
+  }
+}
+
+pub spec fn waits_for_go(sheet: Sheet, next: Int) -> Bool {
+  next == 0 or sheet.in_order().get(next)?.follow is none
+}
+
+pub spec fn fits_from_rest(sheet: Sheet, next: Int, rig: Rig) -> Bool {
+  0 <= next < sheet.in_order().size
+    and run_from_rest(sheet.in_order(), next) returns _
+    and fits(run_from_rest(sheet.in_order(), next), rig, 0)
 }
 
 // Puts the edited cue on stage at once, and releases just the lamps that the edit names.
@@ -468,6 +512,15 @@ pub spec fn Desk.stands_by(self, show: Stage, now: Instant) -> Bool {
     and show.final_phase().is_at_rest(units.end_of_time - now)
 }
 
+// Whether the stage is at rest on its cue's look, and `trial` is what a GO from there does.
+pub spec fn Desk.rests_before(self, trial: Stage, now: Instant) -> Bool {
+  phase = @stage.value.phase_at(now)
+  next = @sheet.position_after(phase.cue)
+  phase.rests_before(@sheet.in_order(), next, now)
+    and trial.runs_from_rest(@sheet.in_order(), next)
+    and trial.final_phase().is_at_rest(units.end_of_time - now)
+}
+
 // This asks nothing of the stage but that it's safe, as it always is.
 pub spec fn Desk.can_jump(self, number: CueNumber, length: Millis, now: Instant) -> Bool {
   @sheet.has(number)
@@ -537,6 +590,12 @@ fn Desk.stage_after_go(self, now: Instant) -> Stage {
     }
   } by {
     go_on_standby_fits(self, show, result, now)
+  }
+
+  claim every trial: Stage {
+    if succeeds and @rests_before(trial, now) and fits(trial, @rig, 0) { fits(result, @rig, now) }
+  } by {
+    go_like_trial_fits(self, trial, result, now)
   }
 
   claim succeeds == (@sheet.position_after(@stage.cue_at(now)) < @sheet.in_order().size)

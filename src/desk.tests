@@ -142,7 +142,14 @@ test "the proof that jumping matches playing is about commands that can be accep
 }
 
 test "the proof that a performance can be played is about a show that can be accepted" {
-  expect patient_gos_are_accepted(handover().desk, [0, 3_000, 13_000, 16_000], 0)
+  steps: List<(CueChange?, Instant)> = [
+    (none, 0),
+    (some(:follow(2, 5_000)), 1_000),
+    (none, 3_000),
+    (none, 13_000),
+    (none, 16_000),
+  ]
+  expect patient_gos_are_accepted(handover().desk, steps, 0)
 }
 
 test "the proof that any cue can be jumped to is about a show that can be accepted" {

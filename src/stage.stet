@@ -155,12 +155,23 @@ pub spec fn is_sequence(cues: [Cue], first: Int, end: Int) -> Bool {
     and (end == cues.size or cues[end].follow is none)
 }
 
-// Whether the stage is at rest on the look before the cue at `next`, and that cue waits for GO.
-pub spec fn Phase.stands_by(self, cues: [Cue], next: Int, now: Instant) -> Bool {
+// Whether this plays just the sequence at `first`, from rest on the look before it.
+pub spec fn Stage.runs_from_rest(self, cues: [Cue], first: Int) -> Bool {
+  is_sequence(cues, first, first + @phases.size) and any opening: Phase {
+    opening.rests_before(cues, first, 0) and @plays(opening, cues, first, 0)
+  }
+}
+
+// Whether the stage is at rest on the look before the cue at `next`.
+pub spec fn Phase.rests_before(self, cues: [Cue], next: Int, now: Instant) -> Bool {
   0 <= next < cues.size
-    and (next == 0 or cues[next].follow is none)
     and @is_at_rest(now)
     and every lamp: Lamp { @fades[lamp].to == played(cues, next, lamp) }
+}
+
+// Whether that cue also waits for GO.
+pub spec fn Phase.stands_by(self, cues: [Cue], next: Int, now: Instant) -> Bool {
+  @rests_before(cues, next, now) and (next == 0 or cues[next].follow is none)
 }
 
 // Whether every lamp does from this phase's start what it does from the other's.
@@ -214,6 +225,8 @@ pub fn run_through(cues: [Cue]) -> Stage {
 // Just the sequence that a GO fires at `first`, from rest on the look before it.
 pub fn run_from_rest(cues: [Cue], first: Size) -> Stage {
   require first < cues.size
+
+  claim result.runs_from_rest(cues, first)
 
   Stage.dark().jump(cues, first, 0, 0).play(cues, first, 0)
 }

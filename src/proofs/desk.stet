@@ -28,8 +28,9 @@ pub fn jump_matches_gos(desk: Desk, presses: [Instant], length: Millis, now: Ins
 }
 
 // Once PERFORM has accepted a show, it can be played from the top to the end. Each GO that's
-// pressed after the stage has come to rest is accepted, however much later that is.
-pub fn patient_gos_are_accepted(desk: Desk, presses: [Instant], now: Instant) -> Bool {
+// pressed after the stage has come to rest is accepted, however much later that is, and whatever
+// edits are tried in between. A step with no edit is a GO.
+pub fn patient_gos_are_accepted(desk: Desk, steps: [(CueChange?, Instant)], now: Instant) -> Bool {
   claim if succeeds and desk.sheet.is_valid() { result }
 
   var player = copy desk
@@ -37,30 +38,88 @@ pub fn patient_gos_are_accepted(desk: Desk, presses: [Instant], now: Instant) ->
   // allow(lost-edit): it's a dry run
   player.run(:enter(:performance), now)
   player.run(:operate(:out), now) catch _ { return false }
-  show = desk.whole_show()
-  latest_press = units.end_of_time - show.settles_at()
-  for press in presses {
-    invariant identical(player.sheet, desk.sheet) and identical(player.rig, desk.rig)
-    invariant player.holds.is_empty()
-    invariant if desk.sheet.is_valid() { ends_a_sequence(player.stage.value, desk.sheet) }
+  for (step, time) in steps {
+    invariant if desk.sheet.is_valid() { is_playable(player) }
 
-    current = player.stage
-    if not (current.settles_at() <= press <= latest_press) { continue }
-    spec before = current.value.phase_at(press)
-
-    // Unless the show is over, this is the case that `Desk.run` claims to accept.
-    prove if desk.sheet.is_valid()
-        and desk.sheet.position_after(before.cue) < desk.sheet.in_order().size {
-      player.stands_by(show, press)
-    }
-
-    player.run(:operate(:go), press) catch e { return e is Refusal(:end_of_show) }
-    proof if desk.sheet.is_valid() {
-      go_ends_a_sequence(player.stage.value, before, desk.sheet, press)
+    if step is some(change) {
+      try_edit(edit player, change, time)
+    } else if not go_patiently(edit player, time) {
+      return false
     }
   }
 
   true
+}
+
+// The show fits, and so does the GO that the stage will wait for.
+spec fn is_playable(desk: Desk) -> Bool {
+  next = desk.sheet.position_after(desk.stage.value.final_phase().cue)
+  desk.mode is :performance
+    and desk.sheet.is_valid()
+    and desk.holds.is_empty()
+    and ends_on_look(desk.stage.value, desk.sheet)
+    and (waits_for_go(desk.sheet, next) or fits_from_rest(desk.sheet, next, desk.rig))
+    and if desk.whole_show() returns show { fits(show, desk.rig, 0) }
+}
+
+// As in the console, an edit that's refused is discarded.
+fn try_edit(edit desk: Desk, change: CueChange, now: Instant) {
+  claim if is_playable(old desk) { is_playable(desk) }
+
+  show = desk.whole_show()
+  _ = show.settles_at()  // This shows that the clock has room for it.
+  trial = next_go_from_rest(desk)
+  spec next = desk.sheet.position_after(desk.stage.value.final_phase().cue)
+  proof if is_playable(desk) and trial is some(stage) and waits_for_go(desk.sheet, next) {
+    trial_of_show_fits(show, stage, desk.sheet.in_order(), next, desk.rig)
+  }
+
+  prove if is_playable(desk) and trial is not none { fits_from_rest(desk.sheet, next, desk.rig) }
+
+  var draft = copy desk
+  draft.run(:revise(change), now) catch _ { return }
+  proof if is_playable(desk) { retime_keeps_playable(desk, draft) }
+  desk = draft
+}
+
+// Presses GO if the stage has come to rest, and returns false if it's refused before the show's
+// end.
+fn go_patiently(edit desk: Desk, press: Instant) -> Bool {
+  claim if is_playable(old desk) { result and is_playable(desk) }
+
+  show = desk.whole_show()
+  trial = next_go_from_rest(desk) else return true
+  latest_press = units.end_of_time - max(show.settles_at(), trial.settles_at())
+  if not (desk.stage.settles_at() <= press <= latest_press) { return true }
+  spec before = desk.stage.value.phase_at(press)
+
+  // These are the cases that `Desk.run` claims to accept.
+  prove if is_playable(desk) {
+    desk.stands_by(show, press) or (desk.rests_before(trial, press) and fits(trial, desk.rig, 0))
+  }
+
+  desk.run(:operate(:go), press) catch _ { return false }
+  proof if desk.sheet.is_valid() {
+    go_ends_a_sequence(desk.stage.value, before, desk.sheet, press)
+  }
+
+  true
+}
+
+// This is none at the end of the show.
+fn next_go_from_rest(desk: Desk) -> Stage? {
+  spec first = desk.sheet.position_after(desk.stage.value.final_phase().cue)
+  claim (result is none) == (first == desk.sheet.in_order().size)
+  claim if result is some(trial) {
+    trial.runs_from_rest(desk.sheet.in_order(), first)
+      and run_from_rest(desk.sheet.in_order(), first) returns _
+      and identical(trial, run_from_rest(desk.sheet.in_order(), first))
+  }
+
+  all_cues = desk.sheet.cues()
+  last_cue = desk.stage.cue_at(desk.stage.settles_at())
+  next = if last_cue is some(number) { cues.count_through(all_cues, number) } else { 0 }
+  if next < all_cues.size { run_from_rest(all_cues, next) } else { none }
 }
 
 // A show that PERFORM accepts can be picked up at any cue, at once or timed. The stage may be doing
@@ -112,17 +171,11 @@ spec fn ends_on_its_look(stage: Stage, sheet: Sheet) -> Bool {
   }
 }
 
-spec fn ends_a_sequence(stage: Stage, sheet: Sheet) -> Bool {
-  next = sheet.position_after(stage.final_phase().cue)
-  (next == 0 or sheet.in_order().get(next)?.follow is none) and every lamp: Lamp {
-    stage.final_level(lamp) == cues.played(sheet.in_order(), next, lamp)
-  }
-}
-
 proof fn go_ends_a_sequence(stage: Stage, before: Phase, sheet: Sheet, now: Instant) {
   require sheet.is_valid(), makes_go(stage, before, sheet, now)
 
-  claim ends_a_sequence(stage, sheet)
+  claim ends_on_look(stage, sheet)
+  claim waits_for_go(sheet, sheet.position_after(stage.final_phase().cue))
 
   last = sheet.position_after(before.cue) + stage.phases.size - 1
   number_gives_position(sheet, last)
@@ -140,7 +193,74 @@ proof fn go_on_standby_fits(desk: Desk, show: Stage, stage: Stage, now: Instant)
   claim fits(stage, desk.rig, now)
 
   opening = Stage.dark().final_phase()
-  safety.go_fits(Replay { cues: all_cues, opening, show, before, stage, first, now }, desk.rig)
+  safety.go_fits(
+    Replay { cues: all_cues, opening, show, skipped: 0, before, stage, first, now },
+    desk.rig,
+  )
+}
+
+proof fn go_like_trial_fits(desk: Desk, trial: Stage, stage: Stage, now: Instant) {
+  spec all_cues = desk.sheet.in_order()
+  spec before = desk.stage.value.phase_at(now)
+  spec first = desk.sheet.position_after(before.cue)
+
+  require fits(trial, desk.rig, 0), desk.rests_before(trial, now)
+  require stage.plays(before, all_cues, first, now)
+  require is_sequence(all_cues, first, first + stage.phases.size)
+
+  claim fits(stage, desk.rig, now)
+
+  prove every opening: Phase {
+    if opening.rests_before(all_cues, first, 0) and trial.plays(opening, all_cues, first, 0) {
+      fits(stage, desk.rig, now)
+    }
+  } by {
+    safety.go_fits(
+      Replay { cues: all_cues, opening, show: trial, skipped: first, before, stage, first, now },
+      desk.rig,
+    )
+  }
+}
+
+proof fn retime_keeps_playable(was: Desk, desk: Desk) {
+  spec last_cue = was.stage.value.final_phase().cue
+  spec next = was.sheet.position_after(last_cue)
+
+  require ends_on_look(was.stage.value, was.sheet), desk.stage.value == was.stage.value
+  require next == was.sheet.in_order().size or fits_from_rest(was.sheet, next, desk.rig)
+  require cues.differ_only_in_timing(desk.sheet.in_order(), was.sheet.in_order())
+  require desk.keeps_next_go(was.sheet)
+
+  claim desk.sheet.position_after(desk.stage.value.final_phase().cue) == next
+  claim ends_on_look(desk.stage.value, desk.sheet)
+  claim waits_for_go(desk.sheet, next) or fits_from_rest(desk.sheet, next, desk.rig)
+
+  if last_cue is some(number) {
+    sheet.same_numbers_rank_alike(desk.sheet.in_order(), was.sheet.in_order(), number)
+  }
+
+  prove next == 0
+    or cues.looks_alike(desk.sheet.in_order(), next - 1, was.sheet.in_order(), next - 1)
+}
+
+proof fn trial_of_show_fits(show: Stage, trial: Stage, all_cues: [Cue], first: Int, rig: Rig) {
+  require show.runs_through(all_cues), show.final_phase().is_at_rest(units.end_of_time)
+  require fits(show, rig, 0), trial.runs_from_rest(all_cues, first)
+  require first == 0 or all_cues[first].follow is none
+
+  claim fits(trial, rig, 0)
+
+  opening = Stage.dark().final_phase()
+  prove every before: Phase {
+    if before.rests_before(all_cues, first, 0) and trial.plays(before, all_cues, first, 0) {
+      fits(trial, rig, 0)
+    }
+  } by {
+    safety.go_fits(
+      Replay { cues: all_cues, opening, show, skipped: 0, before, stage: trial, first, now: 0 },
+      rig,
+    )
+  }
 }
 
 proof fn playing_makes_go(stage: Stage, before: Phase, sheet: Sheet, now: Instant) {

@@ -51,11 +51,11 @@ proof fn go_fits_within(replay: Replay, limit: Watts, fixtures: [Fixture]) {
 proof fn step_fits(replay: Replay, limit: Watts, fixtures: [Fixture], step: Size) {
   require replay.is_from_rest(), replay.show.final_phase().is_at_rest(end_of_time - replay.now)
   require step < replay.stage.phases.size
-  require phase_fits(limit, fixtures, replay.show, replay.first + step, 0)
+  require phase_fits(limit, fixtures, replay.show, replay.first - replay.skipped + step, 0)
 
   claim phase_fits(limit, fixtures, replay.stage, step, replay.now)
 
-  at = replay.first + step
+  at = replay.first - replay.skipped + step
   (phase, rehearsed) = (replay.stage.phases[step], replay.show.phases[at])
   until = replay.stage.phases.get(step + 1)?.start else end_of_time
   then_until = replay.show.phases.get(at + 1)?.start else end_of_time
@@ -65,9 +65,13 @@ proof fn step_fits(replay: Replay, limit: Watts, fixtures: [Fixture], step: Size
     go_repeats_run_through(replay, step + 1)
   } else {
     // This is the sequence's last cue, so both run to their ends.
-    if at + 1 < replay.cues.size {
-      prove replay.show.phases[at + 1].starts_on_time(rehearsed, replay.cues[at + 1])
-      cues_start_in_order(replay.show, replay.opening, replay.cues, at + 1)
+    if at + 1 < replay.show.phases.size {
+      prove replay.show.phases[at + 1].fires(rehearsed, replay.cues, replay.skipped + at + 1)
+      prove replay.show.phases[at + 1].starts_on_time(
+        rehearsed,
+        replay.cues[replay.skipped + at + 1],
+      )
+      cues_start_in_order(replay.show, replay.opening, replay.cues, replay.skipped, at + 1)
     }
   }
 

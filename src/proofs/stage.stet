@@ -44,11 +44,13 @@ proof fn unlit_lamp_keeps_fade(
 
 // ## A GO from rest repeats its part of the run-through
 
-// A run-through `show`, which began from `opening`, and a GO that made `stage` from `before`.
+// A run-through `show`, which began from `opening` with the cue at `skipped`, and a GO that made
+// `stage` from `before`.
 pub spec data Replay {
   cues: List<Cue>,
   opening: Phase,
   show: Stage,
+  skipped: Int,
   before: Phase,
   stage: Stage,
   first: Int,
@@ -56,10 +58,12 @@ pub spec data Replay {
 }
 
 pub spec fn Replay.is_from_rest(self) -> Bool {
-  @show.phases.size == @cues.size
-    and @opening.stands_by(@cues, 0, 0)
-    and @show.plays(@opening, @cues, 0, 0)
-    and @before.stands_by(@cues, @first, @now)
+  @skipped <= @first
+    and @first + @stage.phases.size <= @skipped + @show.phases.size
+    and @opening.rests_before(@cues, @skipped, 0)
+    and @show.plays(@opening, @cues, @skipped, 0)
+    and @before.rests_before(@cues, @first, @now)
+    and (@first == @skipped or @cues[@first].follow is none)
     and @stage.plays(@before, @cues, @first, @now)
     and is_sequence(@cues, @first, @first + @stage.phases.size)
 }
@@ -68,19 +72,19 @@ pub proof fn go_repeats_run_through(replay: Replay, step: Int) {
   require replay.is_from_rest(), 0 <= step < replay.stage.phases.size
 
   spec phase = replay.stage.phases[step]
-  spec rehearsed = replay.show.phases[replay.first + step]
+  spec at = replay.first - replay.skipped + step
+  spec rehearsed = replay.show.phases[at]
   claim phase.repeats(rehearsed)
-  claim phase.start - replay.now == rehearsed.start - replay.show.phases[replay.first].start
+  claim phase.start - replay.now == rehearsed.start - replay.show.phases[at - step].start
   claim phase.start >= replay.now
 
-  at = replay.first + step
   before = if step == 0 { replay.before } else { replay.stage.phases[step - 1] }
   rehearsed_before = if at == 0 { replay.opening } else { replay.show.phases[at - 1] }
   if step > 0 {
     go_repeats_run_through(replay, step - 1)
   } else {
     // The run-through was also at rest on this look when it fired the cue.
-    prove rehearsed_before.stands_by(replay.cues, at, rehearsed.start)
+    prove rehearsed_before.rests_before(replay.cues, replay.first, rehearsed.start)
   }
 
   prove every lamp: Lamp {
@@ -96,12 +100,12 @@ pub proof fn go_repeats_run_through(replay: Replay, step: Int) {
   }
 }
 
-pub proof fn cues_start_in_order(stage: Stage, before: Phase, cues: [Cue], step: Int) {
-  require stage.plays(before, cues, 0, 0), 0 <= step < stage.phases.size
+pub proof fn cues_start_in_order(stage: Stage, before: Phase, cues: [Cue], first: Int, step: Int) {
+  require stage.plays(before, cues, first, 0), 0 <= step < stage.phases.size
 
   decreases stage.phases.size - step
 
   claim stage.phases[step].start <= stage.final_phase().start
 
-  if step + 1 < stage.phases.size { cues_start_in_order(stage, before, cues, step + 1) }
+  if step + 1 < stage.phases.size { cues_start_in_order(stage, before, cues, first, step + 1) }
 }
