@@ -234,13 +234,6 @@ proof fn retime_keeps_playable(was: Desk, desk: Desk) {
   claim desk.sheet.position_after(desk.stage.value.final_phase().cue) == next
   claim ends_on_look(desk.stage.value, desk.sheet)
   claim waits_for_go(desk.sheet, next) or fits_from_rest(desk.sheet, next, desk.rig)
-
-  if last_cue is some(number) {
-    sheet.same_numbers_rank_alike(desk.sheet.in_order(), was.sheet.in_order(), number)
-  }
-
-  prove next == 0
-    or cues.looks_alike(desk.sheet.in_order(), next - 1, was.sheet.in_order(), next - 1)
 }
 
 proof fn trial_of_show_fits(show: Stage, trial: Stage, all_cues: [Cue], first: Int, rig: Rig) {

@@ -106,15 +106,6 @@ pub proof fn same_looks_fit(a: [Cue], b: [Cue], rig: Rig) {
   require differ_only_in_timing(a, b)
 
   claim looks_fit(a, rig) == looks_fit(b, rig)
-
-  prove every at in 0..a.size { look_fits(a, at + 1, rig) == look_fits(b, at + 1, rig) } by {
-    prove every circuit in rig.circuits {
-      fixtures = rig.fixtures.filter(fixture => fixture.circuit == circuit.name)
-      held_by(fixtures, a, at + 1) == held_by(fixtures, b, at + 1)
-    }
-
-    prove held_by(rig.fixtures, a, at + 1) == held_by(rig.fixtures, b, at + 1)
-  }
 }
 
 // ## A jump from a safe stage to a look that fits

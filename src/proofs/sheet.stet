@@ -237,9 +237,7 @@ proof fn retiming_keeps_looks(was: Sheet, now: Sheet, cue: Cue) {
     same_changes_play_alike(list, former, count)
   }
 
-  prove every number: CueNumber { rank_through(list, number) == rank_through(former, number) } by {
-    same_numbers_rank_alike(list, former, number)
-  }
+  prove every number: CueNumber { rank_through(list, number) == rank_through(former, number) }
 }
 
 proof fn same_changes_play_alike(a: [Cue], b: [Cue], count: Int) {
@@ -249,14 +247,4 @@ proof fn same_changes_play_alike(a: [Cue], b: [Cue], count: Int) {
   claim every lamp: Lamp { played(a, count, lamp) == played(b, count, lamp) }
 
   if count > 0 { same_changes_play_alike(a, b, count - 1) }
-}
-
-pub proof fn same_numbers_rank_alike(a: [Cue], b: [Cue], number: CueNumber) {
-  require a.size == b.size, every at in 0..a.size { a[at].number == b[at].number }
-
-  claim rank_through(a, number) == rank_through(b, number)
-
-  if not a.is_empty() {
-    same_numbers_rank_alike(a[..a.size - 1], b[..b.size - 1], number)
-  }
 }
