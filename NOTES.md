@@ -31,7 +31,7 @@
 - PERFORM leaves the stage alone. So a GO from rest can be refused as an overload if a blind edit has left the stage on a look or a cue that's out of date. So can one after a JUMP or a live edit into the middle of a sequence. JUMP or OUT gets past either.
 - In a performance, TIME or FOLLOW gets `ERR overload` if the show's run-through would then overload, even in a cue that's been played. It ignores holds and running fades, and finished looks, which it can't change.
 - FOLLOW can leave the stage waiting in the middle of a sequence, where the run-through never rests. So if the cues will come to rest on their cue's look, a retime in a performance is also refused if the GO from there fits now, and wouldn't then.
-- New timing counts from the next GO. So a cue that's waiting to follow still does after `FOLLOW cue off`, and one whose cue before has already been fired waits for GO, even if it's now set to follow.
+- New timing counts from the next GO. So a cue that's waiting to follow still does after `FOLLOW cue off`, and a cue that's set to follow one that has already been fired still waits for GO.
 - A refused GO says "wait" until the stage is at rest, even if it will still be refused then. A fade that moves no lamp, such as a timed JUMP to the look that's on stage, doesn't count as running.
 - The choice between "wait" and "waiting won't help" goes by the cues alone, as the check that refused the GO did. So a cue's fade under a held lamp counts as running, and an AT's fade doesn't.
 - Moves run in the order that they arrive, and OUT overtakes none.

@@ -51,6 +51,16 @@ Hold the blown lamp at 0, and a spare at the level that's wanted. This works in 
 
 The spare stays at that level whatever the cues do, so send another `AT` where lamp 1 would have changed. JUMP, OUT and a restart release every lamp, so cover it again after those. To keep a look that you've built this way, send `SET 2 STAGE` in rehearsal, before you release it.
 
+## Retiming during a performance
+`TIME` and `FOLLOW` work without leaving performance mode. The new timing is saved, and counts from the next GO, so what's already running or waiting to follow carries on as it was. In the first show above:
+
+    > TIME 2 8 8
+    OK
+    > TIME 2 1 4
+    ERR overload: circuit left peaks at 1750 W of 1000 W, 1 s into cue 2
+
+The show has to stay playable, so a retime is refused if its fades would overload, as PERFORM would be. It's also refused if the stage is going to wait in the middle of a sequence, and the GO from there would no longer fit. Held lamps and running fades don't count, since each GO is still checked when it's pressed.
+
 ## The protocol
 A request is one line, in upper or lower case. A line that's empty, or only white space, is ignored. A reply is one line, or `LIST n` and then n lines. A refusal is `ERR reason: explanation`, and changes nothing, unless it's an `ERR unsaved` that says the change "may not be" saved.
 
@@ -77,7 +87,7 @@ Lamps are numbered 1 to 512, and `lamps` is one of them or a range such as `1-4`
 | `CUES`, `LOOK cue` | Lists the cues with their changes, or gives one cue's complete finished levels |
 | **Playing** | |
 | `CHECK` | Lists the show's peak load on each circuit and the supply, as `FITS …` or `OVER …`. Then it lists each cue whose finished look overloads, with the first of those limits that it breaks, as `OVER cue 1 holds …` |
-| `PERFORM`, `REHEARSE` | Enters performance mode, which locks the cues and the rig, or leaves it. PERFORM is refused for the first `OVER` that CHECK would list |
+| `PERFORM`, `REHEARSE` | Enters performance mode, which locks the cues and the rig against all but TIME and FOLLOW, or leaves it. PERFORM is refused for the first `OVER` that CHECK would list |
 | `STATUS` | Gives the mode, and whether this connection is live or blind |
 | `GO` | Fires the next cue and those that follow it by themselves |
 | `JUMP cue [seconds]` | Goes to a cue's look and stays there, at once or by an even crossfade |
@@ -105,8 +115,9 @@ Most of these are claims on `Desk.run`, which the server calls for every change.
 - **An edit** to a cue's levels gives it those that were asked for, and leaves that cue's other lamps alone. With ONLY, changing, adding or deleting a cue leaves every other cue's finished look unchanged. With TRACK, it lasts until the next cue that sets that lamp. No other cue is lost or retimed. RECORD, SET and DELETE act only once their question is answered, and as it was answered. A blind one that makes sense is never refused in rehearsal.
 - **A blind edit** leaves the stage as it was, including its running fades and the cues that are about to follow.
 - **No command that's accepted overloads** a circuit or the supply, at any millisecond from then on, with the held lamps or if they were all released. Every lamp that's lit or held is patched, and counts once against the supply and against exactly one circuit. That takes a lamp to draw its watts times its level (see Limits). That the rig ends up with the limits and watts that were typed is only tested.
-- **Performance mode** begins only if a run-through of the show never overloads and every cue's finished look fits. The cues and the rig can't change during it. The run-through has every cue, with the same fades and waits that a GO from rest gives it.
-- **A show that PERFORM accepted can be played to its end,** while no lamp is held. From OUT, each GO is accepted if it's pressed once the stage has come to rest. So is any GO from rest on the look of the cue on stage, if the next cue waits for GO and any JUMP's time is up. NOTES.md has the two cases of rest that this leaves out. The desk never refuses OUT or REHEARSE.
+- **Performance mode** begins only if a run-through of the show never overloads and every cue's finished look fits. During it, no cue is added or removed, and neither the rig nor any finished look changes. The run-through has every cue, with the same fades and waits that a GO from rest gives it.
+- **TIME and FOLLOW** change just that timing of that cue, and leave the stage, the cues that are about to follow and the held lamps as they were. The desk refuses one only for a missing cue, or as an overload in a performance. After one that's accepted there, the run-through still never overloads, and the finished looks still fit if they did. That one is accepted there whenever it fits is only tested.
+- **A show that PERFORM accepted can be played to its end,** while no lamp is held. From OUT, each GO is accepted if it's pressed once the stage has come to rest, however the show is retimed along the way. So is any GO from rest on the look of the cue on stage, if the next cue waits for GO and any JUMP's time is up. NOTES.md has the two cases of rest that this leaves out. The desk never refuses OUT or REHEARSE.
 - **A show that PERFORM accepts can be picked up anywhere.** A JUMP to any of its cues is accepted, at once or timed, whatever the stage is doing.
 - **A GO that's refused as an overload in a performance** names the cue that it would have fired, and says that waiting won't help only if the cues aren't going to change the cue on stage or any level. It never says to wait once the last cue's fades are over, and says RELEASE only if a lamp is held. That a later GO would be refused too, and that RELEASE is offered just when it would help, are only tested.
 - **A line that can't be read as a command** changes neither the show nor the stage, and leaves the connection's view and open question as they were. Which lines those are, and which connections they close, is only tested.
@@ -118,9 +129,9 @@ Most begin with a request that's been read, and all end before its reply is word
 
 **Checked as it runs:** the range of each number as it's read, and that a saved rig has each lamp on exactly one circuit.
 
-**Only tested:** that nothing is refused as an overload unless it is one, reading requests and wording replies (including LOOK, CHECK, HELD and WATCH), which of the two checks words a refusal, what a live DELETE puts on stage, that a refused command changes nothing, clients that act at once, that the stage runs on a bad disk, and that a confirmed edit survives a crash or a power cut. src/model.tests compares the console with a slow model, a millisecond at a time, with GO, JUMP, holds, edits and changes to the rig in the middle of fades. test/run.stet plays the largest show, holds every lamp in it, and times a new connection's OUT behind other clients' reports, edits, GOs and PERFORMs.
+**Only tested:** that nothing is refused as an overload unless it is one, reading requests and wording replies (including LOOK, CHECK, HELD and WATCH), which of the two checks words a refusal, what a live DELETE puts on stage, that a refused command changes nothing, clients that act at once, that the stage runs on a bad disk, and that a confirmed edit survives a crash or a power cut. src/model.tests compares the console with a slow model, a millisecond at a time, with GO, JUMP, holds, edits, retimes and changes to the rig in the middle of fades. test/run.stet plays the largest show, holds every lamp in it, retimes it, and times a new connection's OUT behind other clients' reports, edits, GOs, PERFORMs and retimes.
 
-**Measured by hand,** on the largest show: with 200 clients that asked for CUES and CHECK and didn't read, OUT took at most 50 ms and the server used 48 MB. With 50 that sent PERFORM, it took 0.2 s. Moves run one at a time, and a GO takes about 40 ms there, so 50 clients that sent GO held up an OUT for 2 s. An AT takes as long as that GO, and while a lamp is held, a GO or a change to the rig takes twice as long, and the server uses about 18 MB more.
+**Measured by hand,** on the largest show: with 200 clients that asked for CUES and CHECK and didn't read, OUT took at most 50 ms and the server used 48 MB. With 50 that sent PERFORM, it took 0.2 s. Moves run one at a time, and a GO takes about 40 ms there, so 50 clients that sent GO held up an OUT for 2 s. An AT takes as long as that GO, and while a lamp is held, a GO or a change to the rig takes twice as long, and the server uses about 18 MB more. A retime in a performance takes about 70 ms, or 160 ms if the stage is waiting in the middle of the sequence, and 50 of them held up an OUT for at most 0.1 s.
 
 ## The code
 | In src/ | |
