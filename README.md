@@ -107,29 +107,38 @@ In performance mode, a GO that's refused as an overload says what to do, where n
 ## What's proved
 Most of these are claims on `Desk.run`, which the server calls for every change.
 
-- **Jumping** to a cue ends on the same levels as playing there from the beginning, whenever each GO is pressed. Those are the levels that the cues set in turn, with untouched lamps keeping theirs.
+- **Jumping** to a cue ends on the same levels as playing there from the beginning, with no lamp held, however early or late each GO is pressed. Those are the levels that the cues set in turn, with untouched lamps keeping theirs.
 - **GO** fires the lowest cue after the one on stage, and then just those that follow it by themselves, each when its wait is up. Each heads for its own look. A lamp that it moves goes from where the cues have it, in a straight line, in the cue's up or down time. **JUMP** goes from where the lamps really are to the cue that's named, in the time that's given. A live RECORD or SET shows its cue at once, apart from lamps that stay held.
-- **A held lamp** goes from where it is to its level, in a straight line in the time that's given, and stays there. Every other lamp does what the cues say. AT and RELEASE change no cue, and leave the cues running as they were. A hold is ended only by RELEASE, JUMP, OUT or a live edit that names its lamp, and by each of those. That an AT or a RELEASE of some lamps is accepted whenever it fits is only tested.
+- **A held lamp** goes from where it is to its level, in a straight line in the time that's given, and stays there. Every other lamp does what the cues say. AT and RELEASE change no cue, and leave the cues running as they were. A hold is ended by RELEASE, JUMP, OUT or a live edit that names its lamp, and by no other command.
 - **A plain RELEASE** is never refused, and leaves the stage just where the cues have it.
 - **A cue that's recorded from the stage** finishes on the levels that the lamps had when it was asked about, whatever has changed by the answer. It gains a change only for a lamp that would otherwise finish at another level.
-- **An edit** to a cue's levels gives it those that were asked for, and leaves that cue's other lamps alone. With ONLY, changing, adding or deleting a cue leaves every other cue's finished look unchanged. With TRACK, it lasts until the next cue that sets that lamp. No other cue is lost or retimed. RECORD, SET and DELETE act only once their question is answered, and as it was answered. A blind one that makes sense is never refused in rehearsal.
+- **An edit** to a cue's levels gives it those that were asked for, and leaves that cue's other lamps alone. With ONLY, changing, adding or deleting a cue leaves every other cue's finished look unchanged. With TRACK, it lasts until the next cue that sets that lamp. No other cue is lost or retimed. RECORD, SET and DELETE act only once their question is answered, and as it was answered. In rehearsal, a blind one is never refused as an overload.
 - **A blind edit** leaves the stage as it was, including its running fades and the cues that are about to follow.
-- **No command that's accepted overloads** a circuit or the supply, at any millisecond from then on, with the held lamps or if they were all released. Every lamp that's lit or held is patched, and counts once against the supply and against exactly one circuit. That takes a lamp to draw its watts times its level (see Limits). That the rig ends up with the limits and watts that were typed is only tested.
-- **Performance mode** begins only if a run-through of the show never overloads and every cue's finished look fits. During it, no cue is added or removed, and neither the rig nor any finished look changes. The run-through has every cue, with the same fades and waits that a GO from rest gives it.
-- **TIME and FOLLOW** change just that timing of that cue, and leave the stage, the cues that are about to follow and the held lamps as they were. The desk refuses one only for a missing cue, or as an overload in a performance. After one that's accepted there, the run-through still never overloads, and the finished looks still fit if they did. That one is accepted there whenever it fits is only tested.
-- **A show that PERFORM accepted can be played to its end,** while no lamp is held. From OUT, each GO is accepted if it's pressed once the stage has come to rest, however the show is retimed along the way. So is any GO from rest on the look of the cue on stage, if the next cue waits for GO and any JUMP's time is up. NOTES.md has the two cases of rest that this leaves out. The desk never refuses OUT or REHEARSE.
+- **No command that's accepted overloads** a circuit or the supply, at any millisecond from then on, with the held lamps or if they were all released. Every lamp that's lit or held is patched, and counts once against the supply and against exactly one circuit. That takes a lamp to draw its watts times its level (see Limits). It's only tested that the rig has the limits and watts that you typed.
+- **PERFORM** is accepted only if a run-through of the show never overloads and every cue's finished look fits. The run-through plays every cue from the top, and waits for the stage to rest before each GO. During a performance, no cue is added or removed, and neither the rig nor any finished look changes.
+- **TIME and FOLLOW** change just that timing of that cue, and leave the stage, the cues that are about to follow and the held lamps as they were. One that has valid times is refused only for a missing cue, or as an overload in a performance. After a retime in a performance, the run-through still never overloads, and the finished looks still fit if they did.
+- **A show that PERFORM accepted can be played to its end,** while no lamp is held. Starting from OUT, each GO is accepted if it's pressed once the stage has come to rest, however the show is retimed during that performance. Starting anywhere else, a GO is sure to be accepted if the stage is at rest on its cue's look, any JUMP's time is up, and the next cue has no FOLLOW. It may be refused if a blind edit has changed that look, or if the stage is waiting in the middle of a sequence, as it can be after a JUMP, a live edit or a FOLLOW in rehearsal.
+- **OUT and REHEARSE** are never refused.
 - **A show that PERFORM accepts can be picked up anywhere.** A JUMP to any of its cues is accepted, at once or timed, whatever the stage is doing.
-- **A GO that's refused as an overload in a performance** names the cue that it would have fired, and says that waiting won't help only if the cues aren't going to change the cue on stage or any level. It never says to wait once the last cue's fades are over, and says RELEASE only if a lamp is held. That a later GO would be refused too, and that RELEASE is offered just when it would help, are only tested.
+- **A GO that's refused as an overload in a performance** names the cue that it would have fired. It says "waiting won't help" only if no cue is moving a lamp or waiting to follow. It never says "wait" once the cues' fades are over, and says "RELEASE" only if a lamp is held. It's only tested that waiting really wouldn't help, and that RELEASE would.
 - **A line that can't be read as a command** changes neither the show nor the stage, and leaves the connection's view and open question as they were. Which lines those are, and which connections they close, is only tested.
-- **WATCH** ends on an open connection only once a whole line has arrived that has more than white space. That each change is sent until then is only tested.
-- **A move never saves anything,** or waits in line behind the changes that do. Any other change takes effect only after a save has succeeded.
+- **WATCH** goes on until a whole line arrives that has more than white space, or the connection is closed. It's only tested that each change is sent, and that the console doesn't close a watcher without cause.
+- **A move never saves anything,** or waits in line behind other connections' changes. It does wait for a change that was sent before it on the same connection, so **retime from a second connection,** or a slow disk can delay your next GO or OUT. Any other change takes effect only after a save has succeeded. It's only tested that what's saved has that change in it.
 
 ### Where the proofs stop
-Most begin with a request that's been read, and all end before its reply is worded. "Accepted" means by the desk, so a bad disk can still get a change to the cues, the rig or the mode refused. They assume that the store and the shared state work as they're documented to, that the clock never goes back, and that the saved cues were written by this program. They don't rule out a panic, which ends that connection and discards its change.
+Most proofs begin with a request that's been read, and all end before its reply is worded. "Accepted" and "never refused" leave out the disk: a bad one can still get any change to the cues, the rig or the mode refused, even REHEARSE. The proofs assume that the store and the shared state work as they're documented to, that the clock never goes back, and that the saved cues were written by this program. They don't rule out a panic, which ends that connection and discards its change.
 
 **Checked as it runs:** the range of each number as it's read, and that a saved rig has each lamp on exactly one circuit.
 
-**Only tested:** that nothing is refused as an overload unless it is one, reading requests and wording replies (including LOOK, CHECK, HELD and WATCH), which of the two checks words a refusal, what a live DELETE puts on stage, that a refused command changes nothing, clients that act at once, that the stage runs on a bad disk, and that a confirmed edit survives a crash or a power cut. src/model.tests compares the console with a slow model, a millisecond at a time, with GO, JUMP, holds, edits, retimes and changes to the rig in the middle of fades. test/run.stet plays the largest show, holds every lamp in it, retimes it, and times a new connection's OUT behind other clients' reports, edits, GOs, PERFORMs and retimes.
+**Only tested:**
+- that a command is refused as an overload only if it is one, including an AT, a RELEASE of some lamps and a retime
+- that a refused command changes nothing
+- that a confirmed edit survives a crash or a power cut, and that the stage runs on a bad disk
+- reading requests and wording replies, including LOOK, CHECK, HELD, WATCH and which overload a refusal names
+- what a live DELETE puts on stage
+- clients that act at once
+
+src/model.tests compares the console with a slow model, a millisecond at a time, with GO, JUMP, holds, edits, retimes and changes to the rig in the middle of fades. test/run.stet plays the largest show, holds every lamp in it, retimes it, and times a new connection's OUT behind other clients' reports, edits, GOs, PERFORMs and retimes.
 
 **Measured by hand,** on the largest show: with 200 clients that asked for CUES and CHECK and didn't read, OUT took at most 50 ms and the server used 48 MB. With 50 that sent PERFORM, it took 0.2 s. Moves run one at a time, and a GO takes about 40 ms there, so 50 clients that sent GO held up an OUT for 2 s. An AT takes as long as that GO, and while a lamp is held, a GO or a change to the rig takes twice as long, and the server uses about 18 MB more. A retime in a performance takes about 70 ms, or 160 ms if the stage is waiting in the middle of the sequence, and 50 of them held up an OUT for at most 0.1 s.
 
