@@ -1,4 +1,31 @@
 # Reviews
+## 2027-01-08, at 4ca26d8
+**Two bugs found, both against rule 9:** "a slow, full or failed disk never holds up GO, JUMP, OUT, AT or RELEASE". README.md excuses only a network mount that hangs. Both were seen on the built server, with its data on a local disk and its system calls slowed by strace. "The first show" is README.md's, once PERFORM has accepted it.
+
+### Bug 1: on a slow disk, the whole console freezes a minute after it starts
+- **Input:** start the console on a new folder, and enter the first show. Slow its syncs with `strace -f -p PID -e inject=fsync,fdatasync:delay_enter=3s`. Then send only `GO` and `OUT`, in turn, for 100 s.
+- **Right answer:** each is answered at once, by rule 9. Nobody is editing.
+- **What it did:** 60 s after the start, a GO took **6 s**, and at 69 s another took **18 s**. OUT and RELEASE are held up in the same way. A watcher of a 100 s fade was sent nothing in those gaps, so its lamp stuck and then jumped from 59 to 65, and from 68 to 86. With syncs of 0.3 s, the waits were 0.6 s and 1.8 s.
+- **It also happens after a kill and a restart,** with no edit since, which is when a show is being picked up after a power cut.
+- **To see it,** slow `fsync` too, since `fdatasync` alone doesn't show it. With no strace, and 1 GB files being written beside the console, OUT took 0.15 s and 0.19 s at that same moment. The test "a performance on a slow disk is never held up, however long it goes on" is meant for this case, and misses it.
+- **Later in a run,** a retime didn't bring it back within seven minutes. `stet doc saved_state.Options` says that the store rewrites its files every eight hours if anything has been saved, and I didn't wait for that.
+
+### Bug 2: a slow write of one connection's edit holds up another's OUT
+- **Input:** in the first show, slow the writes with `strace -f -p PID -e inject=pwrite64:delay_enter=3s`. Send `TIME 2 5 5` on one connection, and 0.1 s later `OUT` on another.
+- **Right answer:** OUT is answered at once, by rule 9. README.md says to "retime from a second connection" for just this reason.
+- **What it did:** OUT took **2.9 s**. Slow reads (`preadv2`) during a save hold up a JUMP too.
+
+### Also tried, with nothing wrong
+- **A separate model with held lamps and moves in mid-fade,** which the last review left out: 400 shows and 60,000 moves, edits and changes to the rig. The levels, holds, cues, refusals and advice all agreed. Its fades were instant or over half an hour, so none ended during a run, and it didn't judge a load within 1 W of a limit.
+- **A disk that fails, fills or turns read-only** for 150 s: no move was held up or refused, and edits were saved again afterwards.
+- **Repeating or undoing a change that wasn't or "may not be" saved,** and then restarting: in 60 runs, what was confirmed came back.
+- **Data folders from four earlier versions,** after a kill and after a clean stop.
+- **Connections:** a batch from a client that then hangs up, and a full listener, where the operator and the watcher kept working.
+
+### For the owner to decide
+1. **A dimmer driver that reads slowly gets the blackout late.** Old levels queue up, and aren't skipped. After a 10 s fade of 24 lamps, a watcher that read 20 lines a second got OUT 8 s late. Should README.md tell drivers to use only the newest line?
+2. **A watcher that closes just its sending side is cut off,** as `echo WATCH | nc -N` would. It got one line, and missed the next JUMP. Does rule 10 count that connection as open?
+
 ## 2027-01-08, at f9f6c5f
 **No bug found.** All of this was tried on the built server, over TCP.
 - **Against a separate model, in exact fractions:** 715 random shows built with TRACK and ONLY, and 15,000 retimes and 2,300 GOs from rest in a performance. Every look, CHECK peak and refusal agreed. GOs in mid-fade and held lamps weren't in this model.
