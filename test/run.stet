@@ -2,24 +2,12 @@
 // circuit, and 1,000 overlapping cues that each move every lamp.
 import exec
 import net
-import settings
 import tasks
 import server/listener { Connection }
+import ./harness { exchange, read_line, send, time_of }
 
 const lamp_count = 512
 const cue_count = 1_000
-
-fn read_line(edit client: Connection) -> Text { client.read_line(8_192).utf8_lossy() }
-
-fn send(edit client: Connection, line: Str) -> Text {
-  client.send("{line}\n")
-  read_line(edit client)
-}
-
-fn exchange(edit client: Connection, line: Str, expected: Str = "OK") {
-  reply = send(edit client, line)
-  if reply != expected { panic("{line} got {reply}") }
-}
 
 fn read_list(edit client: Connection, query: Str, size: Int) {
   exchange(edit client, query, "LIST {size}")
@@ -131,20 +119,8 @@ fn crowds() -> List<List<Text>> {
   ]
 }
 
-fn time_of<E>(work: fn() fails E) -> Duration {
-  started = Clock.monotonic()
-  work()
-  Clock.monotonic() - started
-}
-
 fn main() {
-  program = Env.get("PROGRAM") else panic("PROGRAM isn't set")
-  port = settings.port("PORT") else panic("PORT isn't set")
-  command = exec.any_program(program, ["--listen", "127.0.0.1:{port}"])
-  :started(server) = exec.start(command, exec.Start { output: :pipe, error: :inherit })
-    else panic("the server didn't start")
-  if Exec.stream(server, :output)?.next() is none { panic("the server didn't start") }
-
+  (server, port) = (harness.start(), harness.console_port())
   (desk_socket, dimmer_socket) = (net.connect("127.0.0.1", port), net.connect("127.0.0.1", port))
   var client = listener.wrap_outgoing(desk_socket.id(), 60s)
   record_show(edit client)
