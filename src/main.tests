@@ -452,8 +452,8 @@ test "a performance runs on a disk that has failed or stalled" {
   })
 }
 
-// The store rewrites its files by itself, about a minute after an edit.
-test "a performance on a slow disk is never held up, however long it goes on" {
+// A scene's clients stop along with the console, so slow/long_run.stet is what times these moves.
+test "no move is refused while the store rewrites its files on a slow disk" {
   with_server(() => {
     record_crossfade()
     prepare(["TIME 1 2 2", "PERFORM"])

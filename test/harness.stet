@@ -6,11 +6,12 @@ import server/listener { Connection }
 
 pub fn console_port() -> net.Port { settings.port("PORT") else panic("PORT isn't set") }
 
-// Returns once the console is listening. Its show is in the folder `data`.
-pub fn start() -> exec.Child {
+// Returns once the console is listening.
+pub fn start(show_folder: Str = "data", take log: exec.Stdio = :inherit) -> exec.Child {
   program = Env.get("PROGRAM") else panic("PROGRAM isn't set")
-  command = exec.any_program(program, ["--listen", "127.0.0.1:{console_port()}"])
-  :started(server) = exec.start(command, exec.Start { output: :pipe, error: :inherit })
+  command =
+    exec.any_program(program, ["--listen", "127.0.0.1:{console_port()}", "--data", show_folder])
+  :started(server) = exec.start(command, exec.Start { output: :pipe, error: log })
     else panic("the server didn't start")
   if Exec.stream(server, :output)?.next() is none { panic("the server didn't start") }
   server

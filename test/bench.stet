@@ -1,0 +1,96 @@
+// The built console in README.md's first show, on a disk that strace slows down. A scene can't play
+// that, since its threads and its clients all stop while any of them is in a call on the disk.
+import exec
+import io
+import net
+import system
+import tasks
+import server/listener { Connection }
+import ./harness { exchange, time_of }
+
+pub const at_once = 500ms
+
+// The console's log is in `folder`, beside its data. The tracer is first, so it's dropped first.
+pub type Bench { tracer: exec.Child? = none, server: exec.Child, folder: Path }
+
+pub type Client { socket: net.Conn, pub connection: Connection }
+
+pub fn connect() -> Client {
+  socket = net.connect("127.0.0.1", harness.console_port())
+  connection = listener.wrap_outgoing(socket.id(), 60s)
+  Client { socket, connection }
+}
+
+pub fn Client.exchange_at_once(edit self, line: Str, expected: Str) {
+  delay = time_of(() => exchange(edit @connection, line, expected))
+  if delay > at_once { panic("{line} took {delay}") }
+}
+
+pub fn Client.expect_line(edit self, expected: Str) {
+  line = harness.read_line(edit @connection)
+  if line != expected { panic("got {line} in place of {expected}") }
+}
+
+// Sends a line, and leaves its reply to be read later.
+pub fn Client.post(edit self, line: Str) {
+  @connection.send("{line}\n")
+  @connection.flush()
+}
+
+pub fn with_first_show<E>(work: fn(edit Bench) fails E) {
+  io.with_temp_folder(folder => {
+    var bench = Bench { server: start_in(folder), folder }, designer = connect()
+    for line in [
+      "CIRCUIT left 1000",
+      "PATCH 1-2 left 1000",
+      "RECORD 1 1=100",
+      "TRACK",
+      "RECORD 2 1=0 2=100",
+      "TRACK",
+      "TIME 2 4 4",
+      "PERFORM",
+    ] {
+      if harness.send(edit designer.connection, line).starts_with("ERR") {
+        panic("{line} was refused")
+      }
+    }
+
+    work(edit bench)
+    bench.kill()
+  })
+}
+
+fn start_in(folder: Path) -> exec.Child {
+  harness.start("{folder}/data", :file("{folder}/log", :append))
+}
+
+// Delays the system calls that `calls` lists, when they're on the data folder's files.
+pub fn Bench.slow_down(edit self, calls: Str, delay: Duration) {
+  var words: List<Text> = ["-f", "-o", "/dev/null", "-p", "{Exec.pid(@server)}"]
+  words += ["-e", "inject={calls}:delay_enter={delay.ms()}ms"]
+  for name in io.list_names("{@folder}/data") { words += ["-P", "{@folder}/data/{name}"] }
+
+  :started(tracer) = exec.start(exec.any_program("strace", words), exec.Start { error: :pipe })
+    else skip("strace isn't installed")
+  report = (Exec.stream(tracer, :error)?.next() else []).utf8_lossy()
+  if report.contains("not permitted") { skip("strace may not trace the console") }
+  if not report.contains("attached") { panic("strace didn't start: {report}") }
+  @tracer = tracer
+}
+
+fn skip(reason: Str) -> never {
+  io.save(system.any_path(Env.get("SKIP_FILE") else panic("{reason}")), reason)
+  tasks.quit(0)
+}
+
+fn Bench.kill(edit self) {
+  if @tracer.take() is some(tracer) { _ = exec.stop(tracer, :kill, 0s) }
+  _ = Exec.signal(@server, :kill, false)
+  _ = Exec.wait(@server)
+}
+
+// Kills the console, and starts it again on a disk that isn't slow.
+pub fn Bench.restart(edit self) {
+  @kill()
+  @server = start_in(@folder)
+}
