@@ -28,6 +28,10 @@ data Options is cli.Cli {
 }
 
 fn serve(address: net.Address) {
+  // A call on the disk can block its whole core, and the stage runs on this one.
+  claim never uses files
+  claim never uses saved_state.Store
+
   clock = console.ShowClock.start()
   has_listened = listener.serve(
     address.host,

@@ -1,8 +1,8 @@
 // While one connection's retime waits for the disk, nobody else does. slow/long_run.stet has the
 // cases that take over a minute.
 import tasks
-import ./bench { Bench, connect, with_first_show }
-import ./harness { exchange, time_of }
+import ./bench { at_once, Bench, Client, connect, with_first_show }
+import ./harness { exchange, read_line, send, time_of }
 
 fn expect_retime_after_restart(edit bench: Bench) {
   bench.restart()
@@ -16,6 +16,7 @@ fn move_during_retime(calls: Str, move: Str, reply: Str) {
   with_first_show(bench => {
     var designer = connect(), operator = connect()
     bench.slow_down(calls, 3s)
+    _ = tasks.sleep(1s)  // A save that comes right after another reads nothing.
     retime_time = time_of(() => {
       designer.post("TIME 2 5 5")
       _ = tasks.sleep(100ms)
@@ -28,7 +29,47 @@ fn move_during_retime(calls: Str, move: Str, reply: Str) {
   })
 }
 
+// Every kind of call on the disk is slow, and every kind of move is made all through the save.
+fn run_stage_during_save() {
+  with_first_show(bench => {
+    var designer = connect(), operator = connect(), dimmers = connect()
+    exchange(edit dimmers.connection, "WATCH", "LEVELS out 1=0 2=0")
+    bench.slow_down("all", at_once * 2)
+    designer.post("REHEARSE")
+    var status = ""
+    while status != "STATUS rehearsal blind" {
+      delay = time_of(() => {
+        make_every_move(edit operator, edit dimmers)
+        status = send(edit operator.connection, "STATUS")
+      })
+
+      if delay > at_once { panic("the stage was held up for {delay}") }
+      _ = tasks.sleep(20ms)
+    }
+
+    designer.expect_line("OK")
+  })
+}
+
+fn make_every_move(edit operator: Client, edit dimmers: Client) {
+  for (move, look) in [
+    ("JUMP 2", "2 1=0 2=100"),
+    ("AT 1=40 2=60", "2 1=40 2=60"),
+    ("RELEASE 1", "2 1=0 2=60"),
+    ("RELEASE", "2 1=0 2=100"),
+    ("OUT", "out 1=0 2=0"),
+    ("GO", "1 1=100 2=0"),
+  ] {
+    exchange(edit operator.connection, move, "OK {look}")
+
+    // GO's fade is cut short by the next move, and some of its levels may come first.
+    shown = if move == "GO" { "LEVELS 1 " } else { "LEVELS {look}" }
+    while not read_line(edit dimmers.connection).starts_with(shown) {}
+  }
+}
+
 fn main() {
+  run_stage_during_save()
   move_during_retime("/write", "OUT", "OK out 1=0 2=0")
   move_during_retime("/read", "JUMP 1", "OK 1 1=100 2=0")
 }
