@@ -1,5 +1,6 @@
 // The copy of the show that's on disk. It's read only at startup, so the stage never depends on it.
 import error
+import server/mailbox
 import server/rules
 import server/saved_state
 import server/store
@@ -30,14 +31,38 @@ pub data Unsaved { is_certain: Bool }
 
 pub fn load() -> Desk { database.state().to_desk() }
 
-// Returns once a restart would bring back this desk's rig, cues and mode.
-pub fn save(desk: Desk) {
-  claim if succeeds { saved_state.Database.change returned _ }
+// Takes each desk that's to be saved from the stage's core to the disk's.
+pub locked port Saves = mailbox.Mailbox<Frozen<Desk>, Outcome>
 
-  database.change(rules.no_caller(), (show, _) => show.copy_from(desk)) catch error.Error(failure) {
-    Log.line("can't save a change: {failure}")
-    fail Unsaved { is_certain: failure.had_no_effect() }
-  }
+pub type Outcome = saved | unsaved(Unsaved)
+
+// Returns once a restart would bring back this desk's rig, cues and mode. Only its own task waits.
+pub fn save(desk: Frozen<Desk>) {
+  claim if succeeds { mailbox.call<Frozen<Desk>, Outcome> returned :saved }
+
+  outcome = mailbox.call(Saves, desk) catch error.Error(failure) { give_up(failure) }
+  if outcome is :unsaved(unsaved) { fail unsaved }
+}
+
+// Runs on the disk's core until it's canceled. A panic in a save fails just that one.
+pub fn answer_saves() {
+  mailbox.serve_each(Saves, desk => {
+    claim if result is :saved { saved_state.Database.change returned _ }
+
+    database.change(
+      rules.no_caller(),
+      (show, _) => show.copy_from(desk),
+    ) catch error.Error(failure) {
+      return give_up(failure)
+    }
+
+    :saved
+  })
+}
+
+fn give_up(failure: error.Error) -> Outcome {
+  Log.line("can't save a change: {failure}")
+  :unsaved(Unsaved { is_certain: failure.had_no_effect() })
 }
 
 fn Show.to_desk(self) -> Desk {

@@ -9,7 +9,7 @@ import ./units { Instant }
 
 pub type State { desk: Frozen<Desk>, version: Int = 0 }
 
-pub shared port Running = SharedState<State>
+pub locked port Running = SharedState<State>
 
 // Wakes its waiters whenever the version changes.
 pub const changed = tasks.Notify.new()
@@ -47,7 +47,7 @@ fn save_and_apply(command: Command, clock: ShowClock) -> Frozen<Desk> {
 
   // allow(lost-edit): it's a dry run, to find what to save
   draft.run(command, clock.now())
-  archive.save(draft)
+  archive.save(Frozen.of(draft))
 
   // A change may not suit a cue that was fired meanwhile, and then it has to come off the disk.
   apply(command, clock) catch refusal {

@@ -2,11 +2,14 @@
 //
 // A lighting console for a theater with weak wiring. README.md describes its protocol.
 import cli
+import cores
 import net
 import shared_state
 import system
 import tasks
+import server/config
 import server/listener
+import server/mailbox
 import server/saved_state
 import ./archive { database }
 import ./console
@@ -17,8 +20,9 @@ claim never uses shared_state.change except [console.apply]
 claim never uses console.apply except [console.run]
 claim never uses console.run except [talk.respond]
 
-// The store is read at startup, and after that only written, by `console.run`.
-claim never uses saved_state.Database.change except [archive.save]
+// The store is read at startup, and after that only written, when `console.run` asks.
+claim never uses saved_state.Database.change except [archive.answer_saves]
+claim never uses mailbox.call except [archive.save]
 claim never uses archive.save except [console.run]
 claim never uses saved_state.Database.state except [console.start]
 
@@ -44,11 +48,21 @@ fn serve(address: net.Address) {
   if not has_listened { tasks.quit(1) }
 }
 
+fn tend_disk() {
+  database.upkeep().run(() => config.run_until_servers_exit(archive.answer_saves))
+}
+
 fn main() {
   system.private_file_modes()
   options = cli.read<Options>("lights")
   folder: Path = options.data?.path() else "data"
   with saved_state.Store = database.open_in(folder) {
-    with console.Running = console.start() { database.upkeep().run(() => serve(options.listen)) }
+    with console.Running = console.start(), archive.Saves = mailbox.new() {
+      // The disk and the stage each get a thread, however few processors there are.
+      cores.each(
+        2,
+        _ => config.run_core_role(dedicated: true, tend_disk, () => serve(options.listen)),
+      )
+    }
   }
 }
