@@ -31,6 +31,12 @@ fn record_crossfade() {
   prepare(["RECORD 1 1=100", "TRACK", "RECORD 2 1=0 2=100", "TRACK"])
 }
 
+// README.md's first show.
+fn perform_first_show() {
+  record_crossfade()
+  prepare(["TIME 2 4 4", "PERFORM"])
+}
+
 test "the wiring survives a power cut" {
   with_server(() => {
     expect send("before", "CIRCUIT left 1000") == "OK"
@@ -498,6 +504,16 @@ test "a blind edit that's slow to save doesn't cut the beginning off a fade" {
     expect send("operator", "GO") == "OK 1 1=100 2=0"
     wait(4s)
     expect receive("dimmers") == List.filled_by(101, level => "LEVELS 1 1={level} 2=0").join("\n")
+  })
+}
+
+test "a move's reply doesn't wait for a retime that's sent right after it" {
+  with_server(() => {
+    perform_first_show()
+    set_disk_fault(:slow(3s))
+    expect write_bytes("operator", "GO\nTIME 2 5 5\n", 500ms).bytes() == "OK 1 1=100 2=0\n"
+    wait(3s)
+    expect receive("operator") == "OK"
   })
 }
 
