@@ -1,7 +1,8 @@
 // These tests run the real main on a simulated network, disk and clock.
 import tasks
 import server/scenarios {
-  checkpoint, move_clock, set_disk_fault, power_loss, send_sigterm, start, wait, write_bytes,
+  checkpoint, close, move_clock, set_disk_fault, power_loss, send_sigterm, start, wait, write_bytes,
+  write_bytes_until,
 }
 
 with scenarios
@@ -514,6 +515,58 @@ test "a move's reply doesn't wait for a retime that's sent right after it" {
     expect write_bytes("operator", "GO\nTIME 2 5 5\n", 500ms).bytes() == "OK 1 1=100 2=0\n"
     wait(3s)
     expect receive("operator") == "OK"
+  })
+}
+
+type Kind = move | change | other
+
+table Ask  | kind: Kind | line: Str     | reply: Str {
+  blackout | :move      | "OUT"         | "OK out 1=0 2=0"
+  jump     | :move      | "JUMP 1"      | "OK 1 1=100 2=0"
+  refused  | :move      | "JUMP 9"      | "ERR no_cue: there's no such cue"
+  retime   | :change    | "TIME 2 5 5"  | "OK"
+  rewire   | :change    | "SUPPLY 2000" | "OK"
+  view     | :other     | "BLIND"       | "OK"
+  report   | :other     | "LOOK 2"      | "LOOK 2 1=0 2=100"
+}
+
+// Returns all that arrives in that time.
+fn listen(connection: Str, bytes: Str, time: Duration) -> Text {
+  write_bytes_until(connection, bytes, time, _ => false).bytes().utf8_lossy()
+}
+
+test "in any batch, a move's reply waits only for the changes that come before it" (
+  asks: [Ask; 5],
+) {
+  // Each change ends in a digit of its own, since one that's repeated has nothing to save.
+  var batch = ""
+  for at, ask in asks {
+    batch.add(if ask.kind is :change { "{ask.line}{at}\n" } else { "{ask.line}\n" })
+  }
+
+  with_server(() => {
+    record_crossfade()
+    set_disk_fault(:slow(3s), optional: true)
+    var heard = listen("a", batch, 500ms), expected = ""
+    for ask in asks {
+      expected.add("{ask.reply}\n")
+      if ask.kind is :change { heard.add(listen("a", "", 3s)) }
+      if ask.kind is :move { expect heard.starts_with(expected) }
+    }
+
+    expect heard == expected
+  })
+}
+
+test "a batch of edits is carried out though its client hangs up without reading" {
+  with_server(() => {
+    record_crossfade()
+    set_disk_fault(:slow(3s))
+    _ = write_bytes("a", "TIME 1 1 1\nTIME 1 2 2\nTIME 1 4 4\nTIME 2 5 5\nJUMP 1\nJUMP 2\n", 0s)
+    close("a")
+    wait(20s)
+    expect send("reader", "CUES\nLEVELS")
+      == "LIST 2\nCUE 1 up 4 down 4 1=100\nCUE 2 up 5 down 5 1=0 2=100\nLEVELS 2 1=0 2=100"
   })
 }
 
