@@ -33,14 +33,14 @@ table Role | survives_typo: Bool {
 }
 
 pub fn handle_connection(edit connection: listener.Connection, clock: ShowClock) {
-  var session = Session.new(), role = Role.stranger
+  var session = Session.new(), role = Role.stranger, has_just_moved = false
   loop {
     let_others_run()
     connection.mark_idle()
     line = connection.read_line(max_line_size)
     if is_empty_line(line) { continue }
 
-    role = respond(edit connection, edit session, line, clock) catch e {
+    role = respond(edit connection, edit session, edit has_just_moved, line, clock) catch e {
       reply = match e {
         Refusal(reason) => "ERR {reason.code()}: {reason.explanation}"
         Misuse(misuse) => "ERR usage: {misuse.verb.usage}"
@@ -58,10 +58,12 @@ pub fn handle_connection(edit connection: listener.Connection, clock: ShowClock)
   }
 }
 
-// Returns what the client is once it has had the reply.
+// Returns what the client is once it has had the reply. `has_just_moved` is whether the last
+// command that it ran was a move.
 fn respond(
   edit connection: listener.Connection,
   edit session: Session,
+  edit has_just_moved: Bool,
   line: [u8],
   clock: ShowClock,
 ) -> Role {
@@ -80,6 +82,12 @@ fn respond(
     :report(:look(number)) =>
       send_in_turn(edit connection, () => replies.to_look(console.current(), number))
     :run(command) => {
+      // A batch's replies are held back, but a move's mustn't wait for a later save. The others
+      // may, since a flush can end the batch of a client that has hung up.
+      is_move = command is :operate(_)
+      if has_just_moved and not is_move { connection.flush() }
+      has_just_moved = is_move
+
       reply = replies.to_command(console.run(command, clock), command)
       connection.send("{reply}\n")
     }
