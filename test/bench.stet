@@ -64,10 +64,10 @@ fn start_in(folder: Path) -> exec.Child {
   harness.start("{folder}/data", :file("{folder}/log", :append))
 }
 
-// Delays the system calls that `calls` lists, when they're on the data folder's files.
+// Delays the system calls that `calls` lists, when they're on the log or the data folder's files.
 pub fn Bench.slow_down(edit self, calls: Str, delay: Duration) {
   var words: List<Text> = ["-f", "-o", "/dev/null", "-p", "{Exec.pid(@server)}"]
-  words += ["-e", "inject={calls}:delay_enter={delay.ms()}ms"]
+  words += ["-e", "inject={calls}:delay_enter={delay.ms()}ms", "-P", "{@folder}/log"]
   for name in io.list_names("{@folder}/data") { words += ["-P", "{@folder}/data/{name}"] }
 
   :started(tracer) = exec.start(exec.any_program("strace", words), exec.Start { error: :pipe })
@@ -77,6 +77,8 @@ pub fn Bench.slow_down(edit self, calls: Str, delay: Duration) {
   if not report.contains("attached") { panic("strace didn't start: {report}") }
   @tracer = tracer
 }
+
+pub fn Bench.log(self) -> Text { io.read_text("{@folder}/log") }
 
 fn skip(reason: Str) -> never {
   io.save(system.any_path(Env.get("SKIP_FILE") else panic("{reason}")), reason)

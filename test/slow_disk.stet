@@ -1,4 +1,4 @@
-// While one connection's retime waits for the disk, nobody else does. slow/long_run.stet has the
+// While a change or the log waits for the disk, the stage doesn't. slow/long_run.stet has the
 // cases that take over a minute.
 import tasks
 import ./bench { at_once, Bench, Client, connect, with_first_show }
@@ -68,7 +68,21 @@ fn make_every_move(edit operator: Client, edit dimmers: Client) {
   }
 }
 
+// The listener logs the first connection that speaks HTTP.
+fn black_out_while_logging() {
+  with_first_show(bench => {
+    var browser = connect(), operator = connect()
+    bench.slow_down("/write", 3s)
+    browser.post("GET / HTTP/1.1")
+    _ = tasks.sleep(100ms)
+    operator.exchange_at_once("OUT", "OK out 1=0 2=0")
+    _ = tasks.sleep(5s)
+    if not bench.log().contains("HTTP") { panic("the browser wasn't logged") }
+  })
+}
+
 fn main() {
+  black_out_while_logging()
   run_stage_during_save()
   move_during_retime("/write", "OUT", "OK out 1=0 2=0")
   move_during_retime("/read", "JUMP 1", "OK 1 1=100 2=0")
