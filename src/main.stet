@@ -11,6 +11,8 @@ import server/config
 import server/listener
 import server/mailbox
 import server/saved_state
+import server/server_cores
+import server/slots
 import ./archive { database }
 import ./console
 import ./talk
@@ -31,8 +33,9 @@ data Options is cli.Cli {
   data: cli.File?,      // the folder that holds the show (data by default)
 }
 
-fn serve(address: net.Address) {
-  // A call on the disk can block its whole core, and the stage runs on this one.
+// The stage runs on this core, and a call on the disk would block all of it. So nothing that it uses
+// may reach the disk, not even the log, which can be a file. `Console` is only for the first line.
+fn serve(address: net.Address) uses network, tasks, Clock, Console, Exit.quit, Signal, archive.Saves, console.Running, listener.serve, server_cores.ServerCores, slots.Slots {
   claim never uses files
   claim never uses saved_state.Store
 
