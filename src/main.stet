@@ -15,6 +15,7 @@ import server/server_cores
 import server/slots
 import ./archive { database }
 import ./console
+import ./logbook
 import ./talk
 
 // Every change is made in one place, which hands it to `Desk.run`.
@@ -33,26 +34,34 @@ data Options is cli.Cli {
   data: cli.File?,      // the folder that holds the show (data by default)
 }
 
-// The stage runs on this core, and a call on the disk would block all of it. So nothing that it uses
-// may reach the disk, not even the log, which can be a file. `Console` is only for the first line.
-fn serve(address: net.Address) uses network, tasks, Clock, Console, Exit.quit, Signal, archive.Saves, console.Running, listener.serve, server_cores.ServerCores, slots.Slots {
+// The stage runs on this core, and a call on the disk would block all of it. So nothing that it
+// uses may reach the disk, not even the log, which can be a file. `Console` is for the first line.
+fn serve(address: net.Address)
+    uses network, tasks, Clock, Console, Log.implement, Signal, archive.Saves, console.Running,
+      listener.serve, logbook.Unwritten, server_cores.ServerCores, slots.Slots {
   claim never uses files
   claim never uses saved_state.Store
 
   clock = console.ShowClock.start()
-  has_listened = listener.serve(
-    address.host,
-    address.port,
-    talk.options,
-    port => Console.line("listening on {address.line_with_port(port)}"),
-    connection => talk.handle_connection(edit connection, clock),
-    talk.send_goodbye,
-  )
-  if not has_listened { tasks.quit(1) }
+  with Log = logbook.Relay {} {
+    has_listened = listener.serve(
+      address.host,
+      address.port,
+      talk.options,
+      port => Console.line("listening on {address.line_with_port(port)}"),
+      connection => talk.handle_connection(edit connection, clock),
+      talk.send_goodbye,
+    )
+
+    // Quitting here would lose the listener's reason, which the other core has yet to log.
+    if not has_listened { fail config.exit_error(1, "the console didn't start") }
+  }
 }
 
 fn tend_disk() {
-  database.upkeep().run(() => config.run_until_servers_exit(archive.answer_saves))
+  database.upkeep().run(() => config.run_until_servers_exit(() => {
+    _ = tasks.all(archive.answer_saves, logbook.write_lines)
+  }))
 }
 
 fn main() {
@@ -60,7 +69,9 @@ fn main() {
   options = cli.read<Options>("lights")
   folder: Path = options.data?.path() else "data"
   with saved_state.Store = database.open_in(folder) {
-    with console.Running = console.start(), archive.Saves = mailbox.new() {
+    with console.Running = console.start(),
+        archive.Saves = mailbox.new(),
+        logbook.Unwritten = logbook.new() {
       // The disk and the stage each get a thread, however few processors there are.
       cores.each(
         2,

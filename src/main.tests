@@ -129,6 +129,13 @@ test "a shutdown doesn't wait for an idle client, or one that watches" {
   })
 }
 
+test "a console that can't listen says why, and exits" {
+  with_server(() => {
+    second = scenarios.run_command("--listen 127.0.0.1:8090 --data other")
+    expect second.exit_code == 1 and second.stderr.contains("can't listen on port 8090")
+  })
+}
+
 test "a batch of requests is answered in order" {
   with_server(() => {
     record_crossfade()
