@@ -210,6 +210,20 @@ test "a watcher that keeps its connection alive with empty lines can still fall 
   })
 }
 
+test "a watcher that keeps its connection alive with spaces is still sent a still scene's end" {
+  with_server(() => {
+    perform_first_show()
+    expect send("dimmers", "WATCH") == "LEVELS out 1=0 2=0"
+    expect write_bytes("dimmers", " ", 72s).bytes() == ""
+    prepare(["JUMP 1"])
+    expect receive("dimmers") == "LEVELS 1 1=100 2=0"
+    expect write_bytes("dimmers", " ".repeat(10_000), 1s).bytes() == ""
+    prepare(["JUMP 2"])
+    expect receive("dimmers") == "LEVELS 2 1=0 2=100"
+    expect send("dimmers", "STATUS") == "STATUS performance blind"
+  })
+}
+
 test "a watcher that's halfway through the longest line's ending is still sent the blackout" {
   with_server(() => {
     record_crossfade()
