@@ -242,6 +242,7 @@ table Gap | bytes: Str {
   cr      | "\r"
   space   | " "
   tab     | "\t"
+  feed    | "\u{c}"
 }
 
 data Filler { gap: Gap, ends_packet: Bool }
@@ -275,13 +276,63 @@ test "whatever white space a watcher sends, however it's split, only a request e
   })
 }
 
-test "a watcher's line is limited like any other" {
-  line = each("x", " ").repeat(each(8_193, 9_000)) + each("", "\n")
+table Amount    | count: Size {
+  one           | 1
+  over_a_line   | 8_193
+  over_a_buffer | 70_000
+}
+
+table Pause       | time: Duration {
+  moment          | 1s
+  over_a_minute   | 72s
+  over_four_hours | 5h
+}
+
+data KeepAlive { gap: Gap, amount: Amount, pause: Pause }
+
+test "no amount of white space, and no pause in it, closes a watcher or shortens its next line" (
+  keep_alives: [KeepAlive; 3],
+) {
+  with_server(() => {
+    record_crossfade()
+    expect send("dimmers", "WATCH") == "LEVELS out 1=0 2=0"
+    for at, keep_alive in keep_alives {
+      spaces = keep_alive.gap.bytes.repeat(keep_alive.amount.count)
+      expect write_bytes("dimmers", spaces, 1s).bytes() == ""
+      wait(keep_alive.pause.time, jumps: 10)
+      look = send("operator {at}", "JUMP {at % 2 + 1}").trim_prefix("OK ")
+      expect receive("dimmers") == "LEVELS {look}"
+    }
+
+    expect send("dimmers", " " + "STATUS".pad_end(8_192)) == "STATUS rehearsal blind"
+  })
+}
+
+test "a watcher's line is limited like any other, once it has more than white space" {
+  line =
+    each("", " ".repeat(9_000)) + "x" + each("x", " ").repeat(each(8_192, 9_000)) + each("", "\n")
   with_server(() => {
     expect send("dimmers", "WATCH") == "LEVELS out"
     reply = write_bytes("dimmers", line, 1s)
     expect reply.bytes() == "ERR too_long: a line may have 8192 bytes\n"
     expect reply.is_closed()
+  })
+}
+
+test "a watcher has a minute to finish a line, from the first byte that isn't white space" {
+  with_server(() => {
+    expect send("dimmers", "WATCH") == "LEVELS out"
+    expect not write_bytes("dimmers", " ", 50s).is_closed()
+    expect not write_bytes("dimmers", each("STA", " STA"), 55s).is_closed()
+    expect write_bytes("dimmers", " ", 10s).is_closed()
+  })
+}
+
+test "white space begins a line like any other byte on a connection that isn't watching" {
+  (spaces, time) = each((" ", 61s), (" ".repeat(8_194), 1s))
+  with_server(() => {
+    expect send("a", each("LEVELS", "WATCH\nLEVELS")).starts_with("LEVELS out")
+    expect write_bytes("a", spaces, time).is_closed()
   })
 }
 
