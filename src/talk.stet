@@ -152,17 +152,21 @@ spec fn begins_with_request(input: [u8]) -> Bool {
   input.find('\n') is some(end) and any byte in input[..end] { not byte.is_space() }
 }
 
-// Drops the empty lines that have arrived, and returns whether a whole request is next. It never
-// waits for the rest of a line.
+// Drops the white space that has arrived, empty lines included, so that the limits on a line's size
+// and time don't apply to it. Returns whether a whole request is next, and never waits for the
+// rest.
 fn skip_to_request(edit connection: listener.Connection) -> Bool {
   loop {
-    (line, rest) = connection.buffered().cut('\n')
-    if (line.strip_suffix("\r") else line).size > max_line_size { fail listener.EndReason.too_long }
-    if rest is none { return false }
-    if not is_empty_line(line) { return true }
-    connection.skip(line.size + 1)
+    input = connection.buffered()
+    start = input.find_where(byte => not byte.is_space()) else input.size
+    if start == 0 { break }
+    connection.skip(start)
     let_others_run()
   }
+
+  (line, rest) = connection.buffered().cut('\n')
+  if (line.strip_suffix("\r") else line).size > max_line_size { fail listener.EndReason.too_long }
+  rest is not none
 }
 
 fn is_empty_line(line: [u8]) -> Bool { line.all(byte => byte.is_space()) }
