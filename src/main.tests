@@ -61,6 +61,34 @@ test "a mistake in a command is explained, but a line that isn't one closes a ne
   })
 }
 
+test "a cue's number or a time with an exponent or a sign is refused, and changes nothing" {
+  with_server(() => {
+    perform_first_show()
+    prepare(["REHEARSE"])
+    show = send("reader", "CUES\nLEVELS")
+    for line in ["RECORD 1e2", "LOOK 1E0", "JUMP +1"] {
+      expect send("designer", line) == "ERR bad_cue: a cue's number is from 0.01 to 9999.99"
+    }
+
+    for line in ["TIME 2 1e1 1e1", "TIME 2 1 -0", "FOLLOW 2 1e-1", "JUMP 1 +2", "AT 1=50 IN 1e1"] {
+      expect send("designer", line)
+        == "ERR bad_time: a time is from 0 to 3600 seconds, with up to three decimals"
+    }
+
+    expect send("reader", "CUES\nLEVELS") == show
+  })
+}
+
+test "a number may begin or end with its point, and have spare zeros" {
+  with_server(() => {
+    perform_first_show()
+    prepare(["REHEARSE"])
+    expect send("designer", "TIME 02 .5 5.") == "OK"
+    expect send("designer", "CUES").ends_with("\nCUE 2 up 0.5 down 5 1=0 2=100")
+    expect send("designer", "JUMP 1.000") == "OK 1 1=100 2=0"
+  })
+}
+
 const unknown = "ERR unknown: that isn't a command"
 
 test "a typo leaves the operator connected, live, and with the question still open" {
