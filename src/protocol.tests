@@ -52,3 +52,65 @@ test "a word that's out of range is refused, with the reason" {
 test "no line makes the parser panic" (verb: Verb, rest: List<u8>) {
   _ = parse(concat(["{verb.name} ", rest])) catch _ {}
 }
+
+// Every word of up to four of these characters.
+fn short_words() -> List<Text> {
+  var words = List<Text>(), latest: List<Text> = [""]
+  for _ in 0..4 {
+    latest = latest.flat_map(word => "019.eE+-_,".char_list().map(char => "{word}{char}"))
+    words += latest
+  }
+
+  words
+}
+
+// What a word is worth in thousandths, if it's digits with one point at most.
+fn thousandths(word: Str) -> Int? {
+  (whole, fraction) = word.cut('.')
+  if whole == "" and (fraction else "") == "" { return none }
+  Int.of(try "{whole}{(fraction else "").pad_end(3, '0')}".parse_digits(10))
+}
+
+fn is_in_range(slot: Str, value: Int) -> Bool {
+  if slot == "cue" { value > 0 and value % 10 == 0 } else { value <= 3_600_000 }
+}
+
+fn outcome(line: Str) -> Text {
+  request = parse(line) catch e {
+    return if e is Refusal(reason) { reason.code() } else { "usage" }
+  }
+
+  "{request}"
+}
+
+test "wherever a cue's number or a time goes, a word means what its digits say, or is refused" {
+  line = each(
+    "RECORD cue",
+    "RECORD cue 1=5",
+    "RECORD cue STAGE",
+    "SET cue 1=5",
+    "SET cue STAGE",
+    "DELETE cue",
+    "LOOK cue",
+    "TIME cue 1 1",
+    "TIME 1 secs 1",
+    "TIME 1 1 secs",
+    "FOLLOW cue 1",
+    "FOLLOW cue off",
+    "FOLLOW 1 secs",
+    "JUMP cue",
+    "JUMP cue 1",
+    "JUMP 1 secs",
+    "AT 1=5 IN secs",
+  )
+  (slot, refusal) = if line.contains("cue") { ("cue", "bad_cue") } else { ("secs", "bad_time") }
+  for word in short_words() {
+    expected = if thousandths(word) is some(value) and is_in_range(slot, value) {
+      outcome(line.replace(slot, "{value / 1_000}.{(value % 1_000).zero_pad(3)}"))
+    } else {
+      refusal
+    }
+
+    expect "{word}: {outcome(line.replace(slot, word))}" == "{word}: {expected}"
+  }
+}
