@@ -134,13 +134,18 @@ fn parse_lamps(word: Str) -> List<Lamp> {
   List.filled_by(last - first + 1, offset => Lamp(first + offset))
 }
 
+// `read` alone would take a sign or an exponent, which here can only be a typo.
+fn read_decimal<D: Decimal>(word: Str) -> D? {
+  if word.bytes.all(byte => byte is '0'..='9' | '.') { D.read(word) } else { none }
+}
+
 fn parse_cue(word: Str) -> CueNumber {
-  number = Hundredths.read(word) else fail Refusal.bad_cue
+  number = read_decimal<Hundredths>(word) else fail Refusal.bad_cue
   CueNumber.of(number) else fail Refusal.bad_cue
 }
 
 fn parse_time(word: Str) -> Millis {
-  seconds = Seconds.read(word) else fail Refusal.bad_time
+  seconds = read_decimal<Seconds>(word) else fail Refusal.bad_time
   Millis.of(seconds.units) else fail Refusal.bad_time
 }
 
