@@ -11,8 +11,6 @@ import server/config
 import server/listener
 import server/mailbox
 import server/saved_state
-import server/server_cores
-import server/slots
 import ./archive { database }
 import ./console
 import ./logbook
@@ -34,15 +32,14 @@ data Options is cli.Cli {
   data: cli.File?,      // the folder that holds the show (data by default)
 }
 
-// The stage runs on this core, and a call on the disk would block all of it. So nothing that it
-// uses may reach the disk, not even the log, which can be a file. `Console` is for the first line.
-fn serve(address: net.Address)
-    uses network, tasks, Clock, Console, Log.implement, Signal, archive.Saves, console.Running,
-      listener.serve, logbook.Unwritten, server_cores.ServerCores, slots.Slots {
+fn serve(address: net.Address) {
+  // A call on the disk can block its whole core, and the stage runs on this one.
   claim never uses files
   claim never uses saved_state.Store
 
   clock = console.ShowClock.start()
+
+  // The log can be a file too, so anything here that may write to it belongs in this block.
   with Log = logbook.Relay {} {
     has_listened = listener.serve(
       address.host,
