@@ -6,7 +6,9 @@ A lighting console, over TCP, for a playhouse that has more lamps than its wirin
 
 ## Limits
 - **Leave a margin for tungsten lamps** in each circuit's limit and the supply's. A dimmed lamp is taken to draw its watts times its level, so half at 50%, and a tungsten lamp on a real dimmer can draw more than that.
-- **The console needs a working local disk to start.** The show is saved in the `--data` folder. It starts on a full disk, but exits if syncs fail, and a network mount that hangs may freeze it.
+- **The console needs a working local disk to start.** The show is saved in the `--data` folder. It starts on a full disk, but exits if syncs fail. Once it has started, a bad disk holds up only changes to the cues, the rig or the mode, and what's sent after one on the same connection.
+- **Leave the data folder's files alone.** Changing or replacing them by hand can lose confirmed edits.
+- **The log is safest in a pipe or a terminal.** In a file on a slow disk, the console's own lines hold up no move, but a report from Stet's runtime, such as of a panic, still can.
 - **There's no sign-in,** so listen only on a network that you trust.
 
 ## A first show
@@ -64,9 +66,9 @@ The show has to stay playable, so a retime is refused if its fades would overloa
 ## The protocol
 A request is one line, in upper or lower case. A line that's empty, or only white space, is ignored. A reply is one line, or `LIST n` and then n lines. A refusal is `ERR reason: explanation`, and changes nothing, unless it's an `ERR unsaved` that says the change "may not be" saved.
 
-A line that doesn't begin with a command gets `ERR unknown`. The connection stays open, live or blind as it was and with any open question, unless it was watching or has had no reply but `ERR`. A line that's over 8,192 bytes closes any connection.
+A line that doesn't begin with a command gets `ERR unknown`. The connection stays open, live or blind as it was and with any open question, unless it was watching or has had no reply but `ERR`. A line that's over 8,192 bytes closes any connection, but white space at the start of a watcher's line doesn't count.
 
-Lamps are numbered 1 to 512, and `lamps` is one of them or a range such as `1-4`. Levels are whole percents. There's room for 1,000 cues, numbered from 0.01 to 9999.99. Times are in seconds, up to an hour.
+Lamps are numbered 1 to 512, and `lamps` is one of them or a range such as `1-4`. Levels are whole percents. There's room for 1,000 cues, numbered from 0.01 to 9999.99. Times are in seconds, up to an hour. A cue's number or a time is digits with one point at most, as in `.5`, `5.` or `01`, and has no sign or exponent.
 
 | Request | What it does |
 |-|-|
@@ -98,11 +100,18 @@ Lamps are numbered 1 to 512, and `lamps` is one of them or a range such as `1-4`
 | `LEVELS` | Gives the cue on stage, or `out`, and every patched lamp's level now |
 | `WATCH` | Sends that line whenever it changes, up to 40 times a second in a fade, until you send a line that isn't empty |
 
-GO, JUMP, OUT, AT and RELEASE are the moves. They work in both modes, live or blind, and reply with the cue and the complete levels that the stage will end on. WATCH is for whatever drives the dimmers, which should keep any lamp that isn't listed off.
+GO, JUMP, OUT, AT and RELEASE are the moves. They work in both modes, live or blind, and reply with the cue and the complete levels that the stage will end on.
 
 Holds belong to the console, and not to a connection. LEVELS, WATCH and each move's reply include them, and LOOK, CUES, CHECK and PERFORM ignore them. JUMP and OUT release every lamp, and a live edit releases those that it names, which with STAGE is all of them. A held lamp can't be unpatched. A move, a live edit or a change to the rig has to fit the wiring twice: as if no lamp were held, and then with the holds that it leaves.
 
 In performance mode, a GO that's refused as an overload says what to do, where n is the cue that it would have fired. The reply ends with `; wait, or JUMP n` if a fade is running or a cue is waiting to follow, and with `; waiting won't help, JUMP n` if the stage is at rest. If only the holds are in the way, it ends with `; RELEASE, or JUMP n`.
+
+## Driving the dimmers
+Whatever drives the dimmers sends `WATCH`, and should keep any lamp that isn't listed off.
+
+- **Read all that has arrived, and use only the newest whole line.** Each line has every lamp's level, and old ones queue up. So a driver that acts on each in turn, and can't keep up with a fade, gets a blackout late.
+- **Keep the sending side open.** A watcher that closes it has closed its connection, as `echo WATCH | nc -N` does.
+- **To keep the connection alive,** send any amount of white space, with or without a newline. The console doesn't need it.
 
 ## What's proved
 Most of these are claims on `Desk.run`, which the server calls for every change.
@@ -124,9 +133,10 @@ Most of these are claims on `Desk.run`, which the server calls for every change.
 - **A line that can't be read as a command** changes neither the show nor the stage, and leaves the connection's view and open question as they were. Which lines those are, and which connections they close, is only tested.
 - **WATCH** goes on until a whole line arrives that has more than white space, or the connection is closed. It's only tested that each change is sent, and that the console doesn't close a watcher without cause.
 - **A move never saves anything,** or waits in line behind other connections' changes. It does wait for a change that was sent before it on the same connection, so **retime from a second connection,** or a slow disk can delay your next GO or OUT. Any other change takes effect only after a save has succeeded. It's only tested that what's saved has that change in it.
+- **The code that runs the connections and the stage uses no file, and not the store.** The compiler checks that. It's only tested that this code has a thread apart from the disk's, and leaves its log lines to that one, so that a slow disk holds up no move and no watcher.
 
 ### Where the proofs stop
-Most proofs begin with a request that's been read, and all end before its reply is worded. "Accepted" and "never refused" leave out the disk: a bad one can still get any change to the cues, the rig or the mode refused, even REHEARSE. The proofs assume that the store and the shared state work as they're documented to, that the clock never goes back, and that the saved cues were written by this program. They don't rule out a panic, which ends that connection and discards its change.
+Most proofs begin with a request that's been read, and all end before its reply is worded. "Accepted" and "never refused" leave out the disk: a bad one can still get any change to the cues, the rig or the mode refused, even REHEARSE. The proofs assume that the store, the shared state and the mailbox between the two threads work as they're documented to, that the clock never goes back, and that the saved cues were written by this program. They don't rule out a panic, which ends that connection and discards its change.
 
 **Checked as it runs:** the range of each number as it's read, and that a saved rig has each lamp on exactly one circuit.
 
@@ -140,6 +150,8 @@ Most proofs begin with a request that's been read, and all end before its reply 
 
 src/model.tests compares the console with a slow model, a millisecond at a time, with GO, JUMP, holds, edits, retimes and changes to the rig in the middle of fades. test/run.stet plays the largest show, holds every lamp in it, retimes it, and times a new connection's OUT behind other clients' reports, edits, GOs, PERFORMs and retimes.
 
+test/slow_disk.stet times the moves and a watcher while strace slows the built console's disk, and is skipped where strace can't run. slow/long_run.stet does that through the store's first rewrite of its files. It takes four minutes, so run it by hand, with `PROGRAM=tmp/main PORT=9000 stet run slow/long_run.stet`. The later rewrites, every eight hours, run on the same thread as that one, and no test waits for them.
+
 **Measured by hand,** on the largest show: with 200 clients that asked for CUES and CHECK and didn't read, OUT took at most 50 ms and the server used 48 MB. With 50 that sent PERFORM, it took 0.2 s. Moves run one at a time, and a GO takes about 40 ms there, so 50 clients that sent GO held up an OUT for 2 s. An AT takes as long as that GO, and while a lamp is held, a GO or a change to the rig takes twice as long, and the server uses about 18 MB more. A retime in a performance takes about 70 ms, or 160 ms if the stage is waiting in the middle of the sequence, and 50 of them held up an OUT for at most 0.1 s.
 
 ## The code
@@ -151,5 +163,6 @@ src/model.tests compares the console with a slow model, a millisecond at a time,
 | desk | The show, the stage and the holds, and the one function that changes them |
 | console, archive | The desk that all connections share, and its copy on disk |
 | protocol, session, replies, refusal, units | Requests, the question about each edit, and replies |
-| talk, turns, main | Connections, how they take turns, and startup |
+| talk, turns | Connections, and how they take turns |
+| main, logbook | Startup, with a thread for the stage and one for the disk, and the log lines that pass between them |
 | proofs/ | Lemmas, and in proofs/desk the rules that take several commands to state |
