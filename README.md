@@ -7,6 +7,7 @@ A lighting console, over TCP, for a playhouse that has more lamps than its wirin
 ## Limits
 - **Leave a margin for tungsten lamps** in each circuit's limit and the supply's. A dimmed lamp is taken to draw its watts times its level, so half at 50%, and a tungsten lamp on a real dimmer can draw more than that.
 - **The console needs a working local disk to start.** The show is saved in the `--data` folder. It starts on a full disk, but exits if syncs fail. Once it has started, a bad disk holds up only changes to the cues, the rig or the mode, and what's sent after one on the same connection.
+- **The rig, the cues and the mode are saved, but the stage and the holds aren't.** After a restart the stage is dark and before the first cue, and JUMP picks the show up.
 - **Leave the data folder's files alone.** Changing or replacing them by hand can lose confirmed edits.
 - **The log is safest in a pipe or a terminal.** In a file on a slow disk, the console's own lines hold up no move, but a report from Stet's runtime, such as of a panic, still can.
 - **There's no sign-in,** so listen only on a network that you trust.
@@ -110,6 +111,7 @@ In performance mode, a GO that's refused as an overload says what to do, where n
 Whatever drives the dimmers sends `WATCH`, and should keep any lamp that isn't listed off.
 
 - **Read all that has arrived, and use only the newest whole line.** Each line has every lamp's level, and old ones queue up. So a driver that acts on each in turn, and can't keep up with a fade, gets a blackout late.
+- **Keep reading.** A watcher that stops reading is closed a minute after its connection's buffers fill.
 - **Keep the sending side open.** A watcher that closes it has closed its connection, as `echo WATCH | nc -N` does.
 - **To keep the connection alive,** send any amount of white space, with or without a newline. The console doesn't need it.
 
