@@ -26,6 +26,22 @@ fn prepare(lines: [Str]) {
   expect replies.lines().size == lines.size and not replies.contains("ERR")
 }
 
+// The console comes back on a disk that works.
+fn restart_after_power_cut() {
+  set_disk_fault(:ok)
+  power_loss()
+  start([])
+}
+
+// Returns the reply to a move that the operator makes while the designer's change is being saved.
+// The disk stays slow, and the designer's reply is left to be received.
+fn move_while_saving(move: Str, change: Str) -> Text {
+  set_disk_fault(:slow(2s))
+  _ = write_bytes("designer", "{change}\n", 0s)
+  wait(100ms)
+  send("operator", move)
+}
+
 // The circuit can feed one of its two lamps, and the second cue crossfades between them.
 fn record_crossfade() {
   prepare(["CIRCUIT left 1000", "PATCH 1-2 left 1000"])
@@ -42,8 +58,7 @@ test "the wiring survives a power cut" {
   with_server(() => {
     expect send("before", "CIRCUIT left 1000") == "OK"
     expect send("before", "\r\n  circuit  LEFT 1200\r") == "OK"
-    power_loss()
-    start([])
+    restart_after_power_cut()
     expect send("after", "RIG") == "LIST 1\nCIRCUIT left 1200"
   })
 }
@@ -408,8 +423,7 @@ test "holds reach a watcher and outlast their connection, but not a restart" {
     expect send("newcomer", "HELD") == "HELD 2=10 3=30"
 
     prepare(["TIME 1 1 1"])  // This saves the show while the lamps are held.
-    power_loss()
-    start([])
+    restart_after_power_cut()
     expect send("after", "HELD") == "HELD"
   })
 }
@@ -464,8 +478,7 @@ test "a cue that's recorded in mid-fade has the levels that it was asked at, aft
     wait(500s)
     expect send("assistant", "SET 1 1=50\nTRACK").ends_with("\nOK")
     prepare(["TRACK"])
-    power_loss()
-    start([])
+    restart_after_power_cut()
     expect send("after", "LOOK 4") == "LOOK 4 1=60 2=0 3=5"
   })
 }
@@ -477,8 +490,7 @@ test "after a power cut the stage is dark, and the performance can be picked up 
     record_crossfade()
     prepare(["TIME 2 5 1", "FOLLOW 2 9", "PERFORM", "GO"])
     sheet = send("before", "CUES")
-    power_loss()
-    start([])
+    restart_after_power_cut()
     expect send("after", "CUES") == sheet
     expect send("after", "STATUS") == "STATUS performance blind"
     expect send("after", "LEVELS") == "LEVELS out 1=0 2=0"
@@ -501,8 +513,7 @@ test "a retime in a performance is saved, and the performance goes on" {
       STATUS performance blind
       """
     expect send("before", "CUES\nSTATUS") == expected
-    power_loss()
-    start([])
+    restart_after_power_cut()
     expect send("after", "CUES\nSTATUS") == expected
   })
 }
@@ -511,8 +522,7 @@ test "what's been deleted stays deleted after a power cut" {
   with_server(() => {
     record_crossfade()
     prepare(["CIRCUIT spare 500", "DELETE 1", "ONLY", "UNPATCH 1", "UNWIRE spare"])
-    power_loss()
-    start([])
+    restart_after_power_cut()
     expect send("after", "CUES") == "LIST 1\nCUE 2 up 3 down 3 1=0 2=100"
     expect send("after", "RIG") == "LIST 2\nCIRCUIT left 1000\nPATCH 2 left 1000"
   })
@@ -528,8 +538,7 @@ test "a command that's refused partway changes nothing, then or after a power cu
     expect send("designer", line).contains("ERR")
     expect send("reader", "RIG\nCUES") == show
     expect send("reader", "LEVELS") == "LEVELS 1 1=100 2=0 3=0"
-    power_loss()
-    start([])
+    restart_after_power_cut()
     expect send("after", "RIG\nCUES") == show
   })
 }
@@ -599,10 +608,7 @@ test "a blind edit that's slow to save doesn't cut the beginning off a fade" {
   with_server(() => {
     record_crossfade()
     expect send("dimmers", "WATCH") == "LEVELS out 1=0 2=0"
-    set_disk_fault(:slow(2s))
-    _ = write_bytes("designer", "TIME 2 1 1\n", 0s)
-    wait(100ms)
-    expect send("operator", "GO") == "OK 1 1=100 2=0"
+    expect move_while_saving("GO", "TIME 2 1 1") == "OK 1 1=100 2=0"
     wait(4s)
     expect receive("dimmers") == List.filled_by(101, level => "LEVELS 1 1={level} 2=0").join("\n")
   })
@@ -683,8 +689,7 @@ test "if an edit's sync fails, the stage still runs, and edits are refused until
     set_disk_fault(:ok)
     wait(5s)
     expect send("designer", "TIME 2 5 1") == "OK"
-    power_loss()
-    start([])
+    restart_after_power_cut()
     expect send("after", "CUES") == "LIST 2\nCUE 1 up 3 down 3 1=100\nCUE 2 up 5 down 1 1=0 2=100"
   })
 }
@@ -692,10 +697,7 @@ test "if an edit's sync fails, the stage still runs, and edits are refused until
 // The circuit's new limit suits a dark stage, but not the cue that's fired while it's being saved.
 fn fire_cue_while_rewiring() {
   record_crossfade()
-  set_disk_fault(:slow(2s))
-  _ = write_bytes("designer", "CIRCUIT left 500\n", 0s)
-  wait(100ms)
-  expect send("operator", "JUMP 1") == "OK 1 1=100 2=0"
+  expect move_while_saving("JUMP 1", "CIRCUIT left 500") == "OK 1 1=100 2=0"
 }
 
 test "a change of rig is refused and forgotten if a cue that's fired meanwhile would overload it" {
@@ -704,9 +706,7 @@ test "a change of rig is refused and forgotten if a cue that's fired meanwhile w
     wait(10s)
     expect receive("designer").starts_with("ERR overload: circuit left peaks at 1000 W of 500 W")
     expect send("reader", "RIG").contains("CIRCUIT left 1000")
-    set_disk_fault(:ok)
-    power_loss()
-    start([])
+    restart_after_power_cut()
     expect send("after", "RIG").contains("CIRCUIT left 1000")
   })
 }
@@ -722,8 +722,7 @@ test "if that change can't be taken off the disk, its client is told that it may
     set_disk_fault(:ok)
     wait(5s)
     prepare(["TIME 1 1 1"])
-    power_loss()
-    start([])
+    restart_after_power_cut()
     expect send("after", "RIG").contains("CIRCUIT left 1000")
   })
 }
@@ -738,16 +737,11 @@ test "a change is refused and forgotten if it doesn't suit a lamp that's held wh
     record_with_spare_lamp()
     prepare(["LIVE", "SET 1 1=51"])
     show = send("reader", "RIG\nCUES")
-    set_disk_fault(:slow(2s))
-    _ = write_bytes("designer", "{change}\n", 0s)
-    wait(100ms)
-    expect send("operator", "AT 3=50") == "OK out 1=0 2=0 3=50"
+    expect move_while_saving("AT 3=50", change) == "OK out 1=0 2=0 3=50"
     wait(10s)
     expect receive("designer") == refusal
     expect send("operator", "LEVELS") == "LEVELS out 1=0 2=0 3=50"
-    set_disk_fault(:ok)
-    power_loss()
-    start([])
+    restart_after_power_cut()
     expect send("after", "RIG\nCUES") == show
   })
 }
@@ -757,17 +751,12 @@ test "a retime is refused and forgotten if it doesn't suit where the stage goes 
     record_crossfade()
     prepare(["FOLLOW 2 0", "PERFORM"])
     sheet = send("reader", "CUES")
-    set_disk_fault(:slow(2s))
-    _ = write_bytes("designer", "TIME 2 1 4\n", 0s)
-    wait(100ms)
-    expect send("operator", "JUMP 1") == "OK 1 1=100 2=0"
+    expect move_while_saving("JUMP 1", "TIME 2 1 4") == "OK 1 1=100 2=0"
     wait(10s)
     expect receive("designer")
       == "ERR overload: circuit left peaks at 1750 W of 1000 W, 1 s into cue 2"
     expect send("operator", "GO") == "OK 2 1=0 2=100"
-    set_disk_fault(:ok)
-    power_loss()
-    start([])
+    restart_after_power_cut()
     expect send("after", "CUES") == sheet
   })
 }
@@ -842,8 +831,7 @@ test "two edits at once are both saved" {
   with_server(() => {
     record_crossfade()
     expect race([("a", "TIME 1 1 1"), ("b", "TIME 2 2 2")]) == ["OK", "OK"]
-    power_loss()
-    start([])
+    restart_after_power_cut()
     expect send("after", "CUES") == "LIST 2\nCUE 1 up 1 down 1 1=100\nCUE 2 up 2 down 2 1=0 2=100"
   })
 }
