@@ -1,4 +1,5 @@
 // Lets a test work a desk by typing lines at it, with no network or disk.
+import /test/shows
 import ./desk { Desk, RefusedGo }
 import ./protocol { Misuse }
 import ./refusal { Refusal }
@@ -10,20 +11,13 @@ import ./units { Instant }
 pub data Booth { desk: Desk = Desk.new(), session: Session = Session.new(), now: Instant = 0 }
 
 // Starts with an empty desk, and sends lines that mustn't be refused.
-pub fn Booth.new(lines: [Str]) -> Booth {
+pub fn Booth.new(lines: [Text]) -> Booth {
   var booth = Booth {}
   booth.run(lines)
   booth
 }
 
-// The circuit can feed one of its three lamps at full, and the second cue uses all of that.
-pub fn Booth.with_spare_lamp() -> Booth {
-  var booth = Booth(["CIRCUIT a 1000", "PATCH 1-3 a 1000"])
-  booth.record(["1 1=60", "2 2=40", "3 1=0"])
-  booth
-}
-
-pub fn Booth.run(edit self, lines: [Str]) {
+pub fn Booth.run(edit self, lines: [Text]) {
   for line in lines {
     reply = @send(line)
     if reply.starts_with("ERR") { panic("{line} was refused: {reply}") }
@@ -31,16 +25,13 @@ pub fn Booth.run(edit self, lines: [Str]) {
 }
 
 // The same, from another connection.
-pub fn Booth.run_elsewhere(edit self, lines: [Str]) {
+pub fn Booth.run_elsewhere(edit self, lines: [Text]) {
   own = replace(edit @session, Session.new())
   @run(lines)
   @session = own
 }
 
-// Records cues such as "2.5 1=50", which carry forward.
-pub fn Booth.record(edit self, cues: [Str]) {
-  for cue in cues { @run(["RECORD {cue}", "TRACK"]) }
-}
+pub fn Booth.record(edit self, cues: [Str]) { @run(shows.recording(cues)) }
 
 pub fn Booth.wait(edit self, time: Duration) { @now += time.ms() }
 

@@ -1,9 +1,10 @@
+import /test/shows
 import ./booth { Booth }
 
 // The circuit can feed one of its two lamps. The first comes up, fades out slowly, and then the
 // second comes up.
 fn handover() -> Booth {
-  var booth = Booth(["CIRCUIT left 1000", "PATCH 1-2 left 1000"])
+  var booth = Booth(shows.two_lamps)
   booth.record(["1 1=100", "2 1=0", "3 2=100"])
   booth.run(["TIME 2 0 10"])
   booth
@@ -185,11 +186,9 @@ test "a GO after a jump into the middle of a sequence can be refused" {
 
 // ## Finished looks
 
-fn one_circuit() -> Booth { Booth(["CIRCUIT a 1000", "PATCH 1-2 a 1000"]) }
-
 // The first cue would overload, but the second takes over long before it does.
 fn cut_short() -> Booth {
-  var booth = one_circuit()
+  var booth = Booth(shows.two_lamps)
   booth.record(["1 1-2=100", "2 1-2=0"])
   booth.run(["TIME 1 10 10", "FOLLOW 2 2"])
   booth
@@ -197,11 +196,11 @@ fn cut_short() -> Booth {
 
 test "a cue that can't be jumped to can be rehearsed, but not performed" {
   var booth = cut_short()
-  expect booth.send("PERFORM") == "ERR overload: cue 1 holds circuit a at 2000 W of 1000 W"
+  expect booth.send("PERFORM") == "ERR overload: cue 1 holds circuit left at 2000 W of 1000 W"
   expect booth.send("CHECK") == """
     LIST 2
-    FITS circuit a peaks at 400 W of 1000 W, 2 s into cue 1
-    OVER cue 1 holds circuit a at 2000 W of 1000 W
+    FITS circuit left peaks at 400 W of 1000 W, 2 s into cue 1
+    OVER cue 1 holds circuit left at 2000 W of 1000 W
     """
   expect booth.send("GO") == "OK 2 1=0 2=0"
 
@@ -215,48 +214,48 @@ test "a look that breaks several limits is listed once, with the first" {
   booth.run(["SUPPLY 1500"])
   expect booth.send("CHECK") == """
     LIST 3
-    FITS circuit a peaks at 400 W of 1000 W, 2 s into cue 1
+    FITS circuit left peaks at 400 W of 1000 W, 2 s into cue 1
     FITS supply peaks at 400 W of 1500 W, 2 s into cue 1
-    OVER cue 1 holds circuit a at 2000 W of 1000 W
+    OVER cue 1 holds circuit left at 2000 W of 1000 W
     """
 
   booth.run(["CIRCUIT 0 999", "PATCH 3 0 1009", "SET 1 3=100", "ONLY"])
-  expect booth.send("PERFORM") == "ERR overload: cue 1 holds circuit a at 2000 W of 1000 W"
-  booth.run(["CIRCUIT a 2000", "SET 1 3=99", "ONLY"])
+  expect booth.send("PERFORM") == "ERR overload: cue 1 holds circuit left at 2000 W of 1000 W"
+  booth.run(["CIRCUIT left 2000", "SET 1 3=99", "ONLY"])
   expect booth.send("PERFORM") == "ERR overload: cue 1 holds supply at 2998.91 W of 1500 W"
   booth.run(["SET 1 3=0", "ONLY"])
   expect booth.send("PERFORM") == "ERR overload: cue 1 holds supply at 2000 W of 1500 W"
 }
 
 test "every look that overloads is listed, but PERFORM names the run-through's overload first" {
-  var booth = one_circuit()
+  var booth = Booth(shows.two_lamps)
   booth.record(["1 1=100", "2 2=50", "3"])
   expect booth.send("CHECK") == """
     LIST 3
-    OVER circuit a peaks at 1500 W of 1000 W, 3 s into cue 2
-    OVER cue 2 holds circuit a at 1500 W of 1000 W
-    OVER cue 3 holds circuit a at 1500 W of 1000 W
+    OVER circuit left peaks at 1500 W of 1000 W, 3 s into cue 2
+    OVER cue 2 holds circuit left at 1500 W of 1000 W
+    OVER cue 3 holds circuit left at 1500 W of 1000 W
     """
   expect booth.send("PERFORM")
-    == "ERR overload: circuit a peaks at 1500 W of 1000 W, 3 s into cue 2"
+    == "ERR overload: circuit left peaks at 1500 W of 1000 W, 3 s into cue 2"
 }
 
 test "a performance that was saved with such a look plays on, and is refused its next PERFORM" {
   saved = cut_short().desk
   var booth = Booth { desk: Desk.restore(saved.rig, saved.sheet, :performance) }
   expect booth.send("GO") == "OK 2 1=0 2=0"
-  expect booth.send("PERFORM") == "ERR overload: cue 1 holds circuit a at 2000 W of 1000 W"
+  expect booth.send("PERFORM") == "ERR overload: cue 1 holds circuit left at 2000 W of 1000 W"
   expect booth.send("STATUS") == "STATUS performance blind"
-  expect booth.send("JUMP 1") == "ERR overload: circuit a peaks at 2000 W of 1000 W, 0 s into cue 1"
+  expect booth.send("JUMP 1")
+    == "ERR overload: circuit left peaks at 2000 W of 1000 W, 0 s into cue 1"
 }
 
 // ## What to do about a refused GO
 
 test "in a performance, a GO that's refused from rest says that waiting won't help" {
-  var booth = one_circuit()
-  booth.record(["1 1=100", "2 1=0 2=100"])
+  var booth = Booth(shows.crossfade)
   booth.run(["TIME 2 1 4", "JUMP 1", "SET 1 1=0", "TRACK"])
-  refusal = "ERR overload: circuit a peaks at 1750 W of 1000 W, 1 s into cue 2"
+  refusal = "ERR overload: circuit left peaks at 1750 W of 1000 W, 1 s into cue 2"
   expect booth.send("GO") == refusal
   expect booth.send("PERFORM") == "OK"
   expect booth.send("GO") == "{refusal}; waiting won't help, JUMP 2"
@@ -264,16 +263,16 @@ test "in a performance, a GO that's refused from rest says that waiting won't he
 }
 
 test "in a performance, a GO that's refused during a fade says to wait" {
-  var booth = one_circuit()
+  var booth = Booth(shows.two_lamps)
   booth.record(["1 1=100", "2 1=0", "3 2=100"])
   booth.run(["TIME 2 60 60", "TIME 3 1 1", "PERFORM", "JUMP 1", "GO"])
   expect booth.send("GO")
-    == "ERR overload: circuit a peaks at 1983.33 W of 1000 W, 1 s into cue 3; wait, or JUMP 3"
+    == "ERR overload: circuit left peaks at 1983.33 W of 1000 W, 1 s into cue 3; wait, or JUMP 3"
   expect booth.send("JUMP 3 2") == "OK 3 1=0 2=100"
 }
 
 test "a refused GO names the cue that it would have fired, and says to wait until the fade ends" {
-  var booth = one_circuit()
+  var booth = Booth(shows.two_lamps)
   booth.record(["1 1=100", "1.5", "2 1=0 2=100"])
   booth.run(["TIME 1.5 4 4", "TIME 2 0 0", "FOLLOW 2 0", "GO", "SET 1 1=0", "TRACK", "PERFORM"])
   booth.wait(2_999ms)
@@ -283,7 +282,7 @@ test "a refused GO names the cue that it would have fired, and says to wait unti
 }
 
 test "a timed JUMP isn't worth waiting for if it moves no lamp" {
-  var booth = one_circuit()
+  var booth = Booth(shows.two_lamps)
   booth.record(["1", "2 1=100", "3 1=0 2=100"])
   booth.run(["TIME 3 1 4", "FOLLOW 3 0", "PERFORM", "JUMP 2", "JUMP 2 60"])
   expect booth.send("GO").ends_with("; waiting won't help, JUMP 3")
@@ -294,7 +293,7 @@ test "a timed JUMP isn't worth waiting for if it moves no lamp" {
 }
 
 test "a timed JUMP isn't worth waiting for once a finished cue has taken over its lamps" {
-  var booth = one_circuit()
+  var booth = Booth(shows.two_lamps)
   booth.record(["1 1=50", "2 1=100", "3 1=0 2=100"])
   booth.run(["TIME 3 1 4", "JUMP 1 60", "GO", "SET 2 1=0", "TRACK", "PERFORM"])
   booth.wait(3s)
@@ -304,7 +303,7 @@ test "a timed JUMP isn't worth waiting for once a finished cue has taken over it
 // ## Retiming in a performance
 
 fn roomy_performance() -> Booth {
-  var booth = Booth.with_spare_lamp()
+  var booth = Booth(shows.spare_lamp)
   booth.run(["CIRCUIT a 3000", "PERFORM"])
   booth
 }
@@ -352,27 +351,23 @@ test "a bad retime changes nothing, and every other edit is still locked" {
   (cues, rig) = (booth.send("CUES"), booth.send("RIG"))
   expect booth.send(each("TIME 9 1 1", "FOLLOW 9 off")) == "ERR no_cue"
   expect booth.send("FOLLOW 2 3601") == "ERR bad_time"
-  for line in ["SET 2 2=50", "RECORD 4", "DELETE 2", "CIRCUIT a 4000", "SUPPLY off", "UNPATCH 3"] {
+  for line in [
+    "SET 2 2=50", "RECORD 4", "DELETE 2", "CIRCUIT left 4000", "SUPPLY off", "UNPATCH 3",
+  ] {
     expect booth.send(line) == "ERR performing"
   }
 
   expect booth.send("CUES") == cues and booth.send("RIG") == rig
 }
 
-// The circuit can feed one of its two lamps, and the second cue crossfades between them.
-fn crossfade_performance() -> Booth {
-  var booth = one_circuit()
-  booth.record(["1 1=100", "2 1=0 2=100"])
-  booth.run(["PERFORM"])
-  booth
-}
+fn crossfade_performance() -> Booth { Booth(shows.crossfade + ["PERFORM"]) }
 
 test "a time that would overload the show is refused, even in a cue that's been played" {
   var booth = crossfade_performance()
   booth.run([each("OUT", "JUMP 1", "JUMP 2", "AT 1-2=0")])
   cues = booth.send("CUES")
   expect booth.send("TIME 2 1 4")
-    == "ERR overload: circuit a peaks at 1750 W of 1000 W, 1 s into cue 2"
+    == "ERR overload: circuit left peaks at 1750 W of 1000 W, 1 s into cue 2"
   expect booth.send("CUES") == cues
   booth.run(["REHEARSE", "TIME 2 1 4"])
 }
@@ -387,7 +382,7 @@ test "a FOLLOW that would overload the show is refused, whether it sets a wait o
   booth = crossfade_performance()
   booth.run(["FOLLOW 2 0", "TIME 2 1 4"])
   expect booth.send("FOLLOW 2 off")
-    == "ERR overload: circuit a peaks at 1750 W of 1000 W, 1 s into cue 2"
+    == "ERR overload: circuit left peaks at 1750 W of 1000 W, 1 s into cue 2"
 }
 
 test "a performance that was saved with a look that overloads can be retimed, while it fits" {
@@ -395,7 +390,7 @@ test "a performance that was saved with a look that overloads can be retimed, wh
   var booth = Booth { desk: Desk.restore(saved.rig, saved.sheet, :performance) }
   expect booth.send("FOLLOW 2 5") == "OK"
   expect booth.send("FOLLOW 2 6")
-    == "ERR overload: circuit a peaks at 1200 W of 1000 W, 6 s into cue 1"
+    == "ERR overload: circuit left peaks at 1200 W of 1000 W, 6 s into cue 1"
 }
 
 // Once cue 2 follows at once, the run-through never has lamp 1 up, so any crossfade fits it.
@@ -404,7 +399,7 @@ test "a retime can't get the GO refused that the stage is waiting for, or is abo
   booth.run([each("GO", "JUMP 1", "JUMP 1 5"), "FOLLOW 2 0", each("RELEASE", "AT 1-2=0")])
   booth.wait(each(0s, 1h))
   expect booth.send("TIME 2 1 4")
-    == "ERR overload: circuit a peaks at 1750 W of 1000 W, 1 s into cue 2"
+    == "ERR overload: circuit left peaks at 1750 W of 1000 W, 1 s into cue 2"
   expect booth.send("TIME 2 4 1") == "OK"
   booth.wait(5s)
   booth.run(["RELEASE"])
@@ -413,11 +408,11 @@ test "a retime can't get the GO refused that the stage is waiting for, or is abo
 }
 
 test "that GO is the one after the cues that are still waiting to follow" {
-  var booth = one_circuit()
+  var booth = Booth(shows.two_lamps)
   booth.record(["1", "2 1=100", "3 1=0 2=100"])
   booth.run(["FOLLOW 2 60", "PERFORM", "GO", "FOLLOW 3 0"])
   expect booth.send("TIME 3 1 4")
-    == "ERR overload: circuit a peaks at 1750 W of 1000 W, 1 s into cue 3"
+    == "ERR overload: circuit left peaks at 1750 W of 1000 W, 1 s into cue 3"
   booth.wait(63s)
   expect booth.send("GO") == "OK 3 1=0 2=100"
 }
@@ -432,8 +427,7 @@ test "a retime isn't blamed for a GO that was going to be refused anyway, and ca
 }
 
 test "nor for a GO from a look that a blind edit has outdated, which is checked when it's pressed" {
-  var booth = one_circuit()
-  booth.record(["1 1=100", "2 1=0 2=100"])
+  var booth = Booth(shows.crossfade)
   booth.run(["JUMP 1", "SET 1 1=90", "TRACK", "FOLLOW 2 0", "PERFORM"])
   expect booth.send("TIME 2 1 4") == "OK"
   expect booth.send("GO").ends_with("; waiting won't help, JUMP 2")

@@ -1,3 +1,4 @@
+import /test/shows
 import ./booth { Booth }
 
 fn overload(watts: Int, rest: Str) -> Text {
@@ -5,7 +6,7 @@ fn overload(watts: Int, rest: Str) -> Text {
 }
 
 test "AT holds lamps without changing a cue, and a refused one changes nothing" {
-  var booth = Booth.with_spare_lamp()
+  var booth = Booth(shows.spare_lamp)
   booth.run(["JUMP 1"])
   expect booth.send("AT 2-3=10 3=30") == "OK 1 1=60 2=10 3=30"
   expect booth.send("LOOK 1") == "LOOK 1 1=60 2=0 3=0"
@@ -16,7 +17,7 @@ test "AT holds lamps without changing a cue, and a refused one changes nothing" 
 }
 
 test "a spare lamp covers for a blown one in a performance" {
-  var booth = Booth.with_spare_lamp()
+  var booth = Booth(shows.spare_lamp)
   booth.run(["PERFORM", "JUMP 1"])
   expect booth.send("AT 1=0 3=60") == "OK 1 1=0 2=0 3=60"
   expect booth.send("GO") == "OK 2 1=0 2=40 3=60"
@@ -27,7 +28,7 @@ test "a spare lamp covers for a blown one in a performance" {
 }
 
 test "AT is checked through a cue that's waiting to follow, and OUT releases every lamp" {
-  var booth = Booth.with_spare_lamp()
+  var booth = Booth(shows.spare_lamp)
   booth.run(["FOLLOW 2 60"])
   expect booth.send("GO") == "OK 2 1=60 2=40 3=0"
   expect booth.send("AT 3=10") == overload(1_100, "1000 W, 3 s into cue 2")
@@ -37,7 +38,7 @@ test "AT is checked through a cue that's waiting to follow, and OUT releases eve
 }
 
 test "holding lamps down makes no room for cues that wouldn't fit without that" {
-  var booth = Booth.with_spare_lamp()
+  var booth = Booth(shows.spare_lamp)
   booth.run(["SET 2 2=100", "TRACK", "JUMP 1", "AT 1=0 3=0"])
   expect booth.send("GO") == overload(1_600, "1000 W, 3 s into cue 2")
   expect booth.send("CIRCUIT a 500") == overload(600, "500 W, 0 s into cue 1")
@@ -47,7 +48,7 @@ test "holding lamps down makes no room for cues that wouldn't fit without that" 
 }
 
 test "the rig has to fit the cues first, and then the holds" {
-  var booth = Booth.with_spare_lamp()
+  var booth = Booth(shows.spare_lamp)
   booth.run(["JUMP 1", "AT 3=30"])
   expect booth.send("CIRCUIT a 599") == overload(600, "599 W, 0 s into cue 1")
   expect booth.send("CIRCUIT a 899") == overload(900, "899 W, 0 s into cue 1")
@@ -55,7 +56,7 @@ test "the rig has to fit the cues first, and then the holds" {
 }
 
 test "a timed AT fades, and RELEASE drops a lamp into the fade that ran on beneath it" {
-  var booth = Booth.with_spare_lamp()
+  var booth = Booth(shows.spare_lamp)
   booth.run(["TIME 1 4 4"])
   expect booth.send("AT 1=100 IN 2") == "OK out 1=100 2=0 3=0"
   booth.wait(1s)
@@ -71,7 +72,7 @@ test "a timed AT fades, and RELEASE drops a lamp into the fade that ran on benea
 }
 
 test "a live edit releases just the lamps that it names, and has to fit with the rest" {
-  var booth = Booth.with_spare_lamp()
+  var booth = Booth(shows.spare_lamp)
   booth.run(["LIVE", "JUMP 2", "AT 1=30 3=20", "SET 2 1=35", "TRACK"])
   expect booth.send("LEVELS") == "LEVELS 2 1=35 2=40 3=20"
   expect booth.send("HELD") == "HELD 3=20"
@@ -85,7 +86,7 @@ test "a live edit releases just the lamps that it names, and has to fit with the
 }
 
 test "a lamp that a timed JUMP has released can't be unpatched until it's dark" {
-  var booth = Booth.with_spare_lamp()
+  var booth = Booth(shows.spare_lamp)
   booth.run(["AT 3=40", "JUMP 1 2"])
   expect booth.send("UNPATCH 3") == "ERR lamp_in_use"
   booth.wait(2s)
@@ -95,7 +96,7 @@ test "a lamp that a timed JUMP has released can't be unpatched until it's dark" 
 // ## What to do about a refused GO
 
 test "a GO that only the holds would overload says to release them, or to jump" {
-  var booth = Booth.with_spare_lamp()
+  var booth = Booth(shows.spare_lamp)
   booth.run(["JUMP 1", "AT 3=40"])
   refusal = overload(1_400, "1000 W, 3 s into cue 2")
   expect booth.send("GO") == refusal
@@ -109,7 +110,7 @@ test "a GO that only the holds would overload says to release them, or to jump" 
 }
 
 test "a GO that the cues alone would overload gets the advice that it would with no holds" {
-  var booth = Booth.with_spare_lamp()
+  var booth = Booth(shows.spare_lamp)
   booth.run(["SET 2 1=0 2=100", "TRACK", "TIME 2 1 4", "JUMP 1", "SET 1 1=0", "TRACK", "PERFORM"])
   booth.run([each("AT 1=0", "AT 3=10 IN 60")])
   expect booth.send("GO") == overload(1_450, "1000 W, 1 s into cue 2; waiting won't help, JUMP 2")

@@ -4,6 +4,7 @@ import server/scenarios {
   checkpoint, close, move_clock, set_disk_fault, power_loss, send_sigterm, start, wait, write_bytes,
   write_bytes_until,
 }
+import /test/shows
 
 with scenarios
 
@@ -21,7 +22,7 @@ fn receive(connection: Str) -> Text {
 }
 
 // Sends lines together, none of which may be refused.
-fn prepare(lines: [Str]) {
+fn prepare(lines: [Text]) {
   replies = send("designer", lines.join("\n"))
   expect replies.lines().size == lines.size and not replies.contains("ERR")
 }
@@ -40,18 +41,6 @@ fn move_while_saving(move: Str, change: Str) -> Text {
   _ = write_bytes("designer", "{change}\n", 0s)
   wait(100ms)
   send("operator", move)
-}
-
-// The circuit can feed one of its two lamps, and the second cue crossfades between them.
-fn record_crossfade() {
-  prepare(["CIRCUIT left 1000", "PATCH 1-2 left 1000"])
-  prepare(["RECORD 1 1=100", "TRACK", "RECORD 2 1=0 2=100", "TRACK"])
-}
-
-// README.md's first show.
-fn perform_first_show() {
-  record_crossfade()
-  prepare(["TIME 2 4 4", "PERFORM"])
 }
 
 test "the wiring survives a power cut" {
@@ -78,7 +67,7 @@ test "a mistake in a command is explained, but a line that isn't one closes a ne
 
 test "a cue's number or a time with an exponent or a sign is refused, and changes nothing" {
   with_server(() => {
-    perform_first_show()
+    prepare(shows.first_show)
     prepare(["REHEARSE"])
     show = send("reader", "CUES\nLEVELS")
     for line in ["RECORD 1e2", "LOOK 1E0", "JUMP +1"] {
@@ -96,7 +85,7 @@ test "a cue's number or a time with an exponent or a sign is refused, and change
 
 test "a number may begin or end with its point, and have spare zeros" {
   with_server(() => {
-    perform_first_show()
+    prepare(shows.first_show)
     prepare(["REHEARSE"])
     expect send("designer", "TIME 02 .5 5.") == "OK"
     expect send("designer", "CUES").ends_with("\nCUE 2 up 0.5 down 5 1=0 2=100")
@@ -117,7 +106,7 @@ test "a typo leaves the operator connected, live, and with the question still op
 
 test "a line that isn't a command closes a watcher, and a connection that's only been refused" {
   with_server(() => {
-    record_crossfade()
+    prepare(shows.crossfade)
     prepare(["JUMP 1"])
     to_stranger = write_bytes("stranger", "GO 1\nHELLO\nOUT\n", 1s)
     expect to_stranger.bytes() == "ERR usage: GO\n{unknown}\n" and to_stranger.is_closed()
@@ -181,7 +170,7 @@ test "a console that can't listen says why, and exits" {
 
 test "a batch of requests is answered in order" {
   with_server(() => {
-    record_crossfade()
+    prepare(shows.crossfade)
     expect send("designer", "STATUS\nCHECK\nTIME 2 1 4\nCHECK\nLOOK 1\nCUES\nLEVELS") == """
       STATUS rehearsal blind
       LIST 1
@@ -200,7 +189,7 @@ test "a batch of requests is answered in order" {
 
 test "a watcher is sent every step of a fade, until it sends a line" {
   with_server(() => {
-    record_crossfade()
+    prepare(shows.crossfade)
     expect send("dimmers", "WATCH") == "LEVELS out 1=0 2=0"
     expect send("operator", "GO") == "OK 1 1=100 2=0"
     wait(4s)
@@ -215,7 +204,7 @@ test "a watcher is sent every step of a fade, until it sends a line" {
 test "a watcher that has sent only part of a line is still sent the blackout" {
   (first, second) = each(("WATCH\n", "STA"), ("WATCH\nSTA", ""), ("WATCH\nS", "TA"))
   with_server(() => {
-    record_crossfade()
+    prepare(shows.crossfade)
     prepare(["JUMP 1"])
     expect write_bytes("dimmers", first, 1s).bytes() == "LEVELS 1 1=100 2=0\n"
     expect write_bytes("dimmers", second, 1s).bytes() == ""
@@ -227,7 +216,7 @@ test "a watcher that has sent only part of a line is still sent the blackout" {
 
 test "a watcher that sends empty lines is still sent the blackout" {
   with_server(() => {
-    record_crossfade()
+    prepare(shows.crossfade)
     prepare(["JUMP 1"])
     expect send("dimmers", "WATCH") == "LEVELS 1 1=100 2=0"
     expect write_bytes("dimmers", "\n".repeat(10_000) + "  \r\n", 1s).bytes() == ""
@@ -242,7 +231,7 @@ test "a watcher that sends empty lines is still sent the blackout" {
 
 test "a watcher that keeps its connection alive with empty lines can still fall silent" {
   with_server(() => {
-    record_crossfade()
+    prepare(shows.crossfade)
     expect send("dimmers", "WATCH") == "LEVELS out 1=0 2=0"
     for _ in 0..5 { expect write_bytes("dimmers", "\n\r", 30s).bytes() == "" }
 
@@ -255,7 +244,7 @@ test "a watcher that keeps its connection alive with empty lines can still fall 
 
 test "a watcher that keeps its connection alive with spaces is still sent a still scene's end" {
   with_server(() => {
-    perform_first_show()
+    prepare(shows.first_show)
     expect send("dimmers", "WATCH") == "LEVELS out 1=0 2=0"
     expect write_bytes("dimmers", " ", 72s).bytes() == ""
     prepare(["JUMP 1"])
@@ -269,7 +258,7 @@ test "a watcher that keeps its connection alive with spaces is still sent a stil
 
 test "a watcher that's halfway through the longest line's ending is still sent the blackout" {
   with_server(() => {
-    record_crossfade()
+    prepare(shows.crossfade)
     prepare(["JUMP 1"])
     expect send("dimmers", "WATCH") == "LEVELS 1 1=100 2=0"
     expect write_bytes("dimmers", "STATUS".pad_end(8_192) + "\r", 1s).bytes() == ""
@@ -305,7 +294,7 @@ test "whatever white space a watcher sends, however it's split, only a request e
 
   packets[packets.size - 1].add("\n")
   with_server(() => {
-    record_crossfade()
+    prepare(shows.crossfade)
     var written = "", heard = "", expected = "LEVELS out 1=0 2=0\n"
     for at, packet in packets {
       written.add(packet)
@@ -337,7 +326,7 @@ test "no amount of white space, and no pause in it, closes a watcher or shortens
   keep_alives: [KeepAlive; 3],
 ) {
   with_server(() => {
-    record_crossfade()
+    prepare(shows.crossfade)
     expect send("dimmers", "WATCH") == "LEVELS out 1=0 2=0"
     for at, keep_alive in keep_alives {
       spaces = keep_alive.gap.bytes.repeat(keep_alive.amount.count)
@@ -381,7 +370,7 @@ test "white space begins a line like any other byte on a connection that isn't w
 
 test "a watcher sees one client's live edit, and nothing of another's blind one" {
   with_server(() => {
-    record_crossfade()
+    prepare(shows.crossfade)
     prepare(["JUMP 1", "LIVE"])
     expect send("dimmers", "WATCH") == "LEVELS 1 1=100 2=0"
     expect send("assistant", "SET 1 1=20\nTRACK").ends_with("\nOK")
@@ -394,7 +383,7 @@ test "a watcher sees one client's live edit, and nothing of another's blind one"
 // As this fade begins, neither the cue on stage nor any level is different.
 test "a watcher is sent a timed jump to the cue that's already on stage" {
   with_server(() => {
-    record_crossfade()
+    prepare(shows.crossfade)
     prepare(["JUMP 1", "SET 1 1=97", "TRACK"])
     expect send("dimmers", "WATCH") == "LEVELS 1 1=100 2=0"
     expect send("operator", "JUMP 1 2") == "OK 1 1=97 2=0"
@@ -405,15 +394,9 @@ test "a watcher is sent a timed jump to the cue that's already on stage" {
 
 // ## Holds
 
-// The circuit can feed one of its three lamps at full, and the second cue uses all of that.
-fn record_with_spare_lamp() {
-  prepare(["CIRCUIT a 1000", "PATCH 1-3 a 1000"])
-  prepare(["RECORD 1 1=60", "TRACK", "RECORD 2 2=40", "TRACK", "RECORD 3 1=0", "TRACK"])
-}
-
 test "holds reach a watcher and outlast their connection, but not a restart" {
   with_server(() => {
-    record_with_spare_lamp()
+    prepare(shows.spare_lamp)
     prepare(["JUMP 1"])
     expect send("dimmers", "WATCH") == "LEVELS 1 1=60 2=0 3=0"
     expect send("operator", "AT 2-3=10 3=30") == "OK 1 1=60 2=10 3=30"
@@ -430,7 +413,7 @@ test "holds reach a watcher and outlast their connection, but not a restart" {
 
 test "AT doesn't offer keep when it refuses a level, but RECORD and SET do" {
   with_server(() => {
-    record_with_spare_lamp()
+    prepare(shows.spare_lamp)
     prepare(["PERFORM"])
     for line in ["AT 1=keep", "AT 1=101", "AT 1", "AT 1=", "AT 1=5 2=full IN 2"] {
       expect send("operator", line)
@@ -447,7 +430,7 @@ test "AT doesn't offer keep when it refuses a level, but RECORD and SET do" {
 
 test "a watcher is sent every step of an AT's fade, and of a cue's once its lamp is released" {
   with_server(() => {
-    record_with_spare_lamp()
+    prepare(shows.spare_lamp)
     prepare(["TIME 1 4 4"])
     expect send("dimmers", "WATCH") == "LEVELS out 1=0 2=0 3=0"
     expect send("operator", "AT 1=100 IN 3") == "OK out 1=100 2=0 3=0"
@@ -469,7 +452,7 @@ test "a watcher is sent every step of an AT's fade, and of a cue's once its lamp
 
 test "a cue that's recorded in mid-fade has the levels that it was asked at, after a power cut too" {
   with_server(() => {
-    record_with_spare_lamp()
+    prepare(shows.spare_lamp)
     prepare(["JUMP 1", "AT 3=10 IN 1000"])
     wait(550s)
     expect send("designer", "RECORD 4 STAGE 1=5")
@@ -487,7 +470,7 @@ test "a cue that's recorded in mid-fade has the levels that it was asked at, aft
 
 test "after a power cut the stage is dark, and the performance can be picked up by a jump" {
   with_server(() => {
-    record_crossfade()
+    prepare(shows.crossfade)
     prepare(["TIME 2 5 1", "FOLLOW 2 9", "PERFORM", "GO"])
     sheet = send("before", "CUES")
     restart_after_power_cut()
@@ -500,7 +483,7 @@ test "after a power cut the stage is dark, and the performance can be picked up 
 
 test "a retime in a performance is saved, and the performance goes on" {
   with_server(() => {
-    record_with_spare_lamp()
+    prepare(shows.spare_lamp)
     prepare(["CIRCUIT a 3000", "PERFORM"])
     expect send("before", "TIME 2 8 1\nFOLLOW 3 2.5") == "OK\nOK"
     expect send("before", "DELETE 2")
@@ -520,7 +503,7 @@ test "a retime in a performance is saved, and the performance goes on" {
 
 test "what's been deleted stays deleted after a power cut" {
   with_server(() => {
-    record_crossfade()
+    prepare(shows.crossfade)
     prepare(["CIRCUIT spare 500", "DELETE 1", "ONLY", "UNPATCH 1", "UNWIRE spare"])
     restart_after_power_cut()
     expect send("after", "CUES") == "LIST 1\nCUE 2 up 3 down 3 1=0 2=100"
@@ -532,7 +515,7 @@ test "what's been deleted stays deleted after a power cut" {
 test "a command that's refused partway changes nothing, then or after a power cut" {
   line = each("PATCH 1-2 left 1001", "SUPPLY 999", "UNPATCH 3-4", "LIVE\nSET 1 2=1\nONLY")
   with_server(() => {
-    record_crossfade()
+    prepare(shows.crossfade)
     prepare(["PATCH 3 left 10", "JUMP 1"])
     show = send("reader", "RIG\nCUES")
     expect send("designer", line).contains("ERR")
@@ -545,7 +528,7 @@ test "a command that's refused partway changes nothing, then or after a power cu
 
 test "with a full disk, edits are refused but the stage still runs" {
   with_server(() => {
-    record_crossfade()
+    prepare(shows.crossfade)
     prepare(["LIVE", "SET 1 1=5"])
     set_disk_fault(:full)
     expect send("designer", "TRACK") == "ERR unsaved: the change wasn't saved"
@@ -557,7 +540,7 @@ test "with a full disk, edits are refused but the stage still runs" {
 
 test "a performance runs on a disk that has failed or stalled" {
   with_server(() => {
-    record_crossfade()
+    prepare(shows.crossfade)
     prepare(["PERFORM"])
     set_disk_fault(each(:error, :slow(60s)), optional: true)  // Nothing should run into it.
     expect send("operator", "GO") == "OK 1 1=100 2=0"
@@ -571,7 +554,7 @@ test "a performance runs on a disk that has failed or stalled" {
 // A scene's clients stop along with the console, so slow/long_run.stet is what times these moves.
 test "no move is refused while the store rewrites its files on a slow disk" {
   with_server(() => {
-    record_crossfade()
+    prepare(shows.crossfade)
     prepare(["TIME 1 2 2", "PERFORM"])
     set_disk_fault(:slow(5s))
     for _ in 0..20 {
@@ -583,7 +566,7 @@ test "no move is refused while the store rewrites its files on a slow disk" {
 
 test "a performance can be picked up after a power cut, though the disk is full" {
   with_server(() => {
-    record_crossfade()
+    prepare(shows.crossfade)
     prepare(["PERFORM", "GO"])
     power_loss()
     set_disk_fault(:full)
@@ -595,7 +578,7 @@ test "a performance can be picked up after a power cut, though the disk is full"
 
 test "a performance goes on if REHEARSE can't be saved" {
   with_server(() => {
-    record_crossfade()
+    prepare(shows.crossfade)
     prepare(["PERFORM", "GO"])
     set_disk_fault(:error)
     expect send("designer", "REHEARSE") == "ERR unsaved: the change may not be saved"
@@ -606,7 +589,7 @@ test "a performance goes on if REHEARSE can't be saved" {
 
 test "a blind edit that's slow to save doesn't cut the beginning off a fade" {
   with_server(() => {
-    record_crossfade()
+    prepare(shows.crossfade)
     expect send("dimmers", "WATCH") == "LEVELS out 1=0 2=0"
     expect move_while_saving("GO", "TIME 2 1 1") == "OK 1 1=100 2=0"
     wait(4s)
@@ -616,7 +599,7 @@ test "a blind edit that's slow to save doesn't cut the beginning off a fade" {
 
 test "a move's reply doesn't wait for a retime that's sent right after it" {
   with_server(() => {
-    perform_first_show()
+    prepare(shows.first_show)
     set_disk_fault(:slow(3s))
     expect write_bytes("operator", "GO\nTIME 2 5 5\n", 500ms).bytes() == "OK 1 1=100 2=0\n"
     wait(3s)
@@ -651,7 +634,7 @@ test "in any batch, a move's reply waits only for the changes that come before i
   }
 
   with_server(() => {
-    record_crossfade()
+    prepare(shows.crossfade)
     set_disk_fault(:slow(3s), optional: true)
     var heard = listen("a", batch, 500ms), expected = ""
     for ask in asks {
@@ -666,7 +649,7 @@ test "in any batch, a move's reply waits only for the changes that come before i
 
 test "a batch of edits is carried out though its client hangs up without reading" {
   with_server(() => {
-    record_crossfade()
+    prepare(shows.crossfade)
     set_disk_fault(:slow(3s))
     _ = write_bytes("a", "TIME 1 1 1\nTIME 1 2 2\nTIME 1 4 4\nTIME 2 5 5\nJUMP 1\nJUMP 2\n", 0s)
     close("a")
@@ -678,7 +661,7 @@ test "a batch of edits is carried out though its client hangs up without reading
 
 test "if an edit's sync fails, the stage still runs, and edits are refused until the disk recovers" {
   with_server(() => {
-    record_crossfade()
+    prepare(shows.crossfade)
     prepare(["JUMP 1"])
     set_disk_fault(:error)
     expect send("designer", "TIME 1 1 1") == "ERR unsaved: the change may not be saved"
@@ -696,7 +679,7 @@ test "if an edit's sync fails, the stage still runs, and edits are refused until
 
 // The circuit's new limit suits a dark stage, but not the cue that's fired while it's being saved.
 fn fire_cue_while_rewiring() {
-  record_crossfade()
+  prepare(shows.crossfade)
   expect move_while_saving("JUMP 1", "CIRCUIT left 500") == "OK 1 1=100 2=0"
 }
 
@@ -734,7 +717,7 @@ test "a change is refused and forgotten if it doesn't suit a lamp that's held wh
     ("TRACK", "ERR overload: circuit a peaks at 1010 W of 1000 W, 0 s into cue 1"),
   )
   with_server(() => {
-    record_with_spare_lamp()
+    prepare(shows.spare_lamp)
     prepare(["LIVE", "SET 1 1=51"])
     show = send("reader", "RIG\nCUES")
     expect move_while_saving("AT 3=50", change) == "OK out 1=0 2=0 3=50"
@@ -748,7 +731,7 @@ test "a change is refused and forgotten if it doesn't suit a lamp that's held wh
 
 test "a retime is refused and forgotten if it doesn't suit where the stage goes while it's saved" {
   with_server(() => {
-    record_crossfade()
+    prepare(shows.crossfade)
     prepare(["FOLLOW 2 0", "PERFORM"])
     sheet = send("reader", "CUES")
     expect move_while_saving("JUMP 1", "TIME 2 1 4") == "OK 1 1=100 2=0"
@@ -763,7 +746,7 @@ test "a retime is refused and forgotten if it doesn't suit where the stage goes 
 
 test "setting the machine's clock doesn't disturb a fade" {
   with_server(() => {
-    record_crossfade()
+    prepare(shows.crossfade)
     prepare(["GO"])
     move_clock(-1h)
     wait(3s)
@@ -774,7 +757,7 @@ test "setting the machine's clock doesn't disturb a fade" {
 // An edit to one cue only writes the next cue too.
 test "whatever fails, an edit is saved whole or not at all, and a confirmed one is kept" {
   with_server(() => {
-    record_crossfade()
+    prepare(shows.crossfade)
     prepare(["RECORD 3", "TRACK", "SET 2 2=40"])
     reply = simulate(() => send("designer", "ONLY"))
 
@@ -793,7 +776,7 @@ fn race(lines: [(Str, Str)]) -> List<Text> {
 
 test "an edit that overloads can't slip in as a performance begins" {
   with_server(() => {
-    record_crossfade()
+    prepare(shows.crossfade)
     replies = race([("designer", "TIME 2 1 4"), ("operator", "PERFORM")])
     overload = "ERR overload: circuit left peaks at 1750 W of 1000 W, 1 s into cue 2"
     expect replies == ["OK", overload] or replies == [overload, "OK"]
@@ -802,7 +785,7 @@ test "an edit that overloads can't slip in as a performance begins" {
 
 test "of two live edits that don't fit together, one is refused" {
   with_server(() => {
-    record_crossfade()
+    prepare(shows.crossfade)
     prepare(["RECORD 0.5", "TRACK", "LIVE", "SET 0.5 1=60"])
     expect send("assistant", "LIVE\nSET 0.5 2=60").starts_with("OK\nASK")
     replies = race([("designer", "ONLY"), ("assistant", "ONLY")])
@@ -816,7 +799,7 @@ test "of two live edits that don't fit together, one is refused" {
 test "of an AT and another move that don't fit together, one is refused" {
   (rival, levels) = each(("AT 2=40", "1 1=60 2=40 3=0"), ("GO", "2 1=60 2=40 3=0"))
   with_server(() => {
-    record_with_spare_lamp()
+    prepare(shows.spare_lamp)
     prepare(["JUMP 1"])
     replies = race([("a", "AT 3=10"), ("b", rival)])
     (refused, accepted) = (replies.sorted()[0], replies.sorted()[1])
@@ -829,7 +812,7 @@ test "of an AT and another move that don't fit together, one is refused" {
 
 test "two edits at once are both saved" {
   with_server(() => {
-    record_crossfade()
+    prepare(shows.crossfade)
     expect race([("a", "TIME 1 1 1"), ("b", "TIME 2 2 2")]) == ["OK", "OK"]
     restart_after_power_cut()
     expect send("after", "CUES") == "LIST 2\nCUE 1 up 1 down 1 1=100\nCUE 2 up 2 down 2 1=0 2=100"
@@ -838,14 +821,14 @@ test "two edits at once are both saved" {
 
 test "two GOs at once fire two cues" {
   with_server(() => {
-    record_crossfade()
+    prepare(shows.crossfade)
     expect race([("a", "GO"), ("b", "GO")]).sorted() == ["OK 1 1=100 2=0", "OK 2 1=0 2=100"]
   })
 }
 
 test "clients that ask for reports at once each get their own" {
   with_server(() => {
-    record_crossfade()
+    prepare(shows.crossfade)
     fits = "LIST 1\nFITS circuit left peaks at 1000 W of 1000 W, 3 s into cue 1"
     expect race([("a", "CHECK"), ("b", "LOOK 9"), ("c", "LOOK 2"), ("d", "CHECK"), ("e", "GO")])
       == [fits, "ERR no_cue: there's no such cue", "LOOK 2 1=0 2=100", fits, "OK 1 1=100 2=0"]

@@ -142,7 +142,7 @@ test "whatever is edited before the answer, recording the stage gives the model'
 // ## Fading
 
 // Lamps 1 and 2 share a circuit, and lamp 3 has one to itself.
-const wiring: [Str; 6] = [
+const wiring: List<Text> = [
   "SUPPLY 1700", "CIRCUIT left 1200", "CIRCUIT right 900",
   "PATCH 1 left 1000", "PATCH 2 left 650", "PATCH 3 right 900",
 ]

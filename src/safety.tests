@@ -1,3 +1,4 @@
+import /test/shows
 import ./booth { Booth }
 
 // Three lamps of 1,000 W, of which the circuit can feed one.
@@ -16,8 +17,7 @@ fn in_cue(cue: CueNumber, millis_into_cue: Int, watts: Int) -> Demand {
 }
 
 test "two looks that fit can overload on the way from one to the other" {
-  var booth = weak_circuit()
-  booth.record(["1 1=100", "2 1=0 2=100"])
+  var booth = Booth(shows.crossfade)
   expect booth.overload() is none
 
   booth.run(["TIME 2 1 4"])

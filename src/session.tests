@@ -1,3 +1,4 @@
+import /test/shows
 import ./booth { Booth }
 
 fn three_cues() -> Booth {
@@ -68,7 +69,7 @@ test "a lamp can't be unpatched while a cue lights it" {
 // ## Recording the stage
 
 test "STAGE takes the levels as it's asked, and writes just those that the cue needs" {
-  var booth = Booth.with_spare_lamp()
+  var booth = Booth(shows.spare_lamp)
   booth.run(["JUMP 1", "AT 1=60 3=25"])
   expect booth.send("RECORD 1.5 STAGE")
     == "ASK carry this forward (TRACK), change cue 1.5 alone (ONLY), or CANCEL?"
@@ -90,7 +91,7 @@ test "STAGE takes the levels as it's asked, and writes just those that the cue n
 }
 
 test "recording the stage live releases every lamp, and moves none" {
-  var booth = Booth.with_spare_lamp()
+  var booth = Booth(shows.spare_lamp)
   booth.run(["LIVE", "JUMP 2", "AT 1=30 3=20", "SET 2 1=35", "TRACK", "SET 2 STAGE", "TRACK"])
   expect booth.send("LEVELS") == "LEVELS 2 1=35 2=40 3=20"
   expect booth.send("HELD") == "HELD"
@@ -103,7 +104,7 @@ test "recording the stage live releases every lamp, and moves none" {
 }
 
 test "SET takes a stage in mid-fade, and keeps the cue's times and its other changes" {
-  var booth = Booth.with_spare_lamp()
+  var booth = Booth(shows.spare_lamp)
   booth.run(["SET 2 1=60", "TRACK", "TIME 2 1 2", "FOLLOW 2 9", "JUMP 1", "AT 3=40 IN 4"])
   booth.wait(1s)
   booth.run(["SET 2 STAGE"])
@@ -113,7 +114,7 @@ test "SET takes a stage in mid-fade, and keeps the cue's times and its other cha
 }
 
 test "a lamp that was dark on stage is dark in the cue, though it's been patched or unpatched since" {
-  var booth = Booth.with_spare_lamp()
+  var booth = Booth(shows.spare_lamp)
   booth.run(["JUMP 1", "RECORD 1.5 STAGE"])
   booth.run_elsewhere(["UNPATCH 3", "PATCH 4 a 100", "SET 1 4=10", "TRACK"])
   booth.run(["TRACK"])
@@ -121,13 +122,13 @@ test "a lamp that was dark on stage is dark in the cue, though it's been patched
 }
 
 test "the stage isn't recorded once a lamp that was lit has been unpatched" {
-  var booth = Booth.with_spare_lamp()
+  var booth = Booth(shows.spare_lamp)
   booth.run(["AT 3=10", "RECORD 4 STAGE", "RELEASE", "UNPATCH 3"])
   expect booth.send("TRACK") == "ERR unpatched"
 }
 
 test "a live recording that no longer fits is refused, and releases nothing" {
-  var booth = Booth.with_spare_lamp()
+  var booth = Booth(shows.spare_lamp)
   booth.run(["LIVE", "AT 3=90", "RECORD 4 STAGE", "AT 3=10", "CIRCUIT a 800"])
   expect booth.send("TRACK") == "ERR overload: circuit a peaks at 900 W of 800 W, 0 s into cue 4"
   expect booth.send("HELD") == "HELD 3=10"

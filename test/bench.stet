@@ -7,6 +7,7 @@ import system
 import tasks
 import server/listener { Connection }
 import ./harness { exchange, time_of }
+import ./shows
 
 pub const at_once = 500ms
 
@@ -40,16 +41,7 @@ pub fn Client.post(edit self, line: Str) {
 pub fn with_first_show<E>(work: fn(edit Bench) fails E) {
   io.with_temp_folder(folder => {
     var bench = Bench { server: start_in(folder), folder }, designer = connect()
-    for line in [
-      "CIRCUIT left 1000",
-      "PATCH 1-2 left 1000",
-      "RECORD 1 1=100",
-      "TRACK",
-      "RECORD 2 1=0 2=100",
-      "TRACK",
-      "TIME 2 4 4",
-      "PERFORM",
-    ] {
+    for line in shows.first_show {
       if harness.send(edit designer.connection, line).starts_with("ERR") {
         panic("{line} was refused")
       }
