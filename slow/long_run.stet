@@ -1,7 +1,8 @@
 // The store rewrites its files by itself, a minute after it starts and then every eight hours. This
 // runs the stage through the first of those, with each sync taking 3 s. It takes four minutes.
 import tasks
-import /test/bench { at_once, connect, with_first_show }
+import /test/bench { with_first_show }
+import /test/harness { at_once, connect }
 
 const syncs = "/sync"
 

@@ -2,49 +2,19 @@
 // that, since its threads and its clients all stop while any of them is in a call on the disk.
 import exec
 import io
-import net
 import system
 import tasks
-import server/listener { Connection }
-import ./harness { exchange, time_of }
+import ./harness { connect }
 import ./shows
-
-pub const at_once = 500ms
 
 // The console's log is in `folder`, beside its data. The tracer is first, so it's dropped first.
 pub type Bench { tracer: exec.Child? = none, server: exec.Child, folder: Path }
-
-pub type Client { socket: net.Conn, pub connection: Connection }
-
-pub fn connect() -> Client {
-  socket = net.connect("127.0.0.1", harness.console_port())
-  connection = listener.wrap_outgoing(socket.id(), 60s)
-  Client { socket, connection }
-}
-
-pub fn Client.exchange_at_once(edit self, line: Str, expected: Str) {
-  delay = time_of(() => exchange(edit @connection, line, expected))
-  if delay > at_once { panic("{line} took {delay}") }
-}
-
-pub fn Client.expect_line(edit self, expected: Str) {
-  line = harness.read_line(edit @connection)
-  if line != expected { panic("got {line} in place of {expected}") }
-}
-
-// Sends a line, and leaves its reply to be read later.
-pub fn Client.post(edit self, line: Str) {
-  @connection.send("{line}\n")
-  @connection.flush()
-}
 
 pub fn with_first_show<E>(work: fn(edit Bench) fails E) {
   io.with_temp_folder(folder => {
     var bench = Bench { server: start_in(folder), folder }, designer = connect()
     for line in shows.first_show {
-      if harness.send(edit designer.connection, line).starts_with("ERR") {
-        panic("{line} was refused")
-      }
+      if designer.send(line).starts_with("ERR") { panic("{line} was refused") }
     }
 
     work(edit bench)

@@ -4,7 +4,9 @@ import net
 import settings
 import server/listener { Connection }
 
-pub fn console_port() -> net.Port { settings.port("PORT") else panic("PORT isn't set") }
+pub const at_once = 500ms
+
+fn console_port() -> net.Port { settings.port("PORT") else panic("PORT isn't set") }
 
 // Returns once the console is listening.
 pub fn start(show_folder: Str = "data", take log: exec.Stdio = :inherit) -> exec.Child {
@@ -17,16 +19,42 @@ pub fn start(show_folder: Str = "data", take log: exec.Stdio = :inherit) -> exec
   server
 }
 
-pub fn read_line(edit client: Connection) -> Text { client.read_line(8_192).utf8_lossy() }
+// Dropping a client closes its connection.
+pub type Client { socket: net.Conn, connection: Connection }
 
-pub fn send(edit client: Connection, line: Str) -> Text {
-  client.send("{line}\n")
-  read_line(edit client)
+pub fn connect() -> Client {
+  socket = net.connect("127.0.0.1", console_port())
+  connection = listener.wrap_outgoing(socket.id(), 60s)
+  Client { socket, connection }
 }
 
-pub fn exchange(edit client: Connection, line: Str, expected: Str = "OK") {
-  reply = send(edit client, line)
+// Sends one or more lines, and leaves their replies to be read later.
+pub fn Client.post(edit self, lines: Str) {
+  @connection.send("{lines}\n")
+  @connection.flush()
+}
+
+pub fn Client.read_line(edit self) -> Text { @connection.read_line(8_192).utf8_lossy() }
+
+pub fn Client.expect_line(edit self, expected: Str) {
+  line = @read_line()
+  if line != expected { panic("got {line} in place of {expected}") }
+}
+
+// Returns the first line of the reply.
+pub fn Client.send(edit self, line: Str) -> Text {
+  @post(line)
+  @read_line()
+}
+
+pub fn Client.exchange(edit self, line: Str, expected: Str = "OK") {
+  reply = @send(line)
   if reply != expected { panic("{line} got {reply}") }
+}
+
+pub fn Client.exchange_at_once(edit self, line: Str, expected: Str) {
+  delay = time_of(() => @exchange(line, expected))
+  if delay > at_once { panic("{line} took {delay}") }
 }
 
 pub fn time_of<E>(work: fn() fails E) -> Duration {

@@ -1,13 +1,13 @@
 // While a change or the log waits for the disk, the stage doesn't. slow/long_run.stet has the
 // cases that take over a minute.
 import tasks
-import ./bench { at_once, Bench, Client, connect, with_first_show }
-import ./harness { exchange, read_line, send, time_of }
+import ./bench { Bench, with_first_show }
+import ./harness { at_once, Client, connect, time_of }
 
 fn expect_retime_after_restart(edit bench: Bench) {
   bench.restart()
   var reader = connect()
-  exchange(edit reader.connection, "CUES", "LIST 2")
+  reader.exchange("CUES", "LIST 2")
   reader.expect_line("CUE 1 up 3 down 3 1=100")
   reader.expect_line("CUE 2 up 5 down 5 1=0 2=100")
 }
@@ -33,14 +33,14 @@ fn move_during_retime(calls: Str, move: Str, reply: Str) {
 fn run_stage_during_save() {
   with_first_show(bench => {
     var designer = connect(), operator = connect(), dimmers = connect()
-    exchange(edit dimmers.connection, "WATCH", "LEVELS out 1=0 2=0")
+    dimmers.exchange("WATCH", "LEVELS out 1=0 2=0")
     bench.slow_down("all", at_once * 2)
     designer.post("REHEARSE")
     var status = ""
     while status != "STATUS rehearsal blind" {
       delay = time_of(() => {
         make_every_move(edit operator, edit dimmers)
-        status = send(edit operator.connection, "STATUS")
+        status = operator.send("STATUS")
       })
 
       if delay > at_once { panic("the stage was held up for {delay}") }
@@ -60,11 +60,11 @@ fn make_every_move(edit operator: Client, edit dimmers: Client) {
     ("OUT", "out 1=0 2=0"),
     ("GO", "1 1=100 2=0"),
   ] {
-    exchange(edit operator.connection, move, "OK {look}")
+    operator.exchange(move, "OK {look}")
 
     // GO's fade is cut short by the next move, and some of its levels may come first.
     shown = if move == "GO" { "LEVELS 1 " } else { "LEVELS {look}" }
-    while not read_line(edit dimmers.connection).starts_with(shown) {}
+    while not dimmers.read_line().starts_with(shown) {}
   }
 }
 
