@@ -1,4 +1,4 @@
-// The built console in README.md's first show, on a disk that strace slows down. A scene can't play
+// The built console in README.md's first show, on a disk that strace can slow down. No scene can do
 // that, since its threads and its clients all stop while any of them is in a call on the disk.
 import exec
 import io

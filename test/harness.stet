@@ -57,6 +57,18 @@ pub fn Client.exchange_at_once(edit self, line: Str, expected: Str) {
   if delay > at_once { panic("{line} took {delay}") }
 }
 
+pub fn Client.stop_sending(self) { Net.shutdown(@socket) }
+
+// The console has to close the connection, with nothing more to be read.
+pub fn Client.expect_close(edit self) {
+  line = @read_line() catch :closed {
+    if not @connection.buffered().is_empty() { panic("got part of a line in place of a close") }
+    return
+  }
+
+  panic("got {line} in place of a close")
+}
+
 pub fn time_of<E>(work: fn() fails E) -> Duration {
   started = Clock.monotonic()
   work()
