@@ -10,7 +10,7 @@ import ./rig { Rig }
 import ./sheet { max_cues, Sheet }
 import ./units { CueNumber }
 
-// All of the desk but its stage.
+// The part of the desk that's saved. What's on stage and the held lamps aren't.
 pub type Show { rig: Rig = Rig.new(), sheet: SavedCues = SavedCues {}, mode: Mode = :rehearsal }
 
 // Each cue's key is its number in hundredths.

@@ -13,16 +13,17 @@ import ./units { CircuitName, CueNumber, Instant, Lamp, Millis, Watts }
 
 pub type Mode = rehearsal | performance
 
+// What's on stage is the `output`, which LEVELS and STAGE read.
 pub type Desk {
   pub readonly rig: Rig = Rig.new(),
   pub readonly sheet: Sheet = Sheet.new(),
   pub readonly mode: Mode = :rehearsal,
-  pub readonly stage: Frozen<Stage> = Frozen.of(Stage.dark()),  // As the cues have it.
+  pub readonly playback: Frozen<Stage> = Frozen.of(Stage.dark()),  // What the cues alone do.
   pub readonly holds: Holds = Holds {},
-  pub readonly output: Frozen<Stage> = Frozen.of(Stage.dark()),  // What the lamps really do.
+  pub readonly output: Frozen<Stage> = Frozen.of(Stage.dark()),  // That with the holds on top.
 }
-  claim @output.value.overlays(@stage.value, @holds)
-  claim if @holds.is_empty() { @output.value == @stage.value }
+  claim @output.value.overlays(@playback.value, @holds)
+  claim if @holds.is_empty() { @output.value == @playback.value }
   // Most rules are claims on `Desk.run`. This shows that the desk is always as they assume.
   claim every method {
     if (old self).is_valid() { @is_valid() }
@@ -37,14 +38,14 @@ pub spec fn Desk.is_valid(self) -> Bool {
 
 // Whether the wiring can feed the lamps from now on, and still could if they were all released.
 pub spec fn Desk.is_safe(self, now: Instant) -> Bool {
-  is_safe(@output.value, @rig, now) and is_safe(@stage.value, @rig, now)
+  is_safe(@output.value, @rig, now) and is_safe(@playback.value, @rig, now)
 }
 
 // Whether every lamp that's lit from now on is patched, and so is counted by `is_safe`.
 pub spec fn Desk.counts_every_lamp(self, now: Instant) -> Bool {
   every lamp: Lamp {
     @rig.is_patched(lamp)
-      or (@output.value.leaves_off(lamp, now) and @stage.value.leaves_off(lamp, now))
+      or (@output.value.leaves_off(lamp, now) and @playback.value.leaves_off(lamp, now))
   }
 }
 
@@ -90,7 +91,7 @@ pub fn Desk.new() -> Desk { Desk {} }
 // The stage and the holds aren't saved, so it starts dark.
 pub fn Desk.restore(take rig: Rig, take sheet: Sheet, mode: Mode) -> Desk {
   claim identical(result.rig, rig) and identical(result.sheet, sheet) and result.mode == mode
-  claim result.stage.value.is_out() and result.holds.is_empty()
+  claim result.playback.value.is_out() and result.holds.is_empty()
 
   Desk { rig, sheet, mode }
 }
@@ -139,11 +140,11 @@ pub fn Desk.run(edit self, command: Command, now: Instant) {
 
   // Editing blind leaves the stage alone, with its running fades and the cues that will follow.
   claim if command is :revise(change) and change is not :levels(_, _, :live) {
-    @stage.value == (old self).stage.value
+    @playback.value == (old self).playback.value
   }
 
   // So does a change of rig or mode, and no other command changes the rig.
-  claim if command is :rewire(_) | :enter(_) { @stage.value == (old self).stage.value }
+  claim if command is :rewire(_) | :enter(_) { @playback.value == (old self).playback.value }
   claim if command is not :rewire(_) { identical(@rig, old @rig) }
 
   // A lamp is held or released by just the commands that should.
@@ -160,7 +161,7 @@ pub fn Desk.run(edit self, command: Command, now: Instant) {
         == if @holds.fades[lamp] is some(fade) {
           fade.level_at(time)
         } else {
-          @stage.value.level_at(time, lamp)
+          @playback.value.level_at(time, lamp)
         }
     }
   } by {
@@ -169,15 +170,15 @@ pub fn Desk.run(edit self, command: Command, now: Instant) {
 
   // Each move lands where it should, and a live edit shows its cue at once.
   claim if succeeds and @sheet.is_valid() and command is :operate(move) {
-    makes_move(@stage.value, old self, move, now)
+    makes_move(@playback.value, old self, move, now)
   }
 
   claim if succeeds and @sheet.is_valid() and command is :revise(:levels(proposed, _, :live)) {
-    makes_jump(@stage.value, (old self).output.value, @sheet, proposed.number, 0, now)
+    makes_jump(@playback.value, (old self).output.value, @sheet, proposed.number, 0, now)
   }
 
   // A plain RELEASE leaves the lamps just where the cues have them.
-  claim if command is :operate(:release_all) { @output.value == (old self).stage.value }
+  claim if command is :operate(:release_all) { @output.value == (old self).playback.value }
 
   // That, OUT and REHEARSE are never refused, and PERFORM is refused just if the run-through or a
   // finished look doesn't fit.
@@ -192,7 +193,7 @@ pub fn Desk.run(edit self, command: Command, now: Instant) {
   // GO and JUMP say that their cue is missing just when it is.
   claim if command is :operate(:go) {
     (fails :end_of_show)
-      == (@sheet.position_after((old self).stage.cue_at(now)) == @sheet.in_order().size)
+      == (@sheet.position_after((old self).playback.cue_at(now)) == @sheet.in_order().size)
   }
 
   claim if command is :operate(:jump(number, _)) { (fails :no_cue) == not @sheet.has(number) }
@@ -225,7 +226,7 @@ pub fn Desk.run(edit self, command: Command, now: Instant) {
   // stage. It says to release only if a lamp is held, or else whether there's anything to wait for.
   claim if command is :operate(:go) and old @mode is :performance { never fails Overload }
   claim if fails RefusedGo { cue, advice, .. } {
-    was = (old self).stage.value
+    was = (old self).playback.value
     command is :operate(:go)
       and @mode is :performance
       and match advice {
@@ -308,7 +309,7 @@ fn Desk.rewire(edit self, change: RigChange, now: Instant) {
   claim if succeeds { @is_safe(now) }
   claim every lamp: Lamp {
     if (old @rig).is_patched(lamp) and not @rig.is_patched(lamp) {
-      @sheet.leaves_off(lamp) and @stage.value.leaves_off(lamp, now) and not @holds.has(lamp)
+      @sheet.leaves_off(lamp) and @playback.value.leaves_off(lamp, now) and not @holds.has(lamp)
     }
   }
 
@@ -323,17 +324,17 @@ fn Desk.rewire(edit self, change: RigChange, now: Instant) {
     }
   }
 
-  safety.check(@stage.value, @rig, now)
+  safety.check(@playback.value, @rig, now)
   if not @holds.is_empty() { safety.check(@output.value, @rig, now) }
 }
 
 fn Desk.uses_any(self, lamps: [Lamp], now: Instant) -> Bool {
   claim result or every lamp in lamps {
-    @sheet.leaves_off(lamp) and (not @rig.is_patched(lamp) or @stage.value.leaves_off(lamp, now))
+    @sheet.leaves_off(lamp) and (not @rig.is_patched(lamp) or @playback.value.leaves_off(lamp, now))
   }
 
   fixtures = @rig.fixtures.filter(fixture => lamps.has(fixture.lamp))
-  is_lit = safety.demand(fixtures, @stage.value, now).centiwatts > 0
+  is_lit = safety.demand(fixtures, @playback.value, now).centiwatts > 0
   is_lit or @sheet.cues().any(cue => lamps.any(lamp => cue.lights(lamp)))
 }
 
@@ -387,11 +388,11 @@ fn Desk.retime<E>(edit self, change: fn(edit Sheet) fails E) {
 fn Desk.check_next_go(self, former: Sheet) {
   claim if succeeds { @keeps_next_go(former) }
 
-  (all_cues, at_rest) = (@sheet.cues(), @stage.settles_at())
-  number = @stage.cue_at(at_rest) else return
+  (all_cues, at_rest) = (@sheet.cues(), @playback.settles_at())
+  number = @playback.cue_at(at_rest) else return
   next = cues.count_through(all_cues, number)
   if all_cues.get(next)?.follow is none { return }
-  if @stage.levels_at(at_rest) != cues.look_after(all_cues, next) { return }
+  if @playback.levels_at(at_rest) != cues.look_after(all_cues, next) { return }
 
   safety.check(run_from_rest(all_cues, next), @rig, 0) catch overload {
     safety.check(run_from_rest(former.cues(), next), @rig, 0) catch _ { return }
@@ -401,8 +402,8 @@ fn Desk.check_next_go(self, former: Sheet) {
 
 // Whether a GO from the middle of a sequence, where the stage will rest, fits if it did before.
 pub spec fn Desk.keeps_next_go(self, former: Sheet) -> Bool {
-  next = @sheet.position_after(@stage.value.final_phase().cue)
-  not ends_on_look(@stage.value, @sheet)
+  next = @sheet.position_after(@playback.value.final_phase().cue)
+  not ends_on_look(@playback.value, @sheet)
     or waits_for_go(@sheet, next)
     or not fits_from_rest(former, next, @rig)
     or fits_from_rest(@sheet, next, @rig)
@@ -428,11 +429,11 @@ pub spec fn fits_from_rest(sheet: Sheet, next: Int, rig: Rig) -> Bool {
 // Puts the edited cue on stage at once, and releases just the lamps that the edit names.
 fn Desk.show_edit(edit self, proposed: Edit, now: Instant) {
   claim if succeeds {
-    @is_safe(now) and (old self).keeps_unused_lamps_off(@stage.value, now)
+    @is_safe(now) and (old self).keeps_unused_lamps_off(@playback.value, now)
   }
 
   claim if succeeds and @sheet.is_valid() {
-    makes_jump(@stage.value, (old self).output.value, @sheet, proposed.number, 0, now)
+    makes_jump(@playback.value, (old self).output.value, @sheet, proposed.number, 0, now)
   }
 
   claim if succeeds {
@@ -443,7 +444,7 @@ fn Desk.show_edit(edit self, proposed: Edit, now: Instant) {
   }
 
   holds = @holds.without(proposed.settings.keys())
-  @put_on_stage(@stage_after_jump(proposed.number, 0, now), holds, now)
+  @check_and_install(@playback_after_jump(proposed.number, 0, now), holds, now)
 }
 
 // ## The stage
@@ -452,11 +453,11 @@ fn Desk.show_edit(edit self, proposed: Edit, now: Instant) {
 // the holds, but a jump sets off from where the lamps really are.
 pub spec fn makes_move(stage: Stage, was: Desk, move: Move, now: Instant) -> Bool {
   match move {
-    :go => makes_go(stage, was.stage.value.phase_at(now), was.sheet, now)
+    :go => makes_go(stage, was.playback.value.phase_at(now), was.sheet, now)
     :jump(number, length) =>
       was.sheet.has(number) and makes_jump(stage, was.output.value, was.sheet, number, length, now)
     :out => stage.is_out()
-    :hold(_, _) | :release(_) | :release_all => stage == was.stage.value
+    :hold(_, _) | :release(_) | :release_all => stage == was.playback.value
   }
 }
 
@@ -507,14 +508,14 @@ pub spec fn heads_for(phase: Phase, sheet: Sheet, number: CueNumber) -> Bool {
 // Whether the stage is at rest on its cue's look, and the next cue waits for GO. The clock also
 // needs room for the show, which it has for two million years.
 pub spec fn Desk.stands_by(self, show: Stage, now: Instant) -> Bool {
-  phase = @stage.value.phase_at(now)
+  phase = @playback.value.phase_at(now)
   phase.stands_by(@sheet.in_order(), @sheet.position_after(phase.cue), now)
     and show.final_phase().is_at_rest(units.end_of_time - now)
 }
 
 // Whether the stage is at rest on its cue's look, and `trial` is what a GO from there does.
 pub spec fn Desk.rests_before(self, trial: Stage, now: Instant) -> Bool {
-  phase = @stage.value.phase_at(now)
+  phase = @playback.value.phase_at(now)
   next = @sheet.position_after(phase.cue)
   phase.rests_before(@sheet.in_order(), next, now)
     and trial.runs_from_rest(@sheet.in_order(), next)
@@ -530,39 +531,39 @@ pub spec fn Desk.can_jump(self, number: CueNumber, length: Millis, now: Instant)
 }
 
 fn Desk.operate(edit self, move: Move, now: Instant) {
-  claim if succeeds and @sheet.is_valid() { makes_move(@stage.value, old self, move, now) }
+  claim if succeeds and @sheet.is_valid() { makes_move(@playback.value, old self, move, now) }
   claim if succeeds {
     every lamp: Lamp {
       @holds.fades[lamp] == (old self).hold_after(:operate(move), lamp, now)
     }
   }
 
-  claim if succeeds { (old self).keeps_unused_lamps_off(@stage.value, now) }
+  claim if succeeds { (old self).keeps_unused_lamps_off(@playback.value, now) }
 
   match move {
     :go => @go(now)
     :jump(number, length) => {
       @sheet.check_exists(number)
-      @put_on_stage(@stage_after_jump(number, length, now), Holds {}, now)
+      @check_and_install(@playback_after_jump(number, length, now), Holds {}, now)
     }
-    :out => @put_on_stage(Stage.dark(), Holds {}, now)
+    :out => @check_and_install(Stage.dark(), Holds {}, now)
     :hold(levels, length) => {
       if not levels.all((lamp, _) => @rig.is_patched(lamp)) { fail Refusal.unpatched }
-      @hold_over(@stage, @holds.adding(levels, @output.levels_at(now), length, now), now)
+      @install(@playback, @holds.adding(levels, @output.levels_at(now), length, now), now)
     }
-    :release(lamps) => @hold_over(@stage, @holds.without(lamps), now)
-    :release_all => @hold_over(@stage, Holds {}, now)
+    :release(lamps) => @install(@playback, @holds.without(lamps), now)
+    :release_all => @install(@playback, Holds {}, now)
   }
 }
 
 fn Desk.go(edit self, now: Instant) {
-  proposed = @stage_after_go(now)
+  proposed = @playback_after_go(now)
   first_cue = proposed.phases[0].cue
   safety.check(proposed, @rig, now) catch overload {
-    @refuse_go(overload, first_cue, if @stage.is_still(now) { :only_jump } else { :wait })
+    @refuse_go(overload, first_cue, if @playback.is_still(now) { :only_jump } else { :wait })
   }
 
-  @hold_over(Frozen.of(proposed), @holds, now) catch overload {
+  @install(Frozen.of(proposed), @holds, now) catch overload {
     @refuse_go(overload, first_cue, :release)
   }
 }
@@ -575,9 +576,9 @@ fn Desk.refuse_go(self, take overload: Overload, first_cue: CueNumber?, advice: 
   fail overload
 }
 
-fn Desk.stage_after_go(self, now: Instant) -> Stage {
+fn Desk.playback_after_go(self, now: Instant) -> Stage {
   claim if succeeds and @sheet.is_valid() {
-    makes_go(result, @stage.value.phase_at(now), @sheet, now)
+    makes_go(result, @playback.value.phase_at(now), @sheet, now)
   }
 
   claim if succeeds { @keeps_unused_lamps_off(result, now) }
@@ -598,9 +599,9 @@ fn Desk.stage_after_go(self, now: Instant) -> Stage {
     go_like_trial_fits(self, trial, result, now)
   }
 
-  claim succeeds == (@sheet.position_after(@stage.cue_at(now)) < @sheet.in_order().size)
+  claim succeeds == (@sheet.position_after(@playback.cue_at(now)) < @sheet.in_order().size)
 
-  (current, all_cues) = (@stage, @sheet.cues())
+  (current, all_cues) = (@playback, @sheet.cues())
   next = if current.cue_at(now) is some(number) { cues.count_through(all_cues, number) } else { 0 }
   if next == all_cues.size { fail Refusal.end_of_show }
   fired = current.play(all_cues, next, now)
@@ -612,7 +613,7 @@ fn Desk.stage_after_go(self, now: Instant) -> Stage {
 }
 
 // If the cue has been deleted, this goes to the one before.
-fn Desk.stage_after_jump(self, number: CueNumber, length: Millis, now: Instant) -> Stage {
+fn Desk.playback_after_jump(self, number: CueNumber, length: Millis, now: Instant) -> Stage {
   claim if @sheet.is_valid() {
     makes_jump(result, @output.value, @sheet, number, length, now)
   }
@@ -629,33 +630,33 @@ fn Desk.stage_after_jump(self, number: CueNumber, length: Millis, now: Instant) 
 }
 
 // It has to fit twice: as if no lamp were held, and then with these holds.
-fn Desk.put_on_stage(edit self, take proposed: Stage, holds: Holds, now: Instant) {
+fn Desk.check_and_install(edit self, take proposed: Stage, holds: Holds, now: Instant) {
   proved require @can_hold(holds)
 
   claim if succeeds {
-    @is_safe(now) and @stage.value == proposed and @holds == holds
+    @is_safe(now) and @playback.value == proposed and @holds == holds
   }
 
   claim if holds.is_empty() and (proposed.is_out() or fits(proposed, @rig, now)) { succeeds }
 
   proof if proposed.is_out() { safety.blackout_fits(proposed, @rig, now) }
   safety.check(proposed, @rig, now)
-  @hold_over(Frozen.of(proposed), holds, now)
+  @install(Frozen.of(proposed), holds, now)
 }
 
-// Takes a stage that has passed its own check. So with no lamp held, there's nothing to refuse.
-fn Desk.hold_over(edit self, take stage: Frozen<Stage>, holds: Holds, now: Instant) {
+// Takes a playback that has passed its own check. So with no lamp held, there's nothing to refuse.
+fn Desk.install(edit self, take playback: Frozen<Stage>, holds: Holds, now: Instant) {
   proved require @can_hold(holds)
 
-  claim if succeeds { @stage.value == stage.value and @holds == holds }
-  claim if succeeds and is_safe(stage.value, @rig, now) { @is_safe(now) }
+  claim if succeeds { @playback.value == playback.value and @holds == holds }
+  claim if succeeds and is_safe(playback.value, @rig, now) { @is_safe(now) }
   claim if holds.is_empty() { succeeds }
 
-  var output = stage
+  var output = playback
   if not holds.is_empty() {
-    output = Frozen.of(stage.with_holds(holds))
+    output = Frozen.of(playback.with_holds(holds))
     safety.check(output.value, @rig, now)
   }
 
-  (@stage, @holds, @output) = (stage, holds, output)
+  (@playback, @holds, @output) = (playback, holds, output)
 }

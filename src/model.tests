@@ -191,7 +191,7 @@ fn show_of(cues: [TimedCue]) -> List<ModelCue> {
 }
 
 // The first limit that a cue's finished look breaks. Lamp 3 can't overload its own circuit.
-fn held_overload(cue: ModelCue) -> Text? {
+fn look_overload(cue: ModelCue) -> Text? {
   left = F64(1_000 * cue.look[0] + 650 * cue.look[1]) / 100.0
   total = left + F64(9 * cue.look[2])
   if left > 1_200.0 {
@@ -245,7 +245,7 @@ test "a show is refused exactly when playing it, or holding any look, would over
     }
   }
 
-  heavy = show_of(cues).filter_map(cue => held_overload(cue))
+  heavy = show_of(cues).filter_map(cue => look_overload(cue))
   expect weak.send("CHECK").lines()[4..].join("\n") == heavy.map(line => "OVER {line}").join("\n")
 
   reply = weak.send("PERFORM")
@@ -323,18 +323,18 @@ fn Theater.start_due_cues(edit self) {
   }
 }
 
-// Lets a millisecond pass, and returns whether the wiring held.
+// Lets a millisecond pass, and returns whether the load fitted the wiring throughout.
 fn Theater.tick(edit self) -> Bool {
-  held_at_first = @wiring.feeds(@lamps())
+  fits_at_first = @wiring.feeds(@lamps())
   for lamp in 0..3 {
     @dimmers[lamp].tick()
     if edit @held[lamp] is some(dimmer) { dimmer.tick() }
   }
 
-  held = held_at_first and @wiring.feeds(@lamps())
+  fits = fits_at_first and @wiring.feeds(@lamps())
   if not @waiting.is_empty() { @waiting[0].wait -= 1 }
   @start_due_cues()
-  held
+  fits
 }
 
 fn Theater.jump(edit self, number: Int, length: Int) {

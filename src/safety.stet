@@ -4,7 +4,7 @@ part proofs/safety
 import ./cues { Cue, differ_only_in_timing, played }
 import ./load
 import ./rig { Feed, Fixture, Rig, Source }
-import ./stage { cues_start_in_order, go_repeats_run_through, Replay, Stage }
+import ./stage { cues_start_in_order, go_repeats_reference, Replay, Stage }
 import ./units { CueNumber, end_of_time, Instant, Lamp, Look, Millis, Watts }
 
 // The most that some lamps will draw, and how long after which cue's start they first do.
@@ -156,7 +156,7 @@ fn remaining_span(stage: Stage, index: Size, now: Instant) -> (Instant, Instant)
 // A cue whose finished look overloads, and the first limit that it breaks.
 pub data HeavyLook { cue: CueNumber, source: Source, limit: Watts, centiwatts: Int }
 
-// Whether the wiring could hold each cue's finished look, even one that the next cue cuts short.
+// Whether the wiring could feed each cue's finished look, even one that the next cue cuts short.
 pub spec fn looks_fit(cues: [Cue], rig: Rig) -> Bool {
   every at in 0..cues.size { look_fits(cues, at + 1, rig) }
 }
@@ -164,15 +164,16 @@ pub spec fn looks_fit(cues: [Cue], rig: Rig) -> Bool {
 // The same, for the look that the first `count` cues leave.
 pub spec fn look_fits(cues: [Cue], count: Int, rig: Rig) -> Bool {
   circuits_hold = every circuit in rig.circuits {
-    held_by(rig.fixtures.filter(fixture => fixture.circuit == circuit.name), cues, count)
+    drawn_after(rig.fixtures.filter(fixture => fixture.circuit == circuit.name), cues, count)
       <= 100 * circuit.limit
   }
 
   circuits_hold
-    and (rig.supply is not some(limit) or held_by(rig.fixtures, cues, count) <= 100 * limit)
+    and (rig.supply is not some(limit) or drawn_after(rig.fixtures, cues, count) <= 100 * limit)
 }
 
-pub spec fn held_by(fixtures: [Fixture], cues: [Cue], count: Int) -> Int {
+// What the lamps draw once the first `count` cues have finished, in hundredths of a watt.
+pub spec fn drawn_after(fixtures: [Fixture], cues: [Cue], count: Int) -> Int {
   fixtures.sum(fixture => fixture.watts * Int(played(cues, count, fixture.lamp)))
 }
 
@@ -194,9 +195,9 @@ pub fn heavy_looks(cues: [Cue], rig: Rig) -> List<HeavyLook> {
 
     look = cue.applied_to(look)
     prove every feed in feeds {
-      load_of(feed.fixtures, look) == held_by(feed.fixtures, cues, at + 1)
+      load_of(feed.fixtures, look) == drawn_after(feed.fixtures, cues, at + 1)
     } by {
-      load_is_held(feed.fixtures, look, cues, at + 1)
+      load_of_played_look(feed.fixtures, look, cues, at + 1)
     }
 
     if weigh_look(cue.number, look, feeds) is some(heavy) { found.push(heavy) }

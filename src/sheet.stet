@@ -48,7 +48,7 @@ pub fn Sheet.of(list: [Cue]) -> Sheet {
   claim if is_ascending(list) { result.is_valid() and result.in_order() == list }
 
   var sheet = Sheet.new()
-  sheet.save(list)
+  sheet.put_all(list)
   sheet
 }
 
@@ -244,7 +244,7 @@ pub fn Sheet.apply(edit self, proposed: Edit, scope: Scope) {
 
   proof if (old self).is_valid() { splice_keeps_order(old self, edited, proposed, scope) }
 
-  @save(edited)
+  @put_all(edited)
   proof if (old self).is_valid() {
     splice_is_edit(old self, self, proposed, scope)
     edit_lights_no_more(old self, self, proposed, scope)
@@ -278,8 +278,8 @@ pub proof fn tracks_until_next_change(
   }
 }
 
-// Replaces just the cues that have changed.
-fn Sheet.save(edit self, list: [Cue]) {
+// Adds or replaces just the cues that differ, so that the rest stay shared with other copies.
+fn Sheet.put_all(edit self, list: [Cue]) {
   claim if (old self).is_valid() and is_ascending(list) and covers(list, old self) {
     @is_valid() and @in_order() == list
   }

@@ -12,7 +12,7 @@ pub fn jump_matches_gos(desk: Desk, presses: [Instant], length: Millis, now: Ins
   player.run(:operate(:out), now)
   for press in presses {
     invariant identical(player.sheet, desk.sheet) and player.holds.is_empty()
-    invariant if desk.sheet.is_valid() { ends_on_its_look(player.stage.value, desk.sheet) }
+    invariant if desk.sheet.is_valid() { ends_on_its_look(player.playback.value, desk.sheet) }
 
     player.run(:operate(:go), press)
   }
@@ -53,11 +53,11 @@ pub fn patient_gos_are_accepted(desk: Desk, steps: [(CueChange?, Instant)], now:
 
 // The show fits, and so does the GO that the stage will wait for.
 spec fn is_playable(desk: Desk) -> Bool {
-  next = desk.sheet.position_after(desk.stage.value.final_phase().cue)
+  next = desk.sheet.position_after(desk.playback.value.final_phase().cue)
   desk.mode is :performance
     and desk.sheet.is_valid()
     and desk.holds.is_empty()
-    and ends_on_look(desk.stage.value, desk.sheet)
+    and ends_on_look(desk.playback.value, desk.sheet)
     and (waits_for_go(desk.sheet, next) or fits_from_rest(desk.sheet, next, desk.rig))
     and if desk.whole_show() returns show { fits(show, desk.rig, 0) }
 }
@@ -69,7 +69,7 @@ fn try_edit(edit desk: Desk, change: CueChange, now: Instant) {
   show = desk.whole_show()
   _ = show.settles_at()  // This shows that the clock has room for it.
   trial = next_go_from_rest(desk)
-  spec next = desk.sheet.position_after(desk.stage.value.final_phase().cue)
+  spec next = desk.sheet.position_after(desk.playback.value.final_phase().cue)
   proof if is_playable(desk) and trial is some(stage) and waits_for_go(desk.sheet, next) {
     trial_of_show_fits(show, stage, desk.sheet.in_order(), next, desk.rig)
   }
@@ -90,8 +90,8 @@ fn go_patiently(edit desk: Desk, press: Instant) -> Bool {
   show = desk.whole_show()
   trial = next_go_from_rest(desk) else return true
   latest_press = units.end_of_time - max(show.settles_at(), trial.settles_at())
-  if not (desk.stage.settles_at() <= press <= latest_press) { return true }
-  spec before = desk.stage.value.phase_at(press)
+  if not (desk.playback.settles_at() <= press <= latest_press) { return true }
+  spec before = desk.playback.value.phase_at(press)
 
   // These are the cases that `Desk.run` claims to accept.
   prove if is_playable(desk) {
@@ -100,7 +100,7 @@ fn go_patiently(edit desk: Desk, press: Instant) -> Bool {
 
   desk.run(:operate(:go), press) catch _ { return false }
   proof if desk.sheet.is_valid() {
-    go_ends_a_sequence(desk.stage.value, before, desk.sheet, press)
+    go_ends_a_sequence(desk.playback.value, before, desk.sheet, press)
   }
 
   true
@@ -108,7 +108,7 @@ fn go_patiently(edit desk: Desk, press: Instant) -> Bool {
 
 // This is none at the end of the show.
 fn next_go_from_rest(desk: Desk) -> Stage? {
-  spec first = desk.sheet.position_after(desk.stage.value.final_phase().cue)
+  spec first = desk.sheet.position_after(desk.playback.value.final_phase().cue)
   claim (result is none) == (first == desk.sheet.in_order().size)
   claim if result is some(trial) {
     trial.runs_from_rest(desk.sheet.in_order(), first)
@@ -117,7 +117,7 @@ fn next_go_from_rest(desk: Desk) -> Stage? {
   }
 
   all_cues = desk.sheet.cues()
-  last_cue = desk.stage.cue_at(desk.stage.settles_at())
+  last_cue = desk.playback.cue_at(desk.playback.settles_at())
   next = if last_cue is some(number) { cues.count_through(all_cues, number) } else { 0 }
   if next < all_cues.size { run_from_rest(all_cues, next) } else { none }
 }
@@ -183,7 +183,7 @@ proof fn go_ends_a_sequence(stage: Stage, before: Phase, sheet: Sheet, now: Inst
 
 proof fn go_on_standby_fits(desk: Desk, show: Stage, stage: Stage, now: Instant) {
   spec all_cues = desk.sheet.in_order()
-  spec before = desk.stage.value.phase_at(now)
+  spec before = desk.playback.value.phase_at(now)
   spec first = desk.sheet.position_after(before.cue)
 
   require show.runs_through(all_cues), fits(show, desk.rig, 0), desk.stands_by(show, now)
@@ -194,14 +194,14 @@ proof fn go_on_standby_fits(desk: Desk, show: Stage, stage: Stage, now: Instant)
 
   opening = Stage.dark().final_phase()
   safety.go_fits(
-    Replay { cues: all_cues, opening, show, skipped: 0, before, stage, first, now },
+    Replay { cues: all_cues, opening, reference: show, skipped: 0, before, stage, first, now },
     desk.rig,
   )
 }
 
 proof fn go_like_trial_fits(desk: Desk, trial: Stage, stage: Stage, now: Instant) {
   spec all_cues = desk.sheet.in_order()
-  spec before = desk.stage.value.phase_at(now)
+  spec before = desk.playback.value.phase_at(now)
   spec first = desk.sheet.position_after(before.cue)
 
   require fits(trial, desk.rig, 0), desk.rests_before(trial, now)
@@ -216,23 +216,32 @@ proof fn go_like_trial_fits(desk: Desk, trial: Stage, stage: Stage, now: Instant
     }
   } by {
     safety.go_fits(
-      Replay { cues: all_cues, opening, show: trial, skipped: first, before, stage, first, now },
+      Replay {
+        cues: all_cues,
+        opening,
+        reference: trial,
+        skipped: first,
+        before,
+        stage,
+        first,
+        now,
+      },
       desk.rig,
     )
   }
 }
 
 proof fn retime_keeps_playable(was: Desk, desk: Desk) {
-  spec last_cue = was.stage.value.final_phase().cue
+  spec last_cue = was.playback.value.final_phase().cue
   spec next = was.sheet.position_after(last_cue)
 
-  require ends_on_look(was.stage.value, was.sheet), desk.stage.value == was.stage.value
+  require ends_on_look(was.playback.value, was.sheet), desk.playback.value == was.playback.value
   require next == was.sheet.in_order().size or fits_from_rest(was.sheet, next, desk.rig)
   require cues.differ_only_in_timing(desk.sheet.in_order(), was.sheet.in_order())
   require desk.keeps_next_go(was.sheet)
 
-  claim desk.sheet.position_after(desk.stage.value.final_phase().cue) == next
-  claim ends_on_look(desk.stage.value, desk.sheet)
+  claim desk.sheet.position_after(desk.playback.value.final_phase().cue) == next
+  claim ends_on_look(desk.playback.value, desk.sheet)
   claim waits_for_go(desk.sheet, next) or fits_from_rest(desk.sheet, next, desk.rig)
 }
 
@@ -250,7 +259,16 @@ proof fn trial_of_show_fits(show: Stage, trial: Stage, all_cues: [Cue], first: I
     }
   } by {
     safety.go_fits(
-      Replay { cues: all_cues, opening, show, skipped: 0, before, stage: trial, first, now: 0 },
+      Replay {
+        cues: all_cues,
+        opening,
+        reference: show,
+        skipped: 0,
+        before,
+        stage: trial,
+        first,
+        now: 0,
+      },
       rig,
     )
   }
@@ -276,7 +294,7 @@ spec fn Desk.keeps_unused_lamps_off(self, next: Stage, now: Instant) -> Bool {
   every lamp: Lamp {
     if @sheet.leaves_off(lamp)
         and @output.value.level_at(now, lamp) == 0
-        and @stage.value.leaves_off(lamp, now) {
+        and @playback.value.leaves_off(lamp, now) {
       next.leaves_off(lamp, now)
     }
   }
@@ -291,13 +309,15 @@ proof fn output_follows_holds(desk: Desk) {
   claim every lamp: Lamp {
     every time: Instant {
       desk.holds.has(lamp)
-        or desk.output.value.level_at(time, lamp) == desk.stage.value.level_at(time, lamp)
+        or desk.output.value.level_at(time, lamp) == desk.playback.value.level_at(time, lamp)
     }
   }
 }
 
 spec fn Desk.cues_count_every_lamp(self, now: Instant) -> Bool {
-  every lamp: Lamp { @rig.is_patched(lamp) or @stage.value.leaves_off(lamp, now) }
+  every lamp: Lamp {
+    @rig.is_patched(lamp) or @playback.value.leaves_off(lamp, now)
+  }
 }
 
 proof fn holds_are_counted(desk: Desk, now: Instant) {

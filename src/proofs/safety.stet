@@ -13,11 +13,11 @@ pub proof fn blackout_fits(stage: Stage, rig: Rig, now: Instant) {
   }
 }
 
-// ## A GO from rest, in a show that fits
+// ## A GO from rest, which repeats part of a stage that fits
 
 pub proof fn go_fits(replay: Replay, rig: Rig) {
-  require replay.is_from_rest(), replay.show.final_phase().is_at_rest(end_of_time - replay.now)
-  require fits(replay.show, rig, 0)
+  require replay.is_from_rest(), replay.reference.final_phase().is_at_rest(end_of_time - replay.now)
+  require fits(replay.reference, rig, 0)
 
   claim fits(replay.stage, rig, replay.now)
 
@@ -38,8 +38,8 @@ pub proof fn go_fits(replay: Replay, rig: Rig) {
 }
 
 proof fn go_fits_within(replay: Replay, limit: Watts, fixtures: [Fixture]) {
-  require replay.is_from_rest(), replay.show.final_phase().is_at_rest(end_of_time - replay.now)
-  require fits_within(limit, fixtures, replay.show, 0)
+  require replay.is_from_rest(), replay.reference.final_phase().is_at_rest(end_of_time - replay.now)
+  require fits_within(limit, fixtures, replay.reference, 0)
 
   claim every step in 0..replay.stage.phases.size {
     phase_fits(limit, fixtures, replay.stage, step, replay.now)
@@ -49,34 +49,34 @@ proof fn go_fits_within(replay: Replay, limit: Watts, fixtures: [Fixture]) {
 }
 
 proof fn step_fits(replay: Replay, limit: Watts, fixtures: [Fixture], step: Size) {
-  require replay.is_from_rest(), replay.show.final_phase().is_at_rest(end_of_time - replay.now)
+  require replay.is_from_rest(), replay.reference.final_phase().is_at_rest(end_of_time - replay.now)
   require step < replay.stage.phases.size
-  require phase_fits(limit, fixtures, replay.show, replay.first - replay.skipped + step, 0)
+  require phase_fits(limit, fixtures, replay.reference, replay.first - replay.skipped + step, 0)
 
   claim phase_fits(limit, fixtures, replay.stage, step, replay.now)
 
   at = replay.first - replay.skipped + step
-  (phase, rehearsed) = (replay.stage.phases[step], replay.show.phases[at])
+  (phase, rehearsed) = (replay.stage.phases[step], replay.reference.phases[at])
   until = replay.stage.phases.get(step + 1)?.start else end_of_time
-  then_until = replay.show.phases.get(at + 1)?.start else end_of_time
-  go_repeats_run_through(replay, step)
+  then_until = replay.reference.phases.get(at + 1)?.start else end_of_time
+  go_repeats_reference(replay, step)
   if step + 1 < replay.stage.phases.size {
     // The next cue cuts both short, after the same wait.
-    go_repeats_run_through(replay, step + 1)
+    go_repeats_reference(replay, step + 1)
   } else {
     // This is the sequence's last cue, so both run to their ends.
-    if at + 1 < replay.show.phases.size {
-      prove replay.show.phases[at + 1].fires(rehearsed, replay.cues, replay.skipped + at + 1)
-      prove replay.show.phases[at + 1].starts_on_time(
+    if at + 1 < replay.reference.phases.size {
+      prove replay.reference.phases[at + 1].fires(rehearsed, replay.cues, replay.skipped + at + 1)
+      prove replay.reference.phases[at + 1].starts_on_time(
         rehearsed,
         replay.cues[replay.skipped + at + 1],
       )
-      cues_start_in_order(replay.show, replay.opening, replay.cues, replay.skipped, at + 1)
+      cues_start_in_order(replay.reference, replay.opening, replay.cues, replay.skipped, at + 1)
     }
   }
 
   if remaining_span(replay.stage, step, replay.now) is not none {
-    prove remaining_span(replay.show, at, 0) == (rehearsed.start, then_until)
+    prove remaining_span(replay.reference, at, 0) == (rehearsed.start, then_until)
     load.repeat_fits(
       100 * limit,
       fixtures,
@@ -96,10 +96,10 @@ spec fn load_of(fixtures: [Fixture], look: Look) -> Int {
   fixtures.sum(fixture => fixture.watts * Int(look[fixture.lamp]))
 }
 
-proof fn load_is_held(fixtures: [Fixture], look: Look, cues: [Cue], count: Int) {
+proof fn load_of_played_look(fixtures: [Fixture], look: Look, cues: [Cue], count: Int) {
   require every lamp: Lamp { look[lamp] == played(cues, count, lamp) }
 
-  claim load_of(fixtures, look) == held_by(fixtures, cues, count)
+  claim load_of(fixtures, look) == drawn_after(fixtures, cues, count)
 }
 
 pub proof fn same_looks_fit(a: [Cue], b: [Cue], rig: Rig) {
@@ -154,7 +154,8 @@ proof fn jump_fits_within(
 ) {
   require stage.crossfades(was, length, now), now + length <= end_of_time
   require every lamp: Lamp { stage.final_level(lamp) == played(cues, count, lamp) }
-  require drawn_by(fixtures, was, now) <= 100 * limit, held_by(fixtures, cues, count) <= 100 * limit
+  require drawn_by(fixtures, was, now) <= 100 * limit,
+    drawn_after(fixtures, cues, count) <= 100 * limit
 
   claim fits_within(limit, fixtures, stage, now)
 

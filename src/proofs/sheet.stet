@@ -87,7 +87,7 @@ proof fn level_carries(sheet: Sheet, previous: CueNumber, number: CueNumber, lam
   rank_finds_cue(sheet, number)
 }
 
-// ## Saving a list
+// ## Putting a list's cues in the sheet
 
 // Whether the list has a cue with each of the sheet's numbers.
 spec fn covers(list: [Cue], sheet: Sheet) -> Bool {

@@ -42,14 +42,14 @@ proof fn unlit_lamp_keeps_fade(
   }
 }
 
-// ## A GO from rest repeats its part of the run-through
+// ## A GO from rest repeats its part of a stage that was checked
 
-// A run-through `show`, which began from `opening` with the cue at `skipped`, and a GO that made
-// `stage` from `before`.
+// The `reference` is the run-through, or just one sequence that's played from rest. It began from
+// `opening`, with the cue at `skipped`. A GO at `first` then made `stage` from `before`.
 pub spec data Replay {
   cues: List<Cue>,
   opening: Phase,
-  show: Stage,
+  reference: Stage,
   skipped: Int,
   before: Phase,
   stage: Stage,
@@ -59,31 +59,31 @@ pub spec data Replay {
 
 pub spec fn Replay.is_from_rest(self) -> Bool {
   @skipped <= @first
-    and @first + @stage.phases.size <= @skipped + @show.phases.size
+    and @first + @stage.phases.size <= @skipped + @reference.phases.size
     and @opening.rests_before(@cues, @skipped, 0)
-    and @show.plays(@opening, @cues, @skipped, 0)
+    and @reference.plays(@opening, @cues, @skipped, 0)
     and @before.rests_before(@cues, @first, @now)
     and (@first == @skipped or @cues[@first].follow is none)
     and @stage.plays(@before, @cues, @first, @now)
     and is_sequence(@cues, @first, @first + @stage.phases.size)
 }
 
-pub proof fn go_repeats_run_through(replay: Replay, step: Int) {
+pub proof fn go_repeats_reference(replay: Replay, step: Int) {
   require replay.is_from_rest(), 0 <= step < replay.stage.phases.size
 
   spec phase = replay.stage.phases[step]
   spec at = replay.first - replay.skipped + step
-  spec rehearsed = replay.show.phases[at]
+  spec rehearsed = replay.reference.phases[at]
   claim phase.repeats(rehearsed)
-  claim phase.start - replay.now == rehearsed.start - replay.show.phases[at - step].start
+  claim phase.start - replay.now == rehearsed.start - replay.reference.phases[at - step].start
   claim phase.start >= replay.now
 
   before = if step == 0 { replay.before } else { replay.stage.phases[step - 1] }
-  rehearsed_before = if at == 0 { replay.opening } else { replay.show.phases[at - 1] }
+  rehearsed_before = if at == 0 { replay.opening } else { replay.reference.phases[at - 1] }
   if step > 0 {
-    go_repeats_run_through(replay, step - 1)
+    go_repeats_reference(replay, step - 1)
   } else {
-    // The run-through was also at rest on this look when it fired the cue.
+    // The reference was also at rest on this look when it fired the cue.
     prove rehearsed_before.rests_before(replay.cues, replay.first, rehearsed.start)
   }
 
