@@ -51,12 +51,16 @@ pub proof fn is_counted_once(rig: Rig, lamp: Lamp) {
   }
 }
 
+// The lamps on a circuit. `feeds` finds them by itself, so that its claims can check it.
+pub spec fn Rig.fixtures_on(self, circuit: Circuit) -> [Fixture] {
+  @fixtures.filter(fixture => fixture.circuit == circuit.name)
+}
+
 pub fn Rig.feeds(self) -> List<Feed> {
   // Every circuit is there with just its own lamps, and so is the supply, with all of them.
   claim every circuit in @circuits {
     any feed in result {
-      feed.limit == circuit.limit
-        and feed.fixtures == @fixtures.filter(fixture => fixture.circuit == circuit.name)
+      feed.limit == circuit.limit and feed.fixtures == @fixtures_on(circuit)
     }
   }
 
@@ -67,8 +71,7 @@ pub fn Rig.feeds(self) -> List<Feed> {
   // There's nothing else.
   claim every feed in result {
     (@supply == feed.limit and feed.fixtures == @fixtures) or any circuit in @circuits {
-      feed.limit == circuit.limit
-        and feed.fixtures == @fixtures.filter(fixture => fixture.circuit == circuit.name)
+      feed.limit == circuit.limit and feed.fixtures == @fixtures_on(circuit)
     }
   }
 

@@ -28,12 +28,7 @@ pub spec fn stays_within(limit: Watts, fixtures: [Fixture], stage: Stage, now: I
 // Neither a circuit nor the supply is over its limit at any millisecond from now on.
 pub spec fn is_safe(stage: Stage, rig: Rig, now: Instant) -> Bool {
   circuits_hold = every circuit in rig.circuits {
-    stays_within(
-      circuit.limit,
-      rig.fixtures.filter(fixture => fixture.circuit == circuit.name),
-      stage,
-      now,
-    )
+    stays_within(circuit.limit, rig.fixtures_on(circuit), stage, now)
   }
 
   supply_holds = if rig.supply is some(limit) {
@@ -49,12 +44,7 @@ pub spec fn is_safe(stage: Stage, rig: Rig, now: Instant) -> Bool {
 // levels being rounded down.
 pub spec fn fits(stage: Stage, rig: Rig, now: Instant) -> Bool {
   circuits_hold = every circuit in rig.circuits {
-    fits_within(
-      circuit.limit,
-      rig.fixtures.filter(fixture => fixture.circuit == circuit.name),
-      stage,
-      now,
-    )
+    fits_within(circuit.limit, rig.fixtures_on(circuit), stage, now)
   }
 
   circuits_hold and (rig.supply is not some(limit) or fits_within(limit, rig.fixtures, stage, now))
@@ -164,8 +154,7 @@ pub spec fn looks_fit(cues: [Cue], rig: Rig) -> Bool {
 // The same, for the look that the first `count` cues leave.
 pub spec fn look_fits(cues: [Cue], count: Int, rig: Rig) -> Bool {
   circuits_hold = every circuit in rig.circuits {
-    drawn_after(rig.fixtures.filter(fixture => fixture.circuit == circuit.name), cues, count)
-      <= 100 * circuit.limit
+    drawn_after(rig.fixtures_on(circuit), cues, count) <= 100 * circuit.limit
   }
 
   circuits_hold

@@ -22,18 +22,9 @@ pub proof fn go_fits(replay: Replay, rig: Rig) {
   claim fits(replay.stage, rig, replay.now)
 
   prove every circuit in rig.circuits {
-    fits_within(
-      circuit.limit,
-      rig.fixtures.filter(fixture => fixture.circuit == circuit.name),
-      replay.stage,
-      replay.now,
-    )
+    fits_within(circuit.limit, rig.fixtures_on(circuit), replay.stage, replay.now)
   } by {
-    go_fits_within(
-      replay,
-      circuit.limit,
-      rig.fixtures.filter(fixture => fixture.circuit == circuit.name),
-    )
+    go_fits_within(replay, circuit.limit, rig.fixtures_on(circuit))
   }
 }
 
@@ -126,15 +117,9 @@ pub proof fn jump_fits(
   claim fits(stage, rig, now)
 
   prove every circuit in rig.circuits {
-    fits_within(
-      circuit.limit,
-      rig.fixtures.filter(fixture => fixture.circuit == circuit.name),
-      stage,
-      now,
-    )
+    fits_within(circuit.limit, rig.fixtures_on(circuit), stage, now)
   } by {
-    fixtures = rig.fixtures.filter(fixture => fixture.circuit == circuit.name)
-    jump_fits_within(stage, was, circuit.limit, fixtures, cues, count, length, now)
+    jump_fits_within(stage, was, circuit.limit, rig.fixtures_on(circuit), cues, count, length, now)
   }
 
   if rig.supply is some(limit) {
