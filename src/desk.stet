@@ -7,7 +7,9 @@ import ./holds { Holds, Levels }
 import ./refusal { Refusal }
 import ./rig { Circuit, Fixture, Rig }
 import ./safety { fits, is_safe, looks_fit, Overload, Reading }
-import ./sheet { Edit, number_gives_position, position_after_is_next, rank_finds_cue, Sheet }
+import ./sheet {
+  Edit, number_gives_position, position_after_is_next, rank_finds_cue, Sheet, Timing,
+}
 import ./stage { is_sequence, Phase, Replay, run_from_rest, run_through, Stage }
 import ./units { CircuitName, CueNumber, Instant, Lamp, Millis, Watts }
 
@@ -53,9 +55,12 @@ pub proof fn new_desk_is_valid(now: Instant) {
   claim Desk {}.is_valid() and Desk {}.counts_every_lamp(now)
 }
 
-pub type Command = rewire(RigChange) | revise(CueChange) | operate(Move) | enter(Mode)
-
-pub spec fn Command.is_retime(self) -> Bool { self is :revise(:time(_, _, _) | :follow(_, _)) }
+pub type Command =
+  | rewire(RigChange)
+  | revise(Edit, Scope, View)  // RECORD, SET or DELETE, once its question is answered.
+  | retime(CueNumber, Timing)
+  | operate(Move)
+  | enter(Mode)
 
 pub type RigChange =
   | supply(Watts?)
@@ -63,11 +68,6 @@ pub type RigChange =
   | unwire(CircuitName)
   | patch(List<Fixture>)
   | unpatch(List<Lamp>)
-
-pub type CueChange =
-  | levels(Edit, Scope, View)
-  | time(CueNumber, up: Millis, down: Millis)
-  | follow(CueNumber, Millis?)
 
 // A live edit puts its cue on stage, and a blind one doesn't.
 pub type View = live | blind
@@ -114,32 +114,22 @@ pub fn Desk.run(edit self, command: Command, now: Instant) {
 
   // An edit gives its cue the levels that were asked for, and one to that cue only leaves every
   // other cue's finished look unchanged.
-  claim if succeeds
-      and (old @sheet).is_valid()
-      and command is :revise(:levels(proposed, scope, _)) {
+  claim if succeeds and (old @sheet).is_valid() and command is :revise(proposed, scope, _) {
     @sheet.is_edit_of(old @sheet, proposed, scope)
   }
 
   // A blind edit that makes sense is never refused.
-  claim if command is :revise(:levels(proposed, _, :blind)) {
-    succeeds == (old self).allows(proposed)
-  }
+  claim if command is :revise(proposed, _, :blind) { succeeds == (old self).allows(proposed) }
 
   // TIME and FOLLOW change just that of just that cue, and no other command changes any cue.
-  claim if succeeds and command is :revise(:time(number, up, down)) {
-    (old @sheet).cue(number) is some(cue)
-      and @sheet.replaces_only(old @sheet, number, Cue { ..cue, up, down })
+  claim if succeeds and command is :retime(number, timing) {
+    @sheet.is_retime_of(old @sheet, number, timing)
   }
 
-  claim if succeeds and command is :revise(:follow(number, follow)) {
-    (old @sheet).cue(number) is some(cue)
-      and @sheet.replaces_only(old @sheet, number, Cue { ..cue, follow })
-  }
-
-  claim if command is not :revise(_) { identical(@sheet, old @sheet) }
+  claim if command is not :revise(_, _, _) | :retime(_, _) { identical(@sheet, old @sheet) }
 
   // Editing blind leaves the stage alone, with its running fades and the cues that will follow.
-  claim if command is :revise(change) and change is not :levels(_, _, :live) {
+  claim if command is :revise(_, _, :blind) | :retime(_, _) {
     @playback.value == (old self).playback.value
   }
 
@@ -173,7 +163,7 @@ pub fn Desk.run(edit self, command: Command, now: Instant) {
     makes_move(@playback.value, old self, move, now)
   }
 
-  claim if succeeds and @sheet.is_valid() and command is :revise(:levels(proposed, _, :live)) {
+  claim if succeeds and @sheet.is_valid() and command is :revise(proposed, _, :live) {
     makes_jump(@playback.value, (old self).output.value, @sheet, proposed.number, 0, now)
   }
 
@@ -244,7 +234,7 @@ pub fn Desk.run(edit self, command: Command, now: Instant) {
 
   // Only TIME and FOLLOW can change the cues during a performance, and nothing can change the rig.
   claim if old @mode is :performance {
-    identical(@rig, old @rig) and (command.is_retime() or identical(@sheet, old @sheet))
+    identical(@rig, old @rig) and (command is :retime(_, _) or identical(@sheet, old @sheet))
   }
 
   // So a performance adds and removes no cue, and changes no finished look.
@@ -253,11 +243,11 @@ pub fn Desk.run(edit self, command: Command, now: Instant) {
   }
 
   // TIME and FOLLOW never move the stage, and are refused only for a missing cue or an overload.
-  claim if command.is_retime() {
+  claim if command is :retime(_, _) {
     @output.value == (old self).output.value and @holds == old @holds
   }
 
-  claim if command is :revise(:time(number, _, _) | :follow(number, _)) {
+  claim if command is :retime(number, _) {
     if (old @sheet).has(number) {
       succeeds or (@mode is :performance and fails Overload)
     } else {
@@ -266,13 +256,16 @@ pub fn Desk.run(edit self, command: Command, now: Instant) {
   }
 
   // After them, a performance still fits as PERFORM found that it did.
-  claim if succeeds and command.is_retime() and @mode is :performance {
+  claim if succeeds and command is :retime(_, _) and @mode is :performance {
     if @whole_show() returns show { fits(show, @rig, 0) and is_safe(show, @rig, 0) }
   }
 
   // And if the stage is left waiting in the middle of a sequence, they never stop the rest of that
   // sequence from fitting.
-  claim if succeeds and command.is_retime() and @mode is :performance and (old @sheet).is_valid() {
+  claim if succeeds
+      and command is :retime(_, _)
+      and @mode is :performance
+      and (old @sheet).is_valid() {
     @keeps_next_go(old @sheet)
   }
 
@@ -283,10 +276,11 @@ pub fn Desk.run(edit self, command: Command, now: Instant) {
     safety.same_looks_fit(@sheet.in_order(), (old @sheet).in_order(), @rig)
   }
 
-  if command is :rewire(_) | :revise(:levels(_, _, _)) { @check_unlocked() }
+  if command is :rewire(_) | :revise(_, _, _) { @check_unlocked() }
   match command {
     :rewire(change) => @rewire(change, now)
-    :revise(change) => @revise(change, now)
+    :revise(proposed, scope, view) => @revise(proposed, scope, view, now)
+    :retime(number, timing) => @retime(number, timing)
     :operate(move) => @operate(move, now)
     :enter(mode) => {
       if mode is :performance {
@@ -356,27 +350,21 @@ pub fn Desk.check_edit(self, proposed: Edit) {
   }
 }
 
-fn Desk.revise(edit self, change: CueChange, now: Instant) {
+fn Desk.revise(edit self, proposed: Edit, scope: Scope, view: View, now: Instant) {
   claim if succeeds and (old self).is_safe(now) { @is_safe(now) }
   claim if succeeds and (old self).is_valid() and (old self).counts_every_lamp(now) {
     @cues_count_every_lamp(now)
   }
 
-  match change {
-    :levels(proposed, scope, view) => {
-      @check_edit(proposed)
-      @sheet.apply(proposed, scope)
-      if view is :live { @show_edit(proposed, now) }
-    }
-    :time(number, up, down) => @retime(sheet => sheet.set_times(number, up, down))
-    :follow(number, wait) => @retime(sheet => sheet.set_follow(number, wait))
-  }
+  @check_edit(proposed)
+  @sheet.apply(proposed, scope)
+  if view is :live { @show_edit(proposed, now) }
 }
 
 // A performance has to stay playable. Timing changes no finished look, so those aren't checked.
-fn Desk.retime<E>(edit self, change: fn(edit Sheet) fails E) {
+fn Desk.retime(edit self, number: CueNumber, timing: Timing) {
   former = copy @sheet
-  change(edit @sheet)
+  @sheet.retime(number, timing)
   if @mode is :performance {
     safety.check(@whole_show(), @rig, 0)
     @check_next_go(former)
@@ -472,7 +460,7 @@ pub spec fn Desk.hold_after(self, command: Command, lamp: Lamp, now: Instant) ->
     }
     :operate(:jump(_, _) | :out | :release_all) => none
     :operate(:release(lamps)) if lamps.has(lamp) => none
-    :revise(:levels(proposed, _, :live)) if proposed.settings.has(lamp) => none
+    :revise(proposed, _, :live) if proposed.settings.has(lamp) => none
     else => @holds.fades[lamp]
   }
 }

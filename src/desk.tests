@@ -143,12 +143,12 @@ test "the proof that jumping matches playing is about commands that can be accep
 }
 
 test "the proof that a performance can be played is about a show that can be accepted" {
-  steps: List<(CueChange?, Instant)> = [
-    (none, 0),
-    (some(:follow(2, 5_000)), 1_000),
-    (none, 3_000),
-    (none, 13_000),
-    (none, 16_000),
+  steps: List<(Command, Instant)> = [
+    (:operate(:go), 0),
+    (:retime(2, :follow(5_000)), 1_000),
+    (:operate(:go), 3_000),
+    (:operate(:go), 13_000),
+    (:operate(:go), 16_000),
   ]
   expect patient_gos_are_accepted(handover().desk, steps, 0)
 }

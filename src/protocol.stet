@@ -1,10 +1,10 @@
 // Parses a line into a request. README.md describes the commands.
 import ./cues { Scope }
-import ./desk { Command, CueChange, Move, RigChange, View }
+import ./desk { Command, Move, RigChange, View }
 import ./holds { Levels }
 import ./refusal { Refusal }
 import ./rig { Circuit, Fixture }
-import ./sheet { Action, Edit, Setting, Settings }
+import ./sheet { Action, Edit, Setting, Settings, Timing }
 import ./units { CircuitName, CueNumber, Hundredths, Lamp, Level, Millis, Seconds, Watts }
 
 pub table Verb | usage: Str {
@@ -87,9 +87,9 @@ pub fn parse(line: [u8]) -> Request {
     ["track"] => :answer(:track)
     ["only"] => :answer(:only)
     ["cancel"] => :cancel
-    ["time", cue, up, down] => revise(:time(parse_cue(cue), parse_time(up), parse_time(down)))
-    ["follow", cue, "off"] => revise(:follow(parse_cue(cue), none))
-    ["follow", cue, wait] => revise(:follow(parse_cue(cue), parse_time(wait)))
+    ["time", cue, up, down] => retime(parse_cue(cue), :fades(parse_time(up), parse_time(down)))
+    ["follow", cue, "off"] => retime(parse_cue(cue), :follow(none))
+    ["follow", cue, wait] => retime(parse_cue(cue), :follow(parse_time(wait)))
     ["cues"] => :report(:cues)
     ["look", cue] => :report(:look(parse_cue(cue)))
     ["go"] => operate(:go)
@@ -111,7 +111,7 @@ pub fn parse(line: [u8]) -> Request {
 }
 
 fn rewire(take change: RigChange) -> Request { :command(:rewire(change)) }
-fn revise(take change: CueChange) -> Request { :command(:revise(change)) }
+fn retime(number: CueNumber, timing: Timing) -> Request { :command(:retime(number, timing)) }
 fn operate(take move: Move) -> Request { :command(:operate(move)) }
 
 fn parse_name(word: Str) -> CircuitName { CircuitName.of(word) else fail Refusal.bad_name }

@@ -16,7 +16,7 @@ pub fn Session.new() -> Session { Session {} }
 pub fn Session.interpret(edit self, desk: Desk, line: [u8], now: Instant) -> Step {
   // An edit is made only by an answer to its question, with the scope that was answered, and live
   // or blind as this connection is.
-  claim if succeeds and result is :run(:revise(:levels(proposed, scope, view))) {
+  claim if succeeds and result is :run(:revise(proposed, scope, view)) {
     identical(old @unanswered, some(proposed))
       and @unanswered is none
       and protocol.parse(line) == :answer(scope)
@@ -53,7 +53,7 @@ pub fn Session.interpret(edit self, desk: Desk, line: [u8], now: Instant) -> Ste
     :propose(proposed) => @ask(desk, proposed)
     :propose_stage(action, number) =>
       @ask(desk, Edit.reaching(action, number, desk.output.levels_at(now)))
-    :answer(scope) => :run(:revise(:levels(@take_unanswered(), scope, @view)))
+    :answer(scope) => :run(:revise(@take_unanswered(), scope, @view))
     :cancel => {
       _ = @take_unanswered()
       :reply("OK")

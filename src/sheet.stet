@@ -38,6 +38,9 @@ pub fn Edit.reaching(action: Action, number: CueNumber, look: Look) -> Edit {
   Edit { action, number, settings }
 }
 
+// What TIME or FOLLOW gives a cue.
+pub type Timing = fades(up: Millis, down: Millis) | follow(Millis?)
+
 // Each cue's key is its number in hundredths. Copies of a sheet share their cues.
 pub type Sheet { rows: SortedMap<Int, Frozen<Cue>> = SortedMap.new() }
   claim @rows.is_valid()
@@ -98,6 +101,15 @@ pub spec fn Sheet.allows(self, proposed: Edit) -> Bool {
 pub spec fn Sheet.replaces_only(self, was: Sheet, number: CueNumber, cue: Cue) -> Bool {
   every each: CueNumber {
     @cue(each) == if each == number { some(cue) } else { was.cue(each) }
+  }
+}
+
+// Whether this is the sheet `was`, with just that timing of just that cue changed.
+pub spec fn Sheet.is_retime_of(self, was: Sheet, number: CueNumber, timing: Timing) -> Bool {
+  cue = was.cue(number) else return false
+  match timing {
+    :fades(up, down) => @replaces_only(was, number, Cue { ..cue, up, down })
+    :follow(follow) => @replaces_only(was, number, Cue { ..cue, follow })
   }
 }
 
@@ -315,38 +327,20 @@ fn with_settings(changes: Changes, inherited: Look, settings: Settings) -> Chang
   updated
 }
 
-pub fn Sheet.set_times(edit self, number: CueNumber, up: Millis, down: Millis) {
+pub fn Sheet.retime(edit self, number: CueNumber, timing: Timing) {
+  claim succeeds == (old self).has(number)
+  claim if succeeds { @is_retime_of(old self, number, timing) }
   claim if (old self).is_valid() { @is_valid() and @has_looks_of(old self) }
   claim every lamp: Lamp {
     if (old self).leaves_off(lamp) { @leaves_off(lamp) }
   }
 
-  claim if (old self).cue(number) is some(cue) {
-    succeeds and @replaces_only(old self, number, Cue { ..cue, up, down })
-  } else {
-    fails
+  var cue = @cue(number) else fail Refusal.no_cue
+  match timing {
+    :fades(up, down) => (cue.up, cue.down) = (up, down)
+    :follow(wait) => cue.follow = wait
   }
 
-  cue = @cue(number) else fail Refusal.no_cue
-  _ = @rows.put(number.units, Frozen.of(Cue { ..cue, up, down }))
-  proof if (old self).is_valid() {
-    retiming_keeps_looks(old self, self, Cue { ..cue, up, down })
-  }
-}
-
-pub fn Sheet.set_follow(edit self, number: CueNumber, follow: Millis?) {
-  claim if (old self).is_valid() { @is_valid() and @has_looks_of(old self) }
-  claim every lamp: Lamp {
-    if (old self).leaves_off(lamp) { @leaves_off(lamp) }
-  }
-
-  claim if (old self).cue(number) is some(cue) {
-    succeeds and @replaces_only(old self, number, Cue { ..cue, follow })
-  } else {
-    fails
-  }
-
-  cue = @cue(number) else fail Refusal.no_cue
-  _ = @rows.put(number.units, Frozen.of(Cue { ..cue, follow }))
-  proof if (old self).is_valid() { retiming_keeps_looks(old self, self, Cue { ..cue, follow }) }
+  _ = @rows.put(number.units, Frozen.of(cue))
+  proof if (old self).is_valid() { retiming_keeps_looks(old self, self, cue) }
 }

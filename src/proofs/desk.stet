@@ -29,8 +29,8 @@ pub fn jump_matches_gos(desk: Desk, presses: [Instant], length: Millis, now: Ins
 
 // Once PERFORM has accepted a show, it can be played from the top to the end. Each GO that's
 // pressed after the stage has come to rest is accepted, however much later that is, and whatever
-// edits are tried in between. A step with no edit is a GO.
-pub fn patient_gos_are_accepted(desk: Desk, steps: [(CueChange?, Instant)], now: Instant) -> Bool {
+// edits and retimes are tried in between.
+pub fn patient_gos_are_accepted(desk: Desk, steps: [(Command, Instant)], now: Instant) -> Bool {
   claim if succeeds and desk.sheet.is_valid() { result }
 
   var player = copy desk
@@ -38,13 +38,13 @@ pub fn patient_gos_are_accepted(desk: Desk, steps: [(CueChange?, Instant)], now:
   // allow(lost-edit): it's a dry run
   player.run(:enter(:performance), now)
   player.run(:operate(:out), now) catch _ { return false }
-  for (step, time) in steps {
+  for (command, time) in steps {
     invariant if desk.sheet.is_valid() { is_playable(player) }
 
-    if step is some(change) {
-      try_edit(edit player, change, time)
-    } else if not go_patiently(edit player, time) {
-      return false
+    match command {
+      :operate(:go) => if not go_patiently(edit player, time) { return false }
+      :revise(_, _, _) | :retime(_, _) => try_edit(edit player, command, time)
+      else => {}
     }
   }
 
@@ -63,7 +63,9 @@ spec fn is_playable(desk: Desk) -> Bool {
 }
 
 // As in the console, an edit that's refused is discarded.
-fn try_edit(edit desk: Desk, change: CueChange, now: Instant) {
+fn try_edit(edit desk: Desk, command: Command, now: Instant) {
+  proved require command is :revise(_, _, _) | :retime(_, _)
+
   claim if is_playable(old desk) { is_playable(desk) }
 
   show = desk.whole_show()
@@ -77,7 +79,7 @@ fn try_edit(edit desk: Desk, change: CueChange, now: Instant) {
   prove if is_playable(desk) and trial is not none { fits_from_rest(desk.sheet, next, desk.rig) }
 
   var draft = copy desk
-  draft.run(:revise(change), now) catch _ { return }
+  draft.run(command, now) catch _ { return }
   proof if is_playable(desk) { retime_keeps_playable(desk, draft) }
   desk = draft
 }
@@ -158,7 +160,7 @@ pub fn recording_matches_stage(
   var recorder = copy desk
 
   // allow(lost-edit): it's a dry run
-  recorder.run(:revise(:levels(proposed, scope, view)), now)
+  recorder.run(:revise(proposed, scope, view), now)
   all_cues = recorder.sheet.cues()
   cues.look_after(all_cues, cues.count_through(all_cues, number)) == seen
 }
