@@ -1,10 +1,7 @@
 // Lets a test work a desk by typing lines at it, with no network or disk.
 import /test/shows
-import ./desk { Desk, RefusedGo }
-import ./protocol { Misuse }
-import ./refusal { Refusal }
+import ./desk { Desk }
 import ./replies
-import ./safety { HeavyLook, Overload }
 import ./session { Session }
 import ./units { Instant }
 
@@ -35,17 +32,12 @@ pub fn Booth.record(edit self, cues: [Str]) { @run(shows.recording(cues)) }
 
 pub fn Booth.wait(edit self, time: Duration) { @now += time.ms() }
 
-// Returns the reply, leaving out a refusal's fixed explanation.
+// Returns the reply. Only an overload keeps its explanation, since the others' never vary.
 pub fn Booth.send(edit self, line: Str) -> Text {
-  @respond(line) catch e {
-    match e {
-      Refusal(reason) => "ERR {reason.code()}"
-      Overload(overload) => replies.overload(overload.reading)
-      RefusedGo(refused) => replies.refused_go(refused)
-      HeavyLook(heavy) => replies.heavy_look(heavy)
-      Misuse(_) => "ERR usage"
-    }
-  }
+  var reply = ""
+  refused = replies.catch_refusal(() => { reply = @respond(line) }) else return reply
+  code = refused.reply.cut(':').0
+  if code == "ERR overload" { refused.reply } else { code }
 }
 
 fn Booth.respond(edit self, line: Str) -> Text {

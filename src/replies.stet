@@ -1,13 +1,17 @@
 // Words what the desk has to say. A reply doesn't include its last line ending.
+import ./archive { Unsaved }
 import ./cues { Cue }
 import ./desk { Command, Desk, RefusedGo }
 import ./holds { Holds }
-import ./protocol { Query }
+import ./protocol { Misuse, Query }
+import ./refusal { Refusal }
 import ./rig { Rig, Source }
-import ./safety { HeavyLook, Reading }
+import ./safety { HeavyLook, Overload, Reading }
 import ./sheet { Edit, Sheet }
 import ./stage { run_through }
 import ./units { CueNumber, Hundredths, Instant, Lamp, lamp_count, Look, Seconds, Watts }
+
+// ## Requests that are accepted
 
 pub fn to_query(desk: Desk, query: Query, now: Instant) -> Text {
   match query {
@@ -43,27 +47,48 @@ pub fn to_command(desk: Desk, command: Command) -> Text {
 
 pub fn levels(desk: Desk, now: Instant) -> Text { "LEVELS {stage_text(desk, now)}" }
 
-pub fn overload(reading: Reading) -> Text { "ERR overload: {reading_text(reading)}" }
+pub fn question(proposed: Edit) -> Text {
+  "ASK carry this forward (TRACK), change cue {cue_text(proposed.number)} alone (ONLY), or CANCEL?"
+}
 
-pub fn refused_go(refused: RefusedGo) -> Text {
+// ## Refusals
+
+// A typo is a line that doesn't begin with a command.
+pub data Refused { reply: Text, is_typo: Bool }
+
+// Runs a request, and words any refusal that it fails with. Other failures are passed on.
+pub fn catch_refusal<E>(
+  request: fn() fails Refusal | Misuse | Overload | RefusedGo | HeavyLook | Unsaved | E,
+) -> Refused? {
+  request() catch e {
+    reason: Text = match e {
+      Refusal(refusal) => "{refusal.code()}: {refusal.explanation}"
+      Misuse(misuse) => "usage: {misuse.verb.usage}"
+      Overload(overload) => "overload: {reading_text(overload.reading)}"
+      RefusedGo(go) => "overload: {reading_text(go.reading)}; {advice_text(go)}"
+      HeavyLook(heavy) => "overload: {heavy_look_text(heavy)}"
+      Unsaved { is_certain: true } => "unsaved: the change wasn't saved"
+      Unsaved(_) => "unsaved: the change may not be saved"
+      else => fail e
+    }
+
+    return Refused { reply: "ERR {reason}", is_typo: e is Refusal(:unknown) }
+  }
+
+  none
+}
+
+fn advice_text(refused: RefusedGo) -> Text {
   advice = match refused.advice {
     :wait => "wait, or"
     :release => "RELEASE, or"
     :only_jump => "waiting won't help,"
   }
 
-  "{overload(refused.reading)}; {advice} JUMP {cue_text(refused.cue)}"
+  "{advice} JUMP {cue_text(refused.cue)}"
 }
 
-pub fn heavy_look(heavy: HeavyLook) -> Text { "ERR overload: {heavy_look_text(heavy)}" }
-
-pub fn unsaved(is_certain: Bool) -> Text {
-  "ERR unsaved: the change {if is_certain { "wasn't" } else { "may not be" }} saved"
-}
-
-pub fn question(proposed: Edit) -> Text {
-  "ASK carry this forward (TRACK), change cue {cue_text(proposed.number)} alone (ONLY), or CANCEL?"
-}
+// ## Parts of replies
 
 fn list_heading(size: Size) -> Text { "LIST {size}" }
 

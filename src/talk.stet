@@ -2,13 +2,9 @@
 import cores
 import net
 import server/listener
-import ./archive { Unsaved }
 import ./console { ShowClock }
-import ./desk { RefusedGo }
-import ./protocol { Misuse }
-import ./refusal { Refusal }
+import ./protocol
 import ./replies
-import ./safety { HeavyLook, Overload }
 import ./session { Session }
 import ./turns { let_others_run }
 
@@ -40,21 +36,13 @@ pub fn handle_connection(edit connection: listener.Connection, clock: ShowClock)
     line = connection.read_line(max_line_size)
     if is_empty_line(line) { continue }
 
-    role = respond(edit connection, edit session, edit has_just_moved, line, clock) catch e {
-      reply = match e {
-        Refusal(reason) => "ERR {reason.code()}: {reason.explanation}"
-        Misuse(misuse) => "ERR usage: {misuse.verb.usage}"
-        Overload(overload) => replies.overload(overload.reading)
-        RefusedGo(refused) => replies.refused_go(refused)
-        HeavyLook(heavy) => replies.heavy_look(heavy)
-        Unsaved(failure) => replies.unsaved(failure.is_certain)
-        listener.EndReason(reason) => fail reason
-      }
+    refused = replies.catch_refusal(() => {
+      role = respond(edit connection, edit session, edit has_just_moved, line, clock)
+    }) else continue
 
-      connection.send("{reply}\n")
-      if e is Refusal(:unknown) and not role.survives_typo { return }
-      if role is :watcher { :operator } else { role }
-    }
+    connection.send("{refused.reply}\n")
+    if refused.is_typo and not role.survives_typo { return }
+    if role is :watcher { role = :operator }
   }
 }
 
