@@ -43,6 +43,12 @@ pub table Verb | usage: Str {
 // The line began with a command, but had too few or too many words for it.
 pub data Misuse { verb: Verb }
 
+// A word that should have given some lamps a level. What it may be depends on the command.
+pub table BadLevel | explanation: Str {
+  in_edit          | "a lamp is set as in 7=50, to a whole number from 0 to 100 or to keep"
+  in_hold          | "a lamp is held as in 7=50, at a whole number from 0 to 100"
+}
+
 pub type Query = rig | levels | held
 
 // A query that goes through every cue, and so could hold up the operator.
@@ -154,7 +160,7 @@ fn parse_edit(action: Action, cue: Str, words: [Str]) -> Edit {
   number = parse_cue(cue)
   var settings: Settings = Map()
   for word in words {
-    (lamps, setting) = parse_setting(word)
+    (lamps, setting) = parse_setting(word) else fail BadLevel.in_edit
     for lamp in lamps { settings[lamp] = setting }
   }
 
@@ -169,23 +175,18 @@ fn parse_hold(words: [Str]) -> Move {
 
   var levels: Levels = Map()
   for word in settings {
-    (lamps, setting) = parse_setting(word) catch :bad_level { fail Refusal.bad_held_level }
-    :level(level) = setting else fail Refusal.bad_held_level
+    some((lamps, :level(level))) = parse_setting(word) else fail BadLevel.in_hold
     for lamp in lamps { levels[lamp] = level }
   }
 
   :hold(levels, if is_timed { parse_time(words[words.size - 1]) } else { 0 })
 }
 
-// Reads "1-4=50" or "7=keep".
-fn parse_setting(word: Str) -> (List<Lamp>, Setting) {
+// Reads "1-4=50" or "7=keep". It's none if what follows the lamps is neither a level nor `keep`.
+fn parse_setting(word: Str) -> (List<Lamp>, Setting)? {
   (lamps, value) = word.cut('=')
-  level = value else fail Refusal.bad_level
-  setting: Setting = if level == "keep" { :keep } else { :level(parse_level(level)) }
+  setting: Setting = if value == "keep" { :keep } else { :level(try read_level(try value)) }
   (parse_lamps(lamps), setting)
 }
 
-fn parse_level(word: Str) -> Level {
-  number = word.parse_digits(10) else fail Refusal.bad_level
-  Level.of(number) else fail Refusal.bad_level
-}
+fn read_level(word: Str) -> Level? { Level.of(try word.parse_digits(10)) }

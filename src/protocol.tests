@@ -40,6 +40,7 @@ test "a word that's out of range is refused, with the reason" {
     ("AT 1=keep 1=5", "bad_level"),
     ("AT 513=5", "bad_lamp"),
     ("AT 513=keep", "bad_lamp"),
+    ("AT 513=101", "bad_level"),
     ("AT 1=0 IN 3601", "bad_time"),
     ("RELEASE 0", "bad_lamp"),
     ("RELEASE 1 2", "usage"),
@@ -77,7 +78,7 @@ fn is_in_range(slot: Str, value: Int) -> Bool {
 
 fn outcome(line: Str) -> Text {
   request = parse(line) catch e {
-    return if e is Refusal(reason) { reason.code() } else { "usage" }
+    return if e is Refusal(reason) { reason.name } else { "usage" }
   }
 
   "{request}"

@@ -1,12 +1,10 @@
-// Why a request is refused. The reply gives the case's code and its explanation.
+// Why a request is refused. The reply gives the case's name and its explanation.
 
 pub table Refusal   | explanation: Str {
   unknown           | "that isn't a command"
   bad_name          | "a circuit's name is 1 to 32 letters, digits or hyphens"
   bad_watts         | "watts are a whole number from 1 to 100000"
   bad_lamp          | "lamps are a number from 1 to 512, or a range such as 1-4"
-  bad_level         | "a lamp is set as in 7=50, to a whole number from 0 to 100 or to keep"
-  bad_held_level    | "a lamp is held as in 7=50, at a whole number from 0 to 100"
   bad_cue           | "a cue's number is from 0.01 to 9999.99"
   bad_time          | "a time is from 0 to 3600 seconds, with up to three decimals"
   no_cue            | "there's no such cue"
@@ -21,9 +19,4 @@ pub table Refusal   | explanation: Str {
   no_question       | "no edit is waiting for an answer"
   end_of_show       | "there's no next cue"
   performing        | "only TIME and FOLLOW can edit the show until REHEARSE"
-}
-
-// A client sees one code for a bad level, whichever command it was in.
-pub fn Refusal.code(self) -> Str {
-  if self is :bad_held_level { "bad_level" } else { @name }
 }

@@ -3,7 +3,7 @@ import ./archive { Unsaved }
 import ./cues { Cue }
 import ./desk { Command, Desk, RefusedGo }
 import ./holds { Holds }
-import ./protocol { Misuse, Query }
+import ./protocol { BadLevel, Misuse, Query }
 import ./refusal { Refusal }
 import ./rig { Rig, Source }
 import ./safety { HeavyLook, Overload, Reading }
@@ -58,12 +58,13 @@ pub data Refused { reply: Text, is_typo: Bool }
 
 // Runs a request, and words any refusal that it fails with. Other failures are passed on.
 pub fn catch_refusal<E>(
-  request: fn() fails Refusal | Misuse | Overload | RefusedGo | HeavyLook | Unsaved | E,
+  request: fn() fails Refusal | Misuse | BadLevel | Overload | RefusedGo | HeavyLook | Unsaved | E,
 ) -> Refused? {
   request() catch e {
     reason: Text = match e {
-      Refusal(refusal) => "{refusal.code()}: {refusal.explanation}"
+      Refusal(refusal) => "{refusal.name}: {refusal.explanation}"
       Misuse(misuse) => "usage: {misuse.verb.usage}"
+      BadLevel(level) => "bad_level: {level.explanation}"
       Overload(overload) => "overload: {reading_text(overload.reading)}"
       RefusedGo(go) => "overload: {reading_text(go.reading)}; {advice_text(go)}"
       HeavyLook(heavy) => "overload: {heavy_look_text(heavy)}"
