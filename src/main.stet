@@ -19,7 +19,7 @@ import ./talk
 // Every change is made in one place, which hands it to `Desk.run`.
 claim never uses shared_state.change except [console.apply]
 claim never uses console.apply except [console.run]
-claim never uses console.run except [talk.respond]
+claim never uses console.run except [talk.Client.handle_line]
 
 // The store is read at startup, and after that only written, when `console.run` asks.
 claim never uses saved_state.Database.change except [archive.answer_saves]

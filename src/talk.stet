@@ -3,9 +3,10 @@ import cores
 import net
 import server/listener
 import ./console { ShowClock }
+import ./desk { Command }
 import ./protocol
 import ./replies
-import ./session { Session }
+import ./session { Session, Step }
 import ./turns { let_others_run }
 
 const max_line_size = 8_192  // Enough to give every lamp its own level.
@@ -20,45 +21,64 @@ pub const options: listener.Options = listener.Options {
   memory_per_connection: 64 << 10,  // A line, a frame, and an edit that awaits its answer.
 }
 
-// What a client was before its latest line. It's a stranger until it has had a reply that isn't
-// ERR.
-table Role | survives_typo: Bool {
-  stranger | false  // It may be speaking another protocol, so its later lines mustn't run.
-  operator | true
-  watcher  | false  // The line ends its levels, and the dimmers' driver has to notice.
+// All that's remembered about a connection from one line to the next.
+type Client {
+  session: Session = Session.new(),
+  role: Role = :stranger,
+  has_just_moved: Bool = false,  // Whether the last command that it ran was a move.
+}
+
+// A client is a stranger until it has had a reply that isn't ERR.
+type Role = stranger | operator | watcher
+
+// What came of a line.
+type Outcome = answered | watched | refused | typo
+
+// With none, the connection is closed.
+table role_after(role: Role, outcome: Outcome) -> Role? {
+  _         | :answered => :operator
+  _         | :watched  => :watcher
+  :stranger | :refused  => :stranger
+  _         | :refused  => :operator
+  :stranger | :typo     => none  // It may speak another protocol, so its later lines mustn't run.
+  :operator | :typo     => :operator
+  :watcher  | :typo     => none  // The line ends its levels, and the dimmers' driver has to notice.
 }
 
 pub fn handle_connection(edit connection: listener.Connection, clock: ShowClock) {
-  var session = Session.new(), role = Role.stranger, has_just_moved = false
+  var client = Client {}
   loop {
     let_others_run()
     connection.mark_idle()
     line = connection.read_line(max_line_size)
     if is_empty_line(line) { continue }
 
-    refused = replies.catch_refusal(() => {
-      role = respond(edit connection, edit session, edit has_just_moved, line, clock)
-    }) else continue
-
-    connection.send("{refused.reply}\n")
-    if refused.is_typo and not role.survives_typo { return }
-    if role is :watcher { role = :operator }
+    outcome = client.handle_line(edit connection, line, clock)
+    client.role = role_after(client.role, outcome) else return
   }
 }
 
-// Returns what the client is once it has had the reply. `has_just_moved` is whether the last
-// command that it ran was a move.
-fn respond(
+fn Client.handle_line(
+  edit self,
   edit connection: listener.Connection,
-  edit session: Session,
-  edit has_just_moved: Bool,
   line: [u8],
   clock: ShowClock,
-) -> Role {
+) -> Outcome {
   // A line that isn't a command changes neither the show nor the stage.
   claim before console.run(_, _) { protocol.parse(line) returns _ }
 
-  step = session.interpret(console.current(), line, clock.now())
+  var outcome = Outcome.answered
+  refused = replies.catch_refusal(() => {
+    step = @session.interpret(console.current(), line, clock.now())
+    @respond(edit connection, step, clock)
+    if step is :watch { outcome = :watched }
+  }) else return outcome
+
+  connection.send("{refused.reply}\n")
+  if refused.is_typo { :typo } else { :refused }
+}
+
+fn Client.respond(edit self, edit connection: listener.Connection, step: Step, clock: ShowClock) {
   match step {
     :reply(reply) => connection.send("{reply}\n")
     :query(query) => {
@@ -70,20 +90,33 @@ fn respond(
     :report(:look(number)) =>
       send_in_turn(edit connection, () => replies.to_look(console.current(), number))
     :run(command) => {
-      // A batch's replies are held back, but a move's mustn't wait for a later save. The others
-      // may, since a flush can end the batch of a client that has hung up.
-      is_move = command is :operate(_)
-      if has_just_moved and not is_move { connection.flush() }
-      has_just_moved = is_move
-
+      @flush_moves_before(edit connection, command)
       reply = replies.to_command(console.run(command, clock), command)
       connection.send("{reply}\n")
     }
     :watch => stream_levels(edit connection, clock)
   }
-
-  if step is :watch { :watcher } else { :operator }
 }
+
+// A batch's replies are held back, but a move's mustn't wait for a later command's save. The others
+// may, since a flush can end the batch of a client that has hung up.
+fn Client.flush_moves_before(edit self, edit connection: listener.Connection, command: Command) {
+  is_move = command is :operate(_)
+  if @has_just_moved and not is_move { connection.flush() }
+  @has_just_moved = is_move
+}
+
+fn is_empty_line(line: [u8]) -> Bool { line.all(byte => byte.is_space()) }
+
+pub fn send_goodbye(socket: net.Conn, reason: listener.EndReason) {
+  match reason {
+    :full => _ = Net.write(socket, "ERR busy: there are too many connections\n")
+    :too_long => _ = Net.write(socket, "ERR too_long: a line may have {max_line_size} bytes\n")
+    :draining | :idle | :stopped(_) | :closed | :aborted => {}
+  }
+}
+
+// ## Reports
 
 // The copy shares its cues with the desk and no edit changes it, so a client that stops reading
 // holds little memory, and still gets one version of the show.
@@ -107,6 +140,8 @@ fn send_in_turn<E>(edit connection: listener.Connection, work: fn() -> Text fail
   connection.flush()
   connection.send("{turns.in_line("reports", work)}\n")
 }
+
+// ## Watching
 
 // Sends the complete levels, and again whenever they change, until the client sends a request.
 fn stream_levels(edit connection: listener.Connection, clock: ShowClock) {
@@ -155,14 +190,4 @@ fn skip_to_request(edit connection: listener.Connection) -> Bool {
   (line, rest) = connection.buffered().cut('\n')
   if (line.strip_suffix("\r") else line).size > max_line_size { fail listener.EndReason.too_long }
   rest is not none
-}
-
-fn is_empty_line(line: [u8]) -> Bool { line.all(byte => byte.is_space()) }
-
-pub fn send_goodbye(socket: net.Conn, reason: listener.EndReason) {
-  match reason {
-    :full => _ = Net.write(socket, "ERR busy: there are too many connections\n")
-    :too_long => _ = Net.write(socket, "ERR too_long: a line may have {max_line_size} bytes\n")
-    :draining | :idle | :stopped(_) | :closed | :aborted => {}
-  }
 }
