@@ -1,6 +1,8 @@
 // Rules that take several commands to state, and the desk's lemmas.
 part of desk
 
+// ## Rules about several commands
+
 // Jumping to a cue gives the same final levels as playing there from the beginning, whenever each
 // GO is pressed, and whatever was on stage before the jump.
 pub fn jump_matches_gos(desk: Desk, presses: [Instant], length: Millis, now: Instant) -> Bool {
@@ -12,7 +14,7 @@ pub fn jump_matches_gos(desk: Desk, presses: [Instant], length: Millis, now: Ins
   player.run(:operate(:out), now)
   for press in presses {
     invariant identical(player.sheet, desk.sheet) and player.holds.is_empty()
-    invariant if desk.sheet.is_valid() { ends_on_its_look(player.playback.value, desk.sheet) }
+    invariant if desk.sheet.is_valid() { ends_on_look(player.playback.value, desk.sheet) }
 
     player.run(:operate(:go), press)
   }
@@ -49,17 +51,6 @@ pub fn patient_gos_are_accepted(desk: Desk, steps: [(Command, Instant)], now: In
   }
 
   true
-}
-
-// The show fits, and so does the GO that the stage will wait for.
-spec fn is_playable(desk: Desk) -> Bool {
-  next = desk.sheet.position_after(desk.playback.value.final_phase().cue)
-  desk.mode is :performance
-    and desk.sheet.is_valid()
-    and desk.holds.is_empty()
-    and ends_on_look(desk.playback.value, desk.sheet)
-    and (waits_for_go(desk.sheet, next) or fits_from_rest(desk.sheet, next, desk.rig))
-    and if desk.whole_show() returns show { fits(show, desk.rig, 0) }
 }
 
 // As in the console, an edit that's refused is discarded.
@@ -165,13 +156,7 @@ pub fn recording_matches_stage(
   cues.look_after(all_cues, cues.count_through(all_cues, number)) == seen
 }
 
-spec fn ends_on_its_look(stage: Stage, sheet: Sheet) -> Bool {
-  if stage.final_phase().cue is some(number) {
-    heads_for(stage.final_phase(), sheet, number)
-  } else {
-    stage.is_out()
-  }
-}
+// ## Lemmas
 
 proof fn go_ends_a_sequence(stage: Stage, before: Phase, sheet: Sheet, now: Instant) {
   require sheet.is_valid(), makes_go(stage, before, sheet, now)
@@ -292,33 +277,12 @@ proof fn playing_makes_go(stage: Stage, before: Phase, sheet: Sheet, now: Instan
   }
 }
 
-spec fn Desk.keeps_unused_lamps_off(self, next: Stage, now: Instant) -> Bool {
-  every lamp: Lamp {
-    if @sheet.leaves_off(lamp)
-        and @output.value.level_at(now, lamp) == 0
-        and @playback.value.leaves_off(lamp, now) {
-      next.leaves_off(lamp, now)
-    }
-  }
-}
-
-// Whether the desk would still be valid with these holds.
-spec fn Desk.can_hold(self, holds: Holds) -> Bool {
-  not @is_valid() or every lamp: Lamp { @rig.is_patched(lamp) or not holds.has(lamp) }
-}
-
 proof fn output_follows_holds(desk: Desk) {
   claim every lamp: Lamp {
     every time: Instant {
       desk.holds.has(lamp)
         or desk.output.value.level_at(time, lamp) == desk.playback.value.level_at(time, lamp)
     }
-  }
-}
-
-spec fn Desk.cues_count_every_lamp(self, now: Instant) -> Bool {
-  every lamp: Lamp {
-    @rig.is_patched(lamp) or @playback.value.leaves_off(lamp, now)
   }
 }
 
