@@ -1,4 +1,7 @@
 // The lighting desk: the show, the stage and the held lamps, and every way to change them.
+//
+// `Desk.run` has what's promised of each command, under that command's name. The code follows it,
+// and the terms that the claims use are in terms/desk, both in the same order.
 part terms/desk, proofs/desk
 
 import ./cues { Cue, Scope }
@@ -26,7 +29,7 @@ pub type Desk {
 }
   claim @output.value.overlays(@playback.value, @holds)
   claim if @holds.is_empty() { @output.value == @playback.value }
-  // Most rules are claims on `Desk.run`. This shows that the desk is always as they assume.
+  // The desk stays valid, as some of the claims on `Desk.run` assume that it is.
   claim every method {
     if (old self).is_valid() { @is_valid() }
   }
@@ -76,15 +79,14 @@ pub fn Desk.restore(take rig: Rig, take sheet: Sheet, mode: Mode) -> Desk {
   Desk { rig, sheet, mode }
 }
 
-pub fn Desk.whole_show(self) -> Stage { run_through(@sheet.cues()) }
-
-// If this fails, the desk may be partly changed, so run it on a copy.
+// Carries out a command. If this fails, the desk may be partly changed, so run it on a copy.
 pub fn Desk.run(edit self, command: Command, now: Instant) {
+  // ## Every command
+
   // Nothing that's done at the desk overloads the wiring, then or at any time after.
   claim if succeeds and (old self).is_safe(now) { @is_safe(now) }
 
   // No lamp escapes that check by being lit while it isn't patched.
-  claim if succeeds and (old self).is_valid() { @is_valid() }
   claim if succeeds and (old self).is_valid() and (old self).counts_every_lamp(now) {
     @counts_every_lamp(now)
   } by {
@@ -92,89 +94,98 @@ pub fn Desk.run(edit self, command: Command, now: Instant) {
     holds_are_counted(self, now)
   }
 
-  // An edit gives its cue the levels that were asked for, and one to that cue only leaves every
-  // other cue's finished look unchanged.
-  claim if succeeds and (old @sheet).is_valid() and command is :revise(proposed, scope, _) {
-    @sheet.is_edit_of(old @sheet, proposed, scope)
-  }
+  // Each part of the desk is changed only by the commands that are meant to. So a blind edit leaves
+  // the stage alone, with its running fades and the cues that will follow.
+  claim command is :rewire(_) or identical(@rig, old @rig)
+  claim command is :revise(_, _, _) | :retime(_, _) or identical(@sheet, old @sheet)
+  claim command is :operate(_) | :revise(_, _, :live) or @playback.value == (old @playback).value
+  claim @mode == if succeeds and command is :enter(mode) { mode } else { old @mode }
 
-  // A blind edit that makes sense is never refused.
-  claim if command is :revise(proposed, _, :blind) { succeeds == (old self).allows(proposed) }
-
-  // TIME and FOLLOW change just that of just that cue, and no other command changes any cue.
-  claim if succeeds and command is :retime(number, timing) {
-    @sheet.is_retime_of(old @sheet, number, timing)
-  }
-
-  claim if command is not :revise(_, _, _) | :retime(_, _) { identical(@sheet, old @sheet) }
-
-  // Editing blind leaves the stage alone, with its running fades and the cues that will follow.
-  claim if command is :revise(_, _, :blind) | :retime(_, _) {
-    @playback.value == (old self).playback.value
-  }
-
-  // So does a change of rig or mode, and no other command changes the rig.
-  claim if command is :rewire(_) | :enter(_) { @playback.value == (old self).playback.value }
-  claim if command is not :rewire(_) { identical(@rig, old @rig) }
-
-  // A lamp is held or released by just the commands that should.
+  // A lamp is held or released by just the commands that should, and the output obeys the holds.
   claim if succeeds {
     every lamp: Lamp {
       @holds.fades[lamp] == (old self).hold_after(command, lamp, now)
     }
   }
 
-  // A held lamp does just what its hold says, and any other does what the cues say.
-  claim every time: Instant {
-    every lamp: Lamp {
-      @output.value.level_at(time, lamp)
-        == if @holds.fades[lamp] is some(fade) {
-          fade.level_at(time)
-        } else {
-          @playback.value.level_at(time, lamp)
-        }
-    }
-  } by {
-    output_follows_holds(self)
+  claim @obeys_holds() by { output_follows_holds(self) }
+
+  // ## Every command during a performance
+
+  // Only TIME and FOLLOW can change the cues, and nothing can change the rig.
+  claim if old @mode is :performance {
+    identical(@rig, old @rig) and (command is :retime(_, _) or identical(@sheet, old @sheet))
   }
 
-  // Each move lands where it should, and a live edit shows its cue at once.
-  claim if succeeds and @sheet.is_valid() and command is :operate(move) {
+  // So no cue is added or removed, no finished look changes, and the looks fit if they did.
+  claim if old @mode is :performance and (old @sheet).is_valid() {
+    @sheet.is_valid()
+      and @sheet.has_looks_of(old @sheet)
+      and looks_fit(@sheet.in_order(), @rig) == looks_fit((old @sheet).in_order(), @rig)
+  } by {
+    safety.same_looks_fit(@sheet.in_order(), (old @sheet).in_order(), @rig)
+  }
+
+  // ## RECORD, SET and DELETE
+
+  // An edit gives its cue the levels that were asked for, and one to that cue only leaves every
+  // other cue's finished look unchanged.
+  claim if command is :revise(proposed, scope, _) and succeeds and (old @sheet).is_valid() {
+    @sheet.is_edit_of(old @sheet, proposed, scope)
+  }
+
+  // A blind edit that makes sense is never refused.
+  claim if command is :revise(proposed, _, :blind) { succeeds == (old self).allows(proposed) }
+
+  // A live edit shows its cue at once.
+  claim if command is :revise(proposed, _, :live) and succeeds and @sheet.is_valid() {
+    makes_jump(@playback.value, (old @output).value, @sheet, proposed.number, 0, now)
+  }
+
+  // ## TIME and FOLLOW
+
+  // They change just that timing of just that cue, and never move the stage.
+  claim if command is :retime(number, timing) and succeeds {
+    @sheet.is_retime_of(old @sheet, number, timing)
+  }
+
+  claim if command is :retime(_, _) {
+    @output.value == (old @output).value and @holds == old @holds
+  }
+
+  // They're refused only for a missing cue, or for an overload in a performance.
+  claim if command is :retime(number, _) {
+    if (old @sheet).has(number) {
+      succeeds or (@mode is :performance and fails Overload)
+    } else {
+      fails :no_cue
+    }
+  }
+
+  // After them, a performance's run-through still fits. And if the stage is left waiting in the
+  // middle of a sequence, they never stop the rest of that sequence from fitting.
+  claim if command is :retime(_, _) and succeeds and @mode is :performance {
+    @run_through_fits()
+      and @run_through_is_safe()
+      and if (old @sheet).is_valid() { @keeps_next_go(old @sheet) }
+  }
+
+  // ## Every move
+
+  // Each move lands where it should. What AT and RELEASE do to the holds is in `hold_after`.
+  claim if command is :operate(move) and succeeds and @sheet.is_valid() {
     makes_move(@playback.value, old self, move, now)
   }
 
-  claim if succeeds and @sheet.is_valid() and command is :revise(proposed, _, :live) {
-    makes_jump(@playback.value, (old self).output.value, @sheet, proposed.number, 0, now)
-  }
+  // ## GO
 
-  // A plain RELEASE leaves the lamps just where the cues have them.
-  claim if command is :operate(:release_all) { @output.value == (old self).playback.value }
-
-  // That, OUT and REHEARSE are never refused, and PERFORM is refused just if the run-through or a
-  // finished look doesn't fit.
-  claim if command is :operate(:out | :release_all) | :enter(:rehearsal) { succeeds }
-  claim if command is :enter(:performance) and @whole_show() returns show {
-    succeeds == (fits(show, @rig, 0) and looks_fit(@sheet.in_order(), @rig))
-  }
-
-  claim if succeeds and command is :enter(:performance) { looks_fit(@sheet.in_order(), @rig) }
-  claim @mode == if succeeds and command is :enter(mode) { mode } else { old @mode }
-
-  // GO and JUMP say that their cue is missing just when it is.
+  // It says that the show is over just when there's no next cue.
   claim if command is :operate(:go) {
     (fails :end_of_show)
-      == (@sheet.position_after((old self).playback.cue_at(now)) == @sheet.in_order().size)
+      == (@sheet.position_after((old @playback).cue_at(now)) == @sheet.in_order().size)
   }
 
-  claim if command is :operate(:jump(number, _)) { (fails :no_cue) == not @sheet.has(number) }
-
-  // Performance mode begins only if the whole show fits the wiring.
-  claim if old @mode is :rehearsal and @mode is :performance {
-    if @whole_show() returns show { is_safe(show, @rig, 0) }
-  }
-
-  // In a show that fits, a GO is accepted whenever the stage is standing by for it, and no lamp is
-  // held.
+  // In a show that fits, it's accepted if the stage is standing by for it, and no lamp is held.
   claim if command is :operate(:go) and (old @holds).is_empty() {
     every show: Stage {
       if show.runs_through(@sheet.in_order())
@@ -192,92 +203,49 @@ pub fn Desk.run(edit self, command: Command, now: Instant) {
     }
   }
 
-  // Just a GO in a performance is refused with advice. That names the lowest cue after the one on
-  // stage. It says to release only if a lamp is held, or else whether there's anything to wait for.
+  // In a performance, its overload always comes with advice, which no other refusal has.
   claim if command is :operate(:go) and old @mode is :performance { never fails Overload }
   claim if fails RefusedGo { cue, advice, .. } {
-    was = (old self).playback.value
-    command is :operate(:go)
-      and @mode is :performance
-      and match advice {
-        :release => not (old @holds).is_empty()
-        :wait => not was.is_still(now)
-        :only_jump => was.is_still(now)
-      }
-      and (not @sheet.is_valid() or @sheet.is_next(cue, was.cue_at(now)))
+    command is :operate(:go) and @mode is :performance and (old self).may_advise(advice, cue, now)
   }
 
-  // If every look fits, any cue can be jumped to.
+  // ## JUMP
+
+  // It says that its cue is missing just when it is. If every look fits, any cue can be jumped to.
+  claim if command is :operate(:jump(number, _)) { (fails :no_cue) == not @sheet.has(number) }
   claim if command is :operate(:jump(number, length)) and (old self).can_jump(number, length, now) {
     succeeds
   }
 
-  // Only TIME and FOLLOW can change the cues during a performance, and nothing can change the rig.
-  claim if old @mode is :performance {
-    identical(@rig, old @rig) and (command is :retime(_, _) or identical(@sheet, old @sheet))
+  // ## OUT and a plain RELEASE
+
+  // Neither is ever refused, and RELEASE leaves the lamps just where the cues have them.
+  claim if command is :operate(:out | :release_all) { succeeds }
+  claim if command is :operate(:release_all) { @output.value == (old @playback).value }
+
+  // ## PERFORM and REHEARSE
+
+  // PERFORM is accepted just if the run-through and every finished look fit the wiring.
+  claim if command is :enter(:performance) {
+    succeeds == (@run_through_fits() and looks_fit(@sheet.in_order(), @rig))
   }
 
-  // So a performance adds and removes no cue, and changes no finished look.
-  claim if old @mode is :performance and (old @sheet).is_valid() {
-    @sheet.is_valid() and @sheet.has_looks_of(old @sheet)
-  }
+  // So a performance never begins with a run-through that overloads.
+  claim if command is :enter(:performance) and succeeds { @run_through_is_safe() }
 
-  // TIME and FOLLOW never move the stage, and are refused only for a missing cue or an overload.
-  claim if command is :retime(_, _) {
-    @output.value == (old self).output.value and @holds == old @holds
-  }
+  // REHEARSE is never refused.
+  claim if command is :enter(:rehearsal) { succeeds }
 
-  claim if command is :retime(number, _) {
-    if (old @sheet).has(number) {
-      succeeds or (@mode is :performance and fails Overload)
-    } else {
-      fails :no_cue
-    }
-  }
-
-  // After them, a performance still fits as PERFORM found that it did.
-  claim if succeeds and command is :retime(_, _) and @mode is :performance {
-    if @whole_show() returns show { fits(show, @rig, 0) and is_safe(show, @rig, 0) }
-  }
-
-  // And if the stage is left waiting in the middle of a sequence, they never stop the rest of that
-  // sequence from fitting.
-  claim if succeeds
-      and command is :retime(_, _)
-      and @mode is :performance
-      and (old @sheet).is_valid() {
-    @keeps_next_go(old @sheet)
-  }
-
-  // A look that could be jumped to still can.
-  claim if old @mode is :performance and (old @sheet).is_valid() {
-    looks_fit(@sheet.in_order(), @rig) == looks_fit((old @sheet).in_order(), @rig)
-  } by {
-    safety.same_looks_fit(@sheet.in_order(), (old @sheet).in_order(), @rig)
-  }
-
-  if command is :rewire(_) | :revise(_, _, _) { @check_unlocked() }
   match command {
     :rewire(change) => @rewire(change, now)
     :revise(proposed, scope, view) => @revise(proposed, scope, view, now)
     :retime(number, timing) => @retime(number, timing)
     :operate(move) => @operate(move, now)
-    :enter(mode) => {
-      if mode is :performance {
-        safety.check(@whole_show(), @rig, 0)
-        safety.check_looks(@sheet.cues(), @rig)
-      }
-
-      @mode = mode
-    }
+    :enter(mode) => @enter(mode)
   }
 }
 
-fn Desk.check_unlocked(self) {
-  if @mode is :performance { fail Refusal.performing }
-}
-
-// ## The rig
+// ## SUPPLY, CIRCUIT, UNWIRE, PATCH and UNPATCH
 
 fn Desk.rewire(edit self, change: RigChange, now: Instant) {
   claim if succeeds { @is_safe(now) }
@@ -287,6 +255,7 @@ fn Desk.rewire(edit self, change: RigChange, now: Instant) {
     }
   }
 
+  @check_unlocked()
   match change {
     :supply(limit) => @rig.supply = limit
     :wire(circuit) => @rig.wire(circuit)
@@ -312,7 +281,7 @@ fn Desk.uses_any(self, lamps: [Lamp], now: Instant) -> Bool {
   is_lit or @sheet.cues().any(cue => lamps.any(lamp => cue.lights(lamp)))
 }
 
-// ## The cues
+// ## RECORD, SET and DELETE
 
 pub fn Desk.check_edit(self, proposed: Edit) {
   claim succeeds == @allows(proposed)
@@ -334,6 +303,29 @@ fn Desk.revise(edit self, proposed: Edit, scope: Scope, view: View, now: Instant
   @sheet.apply(proposed, scope)
   if view is :live { @show_edit(proposed, now) }
 }
+
+// Puts the edited cue on stage at once, and releases just the lamps that the edit names.
+fn Desk.show_edit(edit self, proposed: Edit, now: Instant) {
+  claim if succeeds {
+    @is_safe(now) and (old self).keeps_unused_lamps_off(@playback.value, now)
+  }
+
+  claim if succeeds and @sheet.is_valid() {
+    makes_jump(@playback.value, (old self).output.value, @sheet, proposed.number, 0, now)
+  }
+
+  claim if succeeds {
+    every lamp: Lamp {
+      @holds.fades[lamp]
+        == if proposed.settings.has(lamp) { none } else { (old @holds).fades[lamp] }
+    }
+  }
+
+  holds = @holds.without(proposed.settings.keys())
+  @check_and_install(@playback_after_jump(proposed.number, 0, now), holds, now)
+}
+
+// ## TIME and FOLLOW
 
 // A performance has to stay playable. Timing changes no finished look, so those aren't checked.
 fn Desk.retime(edit self, number: CueNumber, timing: Timing) {
@@ -362,28 +354,7 @@ fn Desk.check_next_go(self, former: Sheet) {
   }
 }
 
-// Puts the edited cue on stage at once, and releases just the lamps that the edit names.
-fn Desk.show_edit(edit self, proposed: Edit, now: Instant) {
-  claim if succeeds {
-    @is_safe(now) and (old self).keeps_unused_lamps_off(@playback.value, now)
-  }
-
-  claim if succeeds and @sheet.is_valid() {
-    makes_jump(@playback.value, (old self).output.value, @sheet, proposed.number, 0, now)
-  }
-
-  claim if succeeds {
-    every lamp: Lamp {
-      @holds.fades[lamp]
-        == if proposed.settings.has(lamp) { none } else { (old @holds).fades[lamp] }
-    }
-  }
-
-  holds = @holds.without(proposed.settings.keys())
-  @check_and_install(@playback_after_jump(proposed.number, 0, now), holds, now)
-}
-
-// ## The stage
+// ## The moves
 
 fn Desk.operate(edit self, move: Move, now: Instant) {
   claim if succeeds and @sheet.is_valid() { makes_move(@playback.value, old self, move, now) }
@@ -410,6 +381,8 @@ fn Desk.operate(edit self, move: Move, now: Instant) {
     :release_all => @install(@playback, Holds {}, now)
   }
 }
+
+// ## GO
 
 fn Desk.go(edit self, now: Instant) {
   proposed = @playback_after_go(now)
@@ -467,7 +440,9 @@ fn Desk.playback_after_go(self, now: Instant) -> Stage {
   fired
 }
 
-// If the cue has been deleted, this goes to the one before.
+// ## JUMP
+
+// A live edit jumps too. If the cue has been deleted, this goes to the one before.
 fn Desk.playback_after_jump(self, number: CueNumber, length: Millis, now: Instant) -> Stage {
   claim if @sheet.is_valid() {
     makes_jump(result, @output.value, @sheet, number, length, now)
@@ -484,7 +459,26 @@ fn Desk.playback_after_jump(self, number: CueNumber, length: Millis, now: Instan
   @output.jump(all_cues, cues.count_through(all_cues, number), length, now)
 }
 
-// It has to fit twice: as if no lamp were held, and then with these holds.
+// ## PERFORM and REHEARSE
+
+fn Desk.enter(edit self, mode: Mode) {
+  if mode is :performance {
+    safety.check(@whole_show(), @rig, 0)
+    safety.check_looks(@sheet.cues(), @rig)
+  }
+
+  @mode = mode
+}
+
+pub fn Desk.whole_show(self) -> Stage { run_through(@sheet.cues()) }
+
+fn Desk.check_unlocked(self) {
+  if @mode is :performance { fail Refusal.performing }
+}
+
+// ## Changing what's on stage
+
+// A new playback has to fit twice: as if no lamp were held, and then with these holds.
 fn Desk.check_and_install(edit self, take proposed: Stage, holds: Holds, now: Instant) {
   proved require @can_hold(holds)
 

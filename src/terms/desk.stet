@@ -39,6 +39,20 @@ pub spec fn Desk.hold_after(self, command: Command, lamp: Lamp, now: Instant) ->
   }
 }
 
+// A held lamp does just what its hold says, and any other does what the cues say.
+pub spec fn Desk.obeys_holds(self) -> Bool {
+  every time: Instant {
+    every lamp: Lamp {
+      @output.value.level_at(time, lamp)
+        == if @holds.fades[lamp] is some(fade) {
+          fade.level_at(time)
+        } else {
+          @playback.value.level_at(time, lamp)
+        }
+    }
+  }
+}
+
 // ## RECORD, SET and DELETE
 
 pub spec fn Desk.allows(self, proposed: Edit) -> Bool {
@@ -126,6 +140,18 @@ pub spec fn Desk.rests_before(self, trial: Stage, now: Instant) -> Bool {
     and trial.final_phase().is_at_rest(units.end_of_time - now)
 }
 
+// A refused GO names the lowest cue after the one on stage. It says to release only if a lamp is
+// held, or else whether there's anything to wait for.
+pub spec fn Desk.may_advise(self, advice: Advice, cue: CueNumber, now: Instant) -> Bool {
+  suits_stage = match advice {
+    :release => not @holds.is_empty()
+    :wait => not @playback.value.is_still(now)
+    :only_jump => @playback.value.is_still(now)
+  }
+
+  suits_stage and (not @sheet.is_valid() or @sheet.is_next(cue, @playback.value.cue_at(now)))
+}
+
 // ## JUMP
 
 // A jump is an even crossfade to a cue's look. If that cue has been deleted, it's the one before.
@@ -148,6 +174,18 @@ pub spec fn Desk.can_jump(self, number: CueNumber, length: Millis, now: Instant)
     and looks_fit(@sheet.in_order(), @rig)
     and is_safe(@output.value, @rig, now)
     and now + length <= units.end_of_time
+}
+
+// ## PERFORM
+
+// Whether the run-through passes the wiring's check.
+pub spec fn Desk.run_through_fits(self) -> Bool {
+  if @whole_show() returns show { fits(show, @rig, 0) }
+}
+
+// Whether it's within the limits at every millisecond.
+pub spec fn Desk.run_through_is_safe(self) -> Bool {
+  if @whole_show() returns show { is_safe(show, @rig, 0) }
 }
 
 // ## Terms that only helpers and lemmas use
