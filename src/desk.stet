@@ -90,7 +90,6 @@ pub fn Desk.run(edit self, command: Command, now: Instant) {
   claim if succeeds and (old self).is_valid() and (old self).counts_every_lamp(now) {
     @counts_every_lamp(now)
   } by {
-    prove @cues_count_every_lamp(now)
     holds_are_counted(self, now)
   }
 
@@ -108,7 +107,7 @@ pub fn Desk.run(edit self, command: Command, now: Instant) {
     }
   }
 
-  claim @obeys_holds() by { output_follows_holds(self) }
+  claim @obeys_holds()
 
   // ## Every command during a performance
 

@@ -277,15 +277,6 @@ proof fn playing_makes_go(stage: Stage, before: Phase, sheet: Sheet, now: Instan
   }
 }
 
-proof fn output_follows_holds(desk: Desk) {
-  claim every lamp: Lamp {
-    every time: Instant {
-      desk.holds.has(lamp)
-        or desk.output.value.level_at(time, lamp) == desk.playback.value.level_at(time, lamp)
-    }
-  }
-}
-
 proof fn holds_are_counted(desk: Desk, now: Instant) {
   require desk.is_valid(), desk.cues_count_every_lamp(now)
 

@@ -234,6 +234,7 @@ proof fn retiming_keeps_looks(was: Sheet, now: Sheet, cue: Cue) {
   prove every count in 0..=list.size {
     every lamp: Lamp { played(list, count, lamp) == played(former, count, lamp) }
   } by {
+    // A look depends only on the changes up to its cue, and a retime leaves those alone.
     same_changes_play_alike(list, former, count)
   }
 
