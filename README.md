@@ -207,7 +207,7 @@ Two things are checked as the console runs: the range of each number as it's rea
 - The rules hold when several clients act at once.
 
 ## Speed
-These were measured by hand on the largest show, in which 1,000 overlapping cues each move 512 lamps. A GO or an AT takes about 40 ms there, and a GO takes twice that while a lamp is held. A retime in a performance takes up to 160 ms. The console needs under 100 MB of memory.
+These were measured by hand on the largest show, in which 1,000 overlapping cues each move 512 lamps. A GO or an AT takes about 50 ms there, and a GO takes twice that while a lamp is held. A retime in a performance takes up to 0.2 s. The console needs under 100 MB of memory.
 
 Dozens of other clients' reports, retimes or PERFORMs held up an OUT for at most 0.2 s. But moves run one at a time, so 50 clients that each sent GO held it up for 2 s.
 
